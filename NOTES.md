@@ -1,0 +1,22 @@
+# Notes
+
+## Open questions about the spec
+- **What does the shortage limit measure?** The spec doesn't say. The manager chooses: either the
+  chance that any customer is turned away during the season, or the expected number of them.
+- **Are the odds of ripening at an age out of all wheels, or out of those still unripe?** They're
+  taken as out of those still unripe. The odds at the last age have to be 100%, which catches
+  someone who meant the other.
+- **When does the selling window open?** It's taken to open in the week that a wheel ripens, and
+  not at a fixed age.
+- **Are the wheels that are left when the season ends waste?** They aren't, since the spec lists
+  them apart. So a schedule pays nothing for a large delivery in the last weeks.
+
+## Rules that must always hold
+1. An unripe or expired wheel is never sold.
+2. The expected wheels sold, discarded and remaining add up exactly to those brought in.
+3. The recommended schedule meets the shortage limit, and no other that meets it wastes less.
+   If any schedule meets the limit, one is recommended.
+4. No customer is turned away while a ready wheel is on the shelf, and no wheel is discarded before
+   its selling window ends.
+5. The odds are exact. No possible season is dropped, and nothing is rounded until it's printed.
+6. A mistake in the cellar file is refused with its reason, and never guessed at.
