@@ -1,0 +1,48 @@
+type Denominator = Int where 1 <= it <= 1_000_000
+
+fn ratio(numerator: Int, denominator: Int) -> Fraction {
+  Fraction { numerator: nat(numerator), denominator: nat(denominator) }
+}
+
+test "a chance is a percentage or a fraction" {
+  expect parse_chance("12.5%")?.exact_text() == "1/8"
+  expect parse_chance("0.01%")?.exact_text() == "1/10000"
+  expect parse_chance("2/6")?.exact_text() == "1/3"
+  expect parse_chance("0%")?.exact_text() == "0"
+  expect parse_chance("100%")?.exact_text() == "1"
+}
+
+test "anything else isn't a chance" {
+  expect parse_chance(each("", "%", "1", "0.5", ".5%", "5.%", "1.2.3%", "-5%", "1.-5%")) is none
+  expect parse_chance(each("100.01%", "4/3", "1/0", "0/0", "1/", "/2", "1/2/3", "1/2%")) is none
+}
+
+test "fractions compare as their cross products do" (
+  a: u16,
+  b: Denominator,
+  c: u16,
+  d: Denominator,
+) {
+  expect ratio(a, b).compare(ratio(c, d)) == (a * d - c * b).sign()
+}
+
+test "the exact text of a chance reads back as the same chance" (part: u16, rest: Denominator) {
+  chance = ratio(Int(part) + 1, part + 1 + rest)
+  expect parse_chance(chance.exact_text())?.compare(chance) == 0
+}
+
+test "numbers are rounded to two places, and a half goes up" {
+  expect ratio(0, 7).decimal_text() == "0.00"
+  expect ratio(1, 8).decimal_text() == "0.13"
+  expect ratio(1, 3).decimal_text() == "0.33"
+  expect ratio(1999, 200).decimal_text() == "10.00"
+  expect ratio(2, 3).percent_text() == "66.67%"
+}
+
+test "rounding never makes a risk look impossible or certain" {
+  expect ratio(1, 201).decimal_text() == "<0.01"
+  expect ratio(1, 1_000_000).percent_text() == "<0.01%"
+  expect ratio(999_999, 1_000_000).percent_text() == ">99.99%"
+  expect ratio(0, 3).percent_text() == "0.00%"
+  expect ratio(3, 3).percent_text() == "100.00%"
+}
