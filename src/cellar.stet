@@ -1,0 +1,95 @@
+// One possible mixture of unripe and ready wheels, and what a week can do to it. There's no chance
+// here: the caller says how many wheels ripen and how many are ordered.
+
+// A number of wheels or of weeks, as the cellar file gives it.
+pub type Count = Int where 0 <= it <= 65_535
+pub type Weeks = Int where 1 <= it <= 65_535
+
+// Which of the ready wheels a customer gets.
+pub table Rule   | title: Str {
+  oldest_first   | "oldest-first"
+  freshest_first | "freshest-first"
+}
+
+// Each list has an entry for each wheel, and is kept in order so that equal mixtures are `==`.
+pub type Cellar {
+  pub readonly week: Int,
+  pub readonly window: Weeks,
+  pub readonly unripe: List<Int>,  // The week in which each wheel was 0 weeks old.
+  pub readonly ready: List<Int>,   // The week in which each wheel ripened.
+}
+  // Every wheel that's for sale has ripened, and is still within its selling window.
+  claim every ripened in @ready { ripened <= @week < ripened + @window }
+  claim @ready.is_sorted()
+
+// Returns an empty cellar, at the start of week 1.
+pub fn Cellar.new(window: Weeks) -> Cellar {
+  claim result.wheels() == 0
+
+  Cellar { week: 1, window, unripe: [], ready: [] }
+}
+
+pub spec fn Cellar.wheels(self) -> Int { @unripe.size + @ready.size }
+
+pub fn Cellar.bring_unripe(edit self, age: Count, count: Count) {
+  claim @unripe.size == old @unripe.size + count and @ready == old @ready
+
+  @unripe.grow_by(count, @week - age)
+  @unripe.sort()
+}
+
+// `weeks_left` counts this week.
+pub fn Cellar.bring_ready(edit self, weeks_left: Weeks, count: Count) {
+  require weeks_left <= @window
+  claim @ready.size == old @ready.size + count and @unripe == old @unripe
+
+  @ready.grow_by(count, @week + weeks_left - @window)
+  @ready.sort()
+}
+
+pub fn Cellar.count_unripe(self, age: Size) -> Size { @unripe.count(made => made == @week - age) }
+
+// Opens the selling window of `count` unripe wheels of this age.
+pub fn Cellar.ripen(edit self, age: Size, count: Size) {
+  require count <= @count_unripe(age)
+  claim @unripe.size == old @unripe.size - count and @ready.size == old @ready.size + count
+
+  first = @unripe.count(made => made < @week - age)
+  @unripe.remove_range(first, first + count)
+  @ready.grow_by(count, @week)
+}
+
+// Fills orders of one wheel each, and returns how many it filled.
+pub fn Cellar.sell(edit self, rule: Rule, orders: Size) -> Size {
+  // Only ready wheels leave, and one for each order that's filled.
+  claim @unripe == old @unripe and @week == old @week
+  claim match rule {
+    :oldest_first => @ready == (old @ready)[result..]
+    :freshest_first => @ready == (old @ready)[..old @ready.size - result]
+  }
+
+  // Nobody is turned away while there's a ready wheel.
+  claim result == orders or (result < orders and @ready.is_empty())
+
+  sold = min(orders, @ready.size)
+  match rule {
+    :oldest_first => @ready.remove_range(0, sold)
+    :freshest_first => @ready.truncate(@ready.size - sold)
+  }
+
+  sold
+}
+
+// Moves on to the next week, and returns how many wheels it discarded as overripe.
+pub fn Cellar.end_week(edit self) -> Size {
+  claim @week == old @week + 1 and @unripe == old @unripe
+  claim @ready.size == old @ready.size - result
+
+  // Every wheel that could still be sold is kept.
+  claim @ready == (old @ready).filter(ripened => @week < ripened + @window)
+
+  before = @ready.size
+  @week += 1
+  @ready.retain(ripened => @week < ripened + @window)
+  before - @ready.size
+}
