@@ -1,0 +1,111 @@
+// The exact odds of each possible count: of orders in a week, or of wheels that ripen.
+import big { Nat }
+import ./cellar { Count }
+import ./fraction { Fraction, nat, quotient }
+
+// The chance of a count is `weights[count] / total`.
+pub type Odds { pub readonly weights: List<Nat>, pub readonly total: Nat }
+  claim sum_of(@weights) == @total.value() and @total.value() > 0
+
+pub spec fn sum_of(weights: [Nat]) -> Int { weights.sum(weight => weight.value()) }
+
+pub data Possibility { count: Count, chance: Fraction }
+
+// The chances that were given add up to `sum`, which isn't 1.
+pub data WrongSum { sum: Fraction }
+
+// Returns the odds of a count that's sure to be 0.
+pub fn Odds.certain() -> Odds {
+  claim result.weights.size == 1 and result.total.value() == 1
+
+  Odds { weights: [nat(1)], total: nat(1) }
+}
+
+pub fn Odds.of(possibilities: [Possibility]) -> Odds {
+  // The smallest common denominator is used, since each week multiplies every weight by it.
+  chances = possibilities.map(possibility => possibility.chance.in_lowest_terms())
+  var total = nat(1)
+  for chance in chances {
+    total = total.mul(quotient(chance.denominator, total.gcd(chance.denominator)))
+  }
+
+  var weights = List<Nat>()
+  for at, possibility in possibilities {
+    weight = chances[at].numerator.mul(quotient(total, chances[at].denominator))
+    weights.grow_to(possibility.count + 1, Nat.zero())
+    weights[possibility.count] = weights[possibility.count].add(weight)
+  }
+
+  var sum = Nat.zero()
+  for at, weight in weights {
+    invariant sum.value() == sum_of(weights[..at])
+
+    sum = sum.add(weight)
+  }
+
+  share = Fraction { numerator: sum, denominator: total }
+  if sum.compare(total) != 0 { fail WrongSum { sum: share } }
+  Odds { weights, total }
+}
+
+// Returns the odds of how many wheels ripen out of 0 wheels, out of 1, and so on up to `most`, if
+// each has this chance by itself. They all have the same total.
+pub fn ripening_odds(chance: Fraction, most: Size) -> List<Odds> {
+  claim result.size == most + 1
+  claim every wheels, odds in result {
+    odds.weights.size == wheels + 1 and odds.total.value() == result[0].total.value()
+  }
+
+  lowest = chance.in_lowest_terms()
+  waits = lowest.denominator.checked_sub(lowest.numerator) else panic("a chance is at most 1")
+  var rows = List<Odds>(), row = Odds.certain()
+  spec base = lowest.denominator.value()
+  for wheels in 0..most + 1 {
+    invariant rows.size == wheels and row.weights.size == wheels + 1
+    invariant row.total.value() == big.power(base, wheels)
+    invariant every fewer, odds in rows {
+      odds.weights.size == fewer + 1 and odds.total.value() == big.power(base, most)
+    }
+
+    proof big.exponents_add(base, wheels, most - wheels)
+    rows.push(row.scaled(lowest.denominator.pow(most - wheels)))
+    row = row.with_another_wheel(ripens: lowest.numerator, waits: waits)
+  }
+
+  rows
+}
+
+fn Odds.scaled(self, factor: Nat) -> Odds {
+  require not factor.is_zero()
+  claim result.weights.size == @weights.size
+  claim result.total.value() == @total.value() * factor.value()
+
+  var weights = List<Nat>()
+  for at, weight in @weights {
+    invariant weights.size == at and sum_of(weights) == sum_of(@weights[..at]) * factor.value()
+
+    weights.push(weight.mul(factor))
+  }
+
+  Odds { weights, total: @total.mul(factor) }
+}
+
+// This is a step down Pascal's triangle. The new wheel's odds are `ripens` to `waits`.
+fn Odds.with_another_wheel(self, ripens: Nat, waits: Nat) -> Odds {
+  require not (ripens.is_zero() and waits.is_zero())
+  claim result.weights.size == @weights.size + 1
+  claim result.total.value() == @total.value() * (ripens.value() + waits.value())
+
+  var weights = List<Nat>(), from_one_fewer = Nat.zero()
+  for at, weight in @weights {
+    invariant weights.size == at
+    invariant sum_of(weights) + from_one_fewer.value()
+      == sum_of(@weights[..at]) * (ripens.value() + waits.value())
+
+    weights.push(weight.mul(waits).add(from_one_fewer))
+    from_one_fewer = weight.mul(ripens)
+  }
+
+  weights.push(from_one_fewer)
+  Odds { weights, total: @total.mul(ripens.add(waits)) }
+}
