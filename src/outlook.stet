@@ -1,0 +1,202 @@
+// Every mixture that the cellar may hold at one moment, with its exact odds.
+//
+// Chances and expected values are whole numbers over one shared denominator, `total`. That makes
+// each step a product and a sum, with no fraction to reduce.
+import big { Nat }
+import ./cellar { Cellar, Count, Rule, Weeks }
+import ./fraction { Fraction, nat }
+import ./odds { Odds }
+
+// The weight of all the histories that lead to a mixture, and of those in which nobody was turned
+// away or nothing was discarded.
+data Weights { all: Nat, no_shortage: Nat, no_waste: Nat }
+
+pub type Outlook {
+  mixtures: Map<Cellar, Weights>,
+  total: Nat,
+  pub readonly brought: Int,
+  sold: Nat,
+  discarded: Nat,
+  disappointed: Nat,
+}
+
+type Event =
+  | unripe_arrive(age: Count, count: Count)
+  | ready_arrive(weeks_left: Weeks, count: Count)
+  | ripening(age: Size, odds_by_wheels: List<Odds>)
+  | orders(rule: Rule, odds: Odds)
+  | week_ends
+
+// What one outcome of an event did in one cellar.
+data Effect { sold: Size = 0, discarded: Size = 0, disappointed: Size = 0 }
+
+// The season so far. Apart from `brought`, the numbers of wheels and customers are expected values.
+pub type Summary {
+  pub readonly brought: Int,
+  pub readonly sold: Fraction,
+  pub readonly discarded: Fraction,
+  pub readonly remaining: Fraction,
+  pub readonly disappointed: Fraction,
+  pub readonly waste_chance: Fraction,     // That at least one wheel was discarded.
+  pub readonly shortage_chance: Fraction,  // That at least one customer was turned away.
+}
+
+// Returns the outlook for an empty cellar, at the start of week 1.
+pub fn Outlook.new(window: Weeks) -> Outlook {
+  var mixtures = Map<Cellar, Weights>()
+  mixtures[Cellar.new(window)] = Weights { all: nat(1), no_shortage: nat(1), no_waste: nat(1) }
+  Outlook {
+    mixtures,
+    total: nat(1),
+    brought: 0,
+    sold: Nat.zero(),
+    discarded: Nat.zero(),
+    disappointed: Nat.zero(),
+  }
+}
+
+pub fn Outlook.bring_unripe(edit self, age: Count, count: Count) {
+  self = @after(:unripe_arrive(age, count))
+}
+
+pub fn Outlook.bring_ready(edit self, weeks_left: Weeks, count: Count) {
+  self = @after(:ready_arrive(weeks_left, count))
+}
+
+// Gives each unripe wheel of this age its own chance to ripen.
+pub fn Outlook.ripen(edit self, age: Size, chance: Fraction) {
+  if chance.is_zero() { return }
+
+  var most: Size = 0
+  for cellar, _ in @mixtures { most = max(most, cellar.count_unripe(age)) }
+  if most > 0 {
+    self = @after(:ripening(age, odds.ripening_odds(chance, most)))
+  }
+}
+
+pub fn Outlook.sell(edit self, rule: Rule, orders: Odds) { self = @after(:orders(rule, orders)) }
+
+pub fn Outlook.end_week(edit self) { self = @after(:week_ends) }
+
+// Splits each mixture by the outcomes of the event, and merges those that come out the same.
+fn Outlook.after(self, event: Event) -> Outlook {
+  scale = event.total()
+  var mixtures = Map<Cellar, Weights>()
+  var sold = @sold.mul(scale), discarded = @discarded.mul(scale)
+  var disappointed = @disappointed.mul(scale)
+  certain = Odds.certain()
+  for before, weights in @mixtures {
+    for outcome, factor in event.odds_in(before, certain).weights {
+      if factor.is_zero() { continue }
+
+      var cellar = before
+      effect = event.apply(edit cellar, outcome)
+      share = weights.share(factor, effect)
+      add_multiple(edit sold, share.all, effect.sold)
+      add_multiple(edit discarded, share.all, effect.discarded)
+      add_multiple(edit disappointed, share.all, effect.disappointed)
+      merge(edit mixtures, cellar, share)
+    }
+  }
+
+  brought = @brought + event.arrivals()
+  Outlook { mixtures, total: @total.mul(scale), brought, sold, discarded, disappointed }
+}
+
+fn Event.arrivals(self) -> Count {
+  match self {
+    :unripe_arrive(_, count) | :ready_arrive(_, count) => count
+    :ripening(_, _) | :orders(_, _) | :week_ends => 0
+  }
+}
+
+// Returns the total of the event's odds, which is the same in every cellar.
+fn Event.total(self) -> Nat {
+  match self {
+    :ripening(_, odds_by_wheels) => odds_by_wheels[0].total
+    :orders(_, odds) => odds.total
+    :unripe_arrive(_, _) | :ready_arrive(_, _) | :week_ends => nat(1)
+  }
+}
+
+fn Event.odds_in(self, cellar: Cellar, certain: Odds) -> read Odds {
+  match self {
+    :ripening(age, odds_by_wheels) => odds_by_wheels[cellar.count_unripe(age)]
+    :orders(_, odds) => odds
+    :unripe_arrive(_, _) | :ready_arrive(_, _) | :week_ends => certain
+  }
+}
+
+// `outcome` is how many wheels ripen or are ordered.
+fn Event.apply(self, edit cellar: Cellar, outcome: Size) -> Effect {
+  match self {
+    :unripe_arrive(age, count) => cellar.bring_unripe(age, count)
+    :ready_arrive(weeks_left, count) => cellar.bring_ready(weeks_left, count)
+    :ripening(age, _) => cellar.ripen(age, outcome)
+    :orders(rule, _) => {
+      sold = cellar.sell(rule, outcome)
+      return Effect { sold, disappointed: outcome - sold }
+    }
+    :week_ends => return Effect { discarded: cellar.end_week() }
+  }
+
+  Effect {}
+}
+
+// Returns the weights of the histories that go on to an outcome with this factor and effect.
+fn Weights.share(self, factor: Nat, effect: Effect) -> Weights {
+  Weights {
+    all: @all.mul(factor),
+    no_shortage: if effect.disappointed > 0 { Nat.zero() } else { @no_shortage.mul(factor) },
+    no_waste: if effect.discarded > 0 { Nat.zero() } else { @no_waste.mul(factor) },
+  }
+}
+
+fn Weights.add(self, other: Weights) -> Weights {
+  Weights {
+    all: @all.add(other.all),
+    no_shortage: @no_shortage.add(other.no_shortage),
+    no_waste: @no_waste.add(other.no_waste),
+  }
+}
+
+fn merge(edit mixtures: Map<Cellar, Weights>, take cellar: Cellar, take share: Weights) {
+  if edit mixtures.get(cellar) is some(weights) {
+    weights = weights.add(share)
+  } else {
+    mixtures.put(cellar, share)
+  }
+}
+
+fn add_multiple(edit sum: Nat, weight: Nat, count: Int) {
+  require count >= 0
+
+  if count > 0 { sum = sum.add(weight.mul(nat(count))) }
+}
+
+pub fn Outlook.summary(self) -> Summary {
+  var remaining = Nat.zero(), no_shortage = Nat.zero(), no_waste = Nat.zero()
+  for cellar, weights in @mixtures {
+    add_multiple(edit remaining, weights.all, cellar.unripe.size + cellar.ready.size)
+    no_shortage = no_shortage.add(weights.no_shortage)
+    no_waste = no_waste.add(weights.no_waste)
+  }
+
+  Summary {
+    brought: @brought,
+    sold: @over_total(@sold),
+    discarded: @over_total(@discarded),
+    remaining: @over_total(remaining),
+    disappointed: @over_total(@disappointed),
+    waste_chance: @chance_against(no_waste),
+    shortage_chance: @chance_against(no_shortage),
+  }
+}
+
+fn Outlook.over_total(self, take weight: Nat) -> Fraction {
+  Fraction { numerator: weight, denominator: @total }
+}
+
+fn Outlook.chance_against(self, weight: Nat) -> Fraction {
+  @over_total(@total.checked_sub(weight) else panic("some histories can't outweigh all of them"))
+}
