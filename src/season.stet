@@ -1,0 +1,51 @@
+// A season, and how it goes under one schedule and one rule for filling orders.
+import ./cellar { Count, Rule, Weeks }
+import ./fraction { Fraction }
+import ./odds { Odds }
+import ./outlook { Outlook, Summary }
+
+// Wheels that are in the cellar as week 1 begins.
+pub data Stock { ripeness: Ripeness, count: Count }
+pub type Ripeness = unripe(age: Count) | ready(weeks_left: Weeks)
+
+pub data Season {
+  window: Weeks,
+  // For each age from 0, the chance that a wheel ripens if it hasn't yet.
+  ripening: List<Fraction>,
+  stock: List<Stock>,
+  orders: List<Odds>,  // For each week of the season.
+}
+
+pub data Schedule {
+  name: Text,
+  age: Count,               // The age of the wheels when they arrive, unripe.
+  deliveries: List<Count>,  // For each week of the season.
+}
+
+// Returns a summary of the season so far, for the end of each week.
+pub fn Season.forecast(self, schedule: Schedule, rule: Rule) -> List<Summary> {
+  require schedule.deliveries.size == @orders.size
+
+  var outlook = @opening_outlook(), summaries = List<Summary>()
+  for week, orders in @orders {
+    outlook.bring_unripe(schedule.age, schedule.deliveries[week])
+    for age, chance in @ripening { outlook.ripen(age, chance) }
+    outlook.sell(rule, orders)
+    outlook.end_week()
+    summaries.push(outlook.summary())
+  }
+
+  summaries
+}
+
+fn Season.opening_outlook(self) -> Outlook {
+  var outlook = Outlook.new(@window)
+  for stock in @stock {
+    match stock.ripeness {
+      :unripe(age) => outlook.bring_unripe(age, stock.count)
+      :ready(weeks_left) => outlook.bring_ready(weeks_left, stock.count)
+    }
+  }
+
+  outlook
+}
