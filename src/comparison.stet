@@ -1,0 +1,94 @@
+// Compares plans, each of which is a schedule and a rule for filling orders, and recommends one.
+import parallel
+import ./cellar { Rule }
+import ./fraction { Fraction }
+import ./outlook { Summary }
+import ./season { Schedule, Season }
+
+pub type ShortageLimit =
+  | chance(Fraction)     // Of turning anyone away during the season.
+  | customers(Fraction)  // That are expected to be turned away during the season.
+
+// What the manager wants compared.
+pub data Question {
+  season: Season,
+  schedules: List<Schedule>,
+  rules: List<Rule>,
+  limit: ShortageLimit,
+}
+
+pub data Plan { schedule: Text, rule: Rule, weeks: List<Summary> } where weeks.size > 0
+
+pub data Comparison {
+  plans: List<Plan>,
+  limit: ShortageLimit,
+  recommended: Int?,  // A position in `plans`.
+}
+
+pub fn Plan.season_end(self) -> read Summary { @weeks[@weeks.size - 1] }
+
+pub fn compare(question: Question) -> Comparison {
+  var pairs = List<(Schedule, Rule)>()
+  for schedule in question.schedules {
+    for rule in question.rules { pairs.push((schedule, rule)) }
+  }
+
+  plans = parallel.map(pairs, ((schedule, rule)) => {
+    Plan { schedule: schedule.name, rule, weeks: question.season.forecast(schedule, rule) }
+  })
+
+  recommended = recommend(plans, question.limit)
+  Comparison { plans, limit: question.limit, recommended }
+}
+
+pub fn ShortageLimit.allows(self, summary: Summary) -> Bool {
+  claim result == is_within(summary, self)
+
+  match self {
+    :chance(most) => summary.shortage_chance.compare(most) <= 0
+    :customers(most) => summary.disappointed.compare(most) <= 0
+  }
+}
+
+spec fn is_within(summary: Summary, limit: ShortageLimit) -> Bool {
+  match limit {
+    :chance(most) => summary.shortage_chance.is_at_most(most)
+    :customers(most) => summary.disappointed.is_at_most(most)
+  }
+}
+
+// No plan is recommended only if none meets the limit. Otherwise the recommended plan meets it, and
+// no other that meets it wastes less.
+spec fn is_best(recommended: Int?, plans: [Plan], limit: ShortageLimit) -> Bool {
+  at = recommended else return every plan in plans { not is_within(plan.season_end(), limit) }
+  0 <= at < plans.size and is_within(plans[at].season_end(), limit) and every plan in plans {
+    if is_within(plan.season_end(), limit) {
+      plans[at].season_end().discarded.is_at_most(plan.season_end().discarded)
+    }
+  }
+}
+
+fn recommend(plans: [Plan], limit: ShortageLimit) -> Int? {
+  claim is_best(result, plans, limit)
+
+  var best: Int? = none
+  for at, plan in plans {
+    invariant is_best(best, plans[..at], limit)
+
+    if not limit.allows(plan.season_end()) { continue }
+    if best is some(leader) and not beats(plan.season_end(), plans[leader].season_end()) {
+      continue
+    }
+
+    best = at
+  }
+
+  best
+}
+
+// Less waste wins. A tie goes to fewer disappointed customers, and then to fewer wheels brought in.
+fn beats(one: Summary, other: Summary) -> Bool {
+  by_waste = one.discarded.compare(other.discarded)
+  by_customers = one.disappointed.compare(other.disappointed)
+  (by_waste, by_customers, one.brought) < (0, 0, other.brought)
+}
