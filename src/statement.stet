@@ -1,0 +1,148 @@
+// Reads one line of a cellar file, such as "ripening at age 2: 60%".
+import ./cellar { Count, Rule, Weeks }
+import ./comparison { ShortageLimit }
+import ./fraction { Fraction }
+import ./odds { Odds, Possibility }
+import ./season { Stock }
+
+pub type Statement =
+  | season(Weeks)
+  | window(Weeks)
+  | limit(ShortageLimit)
+  | ripening(age: Count, chance: Fraction)
+  | stock(Stock)
+  | usual_orders(Odds)
+  | orders_in(first: Weeks, last: Weeks, odds: Odds)
+  | schedule(Pattern)
+  | rules(List<Rule>)
+
+// A schedule as it's written, before it's fitted to the length of the season.
+pub data Pattern { name: Text, counts: List<Count>, is_repeated: Bool = false, age: Count = 0 }
+
+pub data BadLine { reason: Text }
+
+// Returns none for a line that has only blanks and a comment.
+pub fn parse(line: Str) -> Statement? {
+  (content, _) = line.cut('#')
+  if content.is_blank() { return none }
+  (subject, some(rest)) =
+    content.cut(':') else fail expected("a line such as \"window: 3 weeks\"", content)
+
+  value = rest.trim()
+  match subject.words().list() {
+    ["season"] => :season(parse_duration(value))
+    ["window"] => :window(parse_duration(value))
+    ["shortage", "limit"] => :limit(parse_limit(value))
+    ["ripening", "at", "age", age] => :ripening(parse_count(age), parse_chance(value))
+    ["unripe", "at", "age", age] =>
+      :stock(Stock { ripeness: :unripe(parse_count(age)), count: parse_count(value) })
+    ["ready", "with", left, "week" | "weeks", "left"] =>
+      :stock(Stock { ripeness: :ready(parse_weeks(left)), count: parse_count(value) })
+    ["orders"] => :usual_orders(parse_orders(value))
+    ["orders", "in", "week" | "weeks", span] => parse_orders_in(span, value)
+    ["schedule", _, ..] => :schedule(parse_pattern(subject.words().list()[1..].join(" "), value))
+    ["rules"] => :rules(parse_rules(value))
+    else => fail expected(subjects, subject)
+  }
+}
+
+const subjects = """
+  season, window, shortage limit, ripening at age N, unripe at age N, ready with N weeks left,
+  orders, orders in weeks N-M, schedule NAME or rules
+  """.replace("\n", " ")
+
+fn expected(wanted: Str, found: Str) -> BadLine {
+  BadLine { reason: "expected {wanted}, but found \"{found.trim()}\"" }
+}
+
+fn parse_count(text: Str) -> Count {
+  if text.parse_digits(10) is some(number) and Count.of(number) is some(count) { return count }
+  fail expected("a whole number from 0 to 65535", text)
+}
+
+fn parse_weeks(text: Str) -> Weeks {
+  if text.parse_digits(10) is some(number) and Weeks.of(number) is some(weeks) { return weeks }
+  fail expected("a whole number from 1 to 65535", text)
+}
+
+fn parse_duration(text: Str) -> Weeks {
+  [number, "week" | "weeks"] =
+    text.words().list() else fail expected("a time such as \"3 weeks\"", text)
+
+  parse_weeks(number)
+}
+
+fn parse_chance(text: Str) -> Fraction {
+  fraction.parse_chance(text)
+    else fail expected("a chance from 0% to 100%, such as \"12.5%\" or \"1/8\"", text)
+}
+
+fn parse_limit(text: Str) -> ShortageLimit {
+  if fraction.parse_chance(text) is some(chance) { return :chance(chance) }
+  if text.words().list() is [number, "customer" | "customers"] {
+    if fraction.parse_decimal(number) is some(customers) { return :customers(customers) }
+  }
+
+  fail expected("a chance such as \"10%\", or a number such as \"1.5 customers\"", text)
+}
+
+fn parse_orders(text: Str) -> Odds {
+  var possibilities = List<Possibility>()
+  for part in text.split(',') {
+    [number, "at", chance] = part.words().list()
+      else fail expected("a number of orders and its chance, such as \"2 at 50%\"", part)
+
+    count = parse_count(number)
+    if possibilities.any(earlier => earlier.count == count) {
+      fail BadLine { reason: "the chance of {count.with_noun("order", "orders")} is given twice" }
+    }
+
+    possibilities.push(Possibility { count, chance: parse_chance(chance) })
+  }
+
+  Odds.of(possibilities) catch e {
+    sum = "{e.sum.percent_text()} ({e.sum.exact_text()})"
+    fail BadLine { reason: "the chances add up to {sum}, and have to make exactly 100%" }
+  }
+}
+
+fn parse_orders_in(span: Str, value: Str) -> Statement {
+  (from, to) = span.cut('-')
+  (first, last) = (parse_weeks(from), parse_weeks(to else from))
+  if first > last { fail expected("the earlier week first", span) }
+  :orders_in(first, last, parse_orders(value))
+}
+
+fn parse_pattern(name: Str, text: Str) -> Pattern {
+  if name.char_list().any(letter => letter.is_unsafe_to_print()) {
+    fail BadLine { reason: "the schedule's name has a character that can't be printed" }
+  }
+
+  parts = text.split(',').list()
+  var pattern = Pattern { name, counts: parts[0].words().map(word => parse_count(word)) }
+  if pattern.counts.is_empty() { fail expected("each week's wheels, such as \"4 0 2\"", text) }
+
+  var has_age = false
+  for part in parts[1..] {
+    match part.words().list() {
+      ["repeated"] if not pattern.is_repeated => pattern.is_repeated = true
+      ["at", "age", age] if not has_age => (pattern.age, has_age) = (parse_count(age), true)
+      else => fail expected("\"repeated\" or \"at age N\" after a comma, once each", part)
+    }
+  }
+
+  pattern
+}
+
+fn parse_rules(text: Str) -> List<Rule> {
+  var rules = List<Rule>()
+  for part in text.split(',') {
+    rule = Rule.all.first_where(known => known.title == part.trim())
+      else fail expected(Rule.all.map(known => known.title).join(" or "), part)
+
+    if rules.has(rule) { fail BadLine { reason: "{rule.title} is listed twice" } }
+    rules.push(rule)
+  }
+
+  rules
+}
