@@ -1,0 +1,177 @@
+// Reads a cellar file, and checks that its lines, which may come in any order, fit together.
+import ./cellar { Count, Rule, Weeks }
+import ./comparison { Question, ShortageLimit }
+import ./fraction { Fraction }
+import ./odds { Odds }
+import ./season { Ripeness, Schedule, Season, Stock }
+import ./statement { Pattern, Statement }
+
+// `line` is none if something is missing from the file.
+pub data Mistake { line: Int?, reason: Text }
+
+data OnLine<T> { line: Int, value: T }
+
+// What the lines have said so far.
+data Draft {
+  weeks: Weeks? = none,
+  window: Weeks? = none,
+  limit: ShortageLimit? = none,
+  rules: List<Rule>? = none,
+  usual_orders: Odds? = none,
+  orders_by_week: Map<Int, OnLine<Odds>> = Map(),
+  ripening_by_age: Map<Int, OnLine<Fraction>> = Map(),
+  stock: Map<Ripeness, OnLine<Count>> = Map(),
+  patterns: Map<Text, OnLine<Pattern>> = Map(),
+}
+
+pub fn parse(text: Str) -> Question {
+  var draft = Draft {}
+  for index, content in text.trim_prefix("\u{feff}").lines() {
+    line = index + 1
+    parsed = statement.parse(content) catch e { fail Mistake { line, reason: e.reason } }
+    if parsed is some(found) { draft.add(line, found) }
+  }
+
+  draft.question()
+}
+
+fn Draft.add(edit self, line: Int, found: Statement) {
+  match found {
+    :season(weeks) => set_once(edit @weeks, weeks, line, "the season's length")
+    :window(weeks) => set_once(edit @window, weeks, line, "the window")
+    :limit(limit) => set_once(edit @limit, limit, line, "the shortage limit")
+    :rules(rules) => set_once(edit @rules, rules, line, "the list of rules")
+    :usual_orders(odds) => set_once(edit @usual_orders, odds, line, "the usual orders")
+    :orders_in(first, last, odds) => for week in first..=last {
+      put_once(edit @orders_by_week, week, odds, line, "the orders in week {week}")
+    }
+    :ripening(age, chance) =>
+      put_once(edit @ripening_by_age, age, chance, line, "the ripening at age {age}")
+    :stock(stock) => put_once(edit @stock, stock.ripeness, stock.count, line, "this stock")
+    :schedule(pattern) =>
+      put_once(edit @patterns, pattern.name, pattern, line, "a schedule called {pattern.name}")
+  }
+}
+
+fn set_once<T>(edit slot: T?, take value: T, line: Int, what: Str) {
+  if slot is not none { fail repeated(line, what) }
+  slot = value
+}
+
+fn put_once<K: Key, T>(
+  edit map: Map<K, OnLine<T>>,
+  take key: K,
+  take value: T,
+  line: Int,
+  what: Str,
+) {
+  if map.has(key) { fail repeated(line, what) }
+  _ = map.put(key, OnLine { line, value })
+}
+
+fn repeated(line: Int, what: Str) -> Mistake {
+  Mistake { line, reason: "an earlier line already gives {what}" }
+}
+
+fn missing(example: Str) -> Mistake {
+  Mistake { line: none, reason: "a line such as \"{example}\" is missing" }
+}
+
+fn Draft.question(self) -> Question {
+  weeks = @weeks else fail missing("season: 12 weeks")
+  window = @window else fail missing("window: 3 weeks")
+  limit = @limit else fail missing("shortage limit: 10%")
+  ripening = @ripening()
+  oldest = ripening.size - 1
+  season = Season {
+    window,
+    ripening,
+    stock: @checked_stock(window, oldest),
+    orders: @orders(weeks),
+  }
+
+  if @patterns.is_empty() { fail missing("schedule steady: 2, repeated") }
+  schedules = @patterns.map((_, pattern) => fit_schedule(pattern, weeks, oldest))
+  Question { season, schedules, rules: @rules else copy Rule.all, limit }
+}
+
+// No wheel ripens before the first age that's given. From there on, every age has to be given.
+fn Draft.ripening(self) -> List<Fraction> {
+  ages = @ripening_by_age.keys()
+  (some(youngest), some(oldest)) =
+    (ages.min(), ages.max()) else fail missing("ripening at age 2: 100%")
+
+  last = @ripening_by_age[oldest]
+  if not last.value.is_one() {
+    fail Mistake {
+      line: last.line,
+      reason: "the last age needs 100%, since each chance is for a wheel that's still unripe",
+    }
+  }
+
+  var chances = List.filled(youngest, Fraction.whole(0))
+  for age in youngest..=oldest {
+    given = @ripening_by_age.get(age) else fail missing("ripening at age {age}: 50%")
+    chances.push(given.value)
+  }
+
+  chances
+}
+
+fn Draft.checked_stock(self, window: Weeks, oldest: Int) -> List<Stock> {
+  @stock.map((ripeness, count) => {
+    match ripeness {
+      :unripe(age) => check_age(age, oldest, count.line)
+      :ready(weeks_left) => if weeks_left > window {
+        fail Mistake { line: count.line, reason: "the whole window is only {weeks_text(window)}" }
+      }
+    }
+
+    Stock { ripeness, count: count.value }
+  })
+}
+
+fn check_age(age: Count, oldest: Int, line: Int) {
+  if age > oldest {
+    fail Mistake {
+      line,
+      reason: "no wheel is unripe at age {age}, since all ripen by age {oldest}",
+    }
+  }
+}
+
+fn Draft.orders(self, weeks: Weeks) -> List<Odds> {
+  for week, odds in @orders_by_week {
+    if week > weeks { fail past_the_season(odds.line, weeks) }
+  }
+
+  var orders = List<Odds>()
+  for week in 1..=weeks {
+    odds = @orders_by_week.get(week)?.value else @usual_orders else {
+      subject = if @orders_by_week.is_empty() { "orders" } else { "orders in week {week}" }
+      fail missing("{subject}: 1 at 50%, 2 at 50%")
+    }
+
+    orders.push(odds)
+  }
+
+  orders
+}
+
+fn fit_schedule(written: OnLine<Pattern>, weeks: Weeks, oldest: Int) -> Schedule {
+  Pattern { name, counts, is_repeated, age } = written.value
+  check_age(age, oldest, written.line)
+  if counts.size > weeks { fail past_the_season(written.line, weeks) }
+
+  deliveries = List<Count>.filled_by(weeks, week => {
+    if is_repeated or week < counts.size { counts[week % counts.size] } else { 0 }
+  })
+
+  Schedule { name, age, deliveries }
+}
+
+fn past_the_season(line: Int, weeks: Weeks) -> Mistake {
+  Mistake { line, reason: "this goes past the end of the season, which is {weeks_text(weeks)}" }
+}
+
+fn weeks_text(weeks: Weeks) -> Text { weeks.with_noun("week", "weeks") }

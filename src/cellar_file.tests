@@ -1,0 +1,83 @@
+const valid = """
+  season: 5 weeks
+  window: 2 weeks
+  shortage limit: 10%
+  ripening at age 3: 100%
+  ripening at age 2: 1/3
+  orders: 1 at 100%
+  schedule once: 3 1
+  """
+
+fn mistake_in(text: Str) -> (Int?, Text) {
+  _ = parse(text) catch e { return (e.line, e.reason) }
+  (none, "accepted")
+}
+
+test "ages are put in order, and nothing ripens before the first" {
+  expect parse(valid).season.ripening.map(chance => chance.exact_text()) == ["0", "0", "1/3", "1"]
+}
+
+test "a schedule stops after its last number, unless it's repeated" {
+  expect parse("{valid}\nschedule again: 3 1, repeated, at age 3").schedules == [
+    Schedule { name: "once", age: 0, deliveries: [3, 1, 0, 0, 0] },
+    Schedule { name: "again", age: 3, deliveries: [3, 1, 3, 1, 3] },
+  ]
+}
+
+test "the orders for particular weeks replace the usual ones" {
+  orders = parse("orders in weeks 4-5: 2 at 100%\n{valid}").season.orders
+  expect orders.map(odds => odds.weights.size - 1) == [1, 1, 1, 2, 2]
+}
+
+test "the stock is kept" {
+  expect parse("{valid}\nunripe at age 3: 4\nready with 2 weeks left: 1").season.stock
+    == [Stock { ripeness: :unripe(3), count: 4 }, Stock { ripeness: :ready(2), count: 1 }]
+}
+
+test "every rule is compared, unless the file lists them" {
+  expect parse(valid).rules == [:oldest_first, :freshest_first]
+  expect parse("{valid}\nrules: freshest-first").rules == [:freshest_first]
+}
+
+test "a file from Windows reads the same" {
+  expect parse("\u{feff}" + valid.replace("\n", "\r\n")).schedules == parse(valid).schedules
+}
+
+test "a line that doesn't fit the others is refused" {
+  (line, reason) = each(
+    ("season: 6 weeks", "an earlier line already gives the season's length"),
+    ("window: 2 weeks", "an earlier line already gives the window"),
+    ("shortage limit: 1 customer", "an earlier line already gives the shortage limit"),
+    ("orders: 2 at 100%", "an earlier line already gives the usual orders"),
+    ("ripening at age 2: 5%", "an earlier line already gives the ripening at age 2"),
+    ("schedule once: 1", "an earlier line already gives a schedule called once"),
+    ("ripening at age 4: 30%", "the last age needs 100%"),
+    ("unripe at age 4: 1", "no wheel is unripe at age 4, since all ripen by age 3"),
+    ("schedule old: 1, at age 4", "no wheel is unripe at age 4"),
+    ("ready with 3 weeks left: 1", "the whole window is only 2 weeks"),
+    ("orders in weeks 5-6: 1 at 100%", "this goes past the end of the season, which is 5 weeks"),
+    ("schedule long: 1 1 1 1 1 1", "this goes past the end of the season"),
+    ("window 2", "expected a line"),
+  )
+
+  (found_line, found_reason) = mistake_in("{valid}\n\n{line}")
+  expect found_line == 9 and found_reason.starts_with(reason)
+}
+
+test "stock and a week's orders can't be given twice" {
+  expect mistake_in("unripe at age 1: 1\nunripe at age 1: 2")
+    == (2, "an earlier line already gives this stock")
+  expect mistake_in("orders in weeks 1-3: 1 at 100%\norders in week 3: 2 at 100%")
+    == (2, "an earlier line already gives the orders in week 3")
+}
+
+test "nothing that's missing is guessed" {
+  subject = each("season", "window", "shortage limit", "ripening", "orders", "schedule")
+  (line, reason) = mistake_in(valid.replace(subject, "#"))
+  expect line is none and reason.starts_with("a line such as \"{subject}")
+}
+
+test "nor is a gap in the ages or the weeks" {
+  expect mistake_in("{valid}\nripening at age 0: 5%").1.contains("\"ripening at age 1:")
+  expect mistake_in(valid.replace("orders", "orders in weeks 1-4")).1.contains("orders in week 5")
+}
