@@ -1,0 +1,64 @@
+// Writes a comparison as text for the manager.
+import unicode { Align }
+import ./comparison { Comparison, Plan, ShortageLimit }
+import ./outlook { Summary }
+
+const headings: List<(Text, Text)> = [
+  ("Brought", "in"),
+  ("", "Sold"),
+  ("", "Wasted"),
+  ("", "Left"),
+  ("Chance", "of waste"),
+  ("Turned", "away"),
+  ("Chance of", "shortage"),
+]
+
+// Returns a cell for each of the headings.
+fn figures(summary: Summary) -> List<Text> {
+  [
+    "{summary.brought}",
+    summary.sold.decimal_text(),
+    summary.discarded.decimal_text(),
+    summary.remaining.decimal_text(),
+    summary.waste_chance.percent_text(),
+    summary.disappointed.decimal_text(),
+    summary.shortage_chance.percent_text(),
+  ]
+}
+
+pub fn write(comparison: Comparison) -> Text { "{overview(comparison)}\n{advice(comparison)}" }
+
+fn overview(comparison: Comparison) -> Text {
+  var rows = heading_rows(before: ["Schedule", "Rule"])
+  rows[1].push("Limit")
+  for plan in comparison.plans {
+    labels: List<Text> = [plan.schedule, plan.rule.title]
+    verdict: Text = if comparison.limit.allows(plan.season_end()) { "met" } else { "missed" }
+    rows.push(labels + figures(plan.season_end()) + [verdict])
+  }
+
+  alignments = List.filled(2, Align.left) + List.filled(headings.size, Align.right)
+  unicode.format_table(rows, alignments)
+}
+
+fn heading_rows(before: List<Text>) -> List<List<Text>> {
+  [
+    List<Text>.filled(before.size, "") + headings.map(heading => heading.0),
+    before + headings.map(heading => heading.1),
+  ]
+}
+
+fn advice(comparison: Comparison) -> Text {
+  limit = "Shortage limit: {limit_text(comparison.limit)}.\n"
+  at = comparison.recommended else return "{limit}No schedule meets the limit.\n"
+  "{limit}Recommended: {title(comparison.plans[at])}. None that meets the limit wastes less.\n"
+}
+
+fn limit_text(limit: ShortageLimit) -> Text {
+  match limit {
+    :chance(most) => "a {most.percent_text()} chance of turning anyone away during the season"
+    :customers(most) => "{most.decimal_text()} customers turned away in an average season"
+  }
+}
+
+fn title(plan: Plan) -> Text { "\"{plan.schedule}\", sold {plan.rule.title}" }
