@@ -24,8 +24,7 @@ type Event =
   | unripe_arrive(age: Count, count: Count)
   | ready_arrive(weeks_left: Weeks, count: Count)
   | ripening(age: Size, odds_by_wheels: List<Odds>)
-  | orders(rule: Rule, odds: Odds)
-  | week_ends
+  | orders(rule: Rule, odds: Odds)  // The week also ends.
 
 // What one outcome of an event did in one cellar.
 data Effect { sold: Size = 0, discarded: Size = 0, disappointed: Size = 0 }
@@ -74,9 +73,10 @@ pub fn Outlook.ripen(edit self, age: Size, chance: Fraction) {
   }
 }
 
-pub fn Outlook.sell(edit self, rule: Rule, orders: Odds) { self = @after(:orders(rule, orders)) }
-
-pub fn Outlook.end_week(edit self) { self = @after(:week_ends) }
+// These are one step, since there are far fewer mixtures once the overripe wheels have gone.
+pub fn Outlook.sell_and_end_week(edit self, rule: Rule, orders: Odds) {
+  self = @after(:orders(rule, orders))
+}
 
 // Splits each mixture by the outcomes of the event, and merges those that come out the same.
 fn Outlook.after(self, event: Event) -> Outlook {
@@ -106,7 +106,7 @@ fn Outlook.after(self, event: Event) -> Outlook {
 fn Event.arrivals(self) -> Count {
   match self {
     :unripe_arrive(_, count) | :ready_arrive(_, count) => count
-    :ripening(_, _) | :orders(_, _) | :week_ends => 0
+    :ripening(_, _) | :orders(_, _) => 0
   }
 }
 
@@ -115,7 +115,7 @@ fn Event.total(self) -> Nat {
   match self {
     :ripening(_, odds_by_wheels) => odds_by_wheels[0].total
     :orders(_, odds) => odds.total
-    :unripe_arrive(_, _) | :ready_arrive(_, _) | :week_ends => nat(1)
+    :unripe_arrive(_, _) | :ready_arrive(_, _) => nat(1)
   }
 }
 
@@ -123,7 +123,7 @@ fn Event.odds_in(self, cellar: Cellar, certain: Odds) -> read Odds {
   match self {
     :ripening(age, odds_by_wheels) => odds_by_wheels[cellar.count_unripe(age)]
     :orders(_, odds) => odds
-    :unripe_arrive(_, _) | :ready_arrive(_, _) | :week_ends => certain
+    :unripe_arrive(_, _) | :ready_arrive(_, _) => certain
   }
 }
 
@@ -132,12 +132,12 @@ fn Event.apply(self, edit cellar: Cellar, outcome: Size) -> Effect {
   match self {
     :unripe_arrive(age, count) => cellar.bring_unripe(age, count)
     :ready_arrive(weeks_left, count) => cellar.bring_ready(weeks_left, count)
+    // allow(slow-guard): counting the wheels again costs less than the copy of the cellar did.
     :ripening(age, _) => cellar.ripen(age, outcome)
     :orders(rule, _) => {
       sold = cellar.sell(rule, outcome)
-      return Effect { sold, disappointed: outcome - sold }
+      return Effect { sold, discarded: cellar.end_week(), disappointed: outcome - sold }
     }
-    :week_ends => return Effect { discarded: cellar.end_week() }
   }
 
   Effect {}

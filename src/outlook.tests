@@ -11,8 +11,7 @@ fn after_a_week() -> Outlook {
   var outlook = Outlook.new(window: 1)
   outlook.bring_unripe(age: 0, count: 2)
   outlook.ripen(age: 0, chance: half())
-  outlook.sell(:oldest_first, either(0, 2))
-  outlook.end_week()
+  outlook.sell_and_end_week(:oldest_first, either(0, 2))
   outlook
 }
 
@@ -33,11 +32,7 @@ test "histories that end in the same mixture are merged" {
 
 test "a season with two shortages counts once toward the chance of one" {
   var outlook = Outlook.new(window: 1)
-  for _ in 0..2 {
-    outlook.sell(:oldest_first, either(0, 1))
-    outlook.end_week()
-  }
-
+  for _ in 0..2 { outlook.sell_and_end_week(:oldest_first, either(0, 1)) }
   expect outlook.summary().disappointed.exact_text() == "1"
   expect outlook.summary().shortage_chance.exact_text() == "3/4"
 }

@@ -29,9 +29,10 @@ pub fn Season.forecast(self, schedule: Schedule, rule: Rule) -> List<Summary> {
   var outlook = @opening_outlook(), summaries = List<Summary>()
   for week, orders in @orders {
     outlook.bring_unripe(schedule.age, schedule.deliveries[week])
-    for age, chance in @ripening { outlook.ripen(age, chance) }
-    outlook.sell(rule, orders)
-    outlook.end_week()
+
+    // Any order gives the same odds, but going from old to young keeps far fewer mixtures.
+    for age, chance in reverse @ripening { outlook.ripen(age, chance) }
+    outlook.sell_and_end_week(rule, orders)
     summaries.push(outlook.summary())
   }
 
