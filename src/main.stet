@@ -1,4 +1,4 @@
-// wheels FILE
+// wheels FILE [--weekly] [--exact]
 //
 // Reads a cellar file, compares its schedules and prints a report.
 import cli
@@ -11,6 +11,8 @@ import ./report
 // Compares schedules for bringing in cheeses, by their exact odds of shortages and overripe wheels.
 data Options {
   file: cli.FileOrDash,  // the cellar file, or - for standard input
+  weekly: Bool,          // also show each plan's running totals, week by week
+  exact: Bool,           // also show each plan's figures as exact fractions
 }
 
 Options is cli.Cli { file as "FILE" }
@@ -37,7 +39,8 @@ fn main() -> u8 {
   }
 
   compared = comparison.compare(question)
-  io.with_stdout(print => print(report.write(compared))) catch e {
+  output = report.write(compared, weekly: options.weekly, exact: options.exact)
+  io.with_stdout(print => print(output)) catch e {
     return report_error(exit_output_lost, "the output is incomplete: {e.text()}")
   }
 

@@ -45,6 +45,38 @@ test "a report that was worked out by hand" with scenarios {
   })
 }
 
+test "--exact shows the fractions before the usual report" with scenarios {
+  with_tool(() => {
+    expect run_command("cellar --exact").stdout.ends_with("""
+      "three", sold oldest-first, exactly:
+        brought in          3
+        sold                11/16
+        wasted              13/16
+        left                3/2
+        chance of waste     1/2
+        turned away         5/16
+        chance of shortage  1/4
+
+      {run_command("cellar").stdout}
+      """)
+  })
+}
+
+test "--weekly shows the running totals" with scenarios {
+  with_tool(() => {
+    two_weeks = one_week.replace("season: 1 week", "season: 2 weeks")
+    expect run_command("- --weekly", input: two_weeks).stdout.starts_with("""
+      "one", sold oldest-first, up to the end of each week:
+            Brought                        Chance  Turned  Chance of
+      Week       in  Sold  Wasted  Left  of waste    away   shortage
+         1        1  0.25    0.25  0.50    25.00%    0.75     50.00%
+         2        1  0.50    0.50  0.00    50.00%    1.50     75.00%
+
+      "two",
+      """)
+  })
+}
+
 test "if no schedule meets the limit, it says so and exits with 1" with scenarios {
   with_tool(() => {
     outcome = run_command("-", input: one_week.replace("40%", "0.3 customers"))

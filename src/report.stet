@@ -26,7 +26,44 @@ fn figures(summary: Summary) -> List<Text> {
   ]
 }
 
-pub fn write(comparison: Comparison) -> Text { "{overview(comparison)}\n{advice(comparison)}" }
+pub fn write(comparison: Comparison, weekly: Bool, exact: Bool) -> Text {
+  var sections = List<Text>()
+  for plan in comparison.plans {
+    if weekly { sections.push(week_by_week(plan)) }
+    if exact { sections.push(exact_figures(plan)) }
+  }
+
+  // The advice goes last, where it's still on the screen after a long report.
+  sections.push(overview(comparison))
+  sections.push(advice(comparison))
+  sections.join("\n")
+}
+
+fn week_by_week(plan: Plan) -> Text {
+  var rows = heading_rows(before: ["Week"])
+  for at, summary in plan.weeks {
+    label: List<Text> = ["{at + 1}"]
+    rows.push(label + figures(summary))
+  }
+
+  alignments = List.filled(1 + headings.size, Align.right)
+  "{title(plan)}, up to the end of each week:\n{unicode.format_table(rows, alignments)}"
+}
+
+fn exact_figures(plan: Plan) -> Text {
+  summary = plan.season_end()
+  """
+    {title(plan)}, exactly:
+      brought in          {summary.brought}
+      sold                {summary.sold.exact_text()}
+      wasted              {summary.discarded.exact_text()}
+      left                {summary.remaining.exact_text()}
+      chance of waste     {summary.waste_chance.exact_text()}
+      turned away         {summary.disappointed.exact_text()}
+      chance of shortage  {summary.shortage_chance.exact_text()}
+
+    """
+}
 
 fn overview(comparison: Comparison) -> Text {
   var rows = heading_rows(before: ["Schedule", "Rule"])
