@@ -28,6 +28,8 @@ pub data Comparison {
 pub fn Plan.season_end(self) -> read Summary { @weeks[@weeks.size - 1] }
 
 pub fn compare(question: Question) -> Comparison {
+  claim is_best(result.recommended, result.plans, question.limit)
+
   var pairs = List<(Schedule, Rule)>()
   for schedule in question.schedules {
     for rule in question.rules { pairs.push((schedule, rule)) }

@@ -5,7 +5,7 @@
 import big { Nat }
 import ./cellar { Cellar, Count, Rule, Weeks }
 import ./fraction { Fraction, nat }
-import ./odds { Odds }
+import ./odds { Odds, sum_of }
 
 // The weight of all the histories that lead to a mixture, and of those in which nobody was turned
 // away or nothing was discarded.
@@ -18,6 +18,23 @@ pub type Outlook {
   sold: Nat,
   discarded: Nat,
   disappointed: Nat,
+}
+  // The chances of the mixtures add up to exactly 1.
+  claim weight_of(@mixtures.entry_list()) == @total.value()
+
+  // No wheel is lost or counted twice.
+  claim accounted_for(@mixtures, @sold, @discarded) == @brought * @total.value()
+
+spec fn weight_of(mixtures: [MapEntry<Cellar, Weights>]) -> Int {
+  mixtures.sum(mixture => mixture.value.all.value())
+}
+
+spec fn wheels_in(mixtures: [MapEntry<Cellar, Weights>]) -> Int {
+  mixtures.sum(mixture => mixture.value.all.value() * mixture.key.wheels())
+}
+
+spec fn accounted_for(mixtures: Map<Cellar, Weights>, sold: Nat, discarded: Nat) -> Int {
+  wheels_in(mixtures.entry_list()) + sold.value() + discarded.value()
 }
 
 type Event =
@@ -39,9 +56,15 @@ pub type Summary {
   pub readonly waste_chance: Fraction,     // That at least one wheel was discarded.
   pub readonly shortage_chance: Fraction,  // That at least one customer was turned away.
 }
+  // The expected wheels sold, discarded and remaining add up exactly to those brought in.
+  claim @discarded.denominator == @sold.denominator and @remaining.denominator == @sold.denominator
+  claim @sold.numerator.value() + @discarded.numerator.value() + @remaining.numerator.value()
+    == @brought * @sold.denominator.value()
 
 // Returns the outlook for an empty cellar, at the start of week 1.
 pub fn Outlook.new(window: Weeks) -> Outlook {
+  claim result.brought == 0
+
   var mixtures = Map<Cellar, Weights>()
   mixtures[Cellar.new(window)] = Weights { all: nat(1), no_shortage: nat(1), no_waste: nat(1) }
   Outlook {
@@ -55,15 +78,21 @@ pub fn Outlook.new(window: Weeks) -> Outlook {
 }
 
 pub fn Outlook.bring_unripe(edit self, age: Count, count: Count) {
+  claim @brought == old @brought + count
+
   self = @after(:unripe_arrive(age, count))
 }
 
 pub fn Outlook.bring_ready(edit self, weeks_left: Weeks, count: Count) {
+  claim @brought == old @brought + count
+
   self = @after(:ready_arrive(weeks_left, count))
 }
 
 // Gives each unripe wheel of this age its own chance to ripen.
 pub fn Outlook.ripen(edit self, age: Size, chance: Fraction) {
+  claim @brought == old @brought
+
   if chance.is_zero() { return }
 
   var most: Size = 0
@@ -75,21 +104,47 @@ pub fn Outlook.ripen(edit self, age: Size, chance: Fraction) {
 
 // These are one step, since there are far fewer mixtures once the overripe wheels have gone.
 pub fn Outlook.sell_and_end_week(edit self, rule: Rule, orders: Odds) {
+  claim @brought == old @brought
+
   self = @after(:orders(rule, orders))
 }
 
 // Splits each mixture by the outcomes of the event, and merges those that come out the same.
 fn Outlook.after(self, event: Event) -> Outlook {
+  proved require event.has_one_total()
+  claim result.brought == @brought + event.arrivals()
+
   scale = event.total()
   var mixtures = Map<Cellar, Weights>()
   var sold = @sold.mul(scale), discarded = @discarded.mul(scale)
   var disappointed = @disappointed.mul(scale)
   certain = Odds.certain()
-  for before, weights in @mixtures {
-    for outcome, factor in event.odds_in(before, certain).weights {
+  spec gone = @sold.value() + @discarded.value()
+  for at in 0..@mixtures.size {
+    invariant weight_of(mixtures.entry_list())
+      == weight_of(@mixtures.entry_list()[..at]) * scale.value()
+    invariant accounted_for(mixtures, sold, discarded)
+      == (
+        gone + wheels_in(@mixtures.entry_list()[..at])
+          + weight_of(@mixtures.entry_list()[..at]) * event.arrivals()
+      ) * scale.value()
+
+    before = @mixtures.key_at(at)
+    weights = @mixtures.value_at(at)
+    factors = event.odds_in(before, certain).weights
+    prove sum_of(factors) == scale.value()
+    spec weight_so_far = weight_of(mixtures.entry_list())
+    spec wheels_so_far = accounted_for(mixtures, sold, discarded)
+    spec wheels = before.wheels() + event.arrivals()
+    for outcome, factor in factors {
+      invariant weight_of(mixtures.entry_list())
+        == weight_so_far + weights.all.value() * sum_of(factors[..outcome])
+      invariant accounted_for(mixtures, sold, discarded)
+        == wheels_so_far + weights.all.value() * sum_of(factors[..outcome]) * wheels
+
       if factor.is_zero() { continue }
 
-      var cellar = before
+      var cellar: Cellar = before
       effect = event.apply(edit cellar, outcome)
       share = weights.share(factor, effect)
       add_multiple(edit sold, share.all, effect.sold)
@@ -119,6 +174,11 @@ fn Event.total(self) -> Nat {
   }
 }
 
+spec fn Event.has_one_total(self) -> Bool {
+  :ripening(_, rows) = self else return true
+  every odds in rows { odds.total.value() == rows[0].total.value() }
+}
+
 fn Event.odds_in(self, cellar: Cellar, certain: Odds) -> read Odds {
   match self {
     :ripening(age, odds_by_wheels) => odds_by_wheels[cellar.count_unripe(age)]
@@ -129,6 +189,8 @@ fn Event.odds_in(self, cellar: Cellar, certain: Odds) -> read Odds {
 
 // `outcome` is how many wheels ripen or are ordered.
 fn Event.apply(self, edit cellar: Cellar, outcome: Size) -> Effect {
+  claim cellar.wheels() + result.sold + result.discarded == (old cellar).wheels() + @arrivals()
+
   match self {
     :unripe_arrive(age, count) => cellar.bring_unripe(age, count)
     :ready_arrive(weeks_left, count) => cellar.bring_ready(weeks_left, count)
@@ -161,6 +223,11 @@ fn Weights.add(self, other: Weights) -> Weights {
 }
 
 fn merge(edit mixtures: Map<Cellar, Weights>, take cellar: Cellar, take share: Weights) {
+  claim weight_of(mixtures.entry_list())
+    == weight_of((old mixtures).entry_list()) + (old share).all.value()
+  claim wheels_in(mixtures.entry_list())
+    == wheels_in((old mixtures).entry_list()) + (old share).all.value() * (old cellar).wheels()
+
   if edit mixtures.get(cellar) is some(weights) {
     weights = weights.add(share)
   } else {
@@ -170,13 +237,20 @@ fn merge(edit mixtures: Map<Cellar, Weights>, take cellar: Cellar, take share: W
 
 fn add_multiple(edit sum: Nat, weight: Nat, count: Int) {
   require count >= 0
+  claim sum.value() == (old sum).value() + weight.value() * count
 
   if count > 0 { sum = sum.add(weight.mul(nat(count))) }
 }
 
 pub fn Outlook.summary(self) -> Summary {
+  claim result.brought == @brought
+
   var remaining = Nat.zero(), no_shortage = Nat.zero(), no_waste = Nat.zero()
-  for cellar, weights in @mixtures {
+  for at in 0..@mixtures.size {
+    invariant remaining.value() == wheels_in(@mixtures.entry_list()[..at])
+
+    cellar = @mixtures.key_at(at)
+    weights = @mixtures.value_at(at)
     add_multiple(edit remaining, weights.all, cellar.unripe.size + cellar.ready.size)
     no_shortage = no_shortage.add(weights.no_shortage)
     no_waste = no_waste.add(weights.no_waste)

@@ -22,12 +22,22 @@ pub data Schedule {
   deliveries: List<Count>,  // For each week of the season.
 }
 
+// The opening stock, and the deliveries of the first so many weeks.
+spec fn Season.brought_in(self, schedule: Schedule, weeks: Int) -> Int {
+  @stock.sum(stock => stock.count) + schedule.deliveries.first_items(max(weeks, 0)).sum()
+}
+
 // Returns a summary of the season so far, for the end of each week.
 pub fn Season.forecast(self, schedule: Schedule, rule: Rule) -> List<Summary> {
   require schedule.deliveries.size == @orders.size
+  claim result.size == @orders.size
+  claim every at, summary in result { summary.brought == @brought_in(schedule, at + 1) }
 
   var outlook = @opening_outlook(), summaries = List<Summary>()
   for week, orders in @orders {
+    invariant summaries.size == week and outlook.brought == @brought_in(schedule, week)
+    invariant every at, summary in summaries { summary.brought == @brought_in(schedule, at + 1) }
+
     outlook.bring_unripe(schedule.age, schedule.deliveries[week])
 
     // Any order gives the same odds, but going from old to young keeps far fewer mixtures.
@@ -40,6 +50,8 @@ pub fn Season.forecast(self, schedule: Schedule, rule: Rule) -> List<Summary> {
 }
 
 fn Season.opening_outlook(self) -> Outlook {
+  claim result.brought == @stock.sum(stock => stock.count)
+
   var outlook = Outlook.new(@window)
   for stock in @stock {
     match stock.ripeness {
