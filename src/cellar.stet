@@ -21,10 +21,11 @@ pub type Cellar {
   // Every wheel that's for sale has ripened, and is still within its selling window.
   claim every ripened in @ready { ripened <= @week < ripened + @window }
   claim @ready.is_sorted()
+  claim every method { @window == old @window and @week >= old @week }
 
 // Returns an empty cellar, at the start of week 1.
 pub fn Cellar.new(window: Weeks) -> Cellar {
-  claim result.wheels() == 0
+  claim result.wheels() == 0 and result.window == window
 
   Cellar { week: 1, window, unripe: [], ready: [] }
 }
@@ -38,10 +39,15 @@ pub fn Cellar.bring_unripe(edit self, age: Count, count: Count) {
   @unripe.sort()
 }
 
+spec fn Cellar.count_ready(self, weeks_left: Int) -> Int {
+  @ready.count(ripened => ripened + @window - @week == weeks_left)
+}
+
 // `weeks_left` counts this week.
 pub fn Cellar.bring_ready(edit self, weeks_left: Weeks, count: Count) {
   require weeks_left <= @window
   claim @ready.size == old @ready.size + count and @unripe == old @unripe
+  claim @count_ready(weeks_left) == (old self).count_ready(weeks_left) + count
 
   @ready.grow_by(count, @week + weeks_left - @window)
   @ready.sort()
@@ -53,6 +59,10 @@ pub fn Cellar.count_unripe(self, age: Size) -> Size { @unripe.count(made => made
 pub fn Cellar.ripen(edit self, age: Size, count: Size) {
   require count <= @count_unripe(age)
   claim @unripe.size == old @unripe.size - count and @ready.size == old @ready.size + count
+
+  // Their window starts now, and no other wheel's starts again.
+  claim @ready[..old @ready.size] == old @ready
+  claim every ripened in @ready[old @ready.size..] { ripened == @week }
 
   first = @unripe.count(made => made < @week - age)
   @unripe.remove_range(first, first + count)
