@@ -25,22 +25,28 @@ pub data Comparison {
   recommended: Int?,  // A position in `plans`.
 }
 
-pub fn Plan.season_end(self) -> read Summary { @weeks[@weeks.size - 1] }
+pub fn Plan.season_end(self) -> read Summary {
+  claim @weeks.last() is some(last) and identical(result, last)
+
+  @weeks[@weeks.size - 1]
+}
 
 pub fn compare(question: Question) -> Comparison {
   claim is_best(result.recommended, result.plans, question.limit)
 
-  var pairs = List<(Schedule, Rule)>()
-  for schedule in question.schedules {
-    for rule in question.rules { pairs.push((schedule, rule)) }
-  }
+  // There are as many plans as there are pairs of a schedule and a rule.
+  claim result.plans.size == question.schedules.size * question.rules.size
 
-  plans = parallel.map(pairs, ((schedule, rule)) => {
-    Plan { schedule: schedule.name, rule, weeks: question.season.forecast(schedule, rule) }
-  })
-
+  plans = parallel.filled_by(question.schedules.size * question.rules.size, at => question.plan(at))
   recommended = recommend(plans, question.limit)
   Comparison { plans, limit: question.limit, recommended }
+}
+
+// Plans are numbered by schedule, and then by rule.
+fn Question.plan(self, at: Int) -> Plan {
+  schedule = @schedules[at / @rules.size]
+  rule = @rules[at % @rules.size]
+  Plan { schedule: schedule.name, rule, weeks: @season.forecast(schedule, rule) }
 }
 
 pub fn ShortageLimit.allows(self, summary: Summary) -> Bool {
