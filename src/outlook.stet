@@ -41,6 +41,7 @@ type Event =
   | unripe_arrive(age: Count, count: Count)
   | ready_arrive(weeks_left: Weeks, count: Count)
   | ripening(age: Size, odds_by_wheels: List<Odds>)
+  | sure_ripening(age: Size)
   | orders(rule: Rule, odds: Odds)  // The week also ends.
 
 // What one outcome of an event did in one cellar.
@@ -94,6 +95,12 @@ pub fn Outlook.ripen(edit self, age: Size, chance: Fraction) {
   claim @brought == old @brought
 
   if chance.is_zero() { return }
+
+  // The table of odds grows with the square of the wheels, and here it would be nearly all zeros.
+  if chance.is_one() {
+    self = @after(:sure_ripening(age))
+    return
+  }
 
   var most: Size = 0
   for cellar, _ in @mixtures { most = max(most, cellar.count_unripe(age)) }
@@ -161,7 +168,7 @@ fn Outlook.after(self, event: Event) -> Outlook {
 fn Event.arrivals(self) -> Count {
   match self {
     :unripe_arrive(_, count) | :ready_arrive(_, count) => count
-    :ripening(_, _) | :orders(_, _) => 0
+    :ripening(_, _) | :sure_ripening(_) | :orders(_, _) => 0
   }
 }
 
@@ -170,7 +177,7 @@ fn Event.total(self) -> Nat {
   match self {
     :ripening(_, odds_by_wheels) => odds_by_wheels[0].total
     :orders(_, odds) => odds.total
-    :unripe_arrive(_, _) | :ready_arrive(_, _) => nat(1)
+    :unripe_arrive(_, _) | :ready_arrive(_, _) | :sure_ripening(_) => nat(1)
   }
 }
 
@@ -183,7 +190,7 @@ fn Event.odds_in(self, cellar: Cellar, certain: Odds) -> read Odds {
   match self {
     :ripening(age, odds_by_wheels) => odds_by_wheels[cellar.count_unripe(age)]
     :orders(_, odds) => odds
-    :unripe_arrive(_, _) | :ready_arrive(_, _) => certain
+    :unripe_arrive(_, _) | :ready_arrive(_, _) | :sure_ripening(_) => certain
   }
 }
 
@@ -196,6 +203,7 @@ fn Event.apply(self, edit cellar: Cellar, outcome: Size) -> Effect {
     :ready_arrive(weeks_left, count) => cellar.bring_ready(weeks_left, count)
     // allow(slow-guard): counting the wheels again costs less than the copy of the cellar did.
     :ripening(age, _) => cellar.ripen(age, outcome)
+    :sure_ripening(age) => cellar.ripen(age, cellar.count_unripe(age))
     :orders(rule, _) => {
       sold = cellar.sell(rule, outcome)
       return Effect { sold, discarded: cellar.end_week(), disappointed: outcome - sold }

@@ -1,0 +1,50 @@
+#!/bin/sh
+# Runs the built program, $PROGRAM, on the largest numbers that a cellar file allows.
+set -eu
+
+# Reads a cellar file with one schedule, called "large", and checks the figures in its row.
+expect_figures() {
+  { cat; printf 'shortage limit: 100%%\nrules: oldest-first\n'; } > cellar
+  "$PROGRAM" cellar > out
+  if ! tr -s ' ' < out | grep -qxF "large oldest-first $1 met"; then
+    echo "expected '$1', but got: $(cat out)"
+    exit 1
+  fi
+}
+
+# The largest delivery is either all sold or all wasted.
+expect_figures '65535 32767.50 32767.50 0.00 50.00% 0.00 0.00%' <<END
+season: 1 week
+window: 1 week
+ripening at age 0: 100%
+orders: 0 at 50%, 65535 at 50%
+schedule large: 65535
+END
+
+# The longest window closes just as the longest season ends.
+expect_figures '1 0.00 1.00 0.00 100.00% 0.00 0.00%' <<END
+season: 65535 weeks
+window: 65535 weeks
+ripening at age 0: 100%
+orders: 0 at 100%
+schedule large: 1
+END
+
+# A wheel ripens at one of the two greatest ages, and serves one of two customers.
+expect_figures '1 1.00 0.00 0.00 0.00% 1.00 100.00%' <<END
+season: 2 weeks
+window: 1 week
+ripening at age 65534: 50%
+ripening at age 65535: 100%
+orders: 1 at 100%
+schedule large: 1, at age 65534
+END
+
+# The chance of no waste is 1 in 2^5000, which is still not zero.
+expect_figures '5000 2500.00 2500.00 0.00 >99.99% 0.00 0.00%' <<END
+season: 5000 weeks
+window: 1 week
+ripening at age 0: 100%
+orders: 0 at 50%, 1 at 50%
+schedule large: 1, repeated
+END
