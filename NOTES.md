@@ -20,3 +20,14 @@
    its selling window ends.
 5. The odds are exact. No possible season is dropped, and nothing is rounded until it's printed.
 6. A mistake in the cellar file is refused with its reason, and never guessed at.
+
+## Other rules that a user would notice
+- Each wheel ripens independently of the others, and each week's orders are independent too.
+- A customer who's turned away doesn't come back the next week.
+- A schedule that's exactly at the shortage limit meets it.
+- A tie in waste goes to fewer customers turned away, then to fewer wheels brought in, and then to
+  the row that's listed first.
+- Figures and the limit are printed to two places, so a printed row may not quite add up. Only
+  what's impossible is shown as 0.00%, and only what's certain as 100.00%.
+- A number of wheels, orders or weeks in the cellar file is at most 65,535.
+- A line is refused if it gives something a second time, or goes past the end of the season.
