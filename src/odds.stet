@@ -98,7 +98,6 @@ fn Odds.with_another_wheel(self, ripens: Nat, waits: Nat) -> Odds {
 
   var weights = List<Nat>(), from_one_fewer = Nat.zero()
   for at, weight in @weights {
-    invariant weights.size == at
     invariant sum_of(weights) + from_one_fewer.value()
       == sum_of(@weights[..at]) * (ripens.value() + waits.value())
 

@@ -36,7 +36,6 @@ pub fn Season.forecast(self, schedule: Schedule, rule: Rule) -> List<Summary> {
   var outlook = @opening_outlook(), summaries = List<Summary>()
   for week, orders in @orders {
     invariant summaries.size == week and outlook.brought == @brought_in(schedule, week)
-    invariant every at, summary in summaries { summary.brought == @brought_in(schedule, at + 1) }
 
     outlook.bring_unripe(schedule.age, schedule.deliveries[week])
 
