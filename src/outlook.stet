@@ -154,6 +154,13 @@ fn Outlook.after(self, event: Event) -> Outlook {
       var cellar: Cellar = before
       effect = event.apply(edit cellar, outcome)
       share = weights.share(factor, effect)
+
+      // Each wheel in these histories is still in the cellar, or was sold or discarded just now.
+      prove share.all.value() * cellar.wheels()
+          + share.all.value() * effect.sold
+          + share.all.value() * effect.discarded
+        == weights.all.value() * factor.value() * wheels
+
       add_multiple(edit sold, share.all, effect.sold)
       add_multiple(edit discarded, share.all, effect.discarded)
       add_multiple(edit disappointed, share.all, effect.disappointed)
