@@ -20,20 +20,28 @@ pub type Cellar {
 }
   // Every wheel that's for sale has ripened, and is still within its selling window.
   claim every ripened in @ready { ripened <= @week < ripened + @window }
-  claim @ready.is_sorted()
+  claim @ready.is_sorted() and @unripe.is_sorted()
   claim every method { @window == old @window and @week >= old @week }
 
 // Returns an empty cellar, at the start of week 1.
 pub fn Cellar.new(window: Weeks) -> Cellar {
-  claim result.wheels() == 0 and result.window == window
+  claim result.wheels() == 0 and result.window == window and result.week == 1
 
   Cellar { week: 1, window, unripe: [], ready: [] }
 }
 
 pub spec fn Cellar.wheels(self) -> Int { @unripe.size + @ready.size }
 
+// How many unripe wheels are this many weeks old.
+pub spec fn Cellar.unripe_at(self, age: Int) -> Int { @unripe.count(made => @week - made == age) }
+
 pub fn Cellar.bring_unripe(edit self, age: Count, count: Count) {
-  claim @unripe.size == old @unripe.size + count and @ready == old @ready
+  claim @unripe.size == old @unripe.size + count and @ready == old @ready and @week == old @week
+
+  // The new wheels all have this age, and no other wheel's age changes.
+  claim every other: Int {
+    @unripe_at(other) == (old self).unripe_at(other) + if other == age { count } else { 0 }
+  }
 
   @unripe.grow_by(count, @week - age)
   @unripe.sort()
@@ -47,26 +55,56 @@ spec fn Cellar.count_ready(self, weeks_left: Int) -> Int {
 pub fn Cellar.bring_ready(edit self, weeks_left: Weeks, count: Count) {
   require weeks_left <= @window
   claim @ready.size == old @ready.size + count and @unripe == old @unripe
-  claim @count_ready(weeks_left) == (old self).count_ready(weeks_left) + count
+  claim @week == old @week
+
+  // The new wheels all have this long left, and no other wheel's time changes.
+  claim every other: Int {
+    @count_ready(other)
+      == (old self).count_ready(other) + if other == weeks_left { count } else { 0 }
+  }
 
   @ready.grow_by(count, @week + weeks_left - @window)
   @ready.sort()
 }
 
-pub fn Cellar.count_unripe(self, age: Size) -> Size { @unripe.count(made => made == @week - age) }
+pub fn Cellar.count_unripe(self, age: Size) -> Size {
+  claim result == @unripe_at(age)
+
+  @unripe.count(made => made == @week - age)
+}
 
 // Opens the selling window of `count` unripe wheels of this age.
 pub fn Cellar.ripen(edit self, age: Size, count: Size) {
   require count <= @count_unripe(age)
   claim @unripe.size == old @unripe.size - count and @ready.size == old @ready.size + count
+  claim @week == old @week
+
+  // The wheels that ripen all have this age, and every other wheel stays unripe.
+  claim every other: Int {
+    @unripe_at(other) == (old self).unripe_at(other) - if other == age { count } else { 0 }
+  }
 
   // Their window starts now, and no other wheel's starts again.
   claim @ready[..old @ready.size] == old @ready
   claim every ripened in @ready[old @ready.size..] { ripened == @week }
 
   first = @unripe.count(made => made < @week - age)
+  proof equal_items_are_together(@unripe, @week - age)
+  spec ripening = @unripe[first..first + count]
+  prove every made in ripening { made == @week - age }
+  prove @unripe == @unripe[..first] + ripening + @unripe[first + count..]
   @unripe.remove_range(first, first + count)
   @ready.grow_by(count, @week)
+}
+
+// In a sorted list, the items that equal `item` come just after those that are less.
+proof fn equal_items_are_together(items: [Int], item: Int) {
+  require items.is_sorted()
+
+  spec less = items.count(other => other < item)
+  spec equal = items.count(other => other == item)
+  claim less + equal <= items.size
+  claim every at, other in items { (other == item) == (less <= at < less + equal) }
 }
 
 // Fills orders of one wheel each, and returns how many it filled.
