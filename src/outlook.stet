@@ -93,6 +93,7 @@ pub fn Outlook.bring_ready(edit self, weeks_left: Weeks, count: Count) {
 // Gives each unripe wheel of this age its own chance to ripen.
 pub fn Outlook.ripen(edit self, age: Size, chance: Fraction) {
   claim @brought == old @brought
+  claim before Cellar.ripen(_, its_age, _) { its_age == age and not chance.is_zero() }
 
   if chance.is_zero() { return }
 
@@ -120,6 +121,15 @@ pub fn Outlook.sell_and_end_week(edit self, rule: Rule, orders: Odds) {
 fn Outlook.after(self, event: Event) -> Outlook {
   proved require event.has_one_total()
   claim result.brought == @brought + event.arrivals()
+
+  // Wheels only become ready by the event that says so.
+  claim before Cellar.ripen(_, age, _) {
+    event is :ripening(its_age, _) | :sure_ripening(its_age) and its_age == age
+  }
+
+  claim before Cellar.bring_ready(_, weeks_left, count) {
+    event is :ready_arrive(its_weeks, its_count) and its_weeks == weeks_left and its_count == count
+  }
 
   scale = event.total()
   var mixtures = Map<Cellar, Weights>()

@@ -1,5 +1,5 @@
 // A season, and how it goes under one schedule and one rule for filling orders.
-import ./cellar { Count, Rule, Weeks }
+import ./cellar { Cellar, Count, Rule, Weeks }
 import ./fraction { Fraction }
 import ./odds { Odds }
 import ./outlook { Outlook, Summary }
@@ -33,23 +33,75 @@ pub fn Season.forecast(self, schedule: Schedule, rule: Rule) -> List<Summary> {
   claim result.size == @orders.size
   claim every at, summary in result { summary.brought == @brought_in(schedule, at + 1) }
 
+  // In no mixture does a wheel ripen at an age whose chance is 0%.
+  claim before Cellar.ripen(_, age, _) {
+    @ripening.get(age) is some(chance) and not chance.is_zero()
+  }
+
+  // No wheel comes in ready, except the opening stock.
+  claim before Cellar.bring_ready(_, weeks_left, count) {
+    Season.play_week never called and @stock.has(Stock { ripeness: :ready(weeks_left), count })
+  }
+
+  // The weeks are played in order, each with its own delivery and orders.
+  claim before Season.play_week(season, _, its_schedule, its_rule, week) {
+    identical(season, self)
+      and its_schedule == schedule
+      and its_rule == rule
+      and week == Season.play_week.calls.size
+  }
+
   var outlook = @opening_outlook(), summaries = List<Summary>()
-  for week, orders in @orders {
+  for week in 0..@orders.size {
     invariant summaries.size == week and outlook.brought == @brought_in(schedule, week)
+    invariant Season.play_week.calls.size == week
 
-    outlook.bring_unripe(schedule.age, schedule.deliveries[week])
-
-    // Any order gives the same odds, but going from old to young keeps far fewer mixtures.
-    for age, chance in reverse @ripening { outlook.ripen(age, chance) }
-    outlook.sell_and_end_week(rule, orders)
+    @play_week(edit outlook, schedule, rule, week)
     summaries.push(outlook.summary())
   }
 
   summaries
 }
 
+// `week` counts from 0.
+fn Season.play_week(self, edit outlook: Outlook, schedule: Schedule, rule: Rule, week: Size) {
+  claim outlook.brought == old outlook.brought + schedule.deliveries[week]
+
+  // First, the week's delivery comes in.
+  claim before Outlook.bring_unripe(_, age, count) {
+    age == schedule.age and count == schedule.deliveries[week]
+  }
+
+  // Then each age gets its own chance to ripen, once.
+  claim before Outlook.ripen(_, age, chance) {
+    Outlook.bring_unripe called
+      and @ripening.get(age) == chance
+      and Outlook.ripen(age: age) never called
+  }
+
+  // Only then are the week's orders filled.
+  claim before Outlook.sell_and_end_week(_, its_rule, orders) {
+    its_rule == rule
+      and orders == @orders[week]
+      and Outlook.bring_unripe called
+      and every age in 0..@ripening.size { Outlook.ripen(age: age) called }
+  }
+
+  claim Outlook.bring_unripe.calls.size == 1 and Outlook.sell_and_end_week.calls.size == 1
+
+  outlook.bring_unripe(schedule.age, schedule.deliveries[week])
+
+  // Any order gives the same odds, but going from old to young keeps far fewer mixtures.
+  for age, chance in reverse @ripening { outlook.ripen(age, chance) }
+  outlook.sell_and_end_week(rule, @orders[week])
+}
+
 fn Season.opening_outlook(self) -> Outlook {
   claim result.brought == @stock.sum(stock => stock.count)
+  claim before Outlook.new(window) { window == @window }
+  claim before Outlook.bring_unripe(_, age, count) {
+    @stock.has(Stock { ripeness: :unripe(age), count })
+  }
 
   var outlook = Outlook.new(@window)
   for stock in @stock {
