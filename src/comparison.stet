@@ -33,9 +33,22 @@ pub fn Plan.season_end(self) -> read Summary {
 
 pub fn compare(question: Question) -> Comparison {
   claim is_best(result.recommended, result.plans, question.limit)
+  claim result.limit == question.limit
 
   // There are as many plans as there are pairs of a schedule and a rule.
   claim result.plans.size == question.schedules.size * question.rules.size
+
+  // Each pair has its row, in the order given, which holds that pair's forecast for this season.
+  claim every nth_schedule, schedule in question.schedules {
+    every nth_rule, rule in question.rules {
+      plan = result.plans[nth_schedule * question.rules.size + nth_rule]
+      plan.schedule == schedule.name
+        and plan.rule == rule
+        and if question.season.forecast(schedule, rule) returns weeks {
+          identical(plan.weeks, weeks)
+        }
+    }
+  }
 
   plans = parallel.filled_by(question.schedules.size * question.rules.size, at => question.plan(at))
   recommended = recommend(plans, question.limit)
