@@ -4,6 +4,36 @@ import big { Nat }
 // A fraction isn't kept in lowest terms, so compare two with `compare` and not with `==`.
 pub data Fraction { numerator: Nat, denominator: Nat } where not denominator.is_zero()
 
+// A fraction for claims to calculate with.
+pub spec data Ratio { numerator: Int, denominator: Int }
+
+pub spec fn Fraction.value(self) -> Ratio {
+  Ratio { numerator: @numerator.value(), denominator: @denominator.value() }
+}
+
+pub spec fn Ratio.plus(self, other: Ratio) -> Ratio {
+  Ratio {
+    numerator: @numerator * other.denominator + other.numerator * @denominator,
+    denominator: @denominator * other.denominator,
+  }
+}
+
+pub spec fn Ratio.equals(self, other: Ratio) -> Bool {
+  @denominator > 0
+    and other.denominator > 0
+    and @numerator * other.denominator == other.numerator * @denominator
+}
+
+pub proof fn equality_carries_over(first: Ratio, second: Ratio, third: Ratio) {
+  about first.equals(second), second.equals(third)
+  claim if first.equals(second) and second.equals(third) { first.equals(third) }
+}
+
+pub proof fn equals_have_equal_sums(one: Ratio, other: Ratio, added: Ratio) {
+  about one.equals(other), one.plus(added)
+  claim if one.equals(other) and added.denominator > 0 { one.plus(added).equals(other.plus(added)) }
+}
+
 pub fn nat(number: Int) -> Nat {
   require number >= 0
   claim result.value() == number

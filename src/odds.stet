@@ -1,13 +1,23 @@
 // The exact odds of each possible count: of orders in a week, or of wheels that ripen.
 import big { Nat }
 import ./cellar { Count }
-import ./fraction { Fraction, nat, quotient }
+import ./fraction { Fraction, Ratio, nat, quotient }
 
 // The chance of a count is `weights[count] / total`.
 pub type Odds { pub readonly weights: List<Nat>, pub readonly total: Nat }
   claim sum_of(@weights) == @total.value() and @total.value() > 0
 
 pub spec fn sum_of(weights: [Nat]) -> Int { weights.sum(weight => weight.value()) }
+
+// Adds up each count times its weight.
+pub spec fn weighted_counts(weights: [Nat]) -> Int {
+  last = weights.last() else return 0
+  weighted_counts(weights[..weights.size - 1]) + (weights.size - 1) * last.value()
+}
+
+pub spec fn Odds.expected(self) -> Ratio {
+  Ratio { numerator: weighted_counts(@weights), denominator: @total.value() }
+}
 
 pub data Possibility { count: Count, chance: Fraction }
 

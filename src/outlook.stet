@@ -4,8 +4,8 @@
 // each step a product and a sum, with no fraction to reduce.
 import big { Nat }
 import ./cellar { Cellar, Count, Rule, Weeks }
-import ./fraction { Fraction, nat }
-import ./odds { Odds, sum_of }
+import ./fraction { Fraction, Ratio, nat }
+import ./odds { Odds, sum_of, weighted_counts }
 
 // The weight of all the histories that lead to a mixture, and of those in which nobody was turned
 // away or nothing was discarded.
@@ -20,7 +20,7 @@ pub type Outlook {
   disappointed: Nat,
 }
   // The chances of the mixtures add up to exactly 1.
-  claim weight_of(@mixtures.entry_list()) == @total.value()
+  claim weight_of(@mixtures.entry_list()) == @total.value() and @total.value() > 0
 
   // No wheel is lost or counted twice.
   claim accounted_for(@mixtures, @sold, @discarded) == @brought * @total.value()
@@ -35,6 +35,11 @@ spec fn wheels_in(mixtures: [MapEntry<Cellar, Weights>]) -> Int {
 
 spec fn accounted_for(mixtures: Map<Cellar, Weights>, sold: Nat, discarded: Nat) -> Int {
   wheels_in(mixtures.entry_list()) + sold.value() + discarded.value()
+}
+
+// The expected customers so far, each of whom was either sold a wheel or turned away.
+pub spec fn Outlook.customers(self) -> Ratio {
+  Ratio { numerator: @sold.value() + @disappointed.value(), denominator: @total.value() }
 }
 
 type Event =
@@ -64,7 +69,7 @@ pub type Summary {
 
 // Returns the outlook for an empty cellar, at the start of week 1.
 pub fn Outlook.new(window: Weeks) -> Outlook {
-  claim result.brought == 0
+  claim result.brought == 0 and result.customers().equals(Ratio { numerator: 0, denominator: 1 })
 
   var mixtures = Map<Cellar, Weights>()
   mixtures[Cellar.new(window)] = Weights { all: nat(1), no_shortage: nat(1), no_waste: nat(1) }
@@ -80,12 +85,14 @@ pub fn Outlook.new(window: Weeks) -> Outlook {
 
 pub fn Outlook.bring_unripe(edit self, age: Count, count: Count) {
   claim @brought == old @brought + count
+  claim @customers().equals((old self).customers())
 
   self = @after(:unripe_arrive(age, count))
 }
 
 pub fn Outlook.bring_ready(edit self, weeks_left: Weeks, count: Count) {
   claim @brought == old @brought + count
+  claim @customers().equals((old self).customers())
 
   self = @after(:ready_arrive(weeks_left, count))
 }
@@ -93,6 +100,7 @@ pub fn Outlook.bring_ready(edit self, weeks_left: Weeks, count: Count) {
 // Gives each unripe wheel of this age its own chance to ripen.
 pub fn Outlook.ripen(edit self, age: Size, chance: Fraction) {
   claim @brought == old @brought
+  claim @customers().equals((old self).customers())
   claim before Cellar.ripen(_, its_age, _) { its_age == age and not chance.is_zero() }
 
   if chance.is_zero() { return }
@@ -113,6 +121,7 @@ pub fn Outlook.ripen(edit self, age: Size, chance: Fraction) {
 // These are one step, since there are far fewer mixtures once the overripe wheels have gone.
 pub fn Outlook.sell_and_end_week(edit self, rule: Rule, orders: Odds) {
   claim @brought == old @brought
+  claim @customers().equals((old self).customers().plus(orders.expected()))
 
   self = @after(:orders(rule, orders))
 }
@@ -121,6 +130,9 @@ pub fn Outlook.sell_and_end_week(edit self, rule: Rule, orders: Odds) {
 fn Outlook.after(self, event: Event) -> Outlook {
   proved require event.has_one_total()
   claim result.brought == @brought + event.arrivals()
+  claim result.customers().equals(
+    if event is :orders(_, orders) { @customers().plus(orders.expected()) } else { @customers() }
+  )
 
   // Wheels only become ready by the event that says so.
   claim before Cellar.ripen(_, age, _) {
@@ -145,6 +157,9 @@ fn Outlook.after(self, event: Event) -> Outlook {
         gone + wheels_in(@mixtures.entry_list()[..at])
           + weight_of(@mixtures.entry_list()[..at]) * event.arrivals()
       ) * scale.value()
+    invariant sold.value() + disappointed.value()
+      == (@sold.value() + @disappointed.value()) * scale.value()
+        + weight_of(@mixtures.entry_list()[..at]) * event.weighted_orders()
 
     before = @mixtures.key_at(at)
     weights = @mixtures.value_at(at)
@@ -152,12 +167,20 @@ fn Outlook.after(self, event: Event) -> Outlook {
     prove sum_of(factors) == scale.value()
     spec weight_so_far = weight_of(mixtures.entry_list())
     spec wheels_so_far = accounted_for(mixtures, sold, discarded)
+    spec customers_so_far = sold.value() + disappointed.value()
     spec wheels = before.wheels() + event.arrivals()
     for outcome, factor in factors {
       invariant weight_of(mixtures.entry_list())
         == weight_so_far + weights.all.value() * sum_of(factors[..outcome])
       invariant accounted_for(mixtures, sold, discarded)
         == wheels_so_far + weights.all.value() * sum_of(factors[..outcome]) * wheels
+      invariant sold.value() + disappointed.value()
+        == customers_so_far
+          + if event is :orders(_, _) {
+            weights.all.value() * weighted_counts(factors[..outcome])
+          } else {
+            0
+          }
 
       if factor.is_zero() { continue }
 
@@ -189,6 +212,10 @@ fn Event.arrivals(self) -> Count {
   }
 }
 
+spec fn Event.weighted_orders(self) -> Int {
+  if self is :orders(_, odds) { weighted_counts(odds.weights) } else { 0 }
+}
+
 // Returns the total of the event's odds, which is the same in every cellar.
 fn Event.total(self) -> Nat {
   match self {
@@ -214,6 +241,7 @@ fn Event.odds_in(self, cellar: Cellar, certain: Odds) -> read Odds {
 // `outcome` is how many wheels ripen or are ordered.
 fn Event.apply(self, edit cellar: Cellar, outcome: Size) -> Effect {
   claim cellar.wheels() + result.sold + result.discarded == (old cellar).wheels() + @arrivals()
+  claim result.sold + result.disappointed == if self is :orders(_, _) { outcome } else { 0 }
 
   match self {
     :unripe_arrive(age, count) => cellar.bring_unripe(age, count)
@@ -269,6 +297,7 @@ fn add_multiple(edit sum: Nat, weight: Nat, count: Int) {
 
 pub fn Outlook.summary(self) -> Summary {
   claim result.brought == @brought
+  claim result.sold.value().plus(result.disappointed.value()).equals(@customers())
 
   var remaining = Nat.zero(), no_shortage = Nat.zero(), no_waste = Nat.zero()
   for at in 0..@mixtures.size {

@@ -1,6 +1,6 @@
 // A season, and how it goes under one schedule and one rule for filling orders.
 import ./cellar { Cellar, Count, Rule, Weeks }
-import ./fraction { Fraction }
+import ./fraction { Fraction, Ratio }
 import ./odds { Odds }
 import ./outlook { Outlook, Summary }
 
@@ -27,11 +27,25 @@ spec fn Season.brought_in(self, schedule: Schedule, weeks: Int) -> Int {
   @stock.sum(stock => stock.count) + schedule.deliveries.first_items(max(weeks, 0)).sum()
 }
 
+spec fn expected_orders(weeks: [Odds]) -> Ratio {
+  claim result.denominator > 0
+
+  last = weeks.last() else return Ratio { numerator: 0, denominator: 1 }
+  expected_orders(weeks[..weeks.size - 1]).plus(last.expected())
+}
+
 // Returns a summary of the season so far, for the end of each week.
 pub fn Season.forecast(self, schedule: Schedule, rule: Rule) -> List<Summary> {
   require schedule.deliveries.size == @orders.size
   claim result.size == @orders.size
   claim every at, summary in result { summary.brought == @brought_in(schedule, at + 1) }
+
+  // The expected wheels sold and customers turned away add up exactly to the expected orders.
+  claim every at, summary in result {
+    summary.sold.value()
+      .plus(summary.disappointed.value())
+      .equals(expected_orders(@orders[..at + 1]))
+  }
 
   // In no mixture does a wheel ripen at an age whose chance is 0%.
   claim before Cellar.ripen(_, age, _) {
@@ -55,6 +69,12 @@ pub fn Season.forecast(self, schedule: Schedule, rule: Rule) -> List<Summary> {
   for week in 0..@orders.size {
     invariant summaries.size == week and outlook.brought == @brought_in(schedule, week)
     invariant Season.play_week.calls.size == week
+    invariant outlook.customers().equals(expected_orders(@orders[..week]))
+    invariant every at, summary in summaries {
+      summary.sold.value()
+        .plus(summary.disappointed.value())
+        .equals(expected_orders(@orders[..at + 1]))
+    }
 
     @play_week(edit outlook, schedule, rule, week)
     summaries.push(outlook.summary())
@@ -66,6 +86,7 @@ pub fn Season.forecast(self, schedule: Schedule, rule: Rule) -> List<Summary> {
 // `week` counts from 0.
 fn Season.play_week(self, edit outlook: Outlook, schedule: Schedule, rule: Rule, week: Size) {
   claim outlook.brought == old outlook.brought + schedule.deliveries[week]
+  claim outlook.customers().equals((old outlook).customers().plus(@orders[week].expected()))
 
   // First, the week's delivery comes in.
   claim before Outlook.bring_unripe(_, age, count) {
@@ -92,12 +113,18 @@ fn Season.play_week(self, edit outlook: Outlook, schedule: Schedule, rule: Rule,
   outlook.bring_unripe(schedule.age, schedule.deliveries[week])
 
   // Any order gives the same odds, but going from old to young keeps far fewer mixtures.
-  for age, chance in reverse @ripening { outlook.ripen(age, chance) }
+  for age, chance in reverse @ripening {
+    invariant outlook.customers().equals((old outlook).customers())
+
+    outlook.ripen(age, chance)
+  }
+
   outlook.sell_and_end_week(rule, @orders[week])
 }
 
 fn Season.opening_outlook(self) -> Outlook {
   claim result.brought == @stock.sum(stock => stock.count)
+  claim result.customers().equals(expected_orders([]))
   claim before Outlook.new(window) { window == @window }
   claim before Outlook.bring_unripe(_, age, count) {
     @stock.has(Stock { ripeness: :unripe(age), count })
