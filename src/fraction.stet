@@ -90,12 +90,26 @@ pub fn Fraction.is_zero(self) -> Bool { @numerator.is_zero() }
 pub fn Fraction.is_one(self) -> Bool { @numerator == @denominator }
 
 pub fn Fraction.in_lowest_terms(self) -> Fraction {
+  claim result.value().equals(@value())
+
   common = @numerator.gcd(@denominator)
-  Fraction { numerator: quotient(@numerator, common), denominator: quotient(@denominator, common) }
+  Fraction {
+    numerator: exact_quotient(@numerator, common),
+    denominator: exact_quotient(@denominator, common),
+  }
+}
+
+// The library's `gcd` isn't proved, so this checks that dividing by it rounds nothing away.
+pub fn exact_quotient(dividend: Nat, divisor: Nat) -> Nat {
+  claim result.value() * divisor.value() == dividend.value() and divisor.value() > 0
+
+  division = dividend.div_rem(divisor) else panic("no divisor is zero")
+  if not division.remainder.is_zero() { panic("the divisor is a factor of the dividend") }
+  division.quotient
 }
 
 // Divides, and rounds down.
-pub fn quotient(dividend: Nat, divisor: Nat) -> Nat {
+fn quotient(dividend: Nat, divisor: Nat) -> Nat {
   (dividend.div_rem(divisor) else panic("no divisor is zero")).quotient
 }
 

@@ -1,7 +1,7 @@
 // The exact odds of each possible count: of orders in a week, or of wheels that ripen.
 import big { Nat }
 import ./cellar { Count }
-import ./fraction { Fraction, Ratio, nat, quotient }
+import ./fraction { Fraction, Ratio, exact_quotient, nat }
 
 // The chance of a count is `weights[count] / total`.
 pub type Odds { pub readonly weights: List<Nat>, pub readonly total: Nat }
@@ -31,19 +31,59 @@ pub fn Odds.certain() -> Odds {
   Odds { weights: [nat(1)], total: nat(1) }
 }
 
+spec fn chance_in(weights: [Nat], total: Nat, count: Int) -> Ratio {
+  numerator = if weights.get(count) is some(weight) { weight.value() } else { 0 }
+  Ratio { numerator, denominator: total.value() }
+}
+
+// Adds up the chances that are given for this count.
+spec fn chance_given(possibilities: [Possibility], count: Int) -> Ratio {
+  claim result.denominator > 0
+
+  last = possibilities.last() else return Ratio { numerator: 0, denominator: 1 }
+  earlier = chance_given(possibilities[..possibilities.size - 1], count)
+  if last.count == count { earlier.plus(last.chance.value()) } else { earlier }
+}
+
 pub fn Odds.of(possibilities: [Possibility]) -> Odds {
+  // Each count has exactly the chance that was given for it, and any other is impossible.
+  claim if succeeds {
+    every count: Int {
+      chance_in(result.weights, result.total, count).equals(chance_given(possibilities, count))
+    }
+  }
+
   // The smallest common denominator is used, since each week multiplies every weight by it.
   chances = possibilities.map(possibility => possibility.chance.in_lowest_terms())
   var total = nat(1)
   for chance in chances {
-    total = total.mul(quotient(chance.denominator, total.gcd(chance.denominator)))
+    total = total.mul(exact_quotient(chance.denominator, total.gcd(chance.denominator)))
   }
 
   var weights = List<Nat>()
   for at, possibility in possibilities {
-    weight = chances[at].numerator.mul(quotient(total, chances[at].denominator))
+    invariant every count: Int {
+      chance_in(weights, total, count).equals(chance_given(possibilities[..at], count))
+    }
+
+    weight = chances[at].numerator.mul(exact_quotient(total, chances[at].denominator))
+    spec added = Ratio { numerator: weight.value(), denominator: total.value() }
+    spec earlier = weights
+    prove added.equals(chances[at].value())
+    prove added.equals(possibility.chance.value())
+    proof shares_add_up(
+      chance_in(weights, total, possibility.count),
+      added,
+      chance_given(possibilities[..at], possibility.count),
+      possibility.chance.value(),
+    )
     weights.grow_to(possibility.count + 1, Nat.zero())
     weights[possibility.count] = weights[possibility.count].add(weight)
+    prove every count: Int {
+      chance_in(weights, total, count).numerator
+        == chance_in(earlier, total, count).numerator
+          + if count == possibility.count { weight.value() } else { 0 }
+    }
   }
 
   var sum = Nat.zero()
@@ -56,6 +96,14 @@ pub fn Odds.of(possibilities: [Possibility]) -> Odds {
   share = Fraction { numerator: sum, denominator: total }
   if sum.compare(total) != 0 { fail WrongSum { sum: share } }
   Odds { weights, total }
+}
+
+// Fractions with the same denominator can be added by their numerators.
+proof fn shares_add_up(one: Ratio, other: Ratio, like_one: Ratio, like_other: Ratio) {
+  require one.denominator == other.denominator, one.equals(like_one), other.equals(like_other)
+  claim Ratio { ..one, numerator: one.numerator + other.numerator }.equals(
+    like_one.plus(like_other)
+  )
 }
 
 // Returns the odds of how many wheels ripen out of 0 wheels, out of 1, and so on up to `most`, if
