@@ -32,8 +32,11 @@ pub fn Odds.certain() -> Odds {
 }
 
 spec fn chance_in(weights: [Nat], total: Nat, count: Int) -> Ratio {
-  numerator = if weights.get(count) is some(weight) { weight.value() } else { 0 }
-  Ratio { numerator, denominator: total.value() }
+  Ratio { numerator: weight_at(weights, count), denominator: total.value() }
+}
+
+spec fn weight_at(weights: [Nat], count: Int) -> Int {
+  if weights.get(count) is some(weight) { weight.value() } else { 0 }
 }
 
 // Adds up the chances that are given for this count.
@@ -80,9 +83,8 @@ pub fn Odds.of(possibilities: [Possibility]) -> Odds {
     weights.grow_to(possibility.count + 1, Nat.zero())
     weights[possibility.count] = weights[possibility.count].add(weight)
     prove every count: Int {
-      chance_in(weights, total, count).numerator
-        == chance_in(earlier, total, count).numerator
-          + if count == possibility.count { weight.value() } else { 0 }
+      weight_at(weights, count)
+        == weight_at(earlier, count) + if count == possibility.count { weight.value() } else { 0 }
     }
   }
 
@@ -106,12 +108,50 @@ proof fn shares_add_up(one: Ratio, other: Ratio, like_one: Ratio, like_other: Ra
   )
 }
 
+// The weight of the ways in which `ripe` out of `wheels` can ripen, if each wheel's own odds are
+// `ripens` to `waits`. The last wheel either waits or ripens.
+spec fn binomial(wheels: Int, ripe: Int, ripens: Int, waits: Int) -> Int {
+  claim if ripe < 0 or ripe > max(wheels, 0) { result == 0 }
+
+  if wheels <= 0 {
+    return if ripe == 0 { 1 } else { 0 }
+  }
+
+  binomial(wheels - 1, ripe, ripens, waits) * waits
+    + binomial(wheels - 1, ripe - 1, ripens, waits) * ripens
+}
+
+spec fn chance_that_ripen(ripe: Int, wheels: Int, chance: Ratio) -> Ratio {
+  Ratio {
+    numerator: binomial(wheels, ripe, chance.numerator, chance.denominator - chance.numerator),
+    denominator: big.power(chance.denominator, wheels),
+  }
+}
+
+// It makes no difference whether a chance is written as 1/2 or as 50/100.
+proof fn terms_make_no_difference(ripe: Int, wheels: Int, one: Ratio, other: Ratio) {
+  require one.equals(other)
+  claim chance_that_ripen(ripe, wheels, one).equals(chance_that_ripen(ripe, wheels, other))
+
+  if wheels > 0 {
+    terms_make_no_difference(ripe, wheels - 1, one, other)
+    terms_make_no_difference(ripe - 1, wheels - 1, one, other)
+  }
+}
+
 // Returns the odds of how many wheels ripen out of 0 wheels, out of 1, and so on up to `most`, if
 // each has this chance by itself. They all have the same total.
 pub fn ripening_odds(chance: Fraction, most: Size) -> List<Odds> {
   claim result.size == most + 1
   claim every wheels, odds in result {
     odds.weights.size == wheels + 1 and odds.total.value() == result[0].total.value()
+  }
+
+  claim every wheels, odds in result {
+    every ripe in 0..=wheels {
+      chance_in(odds.weights, odds.total, ripe)
+        .equals(chance_that_ripen(ripe, wheels, chance.value()))
+    }
   }
 
   lowest = chance.in_lowest_terms()
@@ -125,8 +165,28 @@ pub fn ripening_odds(chance: Fraction, most: Size) -> List<Odds> {
       odds.weights.size == fewer + 1 and odds.total.value() == big.power(base, most)
     }
 
+    invariant every ripe, weight in row.weights {
+      weight.value() == binomial(wheels, ripe, lowest.numerator.value(), waits.value())
+    }
+
+    invariant every fewer, odds in rows {
+      every ripe in 0..=fewer {
+        chance_in(odds.weights, odds.total, ripe)
+          .equals(chance_that_ripen(ripe, fewer, chance.value()))
+      }
+    }
+
     proof big.exponents_add(base, wheels, most - wheels)
     rows.push(row.scaled(lowest.denominator.pow(most - wheels)))
+    prove every ripe in 0..=wheels {
+      chance_in(rows[wheels].weights, rows[wheels].total, ripe)
+        .equals(chance_that_ripen(ripe, wheels, chance.value()))
+    } by {
+      terms_make_no_difference(ripe, wheels, lowest.value(), chance.value())
+      prove chance_in(rows[wheels].weights, rows[wheels].total, ripe)
+        .equals(chance_that_ripen(ripe, wheels, lowest.value()))
+    }
+
     row = row.with_another_wheel(ripens: lowest.numerator, waits: waits)
   }
 
@@ -137,6 +197,9 @@ fn Odds.scaled(self, factor: Nat) -> Odds {
   require not factor.is_zero()
   claim result.weights.size == @weights.size
   claim result.total.value() == @total.value() * factor.value()
+  claim every at, weight in result.weights {
+    weight.value() == @weights[at].value() * factor.value()
+  }
 
   var weights = List<Nat>()
   for at, weight in @weights {
@@ -153,6 +216,10 @@ fn Odds.with_another_wheel(self, ripens: Nat, waits: Nat) -> Odds {
   require not (ripens.is_zero() and waits.is_zero())
   claim result.weights.size == @weights.size + 1
   claim result.total.value() == @total.value() * (ripens.value() + waits.value())
+  claim every at, weight in result.weights {
+    weight.value()
+      == weight_at(@weights, at) * waits.value() + weight_at(@weights, at - 1) * ripens.value()
+  }
 
   var weights = List<Nat>(), from_one_fewer = Nat.zero()
   for at, weight in @weights {

@@ -102,6 +102,7 @@ pub fn Outlook.ripen(edit self, age: Size, chance: Fraction) {
   claim @brought == old @brought
   claim @customers().equals((old self).customers())
   claim before Cellar.ripen(_, its_age, _) { its_age == age and not chance.is_zero() }
+  claim before odds.ripening_odds(its_chance, _) { its_chance == chance }
 
   if chance.is_zero() { return }
 
