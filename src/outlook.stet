@@ -145,65 +145,86 @@ fn Outlook.after(self, event: Event) -> Outlook {
   }
 
   scale = event.total()
-  var mixtures = Map<Cellar, Weights>()
-  var sold = @sold.mul(scale), discarded = @discarded.mul(scale)
-  var disappointed = @disappointed.mul(scale)
   certain = Odds.certain()
-  spec gone = @sold.value() + @discarded.value()
-  for at in 0..@mixtures.size {
-    invariant weight_of(mixtures.entry_list())
-      == weight_of(@mixtures.entry_list()[..at]) * scale.value()
-    invariant accounted_for(mixtures, sold, discarded)
-      == (
-        gone + wheels_in(@mixtures.entry_list()[..at])
-          + weight_of(@mixtures.entry_list()[..at]) * event.arrivals()
-      ) * scale.value()
-    invariant sold.value() + disappointed.value()
-      == (@sold.value() + @disappointed.value()) * scale.value()
-        + weight_of(@mixtures.entry_list()[..at]) * event.weighted_orders()
-
-    before = @mixtures.key_at(at)
-    weights = @mixtures.value_at(at)
-    factors = event.odds_in(before, certain).weights
-    prove sum_of(factors) == scale.value()
-    spec weight_so_far = weight_of(mixtures.entry_list())
-    spec wheels_so_far = accounted_for(mixtures, sold, discarded)
-    spec customers_so_far = sold.value() + disappointed.value()
-    spec wheels = before.wheels() + event.arrivals()
-    for outcome, factor in factors {
-      invariant weight_of(mixtures.entry_list())
-        == weight_so_far + weights.all.value() * sum_of(factors[..outcome])
-      invariant accounted_for(mixtures, sold, discarded)
-        == wheels_so_far + weights.all.value() * sum_of(factors[..outcome]) * wheels
-      invariant sold.value() + disappointed.value()
-        == customers_so_far
-          + if event is :orders(_, _) {
-            weights.all.value() * weighted_counts(factors[..outcome])
-          } else {
-            0
-          }
-
-      if factor.is_zero() { continue }
-
-      var cellar: Cellar = before
-      effect = event.apply(edit cellar, outcome)
-      share = weights.share(factor, effect)
-
-      // Each wheel in these histories is still in the cellar, or was sold or discarded just now.
-      prove share.all.value() * cellar.wheels()
-          + share.all.value() * effect.sold
-          + share.all.value() * effect.discarded
-        == weights.all.value() * factor.value() * wheels
-
-      add_multiple(edit sold, share.all, effect.sold)
-      add_multiple(edit discarded, share.all, effect.discarded)
-      add_multiple(edit disappointed, share.all, effect.disappointed)
-      merge(edit mixtures, cellar, share)
-    }
+  var next = Tally {
+    mixtures: Map(),
+    sold: @sold.mul(scale),
+    discarded: @discarded.mul(scale),
+    disappointed: @disappointed.mul(scale),
   }
 
+  spec gone = @sold.value() + @discarded.value()
+  for at in 0..@mixtures.size {
+    spec done = @mixtures.entry_list()[..at]
+
+    invariant next.weight() == weight_of(done) * scale.value()
+    invariant next.wheels()
+      == (gone + wheels_in(done) + weight_of(done) * event.arrivals()) * scale.value()
+    invariant next.customers()
+      == @customers().numerator * scale.value() + weight_of(done) * event.weighted_orders()
+
+    before = @mixtures.key_at(at)
+    factors = event.odds_in(before, certain).weights
+    prove sum_of(factors) == scale.value()
+    next.add_outcomes(event, before, @mixtures.value_at(at), factors)
+  }
+
+  Tally { mixtures, sold, discarded, disappointed } = take next
   brought = @brought + event.arrivals()
   Outlook { mixtures, total: @total.mul(scale), brought, sold, discarded, disappointed }
+}
+
+// The next outlook, while it's being added up.
+data Tally { mixtures: Map<Cellar, Weights>, sold: Nat, discarded: Nat, disappointed: Nat }
+
+spec fn Tally.weight(self) -> Int { weight_of(@mixtures.entry_list()) }
+
+spec fn Tally.wheels(self) -> Int { accounted_for(@mixtures, @sold, @discarded) }
+
+spec fn Tally.customers(self) -> Int { @sold.value() + @disappointed.value() }
+
+// Adds what each outcome of the event makes of one mixture. `factors` are the outcomes' weights.
+fn Tally.add_outcomes(edit self, event: Event, before: Cellar, weights: Weights, factors: [Nat]) {
+  spec all = weights.all.value()
+  spec wheels = before.wheels() + event.arrivals()
+  spec is_sale = event is :orders(_, _)
+  claim @weight() == (old self).weight() + all * sum_of(factors)
+  claim @wheels() == (old self).wheels() + all * sum_of(factors) * wheels
+  claim @customers()
+    == (old self).customers() + if is_sale { all * weighted_counts(factors) } else { 0 }
+
+  for outcome, factor in factors {
+    spec done = factors[..outcome]
+
+    invariant @weight() == (old self).weight() + all * sum_of(done)
+    invariant @wheels() == (old self).wheels() + all * sum_of(done) * wheels
+    invariant @customers()
+      == (old self).customers() + if is_sale { all * weighted_counts(done) } else { 0 }
+
+    if factor.is_zero() { continue }
+
+    var cellar: Cellar = before
+    effect = event.apply(edit cellar, outcome)
+    @add(cellar, weights.share(factor, effect), effect)
+  }
+}
+
+// Adds some histories, which have just had this effect and left this mixture.
+fn Tally.add(edit self, take cellar: Cellar, take share: Weights, effect: Effect) {
+  spec all = (old share).all.value()
+  claim @weight() == (old self).weight() + all
+  claim @wheels()
+    == (old self).wheels() + all * ((old cellar).wheels() + effect.sold + effect.discarded)
+  claim @customers() == (old self).customers() + all * (effect.sold + effect.disappointed)
+
+  add_multiple(edit @sold, share.all, effect.sold)
+  add_multiple(edit @discarded, share.all, effect.discarded)
+  add_multiple(edit @disappointed, share.all, effect.disappointed)
+  if edit @mixtures.get(cellar) is some(weights) {
+    weights = weights.add(share)
+  } else {
+    @mixtures.put(cellar, share)
+  }
 }
 
 fn Event.arrivals(self) -> Count {
@@ -273,19 +294,6 @@ fn Weights.add(self, other: Weights) -> Weights {
     all: @all.add(other.all),
     no_shortage: @no_shortage.add(other.no_shortage),
     no_waste: @no_waste.add(other.no_waste),
-  }
-}
-
-fn merge(edit mixtures: Map<Cellar, Weights>, take cellar: Cellar, take share: Weights) {
-  claim weight_of(mixtures.entry_list())
-    == weight_of((old mixtures).entry_list()) + (old share).all.value()
-  claim wheels_in(mixtures.entry_list())
-    == wheels_in((old mixtures).entry_list()) + (old share).all.value() * (old cellar).wheels()
-
-  if edit mixtures.get(cellar) is some(weights) {
-    weights = weights.add(share)
-  } else {
-    mixtures.put(cellar, share)
   }
 }
 
