@@ -9,7 +9,11 @@ import ./odds { Odds, sum_of, weighted_counts }
 
 // The weight of all the histories that lead to a mixture, and of those in which nobody was turned
 // away or nothing was discarded.
-data Weights { all: Nat, no_shortage: Nat, no_waste: Nat }
+type Weights { all: Nat, no_shortage: Nat, no_waste: Nat }
+  claim @no_shortage.value() <= @all.value()
+
+// The weight of the histories in which someone was turned away.
+spec fn Weights.shortage(self) -> Int { @all.value() - @no_shortage.value() }
 
 pub type Outlook {
   mixtures: Map<Cellar, Weights>,
@@ -25,12 +29,26 @@ pub type Outlook {
   // No wheel is lost or counted twice.
   claim accounted_for(@mixtures, @sold, @discarded) == @brought * @total.value()
 
+  claim risk_fits(shortage_in(@mixtures.entry_list()), @disappointed.value())
+
 spec fn weight_of(mixtures: [MapEntry<Cellar, Weights>]) -> Int {
   mixtures.sum(mixture => mixture.value.all.value())
 }
 
 spec fn wheels_in(mixtures: [MapEntry<Cellar, Weights>]) -> Int {
   mixtures.sum(mixture => mixture.value.all.value() * mixture.key.wheels())
+}
+
+spec fn shortage_in(mixtures: [MapEntry<Cellar, Weights>]) -> Int {
+  claim result >= 0
+
+  mixtures.sum(mixture => mixture.value.shortage())
+}
+
+// The chance of at least one is 0 only if the expected number is, and it's never above that number.
+// Both are numerators over the same denominator.
+spec fn risk_fits(chance: Int, expected: Int) -> Bool {
+  chance <= expected and (chance > 0 or expected == 0)
 }
 
 spec fn accounted_for(mixtures: Map<Cellar, Weights>, sold: Nat, discarded: Nat) -> Int {
@@ -66,6 +84,10 @@ pub type Summary {
   claim @discarded.denominator == @sold.denominator and @remaining.denominator == @sold.denominator
   claim @sold.numerator.value() + @discarded.numerator.value() + @remaining.numerator.value()
     == @brought * @sold.denominator.value()
+
+  // The chance of a shortage is 0% just when nobody can be turned away.
+  claim @shortage_chance.is_zero() == @disappointed.is_zero()
+  claim @shortage_chance.is_at_most(@disappointed)
 
 // Returns the outlook for an empty cellar, at the start of week 1.
 pub fn Outlook.new(window: Weeks) -> Outlook {
@@ -162,10 +184,17 @@ fn Outlook.after(self, event: Event) -> Outlook {
       == (gone + wheels_in(done) + weight_of(done) * event.arrivals()) * scale.value()
     invariant next.customers()
       == @customers().numerator * scale.value() + weight_of(done) * event.weighted_orders()
+    invariant risk_fits(
+      next.shortage() + shortage_in(@mixtures.entry_list()[at..]) * scale.value(),
+      next.disappointed.value(),
+    )
 
     before = @mixtures.key_at(at)
     factors = event.odds_in(before, certain).weights
     prove sum_of(factors) == scale.value()
+    prove shortage_in(@mixtures.entry_list()[at..]) * scale.value()
+      == @mixtures.value_at(at).shortage() * sum_of(factors)
+        + shortage_in(@mixtures.entry_list()[at + 1..]) * scale.value()
     next.add_outcomes(event, before, @mixtures.value_at(at), factors)
   }
 
@@ -183,6 +212,16 @@ spec fn Tally.wheels(self) -> Int { accounted_for(@mixtures, @sold, @discarded) 
 
 spec fn Tally.customers(self) -> Int { @sold.value() + @disappointed.value() }
 
+spec fn Tally.shortage(self) -> Int { shortage_in(@mixtures.entry_list()) }
+
+// The histories that were added since `earlier` include some of weight `carried` that already had a
+// shortage. Any more have one only if someone was turned away, and then at least some do.
+spec fn Tally.adds_shortages(self, earlier: Tally, carried: Int) -> Bool {
+  added = @shortage() - earlier.shortage()
+  turned_away = @disappointed.value() - earlier.disappointed.value()
+  0 <= carried <= added <= carried + turned_away and (added > 0 or turned_away == 0)
+}
+
 // Adds what each outcome of the event makes of one mixture. `factors` are the outcomes' weights.
 fn Tally.add_outcomes(edit self, event: Event, before: Cellar, weights: Weights, factors: [Nat]) {
   spec all = weights.all.value()
@@ -192,6 +231,7 @@ fn Tally.add_outcomes(edit self, event: Event, before: Cellar, weights: Weights,
   claim @wheels() == (old self).wheels() + all * sum_of(factors) * wheels
   claim @customers()
     == (old self).customers() + if is_sale { all * weighted_counts(factors) } else { 0 }
+  claim @adds_shortages(old self, weights.shortage() * sum_of(factors))
 
   for outcome, factor in factors {
     spec done = factors[..outcome]
@@ -200,6 +240,7 @@ fn Tally.add_outcomes(edit self, event: Event, before: Cellar, weights: Weights,
     invariant @wheels() == (old self).wheels() + all * sum_of(done) * wheels
     invariant @customers()
       == (old self).customers() + if is_sale { all * weighted_counts(done) } else { 0 }
+    invariant @adds_shortages(old self, weights.shortage() * sum_of(done))
 
     if factor.is_zero() { continue }
 
@@ -216,6 +257,8 @@ fn Tally.add(edit self, take cellar: Cellar, take share: Weights, effect: Effect
   claim @wheels()
     == (old self).wheels() + all * ((old cellar).wheels() + effect.sold + effect.discarded)
   claim @customers() == (old self).customers() + all * (effect.sold + effect.disappointed)
+  claim @shortage() == (old self).shortage() + (old share).shortage()
+  claim @disappointed.value() == old @disappointed.value() + all * effect.disappointed
 
   add_multiple(edit @sold, share.all, effect.sold)
   add_multiple(edit @discarded, share.all, effect.discarded)
@@ -306,11 +349,14 @@ fn add_multiple(edit sum: Nat, weight: Nat, count: Int) {
 
 pub fn Outlook.summary(self) -> Summary {
   claim result.brought == @brought
+  claim result.remaining.numerator.value() == wheels_in(@mixtures.entry_list())
   claim result.sold.value().plus(result.disappointed.value()).equals(@customers())
 
   var remaining = Nat.zero(), no_shortage = Nat.zero(), no_waste = Nat.zero()
   for at in 0..@mixtures.size {
     invariant remaining.value() == wheels_in(@mixtures.entry_list()[..at])
+    invariant no_shortage.value()
+      == weight_of(@mixtures.entry_list()[..at]) - shortage_in(@mixtures.entry_list()[..at])
 
     cellar = @mixtures.key_at(at)
     weights = @mixtures.value_at(at)
