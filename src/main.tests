@@ -77,6 +77,66 @@ test "--weekly shows the running totals" with scenarios {
   })
 }
 
+// One customer comes in week 1, and one or two in week 2. Freshest-first sells the fresh wheel
+// first, and loses the other. Every plan meets the limit after week 1, but only one at the end.
+const two_rules = """
+  season: 2 weeks
+  window: 2 weeks
+  shortage limit: 0.5 customers
+  ripening at age 0: 100%
+  ready with 1 week left: 1
+  orders in week 1: 1 at 100%
+  orders in week 2: 1 at 2/3, 2 at 1/3
+  schedule one: 1
+  """
+
+test "each rule is reported under its own name, and judged on the whole season" with scenarios {
+  stdout = """
+    "one", sold oldest-first, up to the end of each week:
+          Brought                        Chance  Turned  Chance of
+    Week       in  Sold  Wasted  Left  of waste    away   shortage
+       1        2  1.00    0.00  1.00     0.00%    0.00      0.00%
+       2        2  2.00    0.00  0.00     0.00%    0.33     33.33%
+
+    "one", sold oldest-first, exactly:
+      brought in          2
+      sold                2
+      wasted              0
+      left                0
+      chance of waste     0
+      turned away         1/3
+      chance of shortage  1/3
+
+    "one", sold freshest-first, up to the end of each week:
+          Brought                        Chance  Turned  Chance of
+    Week       in  Sold  Wasted  Left  of waste    away   shortage
+       1        2  1.00    1.00  0.00   100.00%    0.00      0.00%
+       2        2  1.00    1.00  0.00   100.00%    1.33    100.00%
+
+    "one", sold freshest-first, exactly:
+      brought in          2
+      sold                1
+      wasted              1
+      left                0
+      chance of waste     1
+      turned away         4/3
+      chance of shortage  1
+
+                              Brought                        Chance  Turned  Chance of
+    Schedule  Rule                 in  Sold  Wasted  Left  of waste    away   shortage  Limit
+    one       oldest-first          2  2.00    0.00  0.00     0.00%    0.33     33.33%  met
+    one       freshest-first        2  1.00    1.00  0.00   100.00%    1.33    100.00%  missed
+
+    Shortage limit: 0.50 customers turned away in an average season.
+    Recommended: "one", sold oldest-first. None that meets the limit wastes less.
+
+    """
+
+  with_tool(() => {
+    expect run_command("- --weekly --exact", input: two_rules) == CommandResult { stdout }
+  })
+}
+
 test "if no schedule meets the limit, it says so and exits with 1" with scenarios {
   with_tool(() => {
     outcome = run_command("-", input: one_week.replace("40%", "0.3 customers"))

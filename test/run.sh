@@ -22,6 +22,14 @@ example=$(dirname "$0")/../examples/camembert.txt
 expect_exit 0 "$PROGRAM" "$example"
 expect_text out 'Recommended: "for Easter", sold oldest-first.'
 
+# The report in the README is the one that's printed.
+sed -n '/^```text$/,/^```$/p' "$(dirname "$0")/../README.md" | grep -v '^```' | diff - out
+
+if [ -w /dev/full ]; then
+  expect_exit 3 sh -c '"$PROGRAM" "$1" > /dev/full' sh "$example"
+  expect_text err 'the output is incomplete'
+fi
+
 sed 's/limit: 25%/limit: 0%/' "$example" > strict
 expect_exit 1 "$PROGRAM" - < strict
 expect_text out 'No schedule meets the limit.'
