@@ -1,3 +1,5 @@
+import random
+
 const valid = """
   season: 5 weeks
   window: 2 weeks
@@ -43,6 +45,13 @@ test "a file from Windows reads the same" {
   expect parse("\u{feff}" + valid.replace("\n", "\r\n")).schedules == parse(valid).schedules
 }
 
+test "the lines can come in any order" (seed: u64) {
+  text = "{valid}\nunripe at age 2: 1\norders in week 2: 3 at 100%\nrules: freshest-first"
+  var lines = text.lines(), rng = random.new(seed)
+  rng.shuffle(edit lines)
+  expect parse(lines.join("\n")) == parse(text)
+}
+
 test "a line that doesn't fit the others is refused" {
   (line, reason) = each(
     ("season: 6 weeks", "an earlier line already gives the season's length"),
@@ -64,7 +73,9 @@ test "a line that doesn't fit the others is refused" {
   expect found_line == 9 and found_reason.starts_with(reason)
 }
 
-test "stock and a week's orders can't be given twice" {
+test "stock, the rules and a week's orders can't be given twice" {
+  expect mistake_in("rules: oldest-first\nrules: freshest-first")
+    == (2, "an earlier line already gives the list of rules")
   expect mistake_in("unripe at age 1: 1\nunripe at age 1: 2")
     == (2, "an earlier line already gives this stock")
   expect mistake_in("orders in weeks 1-3: 1 at 100%\norders in week 3: 2 at 100%")

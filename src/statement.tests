@@ -54,6 +54,8 @@ test "a mistake is refused with its reason" {
     ("orders: 1 at 50%, 1 at 50%", "the chance of 1 order is given twice"),
     ("orders: 1 at 50%, 2 at 40%", "add up to 90.00% (9/10)"),
     ("orders in weeks 5-3: 1 at 100%", "the earlier week first"),
+    ("orders in weeks 4-3: 1 at 100%", "the earlier week first"),
+    ("schedule a: 4, repeated, repeated", "once each"),
     ("schedule a:", "each week's wheels"),
     ("schedule a: 4, 0, 2", "after a comma"),
     ("schedule a: 4, at age 1, at age 2", "once each"),
