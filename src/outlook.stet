@@ -308,6 +308,10 @@ fn Event.apply(self, edit cellar: Cellar, outcome: Size) -> Effect {
   claim cellar.wheels() + result.sold + result.discarded == (old cellar).wheels() + @arrivals()
   claim result.sold + result.disappointed == if self is :orders(_, _) { outcome } else { 0 }
 
+  // Orders are filled from all the ready wheels, before any is discarded. Then one week passes.
+  claim if self is :orders(_, _) { result.sold == min(outcome, old cellar.ready.size) }
+  claim cellar.week == old cellar.week + if self is :orders(_, _) { 1 } else { 0 }
+
   match self {
     :unripe_arrive(age, count) => cellar.bring_unripe(age, count)
     :ready_arrive(weeks_left, count) => cellar.bring_ready(weeks_left, count)
