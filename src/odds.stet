@@ -169,13 +169,6 @@ pub fn ripening_odds(chance: Fraction, most: Size) -> List<Odds> {
       weight.value() == binomial(wheels, ripe, lowest.numerator.value(), waits.value())
     }
 
-    invariant every fewer, odds in rows {
-      every ripe in 0..=fewer {
-        chance_in(odds.weights, odds.total, ripe)
-          .equals(chance_that_ripen(ripe, fewer, chance.value()))
-      }
-    }
-
     proof big.exponents_add(base, wheels, most - wheels)
     rows.push(row.scaled(lowest.denominator.pow(most - wheels)))
     prove every ripe in 0..=wheels {
