@@ -192,6 +192,11 @@ fn Outlook.after(self, event: Event) -> Outlook {
     before = @mixtures.key_at(at)
     factors = event.odds_in(before, certain).weights
     prove sum_of(factors) == scale.value()
+
+    // These two steps take this mixture's part out of the sums, which keeps the proof quick.
+    spec all = @mixtures.value_at(at).all.value()
+    prove wheels_in(@mixtures.entry_list()[..at + 1]) == wheels_in(done) + all * before.wheels()
+      and weight_of(@mixtures.entry_list()[..at + 1]) == weight_of(done) + all
     prove shortage_in(@mixtures.entry_list()[at..]) * scale.value()
       == @mixtures.value_at(at).shortage() * sum_of(factors)
         + shortage_in(@mixtures.entry_list()[at + 1..]) * scale.value()
@@ -263,10 +268,21 @@ fn Tally.add(edit self, take cellar: Cellar, take share: Weights, effect: Effect
   add_multiple(edit @sold, share.all, effect.sold)
   add_multiple(edit @discarded, share.all, effect.discarded)
   add_multiple(edit @disappointed, share.all, effect.disappointed)
-  if edit @mixtures.get(cellar) is some(weights) {
+  merge(edit @mixtures, cellar, share)
+}
+
+fn merge(edit mixtures: Map<Cellar, Weights>, take cellar: Cellar, take share: Weights) {
+  claim weight_of(mixtures.entry_list())
+    == weight_of((old mixtures).entry_list()) + (old share).all.value()
+  claim wheels_in(mixtures.entry_list())
+    == wheels_in((old mixtures).entry_list()) + (old share).all.value() * (old cellar).wheels()
+  claim shortage_in(mixtures.entry_list())
+    == shortage_in((old mixtures).entry_list()) + (old share).shortage()
+
+  if edit mixtures.get(cellar) is some(weights) {
     weights = weights.add(share)
   } else {
-    @mixtures.put(cellar, share)
+    mixtures.put(cellar, share)
   }
 }
 
