@@ -92,6 +92,7 @@ pub type Summary {
 // Returns the outlook for an empty cellar, at the start of week 1.
 pub fn Outlook.new(window: Weeks) -> Outlook {
   claim result.brought == 0 and result.customers().equals(Ratio { numerator: 0, denominator: 1 })
+  claim every cellar, _ in result.mixtures { cellar.window == window }
 
   var mixtures = Map<Cellar, Weights>()
   mixtures[Cellar.new(window)] = Weights { all: nat(1), no_shortage: nat(1), no_waste: nat(1) }
@@ -108,6 +109,7 @@ pub fn Outlook.new(window: Weeks) -> Outlook {
 pub fn Outlook.bring_unripe(edit self, age: Count, count: Count) {
   claim @brought == old @brought + count
   claim @customers().equals((old self).customers())
+  claim before Cellar.bring_unripe(_, its_age, _) { its_age == age }
 
   self = @after(:unripe_arrive(age, count))
 }
@@ -145,6 +147,7 @@ pub fn Outlook.ripen(edit self, age: Size, chance: Fraction) {
 pub fn Outlook.sell_and_end_week(edit self, rule: Rule, orders: Odds) {
   claim @brought == old @brought
   claim @customers().equals((old self).customers().plus(orders.expected()))
+  claim before Cellar.sell(_, its_rule, _) { its_rule == rule }
 
   self = @after(:orders(rule, orders))
 }
@@ -165,6 +168,13 @@ fn Outlook.after(self, event: Event) -> Outlook {
   claim before Cellar.bring_ready(_, weeks_left, count) {
     event is :ready_arrive(its_weeks, its_count) and its_weeks == weeks_left and its_count == count
   }
+
+  // Every mixture gets the event's own age and rule.
+  claim before Cellar.bring_unripe(_, age, _) {
+    event is :unripe_arrive(its_age, _) and its_age == age
+  }
+
+  claim before Cellar.sell(_, rule, _) { event is :orders(its_rule, _) and its_rule == rule }
 
   scale = event.total()
   certain = Odds.certain()
