@@ -12,8 +12,9 @@
   them apart. So a schedule pays nothing for a large delivery in the last weeks.
 
 ## Rules that must always hold
-1. An unripe or expired wheel is never sold.
-2. The expected wheels sold, discarded and remaining add up exactly to those brought in.
+1. An unripe or expired wheel is never sold, and no wheel ripens at an age whose chance is 0%.
+2. The expected wheels sold, discarded and remaining add up exactly to those brought in. The
+   expected wheels sold and customers turned away add up exactly to the expected orders.
 3. The recommended schedule meets the shortage limit, and no other that meets it wastes less.
    If any schedule meets the limit, one is recommended.
 4. No customer is turned away while a ready wheel is on the shelf, and no wheel is discarded before

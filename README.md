@@ -62,20 +62,45 @@ and half a year of 10 a week takes about 20 seconds and 1 GB.
 
 ## What's proved
 
+The proofs start from the season and the schedules once they've been read, and end at the figures
+before they're printed. They don't say that a run finishes, or that it fits in memory.
+
 - A sale only takes wheels that have ripened and are still within their selling window.
-- A sale leaves an order unfilled only if no ready wheel is left. The end of a week discards the
-  wheels whose window has ended, and no others.
+- No wheel ripens at an age whose chance is 0%. When an age's turn comes, only wheels of that age
+  ripen, and no wheel comes in ready except the opening stock.
+- Each week has its own delivery, then gives each age its own chance to ripen, once, and then has
+  its own orders, filled by the plan's rule.
+- A sale leaves an order unfilled only if no ready wheel is left. After it, the end of the week
+  discards the wheels whose window has ended, and no others.
 - At the end of every week, the expected wheels sold, wasted and left add up exactly to the opening
   stock and the deliveries so far. The chances of the possible mixtures add up to exactly 1.
-- By the figures that were worked out, the recommended schedule and rule meet the shortage limit,
-  and none of the others that meet it wastes less. If any meets it, one is recommended.
+- At the end of every week, the expected wheels sold and customers turned away add up exactly to the
+  expected orders so far.
+- The chance of a shortage is 0% just when the expected number turned away is 0, and it's never
+  above that number.
+- The odds of a week's orders are exactly the chances that were given. The table of how many wheels
+  ripen is exactly that of independent wheels with the age's chance.
+- The plans that are compared are the forecasts of each schedule under each rule, in the order given
+  and under their own names, and there are no others.
+- By those forecasts, the recommended schedule and rule meet the shortage limit, and none of the
+  others that meet it wastes less. If any meets it, one is recommended.
 
 ## What's only tested
 
-- That each figure is the right one: how wheels ripen, the order of a week's events, and the count
-  of what's sold, wasted and turned away. Small seasons are compared, fraction for fraction, with a
-  plain model that plays out every possible season.
-- That each schedule is paired with each rule, and how ties are broken.
-- Reading the cellar file, refusing its mistakes, and rounding and printing the report.
+- That the mixtures are weighted by those odds so that each figure is the right one. The sums above
+  don't settle how much is sold, or the exact chances of waste and of a shortage. Nor is it proved
+  that every wheel ripens at an age whose chance is 100%, or that each line of the opening stock is
+  used once. The figures are compared, fraction for fraction, with two plain models:
+  - One plays out every possible season, for a few wheels that ripen by age 2 (src/season.tests).
+  - The other starts from a cellar file's text (src/whole_season.tests). It tries a cheese that
+    ripens at 3 to 6 weeks over 13 weeks, every age up to 26, drawn seasons of 12 weeks with a few
+    uncertain wheels, and drawn years of many wheels with nothing left to chance.
+- How ties are broken.
+- Reading the cellar file, refusing its mistakes, rounding and printing the report, and the exit
+  codes. The report above is compared with the one that the command prints.
 
-That a week's chances of orders add up to 100% is checked each time a file is read.
+## What's checked as it runs
+
+- That a week's chances of orders add up to 100%, each time a file is read.
+- That reducing a fraction rounds nothing away, since the library's greatest common divisor isn't
+  proved. If it did, the command would stop and print no figures.
