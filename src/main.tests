@@ -162,6 +162,14 @@ test "input that can't be used exits with 2" with scenarios {
   })
 }
 
+test "a schedule isn't lost in the comment above it" with scenarios {
+  with_tool(() => {
+    input = "{one_week}\n# A better one.{each("\r", "\u{2028}")}schedule four: 4"
+    expect run_command("-", input: input)
+      == refused("line 11: this line has an unusual line break in it, where a plain one is needed")
+  })
+}
+
 // Changes one byte of the example, or cuts the file there. Only its reading is tried, since a
 // changed digit can make a stock that takes long to follow.
 test "a damaged file is read or refused, and never causes a panic" (position: u16, new_byte: u8?) {
