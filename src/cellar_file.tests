@@ -1,4 +1,5 @@
 import random
+import unicode
 
 const valid = """
   season: 5 weeks
@@ -43,6 +44,27 @@ test "every rule is compared, unless the file lists them" {
 
 test "a file from Windows reads the same" {
   expect parse("\u{feff}" + valid.replace("\n", "\r\n")).schedules == parse(valid).schedules
+}
+
+// All of Unicode's white space, which ends at U+3000.
+fn white_space() -> List<Char> {
+  List
+    .filled_by(0x3001, code => u32(code))
+    .filter_map(code => Char.of(code))
+    .filter(it => it.is_space())
+}
+
+test "a line that an editor may show is never lost or joined to another" {
+  space = each(white_space())
+  before = each("# A note.", "schedule twice: 1 # A note.", "schedule twice: 1")
+  after = each("schedule last: 2", "orders in week 2: 3 at 100%", "unripe at age 1: 4", "2")
+  text = "{valid}\n{before}{space}{after}"
+  if space == '\t' or unicode.category(space) is :space_separator {
+    if before.contains("#") { expect parse(text) == parse("{valid}\n{before}") }
+  } else if space != '\n' {
+    (line, reason) = mistake_in(text)
+    expect line == 8 and reason.contains("line break")
+  }
 }
 
 test "the lines can come in any order" (seed: u64) {
