@@ -31,4 +31,6 @@
 - Figures and the limit are printed to two places, so a printed row may not quite add up. Only
   what's impossible is shown as 0.00%, and only what's certain as 100.00%.
 - A number of wheels, orders or weeks in the cellar file is at most 65,535.
+- Lines end with LF or CR LF. Any other kind of line break between two pieces of text is refused,
+  even in a comment.
 - A line is refused if it gives something a second time, or goes past the end of the season.

@@ -1,4 +1,5 @@
 // Reads one line of a cellar file, such as "ripening at age 2: 60%".
+import unicode
 import ./cellar { Count, Rule, Weeks }
 import ./comparison { ShortageLimit }
 import ./fraction { Fraction }
@@ -23,6 +24,12 @@ pub data BadLine { reason: Text }
 
 // Returns none for a line that has only blanks and a comment.
 pub fn parse(line: Str) -> Statement? {
+  if unicode.trim(line).char_list().any(letter => is_unusual_line_break(letter)) {
+    fail BadLine {
+      reason: "this line has an unusual line break in it, where a plain one is needed",
+    }
+  }
+
   (content, _) = line.cut('#')
   if content.is_blank() { return none }
   (subject, some(rest)) =
@@ -44,6 +51,11 @@ pub fn parse(line: Str) -> Statement? {
     ["rules"] => :rules(parse_rules(value))
     else => fail expected(subjects, subject)
   }
+}
+
+// Some editors start a new line at these and others don't, so what the manager saw isn't known.
+fn is_unusual_line_break(letter: Char) -> Bool {
+  letter is '\r' | '\u{b}' | '\u{c}' | '\u{85}' | '\u{2028}' | '\u{2029}'
 }
 
 const subjects = """

@@ -4,7 +4,7 @@ fn refusal(line: Str) -> Text {
 }
 
 test "blank lines and comments say nothing" {
-  expect parse(each("", " \t", "# window: 3 weeks")) is none
+  expect parse(each("", " \t", "# window: 3 weeks", "\u{c}", "# Nothing follows.\r")) is none
 }
 
 test "times, stock and rules" {
