@@ -104,6 +104,12 @@ test "stock, the rules and a week's orders can't be given twice" {
     == (2, "an earlier line already gives the orders in week 3")
 }
 
+test "a schedule's name can't be given again by typing it another way" {
+  again = each("Noe\u{308}l", "Noël\u{a0}")
+  (line, reason) = mistake_in("{valid}\nschedule Noël: 0\nschedule {again}: 2")
+  expect line == 9 and reason.starts_with("an earlier line already gives a schedule called")
+}
+
 test "nothing that's missing is guessed" {
   subject = each("season", "window", "shortage limit", "ripening", "orders", "schedule")
   (line, reason) = mistake_in(valid.replace(subject, "#"))
