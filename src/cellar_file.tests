@@ -110,6 +110,40 @@ test "a schedule's name can't be given again by typing it another way" {
   expect line == 9 and reason.starts_with("an earlier line already gives a schedule called")
 }
 
+const words: List<Text> = ["Noël", "Noel", "noël", "Pâques", "été", "2"]
+const gaps: List<Text> = [" ", "\t ", "\u{a0}", "\u{202f} ", "\u{2009}"]
+const unseen: List<Text> = ["", "\u{ad}", "\u{200b}", "\u{2060}", "\u{feff}"]
+
+// Returns one of the many ways to type these words that all look alike.
+fn retyped(name: [Text], edit rng: random.Rng) -> Text {
+  var typed = ""
+  for word in name + [""] {
+    typed.add(gaps[rng.below(gaps.size)] + unseen[rng.below(unseen.size)])
+    typed.add(if rng.below(2) == 0 { unicode.nfc(word) } else { unicode.nfd(word) })
+  }
+
+  typed
+}
+
+test "two schedules are accepted just when a reader can tell their names apart" (seed: u64) {
+  var rng = random.new(seed)
+  one = List.filled_by(1 + rng.below(2), _ => words[rng.below(words.size)])
+  other = List.filled_by(rng.below(3), _ => words[rng.below(words.size)])
+  (line, reason) = mistake_in("""
+    {valid}
+    schedule {retyped(one, edit rng)}: 1
+    schedule {retyped(other, edit rng)}: 2
+    """)
+
+  if other.is_empty() {
+    expect line == 9 and reason.contains("schedule NAME")
+  } else if other == one {
+    expect line == 9 and reason.starts_with("an earlier line already gives a schedule called")
+  } else {
+    expect reason == "accepted"
+  }
+}
+
 test "nothing that's missing is guessed" {
   subject = each("season", "window", "shortage limit", "ripening", "orders", "schedule")
   (line, reason) = mistake_in(valid.replace(subject, "#"))
