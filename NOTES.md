@@ -34,3 +34,5 @@
 - Lines end with LF or CR LF. Any other kind of line break between two pieces of text is refused,
   even in a comment.
 - A line is refused if it gives something a second time, or goes past the end of the season.
+- Two schedules have the same name if only their spaces, their invisible characters or the way that
+  an accent was typed differ. Capitals and accents count, and a name can't be blank.

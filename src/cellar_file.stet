@@ -48,8 +48,10 @@ fn Draft.add(edit self, line: Int, found: Statement) {
     :ripening(age, chance) =>
       put_once(edit @ripening_by_age, age, chance, line, "the ripening at age {age}")
     :stock(stock) => put_once(edit @stock, stock.ripeness, stock.count, line, "this stock")
-    :schedule(pattern) =>
-      put_once(edit @patterns, pattern.name, pattern, line, "a schedule called {pattern.name}")
+    :schedule(pattern) => {
+      name = pattern.visible_name()
+      put_once(edit @patterns, name, pattern, line, "a schedule called {name}")
+    }
   }
 }
 

@@ -20,6 +20,16 @@ pub type Statement =
 // A schedule as it's written, before it's fitted to the length of the season.
 pub data Pattern { name: Text, counts: List<Count>, is_repeated: Bool = false, age: Count = 0 }
 
+// Returns the name as a reader sees it, however its accents and spaces were typed.
+pub fn Pattern.visible_name(self) -> Text {
+  var visible = ""
+  for letter in @name.chars {
+    if not unicode.is_default_ignorable(letter) { visible.push_char(letter) }
+  }
+
+  unicode.nfc(unicode.words(visible).join(" "))
+}
+
 pub data BadLine { reason: Text }
 
 // Returns none for a line that has only blanks and a comment.
@@ -132,6 +142,10 @@ fn parse_pattern(name: Str, text: Str) -> Pattern {
 
   parts = text.split(',').list()
   var pattern = Pattern { name, counts: parts[0].words().map(word => parse_count(word)) }
+  if pattern.visible_name().is_empty() {
+    fail BadLine { reason: "expected \"schedule NAME\", but the name is blank" }
+  }
+
   if pattern.counts.is_empty() { fail expected("each week's wheels, such as \"4 0 2\"", text) }
 
   var has_age = false
