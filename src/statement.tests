@@ -53,6 +53,7 @@ test "a mistake is refused with its reason" {
     ("orders: 1 at 12,5%, 2 at 87,5%", "a chance from 0% to 100%"),
     ("orders: 1 at 50%, 1 at 50%", "the chance of 1 order is given twice"),
     ("orders: 1 at 50%, 2 at 40%", "add up to 90.00% (9/10)"),
+    ("orders: 1 at 33.334%, 2 at 33.334%, 3 at 33.334%", "add up to >100.00% (50001/50000)"),
     ("orders in weeks 5-3: 1 at 100%", "the earlier week first"),
     ("orders in weeks 4-3: 1 at 100%", "the earlier week first"),
     ("schedule a: 4, repeated, repeated", "once each"),
