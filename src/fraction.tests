@@ -51,3 +51,17 @@ test "rounding never makes a risk look impossible or certain" {
   expect ratio(0, 3).percent_text() == "0.00%"
   expect ratio(3, 3).percent_text() == "100.00%"
 }
+
+test "a percentage reads as too little, just right or too much, as it really is" {
+  millionths = each(0..=200) + each(0, 999_900, 1_999_900)
+  text = ratio(millionths, 1_000_000).percent_text()
+  digits = text.trim_chars(ascii_set("<>%")).replace(".", "")
+  hundredths = digits.to_int() else panic("it has two places")
+  expect (hundredths * 100 - millionths).abs() <= 100
+
+  // A sign moves the figure by less than its last place.
+  nudge = if text.starts_with(">") { 1 } else if text.starts_with("<") { -1 } else { 0 }
+  shown = hundredths * 100 + nudge
+  expect shown.sign() == millionths.sign()
+  expect (shown - 1_000_000).sign() == (millionths - 1_000_000).sign()
+}
