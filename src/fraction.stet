@@ -132,5 +132,6 @@ pub fn Fraction.decimal_text(self) -> Text {
 // Only what's impossible is written as "0.00%", and only what's certain as "100.00%".
 pub fn Fraction.percent_text(self) -> Text {
   percent = Fraction { ..self, numerator: @numerator.mul(nat(100)) }.decimal_text()
-  if percent == "100.00" and not @is_one() { ">99.99%" } else { "{percent}%" }
+  if percent != "100.00" or @is_one() { return "{percent}%" }
+  if @numerator.compare(@denominator) < 0 { ">99.99%" } else { ">100.00%" }
 }
