@@ -85,9 +85,17 @@ pub fn Fraction.compare(self, other: Fraction) -> Int {
   @numerator.mul(other.denominator).compare(other.numerator.mul(@denominator))
 }
 
-pub fn Fraction.is_zero(self) -> Bool { @numerator.is_zero() }
+pub fn Fraction.is_zero(self) -> Bool {
+  claim result == (@numerator.value() == 0)
 
-pub fn Fraction.is_one(self) -> Bool { @numerator == @denominator }
+  @numerator.is_zero()
+}
+
+pub fn Fraction.is_one(self) -> Bool {
+  claim result == (@numerator.value() == @denominator.value())
+
+  @numerator.compare(@denominator) == 0
+}
 
 pub fn Fraction.in_lowest_terms(self) -> Fraction {
   claim result.value().equals(@value())

@@ -60,6 +60,13 @@ pub spec fn Outlook.customers(self) -> Ratio {
   Ratio { numerator: @sold.value() + @disappointed.value(), denominator: @total.value() }
 }
 
+spec fn none_unripe_in(mixtures: Map<Cellar, Weights>, age: Int) -> Bool {
+  every cellar, _ in mixtures { cellar.unripe_at(age) == 0 }
+}
+
+// No mixture has an unripe wheel of this age.
+pub spec fn Outlook.has_none_unripe(self, age: Int) -> Bool { none_unripe_in(@mixtures, age) }
+
 type Event =
   | unripe_arrive(age: Count, count: Count)
   | ready_arrive(weeks_left: Weeks, count: Count)
@@ -128,6 +135,12 @@ pub fn Outlook.ripen(edit self, age: Size, chance: Fraction) {
   claim before Cellar.ripen(_, its_age, _) { its_age == age and not chance.is_zero() }
   claim before odds.ripening_odds(its_chance, _) { its_chance == chance }
 
+  // At 100%, every wheel of this age ripens.
+  claim if chance.is_one() { @has_none_unripe(age) }
+  claim every other: Int {
+    if (old self).has_none_unripe(other) { @has_none_unripe(other) }
+  }
+
   if chance.is_zero() { return }
 
   // The table of odds grows with the square of the wheels, and here it would be nearly all zeros.
@@ -159,6 +172,10 @@ fn Outlook.after(self, event: Event) -> Outlook {
   claim result.customers().equals(
     if event is :orders(_, orders) { @customers().plus(orders.expected()) } else { @customers() }
   )
+
+  claim every age: Int {
+    if event.leaves_none_unripe(age, @has_none_unripe(age)) { result.has_none_unripe(age) }
+  }
 
   // Wheels only become ready by the event that says so.
   claim before Cellar.ripen(_, age, _) {
@@ -198,6 +215,9 @@ fn Outlook.after(self, event: Event) -> Outlook {
       next.shortage() + shortage_in(@mixtures.entry_list()[at..]) * scale.value(),
       next.disappointed.value(),
     )
+    invariant every age: Int {
+      if event.leaves_none_unripe(age, @has_none_unripe(age)) { none_unripe_in(next.mixtures, age) }
+    }
 
     before = @mixtures.key_at(at)
     factors = event.odds_in(before, certain).weights
@@ -247,6 +267,12 @@ fn Tally.add_outcomes(edit self, event: Event, before: Cellar, weights: Weights,
   claim @customers()
     == (old self).customers() + if is_sale { all * weighted_counts(factors) } else { 0 }
   claim @adds_shortages(old self, weights.shortage() * sum_of(factors))
+  claim every age: Int {
+    if event.leaves_none_unripe(age, before.unripe_at(age) == 0)
+        and none_unripe_in(old @mixtures, age) {
+      none_unripe_in(@mixtures, age)
+    }
+  }
 
   for outcome, factor in factors {
     spec done = factors[..outcome]
@@ -256,6 +282,12 @@ fn Tally.add_outcomes(edit self, event: Event, before: Cellar, weights: Weights,
     invariant @customers()
       == (old self).customers() + if is_sale { all * weighted_counts(done) } else { 0 }
     invariant @adds_shortages(old self, weights.shortage() * sum_of(done))
+    invariant every age: Int {
+      if event.leaves_none_unripe(age, before.unripe_at(age) == 0)
+          and none_unripe_in(old @mixtures, age) {
+        none_unripe_in(@mixtures, age)
+      }
+    }
 
     if factor.is_zero() { continue }
 
@@ -274,6 +306,7 @@ fn Tally.add(edit self, take cellar: Cellar, take share: Weights, effect: Effect
   claim @customers() == (old self).customers() + all * (effect.sold + effect.disappointed)
   claim @shortage() == (old self).shortage() + (old share).shortage()
   claim @disappointed.value() == old @disappointed.value() + all * effect.disappointed
+  claim every kept, _ in @mixtures { kept == old cellar or (old @mixtures).has(kept) }
 
   add_multiple(edit @sold, share.all, effect.sold)
   add_multiple(edit @discarded, share.all, effect.discarded)
@@ -300,6 +333,16 @@ fn Event.arrivals(self) -> Count {
   match self {
     :unripe_arrive(_, count) | :ready_arrive(_, count) => count
     :ripening(_, _) | :sure_ripening(_) | :orders(_, _) => 0
+  }
+}
+
+// No wheel of this age is unripe after its sure ripening, nor after any ripening if none was
+// before.
+spec fn Event.leaves_none_unripe(self, age: Int, had_none: Bool) -> Bool {
+  match self {
+    :sure_ripening(its_age) => its_age == age or had_none
+    :ripening(_, _) => had_none
+    else => false
   }
 }
 
@@ -333,6 +376,15 @@ fn Event.odds_in(self, cellar: Cellar, certain: Odds) -> read Odds {
 fn Event.apply(self, edit cellar: Cellar, outcome: Size) -> Effect {
   claim cellar.wheels() + result.sold + result.discarded == (old cellar).wheels() + @arrivals()
   claim result.sold + result.disappointed == if self is :orders(_, _) { outcome } else { 0 }
+
+  // As many wheels ripen as the outcome says, or at 100% all of them.
+  claim if self is :ripening(age, _) {
+    cellar.unripe_at(age) == (old cellar).unripe_at(age) - outcome
+  }
+
+  claim every age: Int {
+    if @leaves_none_unripe(age, (old cellar).unripe_at(age) == 0) { cellar.unripe_at(age) == 0 }
+  }
 
   // Orders are filled from all the ready wheels, before any is discarded. Then one week passes.
   claim if self is :orders(_, _) { result.sold == min(outcome, old cellar.ready.size) }

@@ -108,6 +108,13 @@ fn Season.play_week(self, edit outlook: Outlook, schedule: Schedule, rule: Rule,
       and every age in 0..@ripening.size { Outlook.ripen(age: age) called }
   }
 
+  // By then, no mixture has a wheel that's still unripe at an age whose chance is 100%.
+  claim before Outlook.sell_and_end_week(ripened, _, _) {
+    every age, chance in @ripening {
+      if chance.is_one() { ripened.has_none_unripe(age) }
+    }
+  }
+
   claim Outlook.bring_unripe.calls.size == 1 and Outlook.sell_and_end_week.calls.size == 1
 
   outlook.bring_unripe(schedule.age, schedule.deliveries[week])
@@ -115,6 +122,9 @@ fn Season.play_week(self, edit outlook: Outlook, schedule: Schedule, rule: Rule,
   // Any order gives the same odds, but going from old to young keeps far fewer mixtures.
   for age, chance in reverse @ripening {
     invariant outlook.customers().equals((old outlook).customers())
+    invariant every older in age..@ripening.size {
+      if @ripening[older].is_one() { outlook.has_none_unripe(older) }
+    }
 
     outlook.ripen(age, chance)
   }
