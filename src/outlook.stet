@@ -141,6 +141,16 @@ pub fn Outlook.ripen(edit self, age: Size, chance: Fraction) {
     if (old self).has_none_unripe(other) { @has_none_unripe(other) }
   }
 
+  // Between 0% and 100%, if any mixture has such a wheel, they're all split by this chance's table.
+  claim if not (chance.is_zero() or chance.is_one() or (old self).has_none_unripe(age)) {
+    last odds.ripening_odds returned rows
+      and last Outlook.after(_, event) returned next
+      and event is :ripening(its_age, its_rows)
+      and its_age == age
+      and identical(its_rows, rows)
+      and identical(self, next)
+  }
+
   if chance.is_zero() { return }
 
   // The table of odds grows with the square of the wheels, and here it would be nearly all zeros.
@@ -365,6 +375,8 @@ spec fn Event.has_one_total(self) -> Bool {
 }
 
 fn Event.odds_in(self, cellar: Cellar, certain: Odds) -> read Odds {
+  claim if self is :ripening(age, rows) { identical(result, rows[cellar.unripe_at(age)]) }
+
   match self {
     :ripening(age, odds_by_wheels) => odds_by_wheels[cellar.count_unripe(age)]
     :orders(_, odds) => odds
