@@ -136,12 +136,23 @@ fn Season.opening_outlook(self) -> Outlook {
   claim result.brought == @stock.sum(stock => stock.count)
   claim result.customers().equals(expected_orders([]))
   claim before Outlook.new(window) { window == @window }
+
+  // Each line of the stock comes in once, as it was given.
+  claim Outlook.bring_unripe.calls.size + Outlook.bring_ready.calls.size == @stock.size
   claim before Outlook.bring_unripe(_, age, count) {
-    @stock.has(Stock { ripeness: :unripe(age), count })
+    @stock.get(Outlook.bring_unripe.calls.size + Outlook.bring_ready.calls.size)
+      == Stock { ripeness: :unripe(age), count }
+  }
+
+  claim before Outlook.bring_ready(_, weeks_left, count) {
+    @stock.get(Outlook.bring_unripe.calls.size + Outlook.bring_ready.calls.size)
+      == Stock { ripeness: :ready(weeks_left), count }
   }
 
   var outlook = Outlook.new(@window)
-  for stock in @stock {
+  for at, stock in @stock {
+    invariant Outlook.bring_unripe.calls.size + Outlook.bring_ready.calls.size == at
+
     match stock.ripeness {
       :unripe(age) => outlook.bring_unripe(age, stock.count)
       :ready(weeks_left) => outlook.bring_ready(weeks_left, stock.count)
