@@ -33,6 +33,7 @@ pub fn Plan.season_end(self) -> read Summary {
 
 pub fn compare(question: Question) -> Comparison {
   claim is_best(result.recommended, result.plans, question.limit)
+  claim if result.recommended is some(at) { wins_its_ties(at, result.plans, question.limit) }
   claim result.limit == question.limit
 
   // There are as many plans as there are pairs of a schedule and a rule.
@@ -89,12 +90,29 @@ spec fn is_best(recommended: Int?, plans: [Plan], limit: ShortageLimit) -> Bool 
   }
 }
 
+// Of the plans that meet the limit and waste as little as this one, none turns fewer customers
+// away. Of those that tie on that too, none brings in fewer wheels, and none with as few is listed
+// earlier.
+spec fn wins_its_ties(at: Int, plans: [Plan], limit: ShortageLimit) -> Bool {
+  0 <= at < plans.size and every other_at, plan in plans {
+    (best, other) = (plans[at].season_end(), plan.season_end())
+    if is_within(other, limit) and other.discarded.is_at_most(best.discarded) {
+      best.disappointed.is_at_most(other.disappointed)
+        and if other.disappointed.is_at_most(best.disappointed) {
+          best.brought < other.brought or (best.brought == other.brought and at <= other_at)
+        }
+    }
+  }
+}
+
 fn recommend(plans: [Plan], limit: ShortageLimit) -> Int? {
   claim is_best(result, plans, limit)
+  claim if result is some(at) { wins_its_ties(at, plans, limit) }
 
   var best: Int? = none
   for at, plan in plans {
     invariant is_best(best, plans[..at], limit)
+    invariant if best is some(leader) { wins_its_ties(leader, plans[..at], limit) }
 
     if not limit.allows(plan.season_end()) { continue }
     if best is some(leader) and not beats(plan.season_end(), plans[leader].season_end()) {
