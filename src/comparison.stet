@@ -1,7 +1,7 @@
 // Compares plans, each of which is a schedule and a rule for filling orders, and recommends one.
 import parallel
 import ./cellar { Rule }
-import ./fraction { Fraction }
+import ./fraction { Fraction, order_carries_over }
 import ./outlook { Summary }
 import ./season { Schedule, Season }
 
@@ -95,14 +95,32 @@ spec fn is_best(recommended: Int?, plans: [Plan], limit: ShortageLimit) -> Bool 
 // earlier.
 spec fn wins_its_ties(at: Int, plans: [Plan], limit: ShortageLimit) -> Bool {
   0 <= at < plans.size and every other_at, plan in plans {
-    (best, other) = (plans[at].season_end(), plan.season_end())
-    if is_within(other, limit) and other.discarded.is_at_most(best.discarded) {
-      best.disappointed.is_at_most(other.disappointed)
-        and if other.disappointed.is_at_most(best.disappointed) {
-          best.brought < other.brought or (best.brought == other.brought and at <= other_at)
-        }
+    if is_within(plan.season_end(), limit) {
+      wins_any_tie(plans[at].season_end(), plan.season_end(), at <= other_at)
     }
   }
+}
+
+spec fn wins_any_tie(best: Summary, other: Summary, is_first: Bool) -> Bool {
+  if not other.discarded.is_at_most(best.discarded) { return true }
+  best.disappointed.is_at_most(other.disappointed)
+    and if other.disappointed.is_at_most(best.disappointed) {
+      best.brought < other.brought or (best.brought == other.brought and is_first)
+    }
+}
+
+// A plan that beats the leader also comes ahead of those that the leader did, though it's later.
+proof fn lead_carries_over(next: Summary, leader: Summary, other: Summary) {
+  require next.discarded.is_at_most(leader.discarded) and wins_any_tie(next, leader, false)
+  require leader.discarded.is_at_most(other.discarded) and wins_any_tie(leader, other, true)
+  claim next.discarded.is_at_most(other.discarded) and wins_any_tie(next, other, false)
+
+  order_carries_over(next.discarded, leader.discarded, other.discarded)
+  order_carries_over(leader.discarded, other.discarded, next.discarded)
+  order_carries_over(other.discarded, next.discarded, leader.discarded)
+  order_carries_over(next.disappointed, leader.disappointed, other.disappointed)
+  order_carries_over(leader.disappointed, other.disappointed, next.disappointed)
+  order_carries_over(other.disappointed, next.disappointed, leader.disappointed)
 }
 
 fn recommend(plans: [Plan], limit: ShortageLimit) -> Int? {
@@ -119,6 +137,17 @@ fn recommend(plans: [Plan], limit: ShortageLimit) -> Int? {
       continue
     }
 
+    prove every earlier in plans[..at] {
+      if is_within(earlier.season_end(), limit) {
+        plan.season_end().discarded.is_at_most(earlier.season_end().discarded)
+          and wins_any_tie(plan.season_end(), earlier.season_end(), false)
+      }
+    } by {
+      if best is some(leader) {
+        lead_carries_over(plan.season_end(), plans[leader].season_end(), earlier.season_end())
+      }
+    }
+
     best = at
   }
 
@@ -127,6 +156,8 @@ fn recommend(plans: [Plan], limit: ShortageLimit) -> Int? {
 
 // Less waste wins. A tie goes to fewer disappointed customers, and then to fewer wheels brought in.
 fn beats(one: Summary, other: Summary) -> Bool {
+  claim result == (one.discarded.is_at_most(other.discarded) and wins_any_tie(one, other, false))
+
   by_waste = one.discarded.compare(other.discarded)
   by_customers = one.disappointed.compare(other.disappointed)
   (by_waste, by_customers, one.brought) < (0, 0, other.brought)

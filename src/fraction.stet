@@ -77,6 +77,10 @@ pub spec fn Fraction.is_at_most(self, other: Fraction) -> Bool {
   @numerator.value() * other.denominator.value() <= other.numerator.value() * @denominator.value()
 }
 
+pub proof fn order_carries_over(first: Fraction, second: Fraction, third: Fraction) {
+  claim if first.is_at_most(second) and second.is_at_most(third) { first.is_at_most(third) }
+}
+
 // Returns -1, 0 or 1, as this fraction is less than, equal to or greater than the other.
 pub fn Fraction.compare(self, other: Fraction) -> Int {
   claim (result <= 0) == @is_at_most(other)

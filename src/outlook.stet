@@ -11,9 +11,13 @@ import ./odds { Odds, sum_of, weighted_counts }
 // away or nothing was discarded.
 type Weights { all: Nat, no_shortage: Nat, no_waste: Nat }
   claim @no_shortage.value() <= @all.value()
+  claim @no_waste.value() <= @all.value()
 
 // The weight of the histories in which someone was turned away.
 spec fn Weights.shortage(self) -> Int { @all.value() - @no_shortage.value() }
+
+// The weight of the histories in which a wheel was discarded.
+spec fn Weights.waste(self) -> Int { @all.value() - @no_waste.value() }
 
 pub type Outlook {
   mixtures: Map<Cellar, Weights>,
@@ -30,6 +34,7 @@ pub type Outlook {
   claim accounted_for(@mixtures, @sold, @discarded) == @brought * @total.value()
 
   claim risk_fits(shortage_in(@mixtures.entry_list()), @disappointed.value())
+  claim risk_fits(waste_in(@mixtures.entry_list()), @discarded.value())
 
 spec fn weight_of(mixtures: [MapEntry<Cellar, Weights>]) -> Int {
   mixtures.sum(mixture => mixture.value.all.value())
@@ -43,6 +48,12 @@ spec fn shortage_in(mixtures: [MapEntry<Cellar, Weights>]) -> Int {
   claim result >= 0
 
   mixtures.sum(mixture => mixture.value.shortage())
+}
+
+spec fn waste_in(mixtures: [MapEntry<Cellar, Weights>]) -> Int {
+  claim result >= 0
+
+  mixtures.sum(mixture => mixture.value.waste())
 }
 
 // The chance of at least one is 0 only if the expected number is, and it's never above that number.
@@ -95,6 +106,10 @@ pub type Summary {
   // The chance of a shortage is 0% just when nobody can be turned away.
   claim @shortage_chance.is_zero() == @disappointed.is_zero()
   claim @shortage_chance.is_at_most(@disappointed)
+
+  // The chance of waste is 0% just when no wheel can be discarded.
+  claim @waste_chance.is_zero() == @discarded.is_zero()
+  claim @waste_chance.is_at_most(@discarded)
 
 // Returns the outlook for an empty cellar, at the start of week 1.
 pub fn Outlook.new(window: Weeks) -> Outlook {
@@ -225,22 +240,38 @@ fn Outlook.after(self, event: Event) -> Outlook {
       next.shortage() + shortage_in(@mixtures.entry_list()[at..]) * scale.value(),
       next.disappointed.value(),
     )
+    invariant risk_fits(
+      next.waste() + waste_in(@mixtures.entry_list()[at..]) * scale.value(),
+      next.discarded.value(),
+    )
     invariant every age: Int {
       if event.leaves_none_unripe(age, @has_none_unripe(age)) { none_unripe_in(next.mixtures, age) }
     }
 
     before = @mixtures.key_at(at)
     factors = event.odds_in(before, certain).weights
-    prove sum_of(factors) == scale.value()
+    prove sum_of(factors) == scale.value() by { cases event }
+    prove event.weighted_orders()
+      == if event is :orders(_, _) { weighted_counts(factors) } else { 0 }
 
-    // These two steps take this mixture's part out of the sums, which keeps the proof quick.
+    // These steps take this mixture's part out of the sums, which keeps the proof quick.
     spec all = @mixtures.value_at(at).all.value()
     prove wheels_in(@mixtures.entry_list()[..at + 1]) == wheels_in(done) + all * before.wheels()
       and weight_of(@mixtures.entry_list()[..at + 1]) == weight_of(done) + all
     prove shortage_in(@mixtures.entry_list()[at..]) * scale.value()
       == @mixtures.value_at(at).shortage() * sum_of(factors)
         + shortage_in(@mixtures.entry_list()[at + 1..]) * scale.value()
+    prove waste_in(@mixtures.entry_list()[at..]) * scale.value()
+      == @mixtures.value_at(at).waste() * sum_of(factors)
+        + waste_in(@mixtures.entry_list()[at + 1..]) * scale.value()
+    spec customers = next.customers()
     next.add_outcomes(event, before, @mixtures.value_at(at), factors)
+    prove next.customers() == customers + all * event.weighted_orders() by {
+      cases event is :orders(_, _)
+    }
+
+    prove weight_of(@mixtures.entry_list()[..at + 1]) * event.weighted_orders()
+      == weight_of(done) * event.weighted_orders() + all * event.weighted_orders()
   }
 
   Tally { mixtures, sold, discarded, disappointed } = take next
@@ -259,12 +290,21 @@ spec fn Tally.customers(self) -> Int { @sold.value() + @disappointed.value() }
 
 spec fn Tally.shortage(self) -> Int { shortage_in(@mixtures.entry_list()) }
 
+spec fn Tally.waste(self) -> Int { waste_in(@mixtures.entry_list()) }
+
 // The histories that were added since `earlier` include some of weight `carried` that already had a
 // shortage. Any more have one only if someone was turned away, and then at least some do.
 spec fn Tally.adds_shortages(self, earlier: Tally, carried: Int) -> Bool {
   added = @shortage() - earlier.shortage()
   turned_away = @disappointed.value() - earlier.disappointed.value()
   0 <= carried <= added <= carried + turned_away and (added > 0 or turned_away == 0)
+}
+
+// The same goes for histories with waste, and wheels that were discarded.
+spec fn Tally.adds_waste(self, earlier: Tally, carried: Int) -> Bool {
+  added = @waste() - earlier.waste()
+  discarded = @discarded.value() - earlier.discarded.value()
+  0 <= carried <= added <= carried + discarded and (added > 0 or discarded == 0)
 }
 
 // Adds what each outcome of the event makes of one mixture. `factors` are the outcomes' weights.
@@ -277,6 +317,7 @@ fn Tally.add_outcomes(edit self, event: Event, before: Cellar, weights: Weights,
   claim @customers()
     == (old self).customers() + if is_sale { all * weighted_counts(factors) } else { 0 }
   claim @adds_shortages(old self, weights.shortage() * sum_of(factors))
+  claim @adds_waste(old self, weights.waste() * sum_of(factors))
   claim every age: Int {
     if event.leaves_none_unripe(age, before.unripe_at(age) == 0)
         and none_unripe_in(old @mixtures, age) {
@@ -292,6 +333,7 @@ fn Tally.add_outcomes(edit self, event: Event, before: Cellar, weights: Weights,
     invariant @customers()
       == (old self).customers() + if is_sale { all * weighted_counts(done) } else { 0 }
     invariant @adds_shortages(old self, weights.shortage() * sum_of(done))
+    invariant @adds_waste(old self, weights.waste() * sum_of(done))
     invariant every age: Int {
       if event.leaves_none_unripe(age, before.unripe_at(age) == 0)
           and none_unripe_in(old @mixtures, age) {
@@ -316,6 +358,8 @@ fn Tally.add(edit self, take cellar: Cellar, take share: Weights, effect: Effect
   claim @customers() == (old self).customers() + all * (effect.sold + effect.disappointed)
   claim @shortage() == (old self).shortage() + (old share).shortage()
   claim @disappointed.value() == old @disappointed.value() + all * effect.disappointed
+  claim @waste() == (old self).waste() + (old share).waste()
+  claim @discarded.value() == old @discarded.value() + all * effect.discarded
   claim every kept, _ in @mixtures { kept == old cellar or (old @mixtures).has(kept) }
 
   add_multiple(edit @sold, share.all, effect.sold)
@@ -331,6 +375,8 @@ fn merge(edit mixtures: Map<Cellar, Weights>, take cellar: Cellar, take share: W
     == wheels_in((old mixtures).entry_list()) + (old share).all.value() * (old cellar).wheels()
   claim shortage_in(mixtures.entry_list())
     == shortage_in((old mixtures).entry_list()) + (old share).shortage()
+  claim waste_in(mixtures.entry_list())
+    == waste_in((old mixtures).entry_list()) + (old share).waste()
 
   if edit mixtures.get(cellar) is some(weights) {
     weights = weights.add(share)
@@ -451,6 +497,8 @@ pub fn Outlook.summary(self) -> Summary {
     invariant remaining.value() == wheels_in(@mixtures.entry_list()[..at])
     invariant no_shortage.value()
       == weight_of(@mixtures.entry_list()[..at]) - shortage_in(@mixtures.entry_list()[..at])
+    invariant no_waste.value()
+      == weight_of(@mixtures.entry_list()[..at]) - waste_in(@mixtures.entry_list()[..at])
 
     cellar = @mixtures.key_at(at)
     weights = @mixtures.value_at(at)
