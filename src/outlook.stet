@@ -175,7 +175,12 @@ pub fn Outlook.ripen(edit self, age: Size, chance: Fraction) {
   }
 
   var most: Size = 0
-  for cellar, _ in @mixtures { most = max(most, cellar.count_unripe(age)) }
+  for cellar, _ in @mixtures {
+    invariant every seen, _ in @mixtures { _rest.has(seen) or seen.unripe_at(age) <= most }
+
+    most = max(most, cellar.count_unripe(age))
+  }
+
   if most > 0 {
     self = @after(:ripening(age, odds.ripening_odds(chance, most)))
   }
