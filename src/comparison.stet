@@ -115,9 +115,12 @@ proof fn lead_carries_over(next: Summary, leader: Summary, other: Summary) {
   require leader.discarded.is_at_most(other.discarded) and wins_any_tie(leader, other, true)
   claim next.discarded.is_at_most(other.discarded) and wins_any_tie(next, other, false)
 
+  // It wastes no more than the other, and if they tie then all three do.
   order_carries_over(next.discarded, leader.discarded, other.discarded)
   order_carries_over(leader.discarded, other.discarded, next.discarded)
   order_carries_over(other.discarded, next.discarded, leader.discarded)
+
+  // The same then goes for the customers who are turned away.
   order_carries_over(next.disappointed, leader.disappointed, other.disappointed)
   order_carries_over(leader.disappointed, other.disappointed, next.disappointed)
   order_carries_over(other.disappointed, next.disappointed, leader.disappointed)

@@ -150,9 +150,7 @@ fn Season.opening_outlook(self) -> Outlook {
   }
 
   var outlook = Outlook.new(@window)
-  for at, stock in @stock {
-    invariant Outlook.bring_unripe.calls.size + Outlook.bring_ready.calls.size == at
-
+  for stock in @stock {
     match stock.ripeness {
       :unripe(age) => outlook.bring_unripe(age, stock.count)
       :ready(weeks_left) => outlook.bring_ready(weeks_left, stock.count)
