@@ -132,6 +132,7 @@ pub fn Outlook.bring_unripe(edit self, age: Count, count: Count) {
   claim @brought == old @brought + count
   claim @customers().equals((old self).customers())
   claim before Cellar.bring_unripe(_, its_age, _) { its_age == age }
+  claim Cellar.bring_ready never called
 
   self = @after(:unripe_arrive(age, count))
 }
@@ -139,6 +140,8 @@ pub fn Outlook.bring_unripe(edit self, age: Count, count: Count) {
 pub fn Outlook.bring_ready(edit self, weeks_left: Weeks, count: Count) {
   claim @brought == old @brought + count
   claim @customers().equals((old self).customers())
+  claim before Cellar.bring_ready(_, its_weeks, _) { its_weeks == weeks_left }
+  claim Cellar.bring_unripe never called
 
   self = @after(:ready_arrive(weeks_left, count))
 }
