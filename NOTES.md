@@ -4,15 +4,26 @@
 - **What does the shortage limit measure?** The spec doesn't say. The manager chooses: either the
   chance that any customer is turned away during the season, or the expected number of them.
 - **Are the odds of ripening at an age out of all wheels, or out of those still unripe?** They're
-  taken as out of those still unripe. The odds at the last age have to be 100%, which catches
-  someone who meant the other.
+  taken as out of those still unripe. The odds at the last age have to be 100%, which catches shares
+  such as 25%, 45%, 30%. It doesn't catch running totals such as 25%, 70%, 100%, which are misread
+  with no warning. If the example's odds were meant that way, "for Easter" would have a 3.54% chance
+  of a shortage, and not 2.83%.
 - **When does the selling window open?** It's taken to open in the week that a wheel ripens, and
   not at a fixed age.
 - **Are the wheels that are left when the season ends waste?** They aren't, since the spec lists
-  them apart. So a schedule pays nothing for a large delivery in the last weeks.
+  them apart. So a schedule pays nothing for a large delivery in the last weeks. Add
+  `schedule glut: 2 2 2 3 3 3 2 2 60` to the example, and it's recommended, with 63 wheels left: it
+  ties with "for Easter" on waste, and turns fewer away. Wheels that are left could count as waste,
+  or a tie could go to fewer wheels first.
+- **How small is a small stock?** No cellar is refused for its size. Six wheels a week for 13 weeks
+  can take over 10 GB (README.md has a table). The command could give up at a limit on memory, or
+  on the number of mixtures, but the spec gives none.
+- **Should French ways of writing be read?** `25 %`, `12,5%` and a no-break space before the colon
+  of any line but a schedule's are refused as mistakes.
 
 ## Rules that must always hold
 1. An unripe or expired wheel is never sold, and no wheel ripens at an age whose chance is 0%.
+   Every wheel ripens at an age whose chance is 100%.
 2. The expected wheels sold, discarded and remaining add up exactly to those brought in. The
    expected wheels sold and customers turned away add up exactly to the expected orders.
 3. The recommended schedule meets the shortage limit, and no other that meets it wastes less.

@@ -33,7 +33,8 @@ of at least one overripe wheel, and of at least one customer turned away, during
 
 `--weekly` adds running totals for each week, and `--exact` adds the figures as fractions. Give `-`
 as the file to read standard input. The exit code is 0 if a schedule is recommended, 1 if none meets
-the limit, 2 for a mistake in the input, and 3 if the report couldn't be written.
+the limit, 2 for a mistake in the input, and 3 if the report couldn't be written, or 141 if whatever
+was reading it stopped early.
 
 ## The cellar file
 
@@ -56,9 +57,19 @@ starts a comment. Ages are in weeks, and a chance is written as `12.5%` or `1/8`
 Each week, new wheels come in, wheels ripen, orders are filled, and the wheels whose window has
 ended are discarded, in that order.
 
-It's meant for a small stock, since time and memory grow steeply with the number of wheels whose
-ripening is uncertain. With the example's cheese, a year of 2 wheels a week takes under a second,
-and half a year of 10 a week takes about 20 seconds and 1 GB.
+It's meant for a small stock and a short window. Time and memory grow steeply with the wheels that
+come each week, with the number of ages at which they may ripen, and with each week of the window.
+Nothing stops a run that's too large, so it can use all of the machine's memory. These are for one
+schedule under both rules, and several schedules need more, since they're followed side by side.
+
+| Ripe at | Wheels a week | Window | Season | Time | Memory |
+|-|-|-|-|-|-|
+| 1 to 3 weeks | 2 | 3 weeks | 52 weeks | under 1 s | 13 MB |
+| 1 to 3 weeks | 10 | 3 weeks | 26 weeks | 20 s | 1 GB |
+| 1 to 3 weeks | 3 | 6 weeks | 26 weeks | 15 s | 800 MB |
+| 1 to 3 weeks | 3 | 7 weeks | 26 weeks | over 2 minutes | over 4 GB |
+| 3 to 6 weeks | 6 | 3 weeks | 13 weeks | 8 s | 1 GB |
+| 3 to 6 weeks | 6 | 4 weeks | 13 weeks | 100 s or more | over 10 GB |
 
 ## What's proved
 
@@ -66,8 +77,9 @@ The proofs start from the season and the schedules once they've been read, and e
 before they're printed. They don't say that a run finishes, or that it fits in memory.
 
 - A sale only takes wheels that have ripened and are still within their selling window.
-- No wheel ripens at an age whose chance is 0%. When an age's turn comes, only wheels of that age
-  ripen, and no wheel comes in ready except the opening stock.
+- Each line of the opening stock comes in once, as it was given. No other wheel comes in ready.
+- No wheel ripens at an age whose chance is 0%, and every wheel does at an age whose chance is 100%.
+  When an age's turn comes, only wheels of that age ripen.
 - Each week has its own delivery, then gives each age its own chance to ripen, once, and then has
   its own orders, filled by the plan's rule.
 - A sale leaves an order unfilled only if no ready wheel is left. After it, the end of the week
@@ -77,25 +89,24 @@ before they're printed. They don't say that a run finishes, or that it fits in m
 - At the end of every week, the expected wheels sold and customers turned away add up exactly to the
   expected orders so far.
 - The chance of a shortage is 0% just when the expected number turned away is 0, and it's never
-  above that number.
+  above that number. The same goes for the chance of waste and the expected number wasted.
 - The odds of a week's orders are exactly the chances that were given. The table of how many wheels
   ripen is exactly that of independent wheels with the age's chance.
 - The plans that are compared are the forecasts of each schedule under each rule, in the order given
   and under their own names, and there are no others.
 - By those forecasts, the recommended schedule and rule meet the shortage limit, and none of the
-  others that meet it wastes less. If any meets it, one is recommended.
+  others that meet it wastes less. If any meets it, one is recommended. A tie goes to fewer
+  customers turned away, then to fewer wheels brought in, and then to the earlier row.
 
 ## What's only tested
 
 - That the mixtures are weighted by those odds so that each figure is the right one. The sums above
-  don't settle how much is sold, or the exact chances of waste and of a shortage. Nor is it proved
-  that every wheel ripens at an age whose chance is 100%, or that each line of the opening stock is
-  used once. The figures are compared, fraction for fraction, with two plain models:
+  don't settle how much is sold, or the exact chances of waste and of a shortage. The figures are
+  compared, fraction for fraction, with two plain models:
   - One plays out every possible season, for a few wheels that ripen by age 2 (src/season.tests).
   - The other starts from a cellar file's text (src/whole_season.tests). It tries a cheese that
     ripens at 3 to 6 weeks over 13 weeks, every age up to 26, drawn seasons of 12 weeks with a few
     uncertain wheels, and drawn years of many wheels with nothing left to chance.
-- How ties are broken.
 - Reading the cellar file, refusing its mistakes, rounding and printing the report, and the exit
   codes. The report above is compared with the one that the command prints.
 
