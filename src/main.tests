@@ -137,6 +137,73 @@ test "each rule is reported under its own name, and judged on the whole season" 
   })
 }
 
+test "a glut that saves no waste isn't recommended" with scenarios {
+  input = """
+    season: 10 weeks
+    window: 3 weeks
+    shortage limit: 25%
+    ripening at age 1: 25%
+    ripening at age 2: 60%
+    ripening at age 3: 100%
+    unripe at age 1: 2
+    unripe at age 2: 2
+    ready with 2 weeks left: 2
+    ready with 3 weeks left: 2
+    orders: 1 at 30%, 2 at 50%, 3 at 20%
+    orders in week 8: 3 at 1/3, 4 at 1/3, 5 at 1/3
+    rules: oldest-first
+    schedule glut: 2 2 2 3 3 3 2 2 60
+    schedule for Easter: 2 2 2 3 3 3 2 2
+    """
+
+  stdout = """
+                              Brought                          Chance  Turned  Chance of
+    Schedule    Rule               in   Sold  Wasted   Left  of waste    away   shortage  Limit
+    glut        oldest-first       87  21.08    2.52  63.40    84.58%    0.02      1.91%  met
+    for Easter  oldest-first       27  21.07    2.52   3.41    84.58%    0.03      2.83%  met
+
+    Shortage limit: a 25.00% chance of turning anyone away during the season.
+    Recommended: "for Easter", sold oldest-first. None that meets the limit wastes less.
+
+    """
+
+  with_tool(() => {
+    expect run_command("-", input: input) == CommandResult { stdout }
+  })
+}
+
+test "a tie in waste goes to fewer wheels, and then to fewer turned away" with scenarios {
+  input = """
+    season: 2 weeks
+    window: 3 weeks
+    shortage limit: 1.0 customers
+    ripening at age 0: 100%
+    orders: 1 at 50%, 2 at 50%
+    rules: oldest-first
+    schedule plenty: 2 2
+    schedule late: 1 2
+    schedule early: 2 1
+    schedule too few: 1
+    """
+
+  stdout = """
+                            Brought                        Chance  Turned  Chance of
+    Schedule  Rule               in  Sold  Wasted  Left  of waste    away   shortage  Limit
+    plenty    oldest-first        4  3.00    0.00  1.00     0.00%    0.00      0.00%  met
+    late      oldest-first        3  2.50    0.00  0.50     0.00%    0.50     50.00%  met
+    early     oldest-first        3  2.75    0.00  0.25     0.00%    0.25     25.00%  met
+    too few   oldest-first        1  1.00    0.00  0.00     0.00%    2.00    100.00%  missed
+
+    Shortage limit: 1.00 customers turned away in an average season.
+    Recommended: "early", sold oldest-first. None that meets the limit wastes less.
+
+    """
+
+  with_tool(() => {
+    expect run_command("-", input: input) == CommandResult { stdout }
+  })
+}
+
 test "if no schedule meets the limit, it says so and exits with 1" with scenarios {
   with_tool(() => {
     outcome = run_command("-", input: one_week.replace("40%", "0.3 customers"))
