@@ -34,6 +34,7 @@ pub fn Plan.season_end(self) -> read Summary {
 pub fn compare(question: Question) -> Comparison {
   claim is_best(result.recommended, result.plans, question.limit)
   claim if result.recommended is some(at) { wins_its_ties(at, result.plans, question.limit) }
+  claim if result.recommended is some(at) { has_no_spare_wheels(at, result.plans, question.limit) }
   claim result.limit == question.limit
 
   // There are as many plans as there are pairs of a schedule and a rule.
@@ -86,6 +87,17 @@ spec fn is_best(recommended: Int?, plans: [Plan], limit: ShortageLimit) -> Bool 
   0 <= at < plans.size and is_within(plans[at].season_end(), limit) and every plan in plans {
     if is_within(plan.season_end(), limit) {
       plans[at].season_end().discarded.is_at_most(plan.season_end().discarded)
+    }
+  }
+}
+
+// The manager isn't told to buy wheels for nothing: any plan that meets the limit with fewer wheels
+// than this one wastes more.
+spec fn has_no_spare_wheels(at: Int, plans: [Plan], limit: ShortageLimit) -> Bool {
+  0 <= at < plans.size and every plan in plans {
+    (best, other) = (plans[at].season_end(), plan.season_end())
+    if is_within(other, limit) and other.brought < best.brought {
+      not other.discarded.is_at_most(best.discarded)
     }
   }
 }
