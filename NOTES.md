@@ -10,11 +10,6 @@
   of a shortage, and not 2.83%.
 - **When does the selling window open?** It's taken to open in the week that a wheel ripens, and
   not at a fixed age.
-- **Are the wheels that are left when the season ends waste?** They aren't, since the spec lists
-  them apart. So a schedule pays nothing for a large delivery in the last weeks. Add
-  `schedule glut: 2 2 2 3 3 3 2 2 60` to the example, and it's recommended, with 63 wheels left: it
-  ties with "for Easter" on waste, and turns fewer away. Wheels that are left could count as waste,
-  or a tie could go to fewer wheels first.
 - **How small is a small stock?** No cellar is refused for its size. Six wheels a week for 13 weeks
   can take over 10 GB (README.md has a table). The command could give up at a limit on memory, or
   on the number of mixtures, but the spec gives none.
@@ -26,8 +21,8 @@
    Every wheel ripens at an age whose chance is 100%.
 2. The expected wheels sold, discarded and remaining add up exactly to those brought in. The
    expected wheels sold and customers turned away add up exactly to the expected orders.
-3. The recommended schedule meets the shortage limit, and no other that meets it wastes less.
-   If any schedule meets the limit, one is recommended.
+3. The recommended schedule meets the shortage limit, and no other that meets it wastes less, or
+   wastes the same and brings in fewer wheels. If any schedule meets the limit, one is recommended.
 4. No customer is turned away while a ready wheel is on the shelf, and no wheel is discarded before
    its selling window ends.
 5. The odds are exact. No possible season is dropped, and nothing is rounded until it's printed.
@@ -37,8 +32,7 @@
 - Each wheel ripens independently of the others, and each week's orders are independent too.
 - A customer who's turned away doesn't come back the next week.
 - A schedule that's exactly at the shortage limit meets it.
-- A tie in waste goes to fewer customers turned away, then to fewer wheels brought in, and then to
-  the row that's listed first.
+- Wheels that are left when the season ends aren't waste.
 - Figures and the limit are printed to two places, so a printed row may not quite add up. Only
   what's impossible is shown as 0.00%, and only what's certain as 100.00%.
 - A number of wheels, orders or weeks in the cellar file is at most 65,535.

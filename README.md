@@ -96,7 +96,7 @@ before they're printed. They don't say that a run finishes, or that it fits in m
   and under their own names, and there are no others.
 - By those forecasts, the recommended schedule and rule meet the shortage limit, and none of the
   others that meet it wastes less. If any meets it, one is recommended. A tie goes to fewer
-  customers turned away, then to fewer wheels brought in, and then to the earlier row.
+  wheels brought in, then to fewer customers turned away, and then to the earlier row.
 
 ## What's only tested
 

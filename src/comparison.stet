@@ -102,9 +102,9 @@ spec fn has_no_spare_wheels(at: Int, plans: [Plan], limit: ShortageLimit) -> Boo
   }
 }
 
-// Of the plans that meet the limit and waste as little as this one, none turns fewer customers
-// away. Of those that tie on that too, none brings in fewer wheels, and none with as few is listed
-// earlier.
+// Of the plans that meet the limit and waste as little as this one, none brings in fewer wheels.
+// Of those that tie on that too, none turns fewer customers away, and none that turns away as few
+// is listed earlier.
 spec fn wins_its_ties(at: Int, plans: [Plan], limit: ShortageLimit) -> Bool {
   0 <= at < plans.size and every other_at, plan in plans {
     if is_within(plan.season_end(), limit) {
@@ -115,10 +115,9 @@ spec fn wins_its_ties(at: Int, plans: [Plan], limit: ShortageLimit) -> Bool {
 
 spec fn wins_any_tie(best: Summary, other: Summary, is_first: Bool) -> Bool {
   if not other.discarded.is_at_most(best.discarded) { return true }
+  if best.brought != other.brought { return best.brought < other.brought }
   best.disappointed.is_at_most(other.disappointed)
-    and if other.disappointed.is_at_most(best.disappointed) {
-      best.brought < other.brought or (best.brought == other.brought and is_first)
-    }
+    and if other.disappointed.is_at_most(best.disappointed) { is_first }
 }
 
 // A plan that beats the leader also comes ahead of those that the leader did, though it's later.
@@ -169,11 +168,11 @@ fn recommend(plans: [Plan], limit: ShortageLimit) -> Int? {
   best
 }
 
-// Less waste wins. A tie goes to fewer disappointed customers, and then to fewer wheels brought in.
+// Less waste wins. A tie goes to fewer wheels brought in, and then to fewer disappointed customers.
 fn beats(one: Summary, other: Summary) -> Bool {
   claim result == (one.discarded.is_at_most(other.discarded) and wins_any_tie(one, other, false))
 
   by_waste = one.discarded.compare(other.discarded)
   by_customers = one.disappointed.compare(other.disappointed)
-  (by_waste, by_customers, one.brought) < (0, 0, other.brought)
+  (by_waste, one.brought, by_customers) < (0, other.brought, 0)
 }

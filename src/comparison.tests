@@ -39,7 +39,7 @@ test "a tie goes to fewer wheels, and then to the plan that's listed first" {
   expect recommended([(2, 0), (1, 0), (1, 0)], :chance(chance("100%"))) == 1
 }
 
-test "but before that, it goes to fewer disappointed customers" {
+test "it goes to fewer wheels even if they disappoint more customers" {
   orders = Odds.of([Possibility { count: 2, chance: chance("100%") }])
   comparison = compare(Question {
     season: Season { window: 1, ripening: [chance("100%")], stock: [], orders: [orders] },
@@ -50,5 +50,5 @@ test "but before that, it goes to fewer disappointed customers" {
 
   expect comparison.plans.map(plan => "{plan.schedule} {plan.rule.title}")
     == ["1 freshest-first", "1 oldest-first", "2 freshest-first", "2 oldest-first"]
-  expect comparison.recommended == 2
+  expect comparison.recommended == 0
 }
