@@ -10,9 +10,6 @@
   of a shortage, and not 2.83%.
 - **When does the selling window open?** It's taken to open in the week that a wheel ripens, and
   not at a fixed age.
-- **How small is a small stock?** No cellar is refused for its size. Six wheels a week for 13 weeks
-  can take over 10 GB (README.md has a table). The command could give up at a limit on memory, or
-  on the number of mixtures, but the spec gives none.
 - **Should French ways of writing be read?** `25 %`, `12,5%` and a no-break space before the colon
   of any line but a schedule's are refused as mistakes.
 
@@ -25,8 +22,11 @@
    wastes the same and brings in fewer wheels. If any schedule meets the limit, one is recommended.
 4. No customer is turned away while a ready wheel is on the shelf, and no wheel is discarded before
    its selling window ends.
-5. The odds are exact. No possible season is dropped, and nothing is rounded until it's printed.
+5. A report is whole and exact, or there's none. No schedule and no possible season is dropped to
+   save memory, and nothing is rounded until it's printed.
 6. A mistake in the cellar file is refused with its reason, and never guessed at.
+7. A whole run stays under about 4 GB, or is refused as too large. Whether it's refused, and the
+   message, depend only on the file, and not on the machine or the options.
 
 ## Other rules that a user would notice
 - Each wheel ripens independently of the others, and each week's orders are independent too.

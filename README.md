@@ -33,8 +33,8 @@ of at least one overripe wheel, and of at least one customer turned away, during
 
 `--weekly` adds running totals for each week, and `--exact` adds the figures as fractions. Give `-`
 as the file to read standard input. The exit code is 0 if a schedule is recommended, 1 if none meets
-the limit, 2 for a mistake in the input, and 3 if the report couldn't be written, or 141 if whatever
-was reading it stopped early.
+the limit, 2 for a mistake in the input, 4 if the cellar is too large, and 3 if the report couldn't
+be written, or 141 if whatever was reading it stopped early.
 
 ## The cellar file
 
@@ -59,7 +59,7 @@ ended are discarded, in that order.
 
 It's meant for a small stock and a short window. Time and memory grow steeply with the wheels that
 come each week, with the number of ages at which they may ripen, and with each week of the window.
-Nothing stops a run that's too large, so it can use all of the machine's memory. These are for one
+A run that would take more than about 4 GB is refused. These are for one
 schedule under both rules, and several schedules need more, since they're followed side by side.
 
 | Ripe at | Wheels a week | Window | Season | Time | Memory |

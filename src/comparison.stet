@@ -2,6 +2,7 @@
 import parallel
 import ./cellar { Rule }
 import ./fraction { Fraction, order_carries_over }
+import ./memory { TooLarge }
 import ./outlook { Summary }
 import ./season { Schedule, Season }
 
@@ -15,6 +16,7 @@ pub data Question {
   schedules: List<Schedule>,
   rules: List<Rule>,
   limit: ShortageLimit,
+  room: Int = memory.limit,  // The bytes for following the plans and reporting on them.
 }
 
 pub data Plan { schedule: Text, rule: Rule, weeks: List<Summary> } where weeks.size > 0
@@ -32,37 +34,75 @@ pub fn Plan.season_end(self) -> read Summary {
 }
 
 pub fn compare(question: Question) -> Comparison {
-  claim is_best(result.recommended, result.plans, question.limit)
-  claim if result.recommended is some(at) { wins_its_ties(at, result.plans, question.limit) }
-  claim if result.recommended is some(at) { has_no_spare_wheels(at, result.plans, question.limit) }
-  claim result.limit == question.limit
+  claim if succeeds { is_best(result.recommended, result.plans, question.limit) }
+  claim if succeeds and result.recommended is some(at) {
+    wins_its_ties(at, result.plans, question.limit)
+  }
+
+  claim if succeeds and result.recommended is some(at) {
+    has_no_spare_wheels(at, result.plans, question.limit)
+  }
+
+  claim if succeeds { result.limit == question.limit }
 
   // There are as many plans as there are pairs of a schedule and a rule.
-  claim result.plans.size == question.schedules.size * question.rules.size
+  claim if succeeds {
+    result.plans.size == question.schedules.size * question.rules.size
+  }
 
   // Each pair has its row, in the order given, which holds that pair's forecast for this season.
-  claim every nth_schedule, schedule in question.schedules {
-    every nth_rule, rule in question.rules {
-      plan = result.plans[nth_schedule * question.rules.size + nth_rule]
-      plan.schedule == schedule.name
-        and plan.rule == rule
-        and if question.season.forecast(schedule, rule) returns weeks {
-          identical(plan.weeks, weeks)
+  claim if succeeds {
+    every nth_schedule, schedule in question.schedules {
+      every nth_rule, rule in question.rules {
+        plan = result.plans[nth_schedule * question.rules.size + nth_rule]
+        plan.schedule == schedule.name and plan.rule == rule and any room: Int {
+          question.season.forecast(schedule, rule, room) returns weeks
+            and identical(plan.weeks, weeks)
         }
+      }
     }
   }
 
-  plans = parallel.filled_by(question.schedules.size * question.rules.size, at => question.plan(at))
+  plans = question.plans()
   recommended = recommend(plans, question.limit)
   Comparison { plans, limit: question.limit, recommended }
 }
 
+// This doesn't depend on the machine's processors, or a refusal would too.
+const most_side_by_side = 4
+
+// Follows a few plans side by side, each in an equal share of the room. If one outgrows its share,
+// they start again with half as many, so a plan is only refused once it has had all of the room.
+fn Question.plans(self) -> List<Plan> {
+  count = @schedules.size * @rules.size
+  var plans = List<Plan>(), room = @room, side_by_side = most_side_by_side
+  while plans.size < count {
+    first = plans.size
+    shares = min(side_by_side, count - first)
+    batch = parallel.filled_by(shares, nth => @plan(first + nth, room / shares)) catch refusal {
+      if shares == 1 { fail refusal }
+      side_by_side = shares.ceil_div(2)
+      continue
+    }
+
+    room -= batch.sum(plan => plan.bytes())
+    plans.append(batch)
+  }
+
+  plans
+}
+
 // Plans are numbered by schedule, and then by rule.
-fn Question.plan(self, at: Int) -> Plan {
+fn Question.plan(self, at: Int, room: Int) -> Plan {
   schedule = @schedules[at / @rules.size]
   rule = @rules[at % @rules.size]
-  Plan { schedule: schedule.name, rule, weeks: @season.forecast(schedule, rule) }
+  plan = Plan { schedule: schedule.name, rule, weeks: @season.forecast(schedule, rule, room) }
+  if plan.bytes() > room { fail schedule.too_large(plan.weeks.size) }
+  plan
 }
+
+// Returns the bytes to keep the plan and to report on it, with its exact figures written out.
+fn Plan.bytes(self) -> Int { @weeks.sum(week => week.bytes()) + 4 * @season_end().bytes() }
 
 pub fn ShortageLimit.allows(self, summary: Summary) -> Bool {
   claim result == is_within(summary, self)

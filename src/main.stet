@@ -6,6 +6,7 @@ import io
 import system
 import ./cellar_file
 import ./comparison
+import ./memory { TooLarge }
 import ./report
 
 // Compares schedules for bringing in cheeses, by their exact odds of shortages and overripe wheels.
@@ -20,10 +21,20 @@ Options is cli.Cli { file as "FILE" }
 const exit_limit_missed: u8 = 1
 const exit_bad_input: u8 = 2
 const exit_output_lost: u8 = 3
+const exit_too_large: u8 = 4
 
 // Prints the message on standard error, with any control characters escaped, and returns the code.
 fn report_error(exit_code: u8, message: Str) -> u8 {
   io.report(exit_code, "wheels: {system.unquoted_line(message)}")
+}
+
+fn report_too_large(refusal: TooLarge) -> u8 {
+  report_error(
+    exit_too_large,
+    "the cellar is too large to follow in 4 GB of memory: schedule \"{refusal.schedule}\" reached "
+      + "week {refusal.week}. Try fewer wheels, fewer ripening ages or a shorter window, or else "
+      + "fewer schedules or a shorter season",
+  )
 }
 
 fn main() -> u8 {
@@ -38,7 +49,7 @@ fn main() -> u8 {
     return report_error(exit_bad_input, place + mistake.reason)
   }
 
-  compared = comparison.compare(question)
+  compared = comparison.compare(question) catch refusal { return report_too_large(refusal) }
   output = report.write(compared, weekly: options.weekly, exact: options.exact)
   io.with_stdout(print => print(output)) catch e {
     return report_error(exit_output_lost, "the output is incomplete: {e.text()}")

@@ -229,6 +229,32 @@ test "input that can't be used exits with 2" with scenarios {
   })
 }
 
+test "a cellar that's too large exits with 4, and no part of its report is printed" with scenarios {
+  input = """
+    season: 6 weeks
+    window: 4 weeks
+    shortage limit: 100%
+    ripening at age 0: 1/3
+    ripening at age 1: 1/3
+    ripening at age 2: 1/3
+    ripening at age 3: 100%
+    orders: 1 at 50%, 2 at 50%
+    schedule small: 1, repeated
+    schedule vast: 0 60000, repeated
+    """
+
+  stderr = """
+    wheels: the cellar is too large to follow in 4 GB of memory: schedule "vast" reached week 2.
+    Try fewer wheels, fewer ripening ages or a shorter window, or else fewer schedules or a shorter
+    season
+    """.replace("\n", " ")
+
+  with_tool(() => {
+    expect run_command(each("-", "- --weekly --exact"), input: input)
+      == CommandResult { exit_code: 4, stderr: "{stderr}\n" }
+  })
+}
+
 test "a schedule isn't lost in the comment above it" with scenarios {
   with_tool(() => {
     input = "{one_week}\n# A better one.{each("\r", "\u{2028}")}schedule four: 4"

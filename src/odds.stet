@@ -2,6 +2,7 @@
 import big { Nat }
 import ./cellar { Count }
 import ./fraction { Fraction, Ratio, exact_quotient, nat }
+import ./memory { OutOfRoom }
 
 // The chance of a count is `weights[count] / total`.
 pub type Odds { pub readonly weights: List<Nat>, pub readonly total: Nat }
@@ -184,6 +185,15 @@ pub fn ripening_odds(chance: Fraction, most: Size) -> List<Odds> {
   }
 
   rows
+}
+
+// Returns the bytes that `ripening_odds` would take, if there's room for them.
+pub fn ripening_odds_bytes(chance: Fraction, most: Size, room: Int) -> Int {
+  bits = most * chance.in_lowest_terms().denominator.bit_length()
+  weight_bytes = memory.for_words(bits.ceil_div(64))
+  weights = (most + 2) * (most + 3) / 2
+  if weights > room / weight_bytes { fail OutOfRoom {} }
+  weights * weight_bytes
 }
 
 fn Odds.scaled(self, factor: Nat) -> Odds {

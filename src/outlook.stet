@@ -5,6 +5,7 @@
 import big { Nat }
 import ./cellar { Cellar, Count, Rule, Weeks }
 import ./fraction { Fraction, Ratio, nat }
+import ./memory { OutOfRoom }
 import ./odds { Odds, sum_of, weighted_counts }
 
 // The weight of all the histories that lead to a mixture, and of those in which nobody was turned
@@ -26,6 +27,8 @@ pub type Outlook {
   sold: Nat,
   discarded: Nat,
   disappointed: Nat,
+  bytes: Int,  // That the mixtures take.
+  room: Int,   // For those, and for the next outlook's while it's added up.
 }
   // The chances of the mixtures add up to exactly 1.
   claim weight_of(@mixtures.entry_list()) == @total.value() and @total.value() > 0
@@ -111,8 +114,11 @@ pub type Summary {
   claim @waste_chance.is_zero() == @discarded.is_zero()
   claim @waste_chance.is_at_most(@discarded)
 
+// Returns the bytes to keep this, and to write it as a row of the report.
+pub fn Summary.bytes(self) -> Int { 256 + 12 * memory.for_number(@sold.denominator) }
+
 // Returns the outlook for an empty cellar, at the start of week 1.
-pub fn Outlook.new(window: Weeks) -> Outlook {
+pub fn Outlook.new(window: Weeks, room: Int) -> Outlook {
   claim result.brought == 0 and result.customers().equals(Ratio { numerator: 0, denominator: 1 })
   claim every cellar, _ in result.mixtures { cellar.window == window }
 
@@ -125,11 +131,21 @@ pub fn Outlook.new(window: Weeks) -> Outlook {
     sold: Nat.zero(),
     discarded: Nat.zero(),
     disappointed: Nat.zero(),
+    bytes: 0,
+    room,
   }
 }
 
+// Gives up some room, for something that the caller keeps.
+pub fn Outlook.set_aside(edit self, bytes: Int) {
+  claim identical(self, Outlook { ..old self, room: @room })
+
+  @room -= bytes
+  if @room < 0 { fail OutOfRoom {} }
+}
+
 pub fn Outlook.bring_unripe(edit self, age: Count, count: Count) {
-  claim @brought == old @brought + count
+  claim if succeeds { @brought == old @brought + count }
   claim @customers().equals((old self).customers())
   claim before Cellar.bring_unripe(_, its_age, _) { its_age == age }
   claim Cellar.bring_ready never called
@@ -138,7 +154,7 @@ pub fn Outlook.bring_unripe(edit self, age: Count, count: Count) {
 }
 
 pub fn Outlook.bring_ready(edit self, weeks_left: Weeks, count: Count) {
-  claim @brought == old @brought + count
+  claim if succeeds { @brought == old @brought + count }
   claim @customers().equals((old self).customers())
   claim before Cellar.bring_ready(_, its_weeks, _) { its_weeks == weeks_left }
   claim Cellar.bring_unripe never called
@@ -154,15 +170,16 @@ pub fn Outlook.ripen(edit self, age: Size, chance: Fraction) {
   claim before odds.ripening_odds(its_chance, _) { its_chance == chance }
 
   // At 100%, every wheel of this age ripens.
-  claim if chance.is_one() { @has_none_unripe(age) }
+  claim if succeeds and chance.is_one() { @has_none_unripe(age) }
   claim every other: Int {
     if (old self).has_none_unripe(other) { @has_none_unripe(other) }
   }
 
   // Between 0% and 100%, if any mixture has such a wheel, they're all split by this chance's table.
-  claim if not (chance.is_zero() or chance.is_one() or (old self).has_none_unripe(age)) {
+  claim if succeeds
+      and not (chance.is_zero() or chance.is_one() or (old self).has_none_unripe(age)) {
     last odds.ripening_odds returned rows
-      and last Outlook.after(_, event) returned next
+      and last Outlook.after(_, event, _) returned next
       and event is :ripening(its_age, its_rows)
       and its_age == age
       and identical(its_rows, rows)
@@ -185,29 +202,37 @@ pub fn Outlook.ripen(edit self, age: Size, chance: Fraction) {
   }
 
   if most > 0 {
-    self = @after(:ripening(age, odds.ripening_odds(chance, most)))
+    table_bytes = odds.ripening_odds_bytes(chance, most, @room - @bytes)
+    self = @after(:ripening(age, odds.ripening_odds(chance, most)), table_bytes)
   }
 }
 
 // These are one step, since there are far fewer mixtures once the overripe wheels have gone.
 pub fn Outlook.sell_and_end_week(edit self, rule: Rule, orders: Odds) {
   claim @brought == old @brought
-  claim @customers().equals((old self).customers().plus(orders.expected()))
+  claim if succeeds {
+    @customers().equals((old self).customers().plus(orders.expected()))
+  }
+
   claim before Cellar.sell(_, its_rule, _) { its_rule == rule }
 
   self = @after(:orders(rule, orders))
 }
 
 // Splits each mixture by the outcomes of the event, and merges those that come out the same.
-fn Outlook.after(self, event: Event) -> Outlook {
+fn Outlook.after(self, event: Event, event_bytes: Int = 0) -> Outlook {
   proved require event.has_one_total()
-  claim result.brought == @brought + event.arrivals()
-  claim result.customers().equals(
-    if event is :orders(_, orders) { @customers().plus(orders.expected()) } else { @customers() }
-  )
+  claim if succeeds { result.brought == @brought + event.arrivals() }
+  claim if succeeds {
+    result.customers().equals(
+      if event is :orders(_, orders) { @customers().plus(orders.expected()) } else { @customers() }
+    )
+  }
 
   claim every age: Int {
-    if event.leaves_none_unripe(age, @has_none_unripe(age)) { result.has_none_unripe(age) }
+    if succeeds and event.leaves_none_unripe(age, @has_none_unripe(age)) {
+      result.has_none_unripe(age)
+    }
   }
 
   // Wheels only become ready by the event that says so.
@@ -227,12 +252,14 @@ fn Outlook.after(self, event: Event) -> Outlook {
   claim before Cellar.sell(_, rule, _) { event is :orders(its_rule, _) and its_rule == rule }
 
   scale = event.total()
+  room = @room - @bytes - event_bytes
   certain = Odds.certain()
   var next = Tally {
     mixtures: Map(),
     sold: @sold.mul(scale),
     discarded: @discarded.mul(scale),
     disappointed: @disappointed.mul(scale),
+    bytes: 0,
   }
 
   spec gone = @sold.value() + @discarded.value()
@@ -273,7 +300,7 @@ fn Outlook.after(self, event: Event) -> Outlook {
       == @mixtures.value_at(at).waste() * sum_of(factors)
         + waste_in(@mixtures.entry_list()[at + 1..]) * scale.value()
     spec customers = next.customers()
-    next.add_outcomes(event, before, @mixtures.value_at(at), factors)
+    next.add_outcomes(event, before, @mixtures.value_at(at), factors, room)
     prove next.customers() == customers + all * event.weighted_orders() by {
       cases event is :orders(_, _)
     }
@@ -282,13 +309,28 @@ fn Outlook.after(self, event: Event) -> Outlook {
       == weight_of(done) * event.weighted_orders() + all * event.weighted_orders()
   }
 
-  Tally { mixtures, sold, discarded, disappointed } = take next
+  Tally { mixtures, sold, discarded, disappointed, bytes } = take next
   brought = @brought + event.arrivals()
-  Outlook { mixtures, total: @total.mul(scale), brought, sold, discarded, disappointed }
+  Outlook {
+    mixtures,
+    total: @total.mul(scale),
+    brought,
+    sold,
+    discarded,
+    disappointed,
+    bytes,
+    room: @room,
+  }
 }
 
 // The next outlook, while it's being added up.
-data Tally { mixtures: Map<Cellar, Weights>, sold: Nat, discarded: Nat, disappointed: Nat }
+data Tally {
+  mixtures: Map<Cellar, Weights>,
+  sold: Nat,
+  discarded: Nat,
+  disappointed: Nat,
+  bytes: Int,
+}
 
 spec fn Tally.weight(self) -> Int { weight_of(@mixtures.entry_list()) }
 
@@ -316,16 +358,32 @@ spec fn Tally.adds_waste(self, earlier: Tally, carried: Int) -> Bool {
 }
 
 // Adds what each outcome of the event makes of one mixture. `factors` are the outcomes' weights.
-fn Tally.add_outcomes(edit self, event: Event, before: Cellar, weights: Weights, factors: [Nat]) {
+fn Tally.add_outcomes(
+  edit self,
+  event: Event,
+  before: Cellar,
+  weights: Weights,
+  factors: [Nat],
+  room: Int,
+) {
   spec all = weights.all.value()
   spec wheels = before.wheels() + event.arrivals()
   spec is_sale = event is :orders(_, _)
-  claim @weight() == (old self).weight() + all * sum_of(factors)
-  claim @wheels() == (old self).wheels() + all * sum_of(factors) * wheels
-  claim @customers()
-    == (old self).customers() + if is_sale { all * weighted_counts(factors) } else { 0 }
-  claim @adds_shortages(old self, weights.shortage() * sum_of(factors))
-  claim @adds_waste(old self, weights.waste() * sum_of(factors))
+  claim if succeeds { @weight() == (old self).weight() + all * sum_of(factors) }
+  claim if succeeds {
+    @wheels() == (old self).wheels() + all * sum_of(factors) * wheels
+  }
+
+  claim if succeeds {
+    @customers()
+      == (old self).customers() + if is_sale { all * weighted_counts(factors) } else { 0 }
+  }
+
+  claim if succeeds {
+    @adds_shortages(old self, weights.shortage() * sum_of(factors))
+  }
+
+  claim if succeeds { @adds_waste(old self, weights.waste() * sum_of(factors)) }
   claim every age: Int {
     if event.leaves_none_unripe(age, before.unripe_at(age) == 0)
         and none_unripe_in(old @mixtures, age) {
@@ -354,42 +412,48 @@ fn Tally.add_outcomes(edit self, event: Event, before: Cellar, weights: Weights,
     var cellar: Cellar = before
     effect = event.apply(edit cellar, outcome)
     @add(cellar, weights.share(factor, effect), effect)
+    if @bytes > room { fail OutOfRoom {} }
   }
 }
 
 // Adds some histories, which have just had this effect and left this mixture.
-fn Tally.add(edit self, take cellar: Cellar, take share: Weights, effect: Effect) {
+fn Tally.add(edit self, cellar: Cellar, take share: Weights, effect: Effect) {
   spec all = (old share).all.value()
   claim @weight() == (old self).weight() + all
-  claim @wheels()
-    == (old self).wheels() + all * ((old cellar).wheels() + effect.sold + effect.discarded)
+  claim @wheels() == (old self).wheels() + all * (cellar.wheels() + effect.sold + effect.discarded)
   claim @customers() == (old self).customers() + all * (effect.sold + effect.disappointed)
   claim @shortage() == (old self).shortage() + (old share).shortage()
   claim @disappointed.value() == old @disappointed.value() + all * effect.disappointed
   claim @waste() == (old self).waste() + (old share).waste()
   claim @discarded.value() == old @discarded.value() + all * effect.discarded
-  claim every kept, _ in @mixtures { kept == old cellar or (old @mixtures).has(kept) }
+  claim every kept, _ in @mixtures { kept == cellar or (old @mixtures).has(kept) }
 
   add_multiple(edit @sold, share.all, effect.sold)
   add_multiple(edit @discarded, share.all, effect.discarded)
   add_multiple(edit @disappointed, share.all, effect.disappointed)
-  merge(edit @mixtures, cellar, share)
+  @bytes += merge(edit @mixtures, cellar, share)
 }
 
-fn merge(edit mixtures: Map<Cellar, Weights>, take cellar: Cellar, take share: Weights) {
+// Returns how many more bytes the mixtures take. A new one is copied, since the lists of the
+// original may have grown to twice the size that they need.
+fn merge(edit mixtures: Map<Cellar, Weights>, cellar: Cellar, take share: Weights) -> Int {
   claim weight_of(mixtures.entry_list())
     == weight_of((old mixtures).entry_list()) + (old share).all.value()
   claim wheels_in(mixtures.entry_list())
-    == wheels_in((old mixtures).entry_list()) + (old share).all.value() * (old cellar).wheels()
+    == wheels_in((old mixtures).entry_list()) + (old share).all.value() * cellar.wheels()
   claim shortage_in(mixtures.entry_list())
     == shortage_in((old mixtures).entry_list()) + (old share).shortage()
   claim waste_in(mixtures.entry_list())
     == waste_in((old mixtures).entry_list()) + (old share).waste()
 
   if edit mixtures.get(cellar) is some(weights) {
+    before = weights.bytes()
     weights = weights.add(share)
+    weights.bytes() - before
   } else {
-    mixtures.put(cellar, share)
+    bytes = mixture_bytes(cellar) + share.bytes()
+    mixtures[cellar] = share
+    bytes
   }
 }
 
@@ -486,6 +550,15 @@ fn Weights.add(self, other: Weights) -> Weights {
     no_shortage: @no_shortage.add(other.no_shortage),
     no_waste: @no_waste.add(other.no_waste),
   }
+}
+
+// This includes its place in a map.
+fn mixture_bytes(cellar: Cellar) -> Int {
+  48 + memory.for_words(cellar.unripe.size) + memory.for_words(cellar.ready.size)
+}
+
+fn Weights.bytes(self) -> Int {
+  memory.for_number(@all) + memory.for_number(@no_shortage) + memory.for_number(@no_waste)
 }
 
 fn add_multiple(edit sum: Nat, weight: Nat, count: Int) {

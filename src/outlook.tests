@@ -8,7 +8,7 @@ fn either(one: Count, other: Count) -> Odds {
 
 // Two wheels may ripen, and then either nobody comes or two customers do.
 fn after_a_week() -> Outlook {
-  var outlook = Outlook.new(window: 1)
+  var outlook = Outlook.new(window: 1, room: memory.limit)
   outlook.bring_unripe(age: 0, count: 2)
   outlook.ripen(age: 0, chance: half())
   outlook.sell_and_end_week(:oldest_first, either(0, 2))
@@ -31,7 +31,7 @@ test "histories that end in the same mixture are merged" {
 }
 
 test "a season with two shortages counts once toward the chance of one" {
-  var outlook = Outlook.new(window: 1)
+  var outlook = Outlook.new(window: 1, room: memory.limit)
   for _ in 0..2 { outlook.sell_and_end_week(:oldest_first, either(0, 1)) }
   expect outlook.summary().disappointed.exact_text() == "1"
   expect outlook.summary().shortage_chance.exact_text() == "3/4"

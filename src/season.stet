@@ -1,6 +1,7 @@
 // A season, and how it goes under one schedule and one rule for filling orders.
 import ./cellar { Cellar, Count, Rule, Weeks }
 import ./fraction { Fraction, Ratio }
+import ./memory { OutOfRoom, TooLarge }
 import ./odds { Odds }
 import ./outlook { Outlook, Summary }
 
@@ -34,17 +35,22 @@ spec fn expected_orders(weeks: [Odds]) -> Ratio {
   expected_orders(weeks[..weeks.size - 1]).plus(last.expected())
 }
 
-// Returns a summary of the season so far, for the end of each week.
-pub fn Season.forecast(self, schedule: Schedule, rule: Rule) -> List<Summary> {
+// Returns a summary of the season so far, for the end of each week. It fails if that would take
+// more than `room` bytes.
+pub fn Season.forecast(self, schedule: Schedule, rule: Rule, room: Int) -> List<Summary> {
   require schedule.deliveries.size == @orders.size
-  claim result.size == @orders.size
-  claim every at, summary in result { summary.brought == @brought_in(schedule, at + 1) }
+  claim if succeeds { result.size == @orders.size }
+  claim if succeeds {
+    every at, summary in result { summary.brought == @brought_in(schedule, at + 1) }
+  }
 
   // The expected wheels sold and customers turned away add up exactly to the expected orders.
-  claim every at, summary in result {
-    summary.sold.value()
-      .plus(summary.disappointed.value())
-      .equals(expected_orders(@orders[..at + 1]))
+  claim if succeeds {
+    every at, summary in result {
+      summary.sold.value()
+        .plus(summary.disappointed.value())
+        .equals(expected_orders(@orders[..at + 1]))
+    }
   }
 
   // In no mixture does a wheel ripen at an age whose chance is 0%.
@@ -65,7 +71,8 @@ pub fn Season.forecast(self, schedule: Schedule, rule: Rule) -> List<Summary> {
       and week == Season.play_week.calls.size
   }
 
-  var outlook = @opening_outlook(), summaries = List<Summary>()
+  var outlook = @opening_outlook(room) catch OutOfRoom(_) { fail schedule.too_large(1) }
+  var summaries = List<Summary>()
   for week in 0..@orders.size {
     invariant summaries.size == week and outlook.brought == @brought_in(schedule, week)
     invariant Season.play_week.calls.size == week
@@ -76,17 +83,30 @@ pub fn Season.forecast(self, schedule: Schedule, rule: Rule) -> List<Summary> {
         .equals(expected_orders(@orders[..at + 1]))
     }
 
-    @play_week(edit outlook, schedule, rule, week)
-    summaries.push(outlook.summary())
+    {
+      @play_week(edit outlook, schedule, rule, week)
+      summary = outlook.summary()
+      outlook.set_aside(summary.bytes())
+      summaries.push(summary)
+    } catch OutOfRoom(_) {
+      fail schedule.too_large(week + 1)
+    }
   }
 
   summaries
 }
 
+pub fn Schedule.too_large(self, week: Int) -> TooLarge { TooLarge { schedule: @name, week } }
+
 // `week` counts from 0.
 fn Season.play_week(self, edit outlook: Outlook, schedule: Schedule, rule: Rule, week: Size) {
-  claim outlook.brought == old outlook.brought + schedule.deliveries[week]
-  claim outlook.customers().equals((old outlook).customers().plus(@orders[week].expected()))
+  claim if succeeds {
+    outlook.brought == old outlook.brought + schedule.deliveries[week]
+  }
+
+  claim if succeeds {
+    outlook.customers().equals((old outlook).customers().plus(@orders[week].expected()))
+  }
 
   // First, the week's delivery comes in.
   claim before Outlook.bring_unripe(_, age, count) {
@@ -115,7 +135,9 @@ fn Season.play_week(self, edit outlook: Outlook, schedule: Schedule, rule: Rule,
     }
   }
 
-  claim Outlook.bring_unripe.calls.size == 1 and Outlook.sell_and_end_week.calls.size == 1
+  claim if succeeds {
+    Outlook.bring_unripe.calls.size == 1 and Outlook.sell_and_end_week.calls.size == 1
+  }
 
   outlook.bring_unripe(schedule.age, schedule.deliveries[week])
 
@@ -132,13 +154,16 @@ fn Season.play_week(self, edit outlook: Outlook, schedule: Schedule, rule: Rule,
   outlook.sell_and_end_week(rule, @orders[week])
 }
 
-fn Season.opening_outlook(self) -> Outlook {
-  claim result.brought == @stock.sum(stock => stock.count)
-  claim result.customers().equals(expected_orders([]))
-  claim before Outlook.new(window) { window == @window }
+fn Season.opening_outlook(self, room: Int) -> Outlook {
+  claim if succeeds { result.brought == @stock.sum(stock => stock.count) }
+  claim if succeeds { result.customers().equals(expected_orders([])) }
+  claim before Outlook.new(window, _) { window == @window }
 
   // Each line of the stock comes in once, as it was given.
-  claim Outlook.bring_unripe.calls.size + Outlook.bring_ready.calls.size == @stock.size
+  claim if succeeds {
+    Outlook.bring_unripe.calls.size + Outlook.bring_ready.calls.size == @stock.size
+  }
+
   claim before Outlook.bring_unripe(_, age, count) {
     @stock.get(Outlook.bring_unripe.calls.size + Outlook.bring_ready.calls.size)
       == Stock { ripeness: :unripe(age), count }
@@ -149,7 +174,7 @@ fn Season.opening_outlook(self) -> Outlook {
       == Stock { ripeness: :ready(weeks_left), count }
   }
 
-  var outlook = Outlook.new(@window)
+  var outlook = Outlook.new(@window, room)
   for stock in @stock {
     match stock.ripeness {
       :unripe(age) => outlook.bring_unripe(age, stock.count)

@@ -157,7 +157,7 @@ fn Case.forecast(self) -> List<Summary> {
 
   ripening: List<Fraction> = [ratio(@ripening[0], 6), ratio(@ripening[1], 6), ratio(1, 1)]
   schedule = Schedule { name: "test", age: @arrival_age, deliveries: @deliveries() }
-  Season { window: @window, ripening, stock, orders }.forecast(schedule, @rule)
+  Season { window: @window, ripening, stock, orders }.forecast(schedule, @rule, memory.limit)
 }
 
 fn check_against_model(case: Case) {

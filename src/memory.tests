@@ -1,0 +1,77 @@
+// These give small cellars a small room. slow/memory.sh tries the real limit.
+import ./cellar_file
+import ./comparison { Comparison, Question }
+
+const uncertain = """
+  season: 5 weeks
+  window: 3 weeks
+  shortage limit: 100%
+  ripening at age 0: 25%
+  ripening at age 1: 60%
+  ripening at age 2: 100%
+  orders: 0 at 30%, 1 at 70%
+  """
+
+const sure = """
+  season: 100 weeks
+  window: 1 week
+  shortage limit: 100%
+  ripening at age 0: 100%
+  orders: 1 at 100%
+  """
+
+fn compare_in(room: Int, cellar: Str, schedules: [Str]) -> Comparison {
+  lines = List.filled_by(schedules.size, at => "schedule s{at}: {schedules[at]}")
+  comparison.compare(Question { ..cellar_file.parse("{cellar}\n{lines.join("\n")}"), room })
+}
+
+type Few = Int where 0 <= it <= 2
+type Kilobytes = Int where 0 <= it <= 300
+
+test "whatever the room, the comparison is whole and exact, or there's none" (
+  deliveries: [(Few, Few); 3],
+  kilobytes: Kilobytes,
+) {
+  set_time_limit(120s)
+  written = deliveries.map(((one, other)) => "{one} {other}, repeated")
+  schedules = written.map(schedule => schedule[..])
+  found = compare_in(kilobytes * 1000, uncertain, schedules) catch TooLarge(refusal) {
+    expect refusal.schedule is "s0" | "s1" | "s2" and 1 <= refusal.week <= 5
+    return
+  }
+
+  expect found == compare_in(limit, uncertain, schedules)
+}
+
+test "plans that don't fit side by side are followed in turn" {
+  large = "3, repeated"
+  var room = 1000
+  while compare_in(room, uncertain, [large]).plans.is_empty() catch TooLarge(_) { true } {
+    room += room / 4
+  }
+
+  schedules: List<Str> = each(["1", large, "0", large, large], [large, large])
+  expect compare_in(room * 3 / 2, uncertain, schedules) == compare_in(limit, uncertain, schedules)
+}
+
+test "a refusal names the first schedule that doesn't fit, and the week that it reached" {
+  expect compare_in(100_000, uncertain, ["1", "0", "0 0 0 40", "40"]) fails TooLarge {
+    schedule: "s2",
+    week: 4,
+  }
+}
+
+test "the wheels in a single mixture count" {
+  expect compare_in(500_000, sure, ["0 10000"]).plans.size == 2
+  expect compare_in(500_000, sure, ["0 60000"]) fails TooLarge { week: 2, .. }
+  expect compare_in(500_000, "{sure}\nunripe at age 0: 60000", ["0"]) fails TooLarge { week: 1, .. }
+}
+
+test "the results that are kept count, from earlier weeks and from earlier plans" {
+  expect compare_in(500_000, sure, ["1", "1"]).plans.size == 4
+  expect compare_in(500_000, sure, ["1"; 5]) fails TooLarge { .. }
+  expect compare_in(500_000, sure.replace("100 weeks", "1000 weeks"), ["1"]) fails TooLarge {
+    schedule: "s0",
+    ..,
+  }
+}
