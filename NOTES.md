@@ -36,6 +36,8 @@
 - Figures and the limit are printed to two places, so a printed row may not quite add up. Only
   what's impossible is shown as 0.00%, and only what's certain as 100.00%.
 - A number of wheels, orders or weeks in the cellar file is at most 65,535.
+- A file that's too large even to read is refused in the name of its first schedule, at week 1. A
+  mistake further on in it may then go unreported.
 - Lines end with LF or CR LF. Any other kind of line break between two pieces of text is refused,
   even in a comment.
 - A line is refused if it gives something a second time, or goes past the end of the season.

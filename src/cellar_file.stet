@@ -2,9 +2,10 @@
 import ./cellar { Count, Rule, Weeks }
 import ./comparison { Question, ShortageLimit }
 import ./fraction { Fraction }
+import ./memory { OutOfRoom, TooLarge }
 import ./odds { Odds }
 import ./season { Ripeness, Schedule, Season, Stock }
-import ./statement { Pattern, Statement }
+import ./statement { BadLine, Pattern, Statement }
 
 // `line` is none if something is missing from the file.
 pub data Mistake { line: Int?, reason: Text }
@@ -17,22 +18,51 @@ data Draft {
   window: Weeks? = none,
   limit: ShortageLimit? = none,
   rules: List<Rule>? = none,
-  usual_orders: Odds? = none,
-  orders_by_week: Map<Int, OnLine<Odds>> = Map(),
+  usual_orders: Frozen<Odds>? = none,
+  orders_by_week: Map<Int, OnLine<Frozen<Odds>>> = Map(),
   ripening_by_age: Map<Int, OnLine<Fraction>> = Map(),
   stock: Map<Ripeness, OnLine<Count>> = Map(),
   patterns: Map<Text, OnLine<Pattern>> = Map(),
 }
 
-pub fn parse(text: Str) -> Question {
+// What the file is read into takes some of the `room` bytes, and the question gets the rest.
+pub fn parse(text: Str, room: Int = memory.limit) -> Question {
+  lines = text.trim_prefix("\u{feff}").lines()
+  parse_lines(lines, room) catch OutOfRoom(_) {
+    fail TooLarge { schedule: first_schedule(lines), week: 1 }
+  }
+}
+
+fn parse_lines(lines: [Str], take room: Int) -> Question {
   var draft = Draft {}
-  for index, content in text.trim_prefix("\u{feff}").lines() {
+  for index, content in lines {
     line = index + 1
-    parsed = statement.parse(content) catch e { fail Mistake { line, reason: e.reason } }
-    if parsed is some(found) { draft.add(line, found) }
+    parsed = statement.parse(content, room) catch BadLine(e) {
+      fail Mistake { line, reason: e.reason }
+    }
+
+    found = parsed else continue
+    memory.spend(edit room, bytes_to_keep(found, content))
+    draft.add(line, found)
   }
 
-  draft.question()
+  draft.question(room)
+}
+
+// Only the odds of orders can be far larger than the text that gives them.
+fn bytes_to_keep(found: Statement, content: Str) -> Int {
+  odds_bytes = if found is :usual_orders(odds) | :orders_in(_, _, odds) { odds.bytes() } else { 0 }
+  odds_bytes + 32 * content.find_or_end('#')
+}
+
+// Finds a schedule to name, in a file that's too large to read.
+fn first_schedule(lines: [Str]) -> Text {
+  for content in lines {
+    parsed = statement.parse(content, room: 0) catch _ { continue }
+    if parsed is some(:schedule(pattern)) { return pattern.name }
+  }
+
+  fail missing_schedule()
 }
 
 fn Draft.add(edit self, line: Int, found: Statement) {
@@ -79,7 +109,9 @@ fn missing(example: Str) -> Mistake {
   Mistake { line: none, reason: "a line such as \"{example}\" is missing" }
 }
 
-fn Draft.question(self) -> Question {
+fn missing_schedule() -> Mistake { missing("schedule steady: 2, repeated") }
+
+fn Draft.question(self, take room: Int) -> Question {
   weeks = @weeks else fail missing("season: 12 weeks")
   window = @window else fail missing("window: 3 weeks")
   limit = @limit else fail missing("shortage limit: 10%")
@@ -92,9 +124,20 @@ fn Draft.question(self) -> Question {
     orders: @orders(weeks),
   }
 
-  if @patterns.is_empty() { fail missing("schedule steady: 2, repeated") }
+  if @patterns.is_empty() { fail missing_schedule() }
+  rules: List<Rule> = @rules else copy Rule.all
+
+  // Each schedule has a delivery for every week. Each plan has its name copied for the report,
+  // where it's padded to the length of the longest.
+  var longest_name = 0
+  for _, pattern in @patterns { longest_name = max(longest_name, pattern.value.name.size) }
+  memory.spend(
+    edit room,
+    @patterns.size * (memory.for_words(weeks) + rules.size * 10 * longest_name),
+  )
+
   schedules = @patterns.map((_, pattern) => fit_schedule(pattern, weeks, oldest))
-  Question { season, schedules, rules: @rules else copy Rule.all, limit }
+  Question { season, schedules, rules, limit, room }
 }
 
 // No wheel ripens before the first age that's given. From there on, every age has to be given.
@@ -142,12 +185,12 @@ fn check_age(age: Count, oldest: Int, line: Int) {
   }
 }
 
-fn Draft.orders(self, weeks: Weeks) -> List<Odds> {
+fn Draft.orders(self, weeks: Weeks) -> List<Frozen<Odds>> {
   for week, odds in @orders_by_week {
     if week > weeks { fail past_the_season(odds.line, weeks) }
   }
 
-  var orders = List<Odds>()
+  var orders = List<Frozen<Odds>>()
   for week in 1..=weeks {
     odds = @orders_by_week.get(week)?.value else @usual_orders else {
       subject = if @orders_by_week.is_empty() { "orders" } else { "orders in week {week}" }

@@ -12,7 +12,7 @@ const valid = """
   """
 
 fn mistake_in(text: Str) -> (Int?, Text) {
-  _ = parse(text) catch e { return (e.line, e.reason) }
+  _ = parse(text) catch Mistake(e) { return (e.line, e.reason) }
   (none, "accepted")
 }
 

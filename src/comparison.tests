@@ -8,7 +8,7 @@ fn recommended(deliveries: [(Count, Count)], limit: ShortageLimit) -> Int? {
   orders = Odds.of([0, 1, 2, 3].map(count => Possibility { count, chance: chance("1/4") }))
   ripening: List<Fraction> = [chance("0%"), chance("100%")]
   compare(Question {
-    season: Season { window: 1, ripening, stock: [], orders: [orders] },
+    season: Season { window: 1, ripening, stock: [], orders: [Frozen.of(orders)] },
     schedules: deliveries.map(((count, age)) => Schedule { name: "", age, deliveries: [count] }),
     rules: [:oldest_first],
     limit,
@@ -42,7 +42,12 @@ test "a tie goes to fewer wheels, and then to the plan that's listed first" {
 test "it goes to fewer wheels even if they disappoint more customers" {
   orders = Odds.of([Possibility { count: 2, chance: chance("100%") }])
   comparison = compare(Question {
-    season: Season { window: 1, ripening: [chance("100%")], stock: [], orders: [orders] },
+    season: Season {
+      window: 1,
+      ripening: [chance("100%")],
+      stock: [],
+      orders: [Frozen.of(orders)],
+    },
     schedules: [1, 2].map(count => Schedule { name: "{count}", age: 0, deliveries: [count] }),
     rules: [:freshest_first, :oldest_first],
     limit: :chance(chance("100%")),

@@ -4,7 +4,7 @@
 import cli
 import io
 import system
-import ./cellar_file
+import ./cellar_file { Mistake }
 import ./comparison
 import ./memory { TooLarge }
 import ./report
@@ -28,6 +28,11 @@ fn report_error(exit_code: u8, message: Str) -> u8 {
   io.report(exit_code, "wheels: {system.unquoted_line(message)}")
 }
 
+fn report_mistake(mistake: Mistake) -> u8 {
+  place = if mistake.line is some(line) { "line {line}: " } else { "" }
+  report_error(exit_bad_input, place + mistake.reason)
+}
+
 fn report_too_large(refusal: TooLarge) -> u8 {
   report_error(
     exit_too_large,
@@ -44,12 +49,13 @@ fn main() -> u8 {
   }
 
   text = bytes.utf8() else return report_error(exit_bad_input, "the cellar file isn't UTF-8 text")
-  question = cellar_file.parse(text) catch mistake {
-    place = if mistake.line is some(line) { "line {line}: " } else { "" }
-    return report_error(exit_bad_input, place + mistake.reason)
+  compared = comparison.compare(cellar_file.parse(text)) catch e {
+    return match e {
+      Mistake(mistake) => report_mistake(mistake)
+      TooLarge(refusal) => report_too_large(refusal)
+    }
   }
 
-  compared = comparison.compare(question) catch refusal { return report_too_large(refusal) }
   output = report.write(compared, weekly: options.weekly, exact: options.exact)
   io.with_stdout(print => print(output)) catch e {
     return report_error(exit_output_lost, "the output is incomplete: {e.text()}")

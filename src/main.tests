@@ -269,7 +269,9 @@ test "a damaged file is read or refused, and never causes a panic" (position: u1
   var input = copy camembert
   index = Int(position) % input.size
   if new_byte is some(byte) { input[index] = byte } else { input.truncate(index) }
-  _ = cellar_file.parse(input.utf8_lossy()) catch mistake { expect not mistake.reason.is_empty() }
+  _ = cellar_file.parse(input.utf8_lossy()) catch Mistake(mistake) {
+    expect not mistake.reason.is_empty()
+  }
 }
 
 test "a reader that goes away ends the tool with 141" with scenarios {

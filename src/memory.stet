@@ -13,6 +13,11 @@ pub data OutOfRoom {}
 // The run is refused, since it ran out of room in this week of this schedule.
 pub data TooLarge { schedule: Text, week: Int }
 
+pub fn spend(edit room: Int, bytes: Int) {
+  if bytes > room { fail OutOfRoom {} }
+  room -= bytes
+}
+
 // Returns the bytes for a list of so many words. It has a header, and the allocator rounds its
 // size up by as much as a quarter.
 pub fn for_words(count: Int) -> Int {

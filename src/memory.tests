@@ -1,6 +1,6 @@
 // These give small cellars a small room. slow/memory.sh tries the real limit.
 import ./cellar_file
-import ./comparison { Comparison, Question }
+import ./comparison { Comparison }
 
 const uncertain = """
   season: 5 weeks
@@ -22,7 +22,7 @@ const sure = """
 
 fn compare_in(room: Int, cellar: Str, schedules: [Str]) -> Comparison {
   lines = List.filled_by(schedules.size, at => "schedule s{at}: {schedules[at]}")
-  comparison.compare(Question { ..cellar_file.parse("{cellar}\n{lines.join("\n")}"), room })
+  comparison.compare(cellar_file.parse("{cellar}\n{lines.join("\n")}", room))
 }
 
 type Few = Int where 0 <= it <= 2
@@ -74,4 +74,35 @@ test "the results that are kept count, from earlier weeks and from earlier plans
     schedule: "s0",
     ..,
   }
+}
+
+test "weeks that have the same odds of orders share them" {
+  subject = each("orders", "orders in weeks 1-100")
+  cellar = sure.replace("orders: 1", "{subject}: 5000")
+  expect compare_in(500_000, cellar, ["1"]).plans.size == 2
+}
+
+fn lines_of(count: Int, line: fn(Int) -> Text) -> Text {
+  List.filled_by(count, at => line(at + 1)).join("\n")
+}
+
+test "a file that grows too large as it's read is refused, wherever its schedules are" {
+  cellar = sure.replace("100 weeks", "1000 weeks")
+  unlike_chances = List.filled_by(400, count => "{count} at 1/{10.pow(15) + count}")
+  bulk = each(
+    lines_of(10, week => "orders in week {week}: 5000 at 100%"),
+    "orders in week 1: {unlike_chances.join(", ")}",
+    lines_of(60, nth => "schedule {nth}: 1"),
+    lines_of(20, nth => "schedule {nth}: 1") + "\nschedule {"long".repeat(300)}: 1",
+  )
+
+  for text in ["schedule 1st: 1\n{cellar}\n{bulk}", "{cellar}\n{bulk}\nschedule last: 1"] {
+    expect cellar_file.parse(text, room: 500_000) fails TooLarge { week: 1, .. }
+  }
+}
+
+test "such a file's first schedule is named, and it's a mistake to have none" {
+  cellar = "{sure}\norders in week 1: 65535 at 100%"
+  expect compare_in(500_000, cellar, ["1", "1"]) fails TooLarge { schedule: "s0", week: 1 }
+  expect compare_in(500_000, cellar, []) fails cellar_file.Mistake { line: none, .. }
 }

@@ -20,6 +20,8 @@ pub spec fn Odds.expected(self) -> Ratio {
   Ratio { numerator: weighted_counts(@weights), denominator: @total.value() }
 }
 
+pub fn Odds.bytes(self) -> Int { @weights.sum(weight => memory.for_number(weight)) }
+
 pub data Possibility { count: Count, chance: Fraction }
 
 // The chances that were given add up to `sum`, which isn't 1.
@@ -49,7 +51,7 @@ spec fn chance_given(possibilities: [Possibility], count: Int) -> Ratio {
   if last.count == count { earlier.plus(last.chance.value()) } else { earlier }
 }
 
-pub fn Odds.of(possibilities: [Possibility]) -> Odds {
+pub fn Odds.of(possibilities: [Possibility], room: Int = memory.limit) -> Odds {
   // Each count has exactly the chance that was given for it, and any other is impossible.
   claim if succeeds {
     every count: Int {
@@ -63,6 +65,8 @@ pub fn Odds.of(possibilities: [Possibility]) -> Odds {
   for chance in chances {
     total = total.mul(exact_quotient(chance.denominator, total.gcd(chance.denominator)))
   }
+
+  if possibilities.size * memory.for_number(total) > room { fail OutOfRoom {} }
 
   var weights = List<Nat>()
   for at, possibility in possibilities {

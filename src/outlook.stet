@@ -140,8 +140,7 @@ pub fn Outlook.new(window: Weeks, room: Int) -> Outlook {
 pub fn Outlook.set_aside(edit self, bytes: Int) {
   claim identical(self, Outlook { ..old self, room: @room })
 
-  @room -= bytes
-  if @room < 0 { fail OutOfRoom {} }
+  memory.spend(edit @room, bytes)
 }
 
 pub fn Outlook.bring_unripe(edit self, age: Count, count: Count) {

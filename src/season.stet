@@ -14,7 +14,7 @@ pub data Season {
   // For each age from 0, the chance that a wheel ripens if it hasn't yet.
   ripening: List<Fraction>,
   stock: List<Stock>,
-  orders: List<Odds>,  // For each week of the season.
+  orders: List<Frozen<Odds>>,  // For each week of the season.
 }
 
 pub data Schedule {
@@ -28,7 +28,7 @@ spec fn Season.brought_in(self, schedule: Schedule, weeks: Int) -> Int {
   @stock.sum(stock => stock.count) + schedule.deliveries.first_items(max(weeks, 0)).sum()
 }
 
-spec fn expected_orders(weeks: [Odds]) -> Ratio {
+spec fn expected_orders(weeks: [Frozen<Odds>]) -> Ratio {
   claim result.denominator > 0
 
   last = weeks.last() else return Ratio { numerator: 0, denominator: 1 }
@@ -123,7 +123,7 @@ fn Season.play_week(self, edit outlook: Outlook, schedule: Schedule, rule: Rule,
   // Only then are the week's orders filled.
   claim before Outlook.sell_and_end_week(_, its_rule, orders) {
     its_rule == rule
-      and orders == @orders[week]
+      and orders == @orders[week].value
       and Outlook.bring_unripe called
       and every age in 0..@ripening.size { Outlook.ripen(age: age) called }
   }
@@ -151,7 +151,7 @@ fn Season.play_week(self, edit outlook: Outlook, schedule: Schedule, rule: Rule,
     outlook.ripen(age, chance)
   }
 
-  outlook.sell_and_end_week(rule, @orders[week])
+  outlook.sell_and_end_week(rule, @orders[week].value)
 }
 
 fn Season.opening_outlook(self, room: Int) -> Outlook {

@@ -137,7 +137,7 @@ fn ratio(numerator: Int, denominator: Int) -> Fraction {
 }
 
 fn Case.forecast(self) -> List<Summary> {
-  var stock = List<Stock>(), orders = List<Odds>()
+  var stock = List<Stock>(), orders = List<Frozen<Odds>>()
   for held in @unripe_ages {
     if held is some(age) { stock.push(Stock { ripeness: :unripe(age), count: 1 }) }
   }
@@ -149,10 +149,10 @@ fn Case.forecast(self) -> List<Summary> {
   }
 
   for week in @weeks {
-    orders.push(Odds.of([
+    orders.push(Frozen.of(Odds.of([
       Possibility { count: week.usual, chance: ratio(week.sixths, 6) },
       Possibility { count: week.other, chance: ratio(6 - week.sixths, 6) },
-    ]))
+    ])))
   }
 
   ripening: List<Fraction> = [ratio(@ripening[0], 6), ratio(@ripening[1], 6), ratio(1, 1)]

@@ -3,7 +3,8 @@ import unicode
 import ./cellar { Count, Rule, Weeks }
 import ./comparison { ShortageLimit }
 import ./fraction { Fraction }
-import ./odds { Odds, Possibility }
+import ./memory
+import ./odds { Odds, Possibility, WrongSum }
 import ./season { Stock }
 
 pub type Statement =
@@ -12,8 +13,8 @@ pub type Statement =
   | limit(ShortageLimit)
   | ripening(age: Count, chance: Fraction)
   | stock(Stock)
-  | usual_orders(Odds)
-  | orders_in(first: Weeks, last: Weeks, odds: Odds)
+  | usual_orders(Frozen<Odds>)
+  | orders_in(first: Weeks, last: Weeks, odds: Frozen<Odds>)
   | schedule(Pattern)
   | rules(List<Rule>)
 
@@ -32,8 +33,8 @@ pub fn Pattern.visible_name(self) -> Text {
 
 pub data BadLine { reason: Text }
 
-// Returns none for a line that has only blanks and a comment.
-pub fn parse(line: Str) -> Statement? {
+// Returns none for a line that has only blanks and a comment. Odds may take up to `room` bytes.
+pub fn parse(line: Str, room: Int = memory.limit) -> Statement? {
   if unicode.trim(line).char_list().any(letter => is_unusual_line_break(letter)) {
     fail BadLine {
       reason: "this line has an unusual line break in it, where a plain one is needed",
@@ -55,8 +56,8 @@ pub fn parse(line: Str) -> Statement? {
       :stock(Stock { ripeness: :unripe(parse_count(age)), count: parse_count(value) })
     ["ready", "with", left, "week" | "weeks", "left"] =>
       :stock(Stock { ripeness: :ready(parse_weeks(left)), count: parse_count(value) })
-    ["orders"] => :usual_orders(parse_orders(value))
-    ["orders", "in", "week" | "weeks", span] => parse_orders_in(span, value)
+    ["orders"] => :usual_orders(parse_orders(value, room))
+    ["orders", "in", "week" | "weeks", span] => parse_orders_in(span, value, room)
     ["schedule", _, ..] => :schedule(parse_pattern(subject.words().list()[1..].join(" "), value))
     ["rules"] => :rules(parse_rules(value))
     else => fail expected(subjects, subject)
@@ -108,7 +109,7 @@ fn parse_limit(text: Str) -> ShortageLimit {
   fail expected("a chance such as \"10%\", or a number such as \"1.5 customers\"", text)
 }
 
-fn parse_orders(text: Str) -> Odds {
+fn parse_orders(text: Str, room: Int) -> Frozen<Odds> {
   var possibilities = List<Possibility>()
   for part in text.split(',') {
     [number, "at", chance] = part.words().list()
@@ -122,17 +123,17 @@ fn parse_orders(text: Str) -> Odds {
     possibilities.push(Possibility { count, chance: parse_chance(chance) })
   }
 
-  Odds.of(possibilities) catch e {
+  Frozen.of(Odds.of(possibilities, room)) catch WrongSum(e) {
     sum = "{e.sum.percent_text()} ({e.sum.exact_text()})"
     fail BadLine { reason: "the chances add up to {sum}, and have to make exactly 100%" }
   }
 }
 
-fn parse_orders_in(span: Str, value: Str) -> Statement {
+fn parse_orders_in(span: Str, value: Str, room: Int) -> Statement {
   (from, to) = span.cut('-')
   (first, last) = (parse_weeks(from), parse_weeks(to else from))
   if first > last { fail expected("the earlier week first", span) }
-  :orders_in(first, last, parse_orders(value))
+  :orders_in(first, last, parse_orders(value, room))
 }
 
 fn parse_pattern(name: Str, text: Str) -> Pattern {

@@ -1,5 +1,5 @@
 fn refusal(line: Str) -> Text {
-  _ = parse(line) catch e { return e.reason }
+  _ = parse(line) catch BadLine(e) { return e.reason }
   "accepted"
 }
 
