@@ -1,17 +1,7 @@
 # Notes
 
 ## Open questions about the spec
-- **What does the shortage limit measure?** The spec doesn't say. The manager chooses: either the
-  chance that any customer is turned away during the season, or the expected number of them.
-- **Are the odds of ripening at an age out of all wheels, or out of those still unripe?** They're
-  taken as out of those still unripe. The odds at the last age have to be 100%, which catches shares
-  such as 25%, 45%, 30%. It doesn't catch running totals such as 25%, 70%, 100%, which are misread
-  with no warning. If the example's odds were meant that way, "for Easter" would have a 3.54% chance
-  of a shortage, and not 2.83%.
-- **When does the selling window open?** It's taken to open in the week that a wheel ripens, and
-  not at a fixed age.
-- **Should French ways of writing be read?** `25 %`, `12,5%` and a no-break space before the colon
-  of any line but a schedule's are refused as mistakes.
+None.
 
 ## Rules that must always hold
 1. An unripe or expired wheel is never sold, and no wheel ripens at an age whose chance is 0%.
@@ -27,9 +17,16 @@
 6. A mistake in the cellar file is refused with its reason, and never guessed at.
 7. A whole run stays under about 4 GB, or is refused as too large. Whether it's refused, and the
    message, depend only on the file, and not on the machine or the options.
+8. Of wheels brought in at age 0, the share that's ripe by each age is exactly the one that the
+   `ripe by age` lines give.
 
 ## Other rules that a user would notice
 - Each wheel ripens independently of the others, and each week's orders are independent too.
+- `ripe by age` lines stand for the `ripening at age` lines that give the same shares, and so apply
+  in the same way to wheels that are in stock, or come in, unripe at a later age. Two ages may have
+  the same share below 100%, and then nothing ripens at the second.
+- A `ripe by age` share is refused if it's below an earlier age's, or comes after one of 100%. So is
+  a file that has both kinds of ripening line.
 - A customer who's turned away doesn't come back the next week.
 - A schedule that's exactly at the shortage limit meets it.
 - Wheels that are left when the season ends aren't waste.
@@ -38,6 +35,8 @@
 - A number of wheels, orders or weeks in the cellar file is at most 65,535.
 - A file that's too large even to read is refused in the name of its first schedule, at week 1. A
   mistake further on in it may then go unreported.
+- French ways of writing, such as `25 %`, `12,5%` and a no-break space before the colon of any line
+  but a schedule's, are refused as mistakes.
 - Lines end with LF or CR LF. Any other kind of line break between two pieces of text is refused,
   even in a comment.
 - A line is refused if it gives something a second time, or goes past the end of the season.
