@@ -47,12 +47,25 @@ starts a comment. Ages are in weeks, and a chance is written as `12.5%` or `1/8`
 | `window: 3 weeks` | How long a wheel can be sold, counting the week in which it ripens. |
 | `shortage limit: 25%` | The highest acceptable chance of turning anyone away. `1.5 customers` limits their expected number instead. |
 | `ripening at age 2: 60%` | The chance for a wheel that's still unripe at that age. Give each age, from the first at which a wheel can ripen to one with 100%. |
+| `ripe by age 2: 70%` | Or instead, the share of all wheels that have ripened at that age or before. Give each age here too, up to the first with 100%. |
 | `unripe at age 1: 2` | Two unripe wheels are in stock as week 1 begins. Optional. |
 | `ready with 2 weeks left: 3` | So are three ready ones, which can be sold in weeks 1 and 2. Optional. |
 | `orders: 1 at 30%, 2 at 70%` | The chance of each number of orders in a week. An order is one customer who wants one wheel. |
 | `orders in weeks 7-8: 4 at 100%` | Other odds for some weeks, or for one with `in week 8`. Optional. |
 | `schedule early: 4 0 2` | A schedule's name, and its new wheels for weeks 1, 2 and so on. It then stops, unless you add `, repeated`. Wheels come in unripe, at age 0 unless you add `, at age 2`. |
 | `rules: oldest-first, freshest-first` | Whether a customer gets the wheel that ripened first, or last. Both are compared if this is left out. |
+
+A file uses one kind of ripening line. These two columns say the same thing, since 60% of the 75%
+that are still unripe is another 45% of all wheels:
+
+| Out of the wheels still unripe | As running totals |
+|-|-|
+| `ripening at age 1: 25%` | `ripe by age 1: 25%` |
+| `ripening at age 2: 60%` | `ripe by age 2: 70%` |
+| `ripening at age 3: 100%` | `ripe by age 3: 100%` |
+
+If your records say "70% are ripe by two weeks", use `ripe by age`. **Running totals that are typed
+as `ripening at age` can't be detected,** and give the wrong figures with no warning.
 
 Each week, new wheels come in, wheels ripen, orders are filled, and the wheels whose window has
 ended are discarded, in that order.
@@ -76,6 +89,8 @@ schedule under both rules, and several schedules need more, since they're follow
 The proofs start from the season and the schedules once they've been read, and end at the figures
 before they're printed. They don't say that a run finishes, or that it fits in memory.
 
+- Running totals are turned into chances that, one age after another, leave exactly the given share
+  of wheels ripe. That's refused just when a total falls, or comes after one of 100%.
 - A sale only takes wheels that have ripened and are still within their selling window.
 - Each line of the opening stock comes in once, as it was given. No other wheel comes in ready.
 - No wheel ripens at an age whose chance is 0%, and every wheel does at an age whose chance is 100%.

@@ -4,6 +4,7 @@ import ./comparison { Question, ShortageLimit }
 import ./fraction { Fraction }
 import ./memory { OutOfRoom, TooLarge }
 import ./odds { Odds }
+import ./running_totals
 import ./season { Ripeness, Schedule, Season, Stock }
 import ./statement { BadLine, Pattern, Statement }
 
@@ -21,6 +22,7 @@ data Draft {
   usual_orders: Frozen<Odds>? = none,
   orders_by_week: Map<Int, OnLine<Frozen<Odds>>> = Map(),
   ripening_by_age: Map<Int, OnLine<Fraction>> = Map(),
+  ripe_by_age: Map<Int, OnLine<Fraction>> = Map(),
   stock: Map<Ripeness, OnLine<Count>> = Map(),
   patterns: Map<Text, OnLine<Pattern>> = Map(),
 }
@@ -77,10 +79,19 @@ fn Draft.add(edit self, line: Int, found: Statement) {
     }
     :ripening(age, chance) =>
       put_once(edit @ripening_by_age, age, chance, line, "the ripening at age {age}")
+    :ripe_by(age, share) =>
+      put_once(edit @ripe_by_age, age, share, line, "the share that's ripe by age {age}")
     :stock(stock) => put_once(edit @stock, stock.ripeness, stock.count, line, "this stock")
     :schedule(pattern) => {
       name = pattern.visible_name()
       put_once(edit @patterns, name, pattern, line, "a schedule called {name}")
+    }
+  }
+
+  if not (@ripening_by_age.is_empty() or @ripe_by_age.is_empty()) {
+    fail Mistake {
+      line,
+      reason: "a file can't have both \"ripening at age\" and \"ripe by age\" lines",
     }
   }
 }
@@ -140,27 +151,49 @@ fn Draft.question(self, take room: Int) -> Question {
   Question { season, schedules, rules, limit, room }
 }
 
-// No wheel ripens before the first age that's given. From there on, every age has to be given.
 fn Draft.ripening(self) -> List<Fraction> {
-  ages = @ripening_by_age.keys()
-  (some(youngest), some(oldest)) =
-    (ages.min(), ages.max()) else fail missing("ripening at age 2: 100%")
+  if @ripe_by_age.is_empty() {
+    return in_order_of_age(
+      @ripening_by_age,
+      "ripening at age",
+      "each chance is for a wheel that's still unripe",
+    )
+  }
 
-  last = @ripening_by_age[oldest]
-  if not last.value.is_one() {
+  shares = in_order_of_age(@ripe_by_age, "ripe by age", "every wheel has to be ripe by then")
+  running_totals.chances(shares) catch e {
+    before = "ripe by age {e.age - 1}"
     fail Mistake {
-      line: last.line,
-      reason: "the last age needs 100%, since each chance is for a wheel that's still unripe",
+      line: @ripe_by_age[e.age].line,
+      reason: match e.problem {
+        :falls => "this is less than the share that's {before}, which it has to include"
+        :after_all_ripe => "100% are already {before}, so that has to be the last age"
+      },
     }
   }
+}
 
-  var chances = List.filled(youngest, Fraction.whole(0))
-  for age in youngest..=oldest {
-    given = @ripening_by_age.get(age) else fail missing("ripening at age {age}: 50%")
-    chances.push(given.value)
+// No wheel ripens before the first age that's given. From there on, every age has to be given.
+fn in_order_of_age(
+  by_age: Map<Int, OnLine<Fraction>>,
+  subject: Str,
+  why_100: Str,
+) -> List<Fraction> {
+  ages = by_age.keys()
+  (some(youngest), some(oldest)) = (ages.min(), ages.max()) else fail missing("{subject} 2: 100%")
+
+  last = by_age[oldest]
+  if not last.value.is_one() {
+    fail Mistake { line: last.line, reason: "the last age needs 100%, since {why_100}" }
   }
 
-  chances
+  var values = List.filled(youngest, Fraction.whole(0))
+  for age in youngest..=oldest {
+    given = by_age.get(age) else fail missing("{subject} {age}: 50%")
+    values.push(given.value)
+  }
+
+  values
 }
 
 fn Draft.checked_stock(self, window: Weeks, oldest: Int) -> List<Stock> {

@@ -154,3 +154,35 @@ test "nor is a gap in the ages or the weeks" {
   expect mistake_in("{valid}\nripening at age 0: 5%").1.contains("\"ripening at age 1:")
   expect mistake_in(valid.replace("orders", "orders in weeks 1-4")).1.contains("orders in week 5")
 }
+
+fn with_totals(shares: [(Int, Str)]) -> Text {
+  lines = shares.map(((age, share)) => "ripe by age {age}: {share}")
+  "{valid.replace("ripening", "#")}\n{lines.join("\n")}"
+}
+
+test "running totals, in any order, mean the chances that give those shares" {
+  ripening = parse(with_totals([(3, "100%"), (1, "25%"), (2, "70%")])).season.ripening
+  expect ripening.map(chance => chance.exact_text()) == ["0", "1/4", "3/5", "1"]
+}
+
+test "running totals that don't fit together are refused, in their own words" {
+  (shares, line, reason): (List<(Int, Str)>, Int?, Str) = each(
+    ([(2, "100%"), (2, "100%")], 9, "an earlier line already gives the share that's ripe by age 2"),
+    ([(1, "25%"), (3, "100%")], none, "a line such as \"ripe by age 2: 50%\" is missing"),
+    ([(1, "25%"), (2, "70%")], 9, "the last age needs 100%, since every wheel has to be ripe by"),
+    (
+      [(3, "100%"), (2, "33.33%"), (1, "1/3")],
+      9,
+      "this is less than the share that's ripe by age 1",
+    ),
+    ([(1, "1/1"), (2, "50%"), (3, "100%")], 9, "100% are already ripe by age 1"),
+  )
+
+  (found_line, found_reason) = mistake_in(with_totals(shares))
+  expect found_line == line and found_reason.starts_with(reason)
+}
+
+test "the two kinds of ripening line can't be mixed, whichever comes first" {
+  text = each("{valid}\nripe by age 3: 100%", "ripe by age 0: 0%\n{valid}")
+  expect mistake_in(text).1.starts_with("a file can't have both")
+}

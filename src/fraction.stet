@@ -18,6 +18,10 @@ pub spec fn Ratio.plus(self, other: Ratio) -> Ratio {
   }
 }
 
+pub spec fn Ratio.times(self, other: Ratio) -> Ratio {
+  Ratio { numerator: @numerator * other.numerator, denominator: @denominator * other.denominator }
+}
+
 pub spec fn Ratio.equals(self, other: Ratio) -> Bool {
   @denominator > 0
     and other.denominator > 0
@@ -32,6 +36,13 @@ pub proof fn equality_carries_over(first: Ratio, second: Ratio, third: Ratio) {
 pub proof fn equals_have_equal_sums(one: Ratio, other: Ratio, added: Ratio) {
   about one.equals(other), one.plus(added)
   claim if one.equals(other) and added.denominator > 0 { one.plus(added).equals(other.plus(added)) }
+}
+
+pub proof fn equals_have_equal_products(one: Ratio, other: Ratio, factor: Ratio) {
+  about one.equals(other), one.times(factor)
+  claim if one.equals(other) and factor.denominator > 0 {
+    one.times(factor).equals(other.times(factor))
+  }
 }
 
 pub fn nat(number: Int) -> Nat {

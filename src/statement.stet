@@ -12,6 +12,7 @@ pub type Statement =
   | window(Weeks)
   | limit(ShortageLimit)
   | ripening(age: Count, chance: Fraction)
+  | ripe_by(age: Count, share: Fraction)
   | stock(Stock)
   | usual_orders(Frozen<Odds>)
   | orders_in(first: Weeks, last: Weeks, odds: Frozen<Odds>)
@@ -52,6 +53,7 @@ pub fn parse(line: Str, room: Int = memory.limit) -> Statement? {
     ["window"] => :window(parse_duration(value))
     ["shortage", "limit"] => :limit(parse_limit(value))
     ["ripening", "at", "age", age] => :ripening(parse_count(age), parse_chance(value))
+    ["ripe", "by", "age", age] => :ripe_by(parse_count(age), parse_chance(value))
     ["unripe", "at", "age", age] =>
       :stock(Stock { ripeness: :unripe(parse_count(age)), count: parse_count(value) })
     ["ready", "with", left, "week" | "weeks", "left"] =>
@@ -70,8 +72,8 @@ fn is_unusual_line_break(letter: Char) -> Bool {
 }
 
 const subjects = """
-  season, window, shortage limit, ripening at age N, unripe at age N, ready with N weeks left,
-  orders, orders in weeks N-M, schedule NAME or rules
+  season, window, shortage limit, ripening at age N, ripe by age N, unripe at age N,
+  ready with N weeks left, orders, orders in weeks N-M, schedule NAME or rules
   """.replace("\n", " ")
 
 fn expected(wanted: Str, found: Str) -> BadLine {

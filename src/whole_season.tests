@@ -288,3 +288,29 @@ test "a drawn year of sure wheels and sure orders" (
     rule,
   })
 }
+
+type Share = Int where 0 <= it <= 99
+
+// Nobody buys, and the window is one week, so a wheel is wasted in the week that it ripens.
+test "the share of a delivery that's ripe by each age is the one that was given" (
+  first_age: Age,
+  drawn: List<Share>,
+  wheels: Few,
+) {
+  given = drawn.sorted().map(percent => Int(percent)) + [100]
+  shares = List.filled(first_age, 0) + given
+  lines = List.filled_by(given.size, at => "ripe by age {first_age + at}: {given[at]}%")
+  question = cellar_file.parse("""
+    season: {shares.size} weeks
+    window: 1 week
+    shortage limit: 100%
+    orders: 0 at 100%
+    schedule once: {wheels}
+    {lines.join("\n")}
+    """)
+
+  expect comparison.compare(question).plans[0].weeks.map(week => week.discarded.exact_text())
+    == shares.map(
+      percent => Fraction { numerator: nat(wheels * percent), denominator: nat(100) }.exact_text()
+    )
+}
