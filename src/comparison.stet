@@ -17,9 +17,14 @@ pub data Question {
   rules: List<Rule>,
   limit: ShortageLimit,
   room: Int = memory.limit,  // The bytes for following the plans and reporting on them.
-}
+} where every schedule in schedules { schedule.deliveries.size == season.orders.size }
 
-pub data Plan { schedule: Text, rule: Rule, weeks: List<Summary> } where weeks.size > 0
+pub data Plan {
+  schedule: Text,
+  rule: Rule,
+  weeks: List<Summary>,
+  room: ProofOnly<Int>,  // The bytes that its forecast was given.
+} where weeks.size > 0
 
 pub data Comparison {
   plans: List<Plan>,
@@ -55,10 +60,10 @@ pub fn compare(question: Question) -> Comparison {
     every nth_schedule, schedule in question.schedules {
       every nth_rule, rule in question.rules {
         plan = result.plans[nth_schedule * question.rules.size + nth_rule]
-        plan.schedule == schedule.name and plan.rule == rule and any room: Int {
-          question.season.forecast(schedule, rule, room) returns weeks
-            and identical(plan.weeks, weeks)
-        }
+        plan.schedule == schedule.name
+          and plan.rule == rule
+          and question.season.forecast(schedule, rule, plan.room) returns weeks
+          and identical(plan.weeks, weeks)
       }
     }
   }
@@ -74,9 +79,17 @@ const most_side_by_side = 4
 // Follows a few plans side by side, each in an equal share of the room. If one outgrows its share,
 // they start again with half as many, so a plan is only refused once it has had all of the room.
 fn Question.plans(self) -> List<Plan> {
+  claim if succeeds { result.size == @schedules.size * @rules.size }
+  claim if succeeds {
+    every at, plan in result { @is_plan(at, plan) }
+  }
+
   count = @schedules.size * @rules.size
   var plans = List<Plan>(), room = @room, side_by_side = most_side_by_side
   while plans.size < count {
+    invariant plans.size <= count and side_by_side >= 1
+    invariant every at, plan in plans { @is_plan(at, plan) }
+
     first = plans.size
     shares = min(side_by_side, count - first)
     batch = parallel.filled_by(shares, nth => @plan(first + nth, room / shares)) catch refusal {
@@ -92,11 +105,23 @@ fn Question.plans(self) -> List<Plan> {
   plans
 }
 
+spec fn Question.is_plan(self, at: Int, plan: Plan) -> Bool {
+  if not (0 <= at < @schedules.size * @rules.size) { return false }
+  (schedule, rule) = (@schedules[at / @rules.size], @rules[at % @rules.size])
+  plan.schedule == schedule.name
+    and plan.rule == rule
+    and @season.forecast(schedule, rule, plan.room) returns weeks
+    and identical(plan.weeks, weeks)
+}
+
 // Plans are numbered by schedule, and then by rule.
 fn Question.plan(self, at: Int, room: Int) -> Plan {
+  claim if succeeds and at >= 0 { @is_plan(at, result) }
+
   schedule = @schedules[at / @rules.size]
   rule = @rules[at % @rules.size]
-  plan = Plan { schedule: schedule.name, rule, weeks: @season.forecast(schedule, rule, room) }
+  weeks = @season.forecast(schedule, rule, room)
+  plan = Plan { schedule: schedule.name, rule, weeks, room: proof_only(room) }
   if plan.bytes() > room { fail schedule.too_large(plan.weeks.size) }
   plan
 }

@@ -25,6 +25,12 @@ fn compare_in(room: Int, cellar: Str, schedules: [Str]) -> Comparison {
   comparison.compare(cellar_file.parse("{cellar}\n{lines.join("\n")}", room))
 }
 
+fn expect_same(one: Comparison, other: Comparison) {
+  expect one.recommended == other.recommended
+  expect one.plans.map(plan => (plan.schedule, plan.rule, plan.weeks))
+    == other.plans.map(plan => (plan.schedule, plan.rule, plan.weeks))
+}
+
 type Few = Int where 0 <= it <= 2
 type Kilobytes = Int where 0 <= it <= 300
 
@@ -40,7 +46,7 @@ test "whatever the room, the comparison is whole and exact, or there's none" (
     return
   }
 
-  expect found == compare_in(limit, uncertain, schedules)
+  expect_same(found, compare_in(limit, uncertain, schedules))
 }
 
 test "plans that don't fit side by side are followed in turn" {
@@ -51,7 +57,10 @@ test "plans that don't fit side by side are followed in turn" {
   }
 
   schedules: List<Str> = each(["1", large, "0", large, large], [large, large])
-  expect compare_in(room * 3 / 2, uncertain, schedules) == compare_in(limit, uncertain, schedules)
+  expect_same(
+    compare_in(room * 3 / 2, uncertain, schedules),
+    compare_in(limit, uncertain, schedules),
+  )
 }
 
 test "a refusal names the first schedule that doesn't fit, and the week that it reached" {
