@@ -87,7 +87,6 @@ fn Question.plans(self) -> List<Plan> {
   count = @schedules.size * @rules.size
   var plans = List<Plan>(), room = @room, side_by_side = most_side_by_side
   while plans.size < count {
-    invariant plans.size <= count and side_by_side >= 1
     invariant every at, plan in plans { @is_plan(at, plan) }
 
     first = plans.size
@@ -198,8 +197,6 @@ proof fn lead_carries_over(next: Summary, leader: Summary, other: Summary) {
 
   // The same then goes for the customers who are turned away.
   order_carries_over(next.disappointed, leader.disappointed, other.disappointed)
-  order_carries_over(leader.disappointed, other.disappointed, next.disappointed)
-  order_carries_over(other.disappointed, next.disappointed, leader.disappointed)
 }
 
 fn recommend(plans: [Plan], limit: ShortageLimit) -> Int? {

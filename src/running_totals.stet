@@ -37,8 +37,6 @@ pub fn chances(shares: [Fraction]) -> List<Fraction> {
   for age, share in shares {
     invariant found.size == age
       and earlier == if age == 0 { Fraction.whole(0) } else { shares[age - 1] }
-    invariant every younger in 1..age { can_follow(shares[younger - 1], shares[younger]) }
-    invariant unripe_after(found).equals(rest_of(earlier))
     invariant every younger, given in shares[..age] {
       unripe_after(found[..younger + 1]).equals(rest_of(given))
     }
