@@ -70,27 +70,41 @@ as `ripening at age` can't be detected,** and give the wrong figures with no war
 Each week, new wheels come in, wheels ripen, orders are filled, and the wheels whose window has
 ended are discarded, in that order.
 
+## How large a cellar can be
+
 It's meant for a small stock and a short window. Time and memory grow steeply with the wheels that
 come each week, with the number of ages at which they may ripen, and with each week of the window.
-A run that would take more than about 4 GB is refused. These are for one
-schedule under both rules, and several schedules need more, since they're followed side by side.
+These are for one schedule under both rules, with 1 to 3 orders a week.
 
 | Ripe at | Wheels a week | Window | Season | Time | Memory |
 |-|-|-|-|-|-|
-| 1 to 3 weeks | 2 | 3 weeks | 52 weeks | under 1 s | 13 MB |
+| 1 to 3 weeks | 2 | 3 weeks | 52 weeks | under 1 s | 4 MB |
 | 1 to 3 weeks | 10 | 3 weeks | 26 weeks | 20 s | 1 GB |
-| 1 to 3 weeks | 3 | 6 weeks | 26 weeks | 15 s | 800 MB |
-| 1 to 3 weeks | 3 | 7 weeks | 26 weeks | over 2 minutes | over 4 GB |
-| 3 to 6 weeks | 6 | 3 weeks | 13 weeks | 8 s | 1 GB |
-| 3 to 6 weeks | 6 | 4 weeks | 13 weeks | 100 s or more | over 10 GB |
+| 1 to 3 weeks | 3 | 6 weeks | 26 weeks | 15 s | 700 MB |
+| 1 to 3 weeks | 3 | 7 weeks | 26 weeks | 4 to 5 minutes | 3 GB |
+| 3 to 6 weeks | 6 | 3 weeks | 13 weeks | 6 s | 1 GB |
+| 3 to 6 weeks | 6 | 4 weeks | 13 weeks | refused after 20 s | 3 GB |
+
+A whole run stays under about 4 GB, however many schedules and processors there are. Up to four rows
+of the report are worked out side by side, and fewer if they don't fit. If one doesn't fit even by
+itself, the whole run is refused: there's no report, the exit code is 4, and the message names the
+schedule and the week that it reached. Try fewer wheels, fewer ripening ages or a shorter window.
+Each week's results are kept too, so with very many schedules or weeks, try fewer of those.
+
+Size is estimated from the data, and not measured, so a file gets the same answer on every machine.
+The estimate is cautious, so a cellar is typically refused at a little over 3 GB. It leaves out the
+file's own text, which is read whole, and would only matter at hundreds of megabytes. There's no
+limit on time.
 
 ## What's proved
 
 The proofs start from the season and the schedules once they've been read, and end at the figures
-before they're printed. They don't say that a run finishes, or that it fits in memory.
+before they're printed. They're about the runs that aren't refused as too large. They don't say that
+a run finishes, or that it fits in memory.
 
 - Running totals are turned into chances that, one age after another, leave exactly the given share
-  of wheels ripe. That's refused just when a total falls, or comes after one of 100%.
+  of wheels ripe. That step fails just when a total falls, or comes after one of 100%. Reading the
+  totals from the file is only tested.
 - A sale only takes wheels that have ripened and are still within their selling window.
 - Each line of the opening stock comes in once, as it was given. No other wheel comes in ready.
 - No wheel ripens at an age whose chance is 0%, and every wheel does at an age whose chance is 100%.
@@ -108,7 +122,7 @@ before they're printed. They don't say that a run finishes, or that it fits in m
 - The odds of a week's orders are exactly the chances that were given. The table of how many wheels
   ripen is exactly that of independent wheels with the age's chance.
 - The plans that are compared are the forecasts of each schedule under each rule, in the order given
-  and under their own names, and there are no others.
+  and under their own names. None is left out, and there are no others.
 - By those forecasts, the recommended schedule and rule meet the shortage limit, and none of the
   others that meet it wastes less. If any meets it, one is recommended. A tie goes to fewer
   wheels brought in, then to fewer customers turned away, and then to the earlier row.
@@ -122,6 +136,10 @@ before they're printed. They don't say that a run finishes, or that it fits in m
   - The other starts from a cellar file's text (src/whole_season.tests). It tries a cheese that
     ripens at 3 to 6 weeks over 13 weeks, every age up to 26, drawn seasons of 12 weeks with a few
     uncertain wheels, and drawn years of many wheels with nothing left to chance.
+- That a run stays under 4 GB, that one which fits isn't refused, and that the figures are the same
+  however much memory is left for them. src/memory.tests tries small limits. slow/memory.sh measures
+  the built program on each way in which a run can grow. It takes minutes, so it's run by hand.
+- That the share of a delivery that's ripe by each age, in the report, is the running total given.
 - Reading the cellar file, refusing its mistakes, rounding and printing the report, and the exit
   codes. The report above is compared with the one that the command prints.
 
