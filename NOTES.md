@@ -1,7 +1,10 @@
 # Notes
 
 ## Open questions about the spec
-None.
+- "A choice is never passed over for being too large to follow." Should a search be refused whenever
+  any of its choices is too large? Today it's refused only if it has to follow such a choice. One
+  that smaller choices have already shown to be worse isn't followed, so `1-60000, repeated` can be
+  answered.
 
 ## Rules that must always hold
 1. An unripe or expired wheel is never sold, and no wheel ripens at an age whose chance is 0%.
@@ -11,7 +14,7 @@ None.
 3. The recommended schedule meets the shortage limit, and no other that meets it wastes less, or
    wastes the same and brings in fewer wheels. If any schedule meets the limit, one is recommended.
 4. No customer is turned away while a ready wheel is on the shelf, and no wheel is discarded before
-   its selling window ends.
+   its selling window ends, except after the last week's orders with `leftovers: wasted`.
 5. A report is whole and exact, or there's none. No schedule and no possible season is dropped to
    save memory, and nothing is rounded until it's printed.
 6. A mistake in the cellar file is refused with its reason, and never guessed at.
@@ -19,6 +22,11 @@ None.
    message, depend only on the file, and not on the machine or the options.
 8. Of wheels brought in at age 0, the share that's ripe by each age is exactly the one that the
    `ripe by age` lines give.
+9. No choice within a schedule's ranges that meets the limit wastes less than the one reported for
+   that rule, and if any meets it, the reported one does. No choice is passed over for its size.
+10. A printed choice, pasted in as a plain schedule, gives exactly its row's figures.
+11. With `leftovers: wasted`, a plain schedule's sales, shortages and earlier weeks are the same as
+    with `kept`, and the wheels sold and wasted add up exactly to those brought in.
 
 ## Other rules that a user would notice
 - Each wheel ripens independently of the others, and each week's orders are independent too.
@@ -29,7 +37,9 @@ None.
   a file that has both kinds of ripening line.
 - A customer who's turned away doesn't come back the next week.
 - A schedule that's exactly at the shortage limit meets it.
-- Wheels that are left when the season ends aren't waste.
+- A range has no spaces in it, and a plain hyphen.
+- A schedule's choices are counted once, however many rules there are and however often it repeats.
+  The first schedule with too many is named, but any mistake in the file is reported before that.
 - Figures and the limit are printed to two places, so a printed row may not quite add up. Only
   what's impossible is shown as 0.00%, and only what's certain as 100.00%.
 - A number of wheels, orders or weeks in the cellar file is at most 65,535.
