@@ -54,6 +54,7 @@ starts a comment. Ages are in weeks, and a chance is written as `12.5%` or `1/8`
 | `orders in weeks 7-8: 4 at 100%` | Other odds for some weeks, or for one with `in week 8`. Optional. |
 | `schedule early: 4 0 2` | A schedule's name, and its new wheels for weeks 1, 2 and so on. It then stops, unless you add `, repeated`. Wheels come in unripe, at age 0 unless you add `, at age 2`. |
 | `rules: oldest-first, freshest-first` | Whether a customer gets the wheel that ripened first, or last. Both are compared if this is left out. |
+| `leftovers: wasted` | Every wheel that's still there after the last week's orders, ready or unripe, is discarded in that week. With `kept`, or if this is left out, they cost nothing. |
 
 A file uses one kind of ripening line. These two columns say the same thing, since 60% of the 75%
 that are still unripe is another 45% of all wheels:

@@ -5,7 +5,7 @@ import ./fraction { Fraction }
 import ./memory { OutOfRoom, TooLarge }
 import ./odds { Odds }
 import ./running_totals
-import ./season { Ripeness, Schedule, Season, Stock }
+import ./season { Leftovers, Ripeness, Schedule, Season, Stock }
 import ./statement { BadLine, Pattern, Statement }
 
 // `line` is none if something is missing from the file.
@@ -19,6 +19,7 @@ data Draft {
   window: Weeks? = none,
   limit: ShortageLimit? = none,
   rules: List<Rule>? = none,
+  leftovers: Leftovers? = none,
   usual_orders: Frozen<Odds>? = none,
   orders_by_week: Map<Int, OnLine<Frozen<Odds>>> = Map(),
   ripening_by_age: Map<Int, OnLine<Fraction>> = Map(),
@@ -73,6 +74,7 @@ fn Draft.add(edit self, line: Int, found: Statement) {
     :window(weeks) => set_once(edit @window, weeks, line, "the window")
     :limit(limit) => set_once(edit @limit, limit, line, "the shortage limit")
     :rules(rules) => set_once(edit @rules, rules, line, "the list of rules")
+    :leftovers(leftovers) => set_once(edit @leftovers, leftovers, line, "what becomes of leftovers")
     :usual_orders(odds) => set_once(edit @usual_orders, odds, line, "the usual orders")
     :orders_in(first, last, odds) => for week in first..=last {
       put_once(edit @orders_by_week, week, odds, line, "the orders in week {week}")
@@ -133,6 +135,7 @@ fn Draft.question(self, take room: Int) -> Question {
     ripening,
     stock: @checked_stock(window, oldest),
     orders: @orders(weeks),
+    leftovers: @leftovers else :kept,
   }
 
   if @patterns.is_empty() { fail missing_schedule() }

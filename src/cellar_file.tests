@@ -42,6 +42,13 @@ test "every rule is compared, unless the file lists them" {
   expect parse("{valid}\nrules: freshest-first").rules == [:freshest_first]
 }
 
+test "leftovers are kept unless the file says otherwise, which it may do once" {
+  expect parse(each(valid, "{valid}\nleftovers: kept")).season.leftovers is :kept
+  expect parse("{valid}\nleftovers: wasted").season.leftovers is :wasted
+  expect mistake_in("leftovers: kept\nleftovers: {each("kept", "wasted")}")
+    == (2, "an earlier line already gives what becomes of leftovers")
+}
+
 test "a file from Windows reads the same" {
   expect parse("\u{feff}" + valid.replace("\n", "\r\n")).schedules == parse(valid).schedules
 }

@@ -4,7 +4,7 @@ import ./cellar { Rule }
 import ./fraction { Fraction, order_carries_over }
 import ./memory { TooLarge }
 import ./outlook { Summary }
-import ./season { Schedule, Season }
+import ./season { Leftovers, Schedule, Season }
 
 pub type ShortageLimit =
   | chance(Fraction)     // Of turning anyone away during the season.
@@ -29,6 +29,7 @@ pub data Plan {
 pub data Comparison {
   plans: List<Plan>,
   limit: ShortageLimit,
+  leftovers: Leftovers,
   recommended: Int?,  // A position in `plans`.
 }
 
@@ -70,7 +71,7 @@ pub fn compare(question: Question) -> Comparison {
 
   plans = question.plans()
   recommended = recommend(plans, question.limit)
-  Comparison { plans, limit: question.limit, recommended }
+  Comparison { plans, limit: question.limit, leftovers: question.season.leftovers, recommended }
 }
 
 // This doesn't depend on the machine's processors, or a refusal would too.

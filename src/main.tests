@@ -303,6 +303,53 @@ test "running totals that can't be right exit with 2" with scenarios {
   })
 }
 
+test "wasted leftovers count in the last week, and in the recommendation" with scenarios {
+  input = """
+    season: 3 weeks
+    window: 2 weeks
+    shortage limit: 50%
+    ripening at age 1: 50%
+    ripening at age 2: 100%
+    unripe at age 1: 2
+    ready with 2 weeks left: 3
+    orders: 1 at 50%, 2 at 50%
+    rules: oldest-first
+    leftovers: wasted
+    schedule steady: 2, repeated
+    schedule wind down: 2
+    """
+
+  stdout = """
+    "steady", sold oldest-first, up to the end of each week:
+          Brought                        Chance  Turned  Chance of
+    Week       in  Sold  Wasted  Left  of waste    away   shortage
+       1        7  1.50    0.00  5.50     0.00%    0.00      0.00%
+       2        9  3.00    1.06  4.94    68.75%    0.00      0.00%
+       3       11  4.50    6.50  0.00   100.00%    0.00      0.00%
+
+    "wind down", sold oldest-first, up to the end of each week:
+          Brought                        Chance  Turned  Chance of
+    Week       in  Sold  Wasted  Left  of waste    away   shortage
+       1        7  1.50    0.00  5.50     0.00%    0.00      0.00%
+       2        7  3.00    1.06  2.94    68.75%    0.00      0.00%
+       3        7  4.50    2.50  0.00   100.00%    0.00      0.00%
+
+                             Brought                        Chance  Turned  Chance of
+    Schedule   Rule               in  Sold  Wasted  Left  of waste    away   shortage  Limit
+    steady     oldest-first       11  4.50    6.50  0.00   100.00%    0.00      0.00%  met
+    wind down  oldest-first        7  4.50    2.50  0.00   100.00%    0.00      0.00%  met
+
+    Wheels left after the last week count as waste.
+    Shortage limit: a 50.00% chance of turning anyone away during the season.
+    Recommended: "wind down", sold oldest-first. None that meets the limit wastes less.
+
+    """
+
+  with_tool(() => {
+    expect run_command("- --weekly", input: input) == CommandResult { stdout }
+  })
+}
+
 test "if no schedule meets the limit, it says so and exits with 1" with scenarios {
   with_tool(() => {
     outcome = run_command("-", input: one_week.replace("40%", "0.3 customers"))

@@ -570,6 +570,7 @@ fn add_multiple(edit sum: Nat, weight: Nat, count: Int) {
 pub fn Outlook.summary(self) -> Summary {
   claim result.brought == @brought
   claim result.remaining.numerator.value() == wheels_in(@mixtures.entry_list())
+  claim result.sold.numerator == @sold and result.sold.denominator == @total
   claim result.sold.value().plus(result.disappointed.value()).equals(@customers())
 
   var remaining = Nat.zero(), no_shortage = Nat.zero(), no_waste = Nat.zero()
@@ -595,6 +596,41 @@ pub fn Outlook.summary(self) -> Summary {
     disappointed: @over_total(@disappointed),
     waste_chance: @chance_against(no_waste),
     shortage_chance: @chance_against(no_shortage),
+  }
+}
+
+// Returns the summary if the cellar closes now, so that every wheel that's left is discarded.
+pub fn Outlook.closing_summary(self) -> Summary {
+  claim result.brought == @brought and result.remaining.is_zero()
+  claim result.sold.value().plus(result.disappointed.value()).equals(@customers())
+
+  // Sales and shortages are just as they'd be if it stayed open.
+  claim last Outlook.summary(outlook) returned open
+    and identical(outlook, self)
+    and result.sold == open.sold
+    and result.disappointed == open.disappointed
+    and result.shortage_chance == open.shortage_chance
+
+  var no_waste = Nat.zero()
+  for at in 0..@mixtures.size {
+    spec done = @mixtures.entry_list()[..at]
+    spec waste = weight_of(done) - no_waste.value()
+
+    invariant waste_in(done) <= waste <= waste_in(done) + wheels_in(done)
+    invariant waste > 0 or wheels_in(done) == 0
+
+    cellar = @mixtures.key_at(at)
+    if cellar.unripe.is_empty() and cellar.ready.is_empty() {
+      no_waste = no_waste.add(@mixtures.value_at(at).no_waste)
+    }
+  }
+
+  open = @summary()
+  Summary {
+    ..open,
+    discarded: @over_total(@discarded.add(open.remaining.numerator)),
+    remaining: @over_total(Nat.zero()),
+    waste_chance: @chance_against(no_waste),
   }
 }
 

@@ -2,6 +2,7 @@
 import unicode { Align }
 import ./comparison { Comparison, Plan, ShortageLimit }
 import ./outlook { Summary }
+import ./season { Leftovers }
 
 const headings: List<(Text, Text)> = [
   ("Brought", "in"),
@@ -35,7 +36,7 @@ pub fn write(comparison: Comparison, weekly: Bool, exact: Bool) -> Text {
 
   // The advice goes last, where it's still on the screen after a long report.
   sections.push(overview(comparison))
-  sections.push(advice(comparison))
+  sections.push(leftovers_note(comparison.leftovers) + advice(comparison))
   sections.join("\n")
 }
 
@@ -83,6 +84,11 @@ fn heading_rows(before: List<Text>) -> List<List<Text>> {
     List<Text>.filled(before.size, "") + headings.map(heading => heading.0),
     before + headings.map(heading => heading.1),
   ]
+}
+
+table leftovers_note(leftovers: Leftovers) -> Str {
+  :kept   => ""
+  :wasted => "Wheels left after the last week count as waste.\n"
 }
 
 fn advice(comparison: Comparison) -> Text {

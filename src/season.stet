@@ -9,12 +9,16 @@ import ./outlook { Outlook, Summary }
 pub data Stock { ripeness: Ripeness, count: Count }
 pub type Ripeness = unripe(age: Count) | ready(weeks_left: Weeks)
 
+// What becomes of the wheels that are still there after the last week's orders.
+pub type Leftovers = kept | wasted
+
 pub data Season {
   window: Weeks,
   // For each age from 0, the chance that a wheel ripens if it hasn't yet.
   ripening: List<Fraction>,
   stock: List<Stock>,
   orders: List<Frozen<Odds>>,  // For each week of the season.
+  leftovers: Leftovers = :kept,
 }
 
 pub data Schedule {
@@ -53,6 +57,16 @@ pub fn Season.forecast(self, schedule: Schedule, rule: Rule, room: Int) -> List<
     }
   }
 
+  // If leftovers are wasted, every wheel that was brought in ends up sold or discarded.
+  claim if succeeds and @leftovers is :wasted and result.last() is some(end) {
+    end.remaining.is_zero()
+  }
+
+  // They're only wasted if the season says so, and only after the last week's orders.
+  claim before Outlook.closing_summary(_) {
+    @leftovers is :wasted and Season.play_week.calls.size == @orders.size
+  }
+
   // In no mixture does a wheel ripen at an age whose chance is 0%.
   claim before Cellar.ripen(_, age, _) {
     @ripening.get(age) is some(chance) and not chance.is_zero()
@@ -76,6 +90,10 @@ pub fn Season.forecast(self, schedule: Schedule, rule: Rule, room: Int) -> List<
   for week in 0..@orders.size {
     invariant summaries.size == week and outlook.brought == @brought_in(schedule, week)
     invariant Season.play_week.calls.size == week
+    invariant if @leftovers is :wasted and week == @orders.size and summaries.last() is some(end) {
+      end.remaining.is_zero()
+    }
+
     invariant outlook.customers().equals(expected_orders(@orders[..week]))
     invariant every at, summary in summaries {
       summary.sold.value()
@@ -85,7 +103,8 @@ pub fn Season.forecast(self, schedule: Schedule, rule: Rule, room: Int) -> List<
 
     {
       @play_week(edit outlook, schedule, rule, week)
-      summary = outlook.summary()
+      is_closing = @leftovers is :wasted and week == @orders.size - 1
+      summary = if is_closing { outlook.closing_summary() } else { outlook.summary() }
       outlook.set_aside(summary.bytes())
       summaries.push(summary)
     } catch OutOfRoom(_) {

@@ -18,6 +18,7 @@ data Case {
   arrival_age: Small,
   weeks: [Week; 4],
   rule: Rule,
+  leftovers: Leftovers,
 }
 
 type Window = Int where 1 <= it <= 3
@@ -103,7 +104,8 @@ fn Case.play(self, ripened: [Int], orders: [Int], weight: Int, edit totals: Tota
     }
   }
 
-  discarded = unsold.count(since => since + @window - 1 <= orders.size)
+  is_closed = @leftovers is :wasted and orders.size == @weeks.size
+  discarded = unsold.count(since => is_closed or since + @window - 1 <= orders.size)
   totals.weight += weight
   totals.sold += weight * (ripened.size - unsold.size)
   totals.discarded += weight * discarded
@@ -157,7 +159,8 @@ fn Case.forecast(self) -> List<Summary> {
 
   ripening: List<Fraction> = [ratio(@ripening[0], 6), ratio(@ripening[1], 6), ratio(1, 1)]
   schedule = Schedule { name: "test", age: @arrival_age, deliveries: @deliveries() }
-  Season { window: @window, ripening, stock, orders }.forecast(schedule, @rule, memory.limit)
+  season = Season { window: @window, ripening, stock, orders, leftovers: @leftovers }
+  season.forecast(schedule, @rule, memory.limit)
 }
 
 fn check_against_model(case: Case) {
@@ -193,5 +196,14 @@ test "so are those of a season in which everything is uncertain" {
     arrival_age: 0,
     weeks: [Week { delivery: 2, usual: 1, other: 3, sixths: 5 }; 4],
     rule: each(Rule.all),
+    leftovers: each(Leftovers.all),
   })
+}
+
+test "wasting the leftovers changes no earlier week, no sale and no shortage" (case: Case) {
+  kept = Case { ..case, leftovers: :kept }.forecast()
+  wasted = Case { ..case, leftovers: :wasted }.forecast()
+  expect wasted[..3] == kept[..3]
+  expect wasted[3].sold == kept[3].sold and wasted[3].disappointed == kept[3].disappointed
+  expect wasted[3].shortage_chance == kept[3].shortage_chance
 }

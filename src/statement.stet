@@ -5,7 +5,7 @@ import ./comparison { ShortageLimit }
 import ./fraction { Fraction }
 import ./memory
 import ./odds { Odds, Possibility, WrongSum }
-import ./season { Stock }
+import ./season { Leftovers, Stock }
 
 pub type Statement =
   | season(Weeks)
@@ -18,6 +18,7 @@ pub type Statement =
   | orders_in(first: Weeks, last: Weeks, odds: Frozen<Odds>)
   | schedule(Pattern)
   | rules(List<Rule>)
+  | leftovers(Leftovers)
 
 // A schedule as it's written, before it's fitted to the length of the season.
 pub data Pattern { name: Text, counts: List<Count>, is_repeated: Bool = false, age: Count = 0 }
@@ -62,6 +63,8 @@ pub fn parse(line: Str, room: Int = memory.limit) -> Statement? {
     ["orders", "in", "week" | "weeks", span] => parse_orders_in(span, value, room)
     ["schedule", _, ..] => :schedule(parse_pattern(subject.words().list()[1..].join(" "), value))
     ["rules"] => :rules(parse_rules(value))
+    ["leftovers"] =>
+      :leftovers(Leftovers.from_name(value) else fail expected("kept or wasted", value))
     else => fail expected(subjects, subject)
   }
 }
@@ -73,7 +76,7 @@ fn is_unusual_line_break(letter: Char) -> Bool {
 
 const subjects = """
   season, window, shortage limit, ripening at age N, ripe by age N, unripe at age N,
-  ready with N weeks left, orders, orders in weeks N-M, schedule NAME or rules
+  ready with N weeks left, orders, orders in weeks N-M, leftovers, schedule NAME or rules
   """.replace("\n", " ")
 
 fn expected(wanted: Str, found: Str) -> BadLine {

@@ -61,6 +61,7 @@ test "a mistake is refused with its reason" {
     ("schedule a: 4, 0, 2", "after a comma"),
     ("schedule a: 4, at age 1, at age 2", "once each"),
     ("schedule a\u{1b}: 4", "can't be printed"),
+    ("leftovers: sold", "expected kept or wasted, but found \"sold\""),
     ("rules: newest", "expected oldest-first or freshest-first"),
     ("rules: oldest-first, oldest-first", "listed twice"),
   )
