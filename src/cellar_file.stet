@@ -1,12 +1,14 @@
 // Reads a cellar file, and checks that its lines, which may come in any order, fit together.
 import ./cellar { Count, Rule, Weeks }
-import ./comparison { Question, ShortageLimit }
+import ./comparison { Question }
 import ./fraction { Fraction }
 import ./memory { OutOfRoom, TooLarge }
 import ./odds { Odds }
+import ./pattern { Pattern }
+import ./ranking { ShortageLimit }
 import ./running_totals
 import ./season { Leftovers, Ripeness, Schedule, Season, Stock }
-import ./statement { BadLine, Pattern, Statement }
+import ./statement { BadLine, Statement }
 
 // `line` is none if something is missing from the file.
 pub data Mistake { line: Int?, reason: Text }
@@ -240,15 +242,10 @@ fn Draft.orders(self, weeks: Weeks) -> List<Frozen<Odds>> {
 }
 
 fn fit_schedule(written: OnLine<Pattern>, weeks: Weeks, oldest: Int) -> Schedule {
-  Pattern { name, counts, is_repeated, age } = written.value
-  check_age(age, oldest, written.line)
-  if counts.size > weeks { fail past_the_season(written.line, weeks) }
-
-  deliveries = List<Count>.filled_by(weeks, week => {
-    if is_repeated or week < counts.size { counts[week % counts.size] } else { 0 }
-  })
-
-  Schedule { name, age, deliveries }
+  pattern = written.value
+  check_age(pattern.age, oldest, written.line)
+  if pattern.counts.size > weeks { fail past_the_season(written.line, weeks) }
+  pattern.schedule(weeks)
 }
 
 fn past_the_season(line: Int, weeks: Weeks) -> Mistake {

@@ -1,14 +1,10 @@
 // Compares plans, each of which is a schedule and a rule for filling orders, and recommends one.
 import parallel
 import ./cellar { Rule }
-import ./fraction { Fraction, order_carries_over }
 import ./memory { TooLarge }
 import ./outlook { Summary }
+import ./ranking { ShortageLimit, beats, is_within, lead_carries_over, wins_any_tie }
 import ./season { Leftovers, Schedule, Season }
-
-pub type ShortageLimit =
-  | chance(Fraction)     // Of turning anyone away during the season.
-  | customers(Fraction)  // That are expected to be turned away during the season.
 
 // What the manager wants compared.
 pub data Question {
@@ -129,22 +125,6 @@ fn Question.plan(self, at: Int, room: Int) -> Plan {
 // Returns the bytes to keep the plan and to report on it, with its exact figures written out.
 fn Plan.bytes(self) -> Int { @weeks.sum(week => week.bytes()) + 4 * @season_end().bytes() }
 
-pub fn ShortageLimit.allows(self, summary: Summary) -> Bool {
-  claim result == is_within(summary, self)
-
-  match self {
-    :chance(most) => summary.shortage_chance.compare(most) <= 0
-    :customers(most) => summary.disappointed.compare(most) <= 0
-  }
-}
-
-spec fn is_within(summary: Summary, limit: ShortageLimit) -> Bool {
-  match limit {
-    :chance(most) => summary.shortage_chance.is_at_most(most)
-    :customers(most) => summary.disappointed.is_at_most(most)
-  }
-}
-
 // No plan is recommended only if none meets the limit. Otherwise the recommended plan meets it, and
 // no other that meets it wastes less.
 spec fn is_best(recommended: Int?, plans: [Plan], limit: ShortageLimit) -> Bool {
@@ -178,28 +158,6 @@ spec fn wins_its_ties(at: Int, plans: [Plan], limit: ShortageLimit) -> Bool {
   }
 }
 
-spec fn wins_any_tie(best: Summary, other: Summary, is_first: Bool) -> Bool {
-  if not other.discarded.is_at_most(best.discarded) { return true }
-  if best.brought != other.brought { return best.brought < other.brought }
-  best.disappointed.is_at_most(other.disappointed)
-    and if other.disappointed.is_at_most(best.disappointed) { is_first }
-}
-
-// A plan that beats the leader also comes ahead of those that the leader did, though it's later.
-proof fn lead_carries_over(next: Summary, leader: Summary, other: Summary) {
-  require next.discarded.is_at_most(leader.discarded) and wins_any_tie(next, leader, false)
-  require leader.discarded.is_at_most(other.discarded) and wins_any_tie(leader, other, true)
-  claim next.discarded.is_at_most(other.discarded) and wins_any_tie(next, other, false)
-
-  // It wastes no more than the other, and if they tie then all three do.
-  order_carries_over(next.discarded, leader.discarded, other.discarded)
-  order_carries_over(leader.discarded, other.discarded, next.discarded)
-  order_carries_over(other.discarded, next.discarded, leader.discarded)
-
-  // The same then goes for the customers who are turned away.
-  order_carries_over(next.disappointed, leader.disappointed, other.disappointed)
-}
-
 fn recommend(plans: [Plan], limit: ShortageLimit) -> Int? {
   claim is_best(result, plans, limit)
   claim if result is some(at) { wins_its_ties(at, plans, limit) }
@@ -229,13 +187,4 @@ fn recommend(plans: [Plan], limit: ShortageLimit) -> Int? {
   }
 
   best
-}
-
-// Less waste wins. A tie goes to fewer wheels brought in, and then to fewer disappointed customers.
-fn beats(one: Summary, other: Summary) -> Bool {
-  claim result == (one.discarded.is_at_most(other.discarded) and wins_any_tie(one, other, false))
-
-  by_waste = one.discarded.compare(other.discarded)
-  by_customers = one.disappointed.compare(other.disappointed)
-  (by_waste, one.brought, by_customers) < (0, other.brought, 0)
 }

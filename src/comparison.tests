@@ -1,4 +1,5 @@
 import ./cellar { Count }
+import ./fraction { Fraction }
 import ./odds { Odds, Possibility }
 
 fn chance(text: Str) -> Fraction { fraction.parse_chance(text) else panic("not a chance") }

@@ -1,7 +1,8 @@
 // Writes a comparison as text for the manager.
 import unicode { Align }
-import ./comparison { Comparison, Plan, ShortageLimit }
+import ./comparison { Comparison, Plan }
 import ./outlook { Summary }
+import ./ranking { ShortageLimit }
 import ./season { Leftovers }
 
 const headings: List<(Text, Text)> = [

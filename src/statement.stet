@@ -1,10 +1,11 @@
 // Reads one line of a cellar file, such as "ripening at age 2: 60%".
 import unicode
 import ./cellar { Count, Rule, Weeks }
-import ./comparison { ShortageLimit }
 import ./fraction { Fraction }
 import ./memory
 import ./odds { Odds, Possibility, WrongSum }
+import ./pattern { Pattern }
+import ./ranking { ShortageLimit }
 import ./season { Leftovers, Stock }
 
 pub type Statement =
@@ -19,19 +20,6 @@ pub type Statement =
   | schedule(Pattern)
   | rules(List<Rule>)
   | leftovers(Leftovers)
-
-// A schedule as it's written, before it's fitted to the length of the season.
-pub data Pattern { name: Text, counts: List<Count>, is_repeated: Bool = false, age: Count = 0 }
-
-// Returns the name as a reader sees it, however its accents and spaces were typed.
-pub fn Pattern.visible_name(self) -> Text {
-  var visible = ""
-  for letter in @name.chars {
-    if not unicode.is_default_ignorable(letter) { visible.push_char(letter) }
-  }
-
-  unicode.nfc(unicode.words(visible).join(" "))
-}
 
 pub data BadLine { reason: Text }
 
