@@ -7,7 +7,7 @@ import ./odds { Odds }
 import ./pattern { Pattern }
 import ./ranking { ShortageLimit }
 import ./running_totals
-import ./season { Leftovers, Ripeness, Schedule, Season, Stock }
+import ./season { Leftovers, Ripeness, Season, Stock }
 import ./statement { BadLine, Statement }
 
 // `line` is none if something is missing from the file.
@@ -152,7 +152,7 @@ fn Draft.question(self, take room: Int) -> Question {
     @patterns.size * (memory.for_words(weeks) + rules.size * 10 * longest_name),
   )
 
-  schedules = @patterns.map((_, pattern) => fit_schedule(pattern, weeks, oldest))
+  schedules = @patterns.map((_, pattern) => checked_pattern(pattern, weeks, oldest))
   Question { season, schedules, rules, limit, room }
 }
 
@@ -241,11 +241,11 @@ fn Draft.orders(self, weeks: Weeks) -> List<Frozen<Odds>> {
   orders
 }
 
-fn fit_schedule(written: OnLine<Pattern>, weeks: Weeks, oldest: Int) -> Schedule {
+fn checked_pattern(written: OnLine<Pattern>, weeks: Weeks, oldest: Int) -> Pattern {
   pattern = written.value
   check_age(pattern.age, oldest, written.line)
   if pattern.counts.size > weeks { fail past_the_season(written.line, weeks) }
-  pattern.schedule(weeks)
+  pattern
 }
 
 fn past_the_season(line: Int, weeks: Weeks) -> Mistake {

@@ -1,5 +1,6 @@
 import random
 import unicode
+import ./season { Schedule }
 
 const valid = """
   season: 5 weeks
@@ -21,7 +22,8 @@ test "ages are put in order, and nothing ripens before the first" {
 }
 
 test "a schedule stops after its last number, unless it's repeated" {
-  expect parse("{valid}\nschedule again: 3 1, repeated, at age 3").schedules == [
+  patterns = parse("{valid}\nschedule again: 3 1, repeated, at age 3").schedules
+  expect patterns.map(pattern => pattern.schedule(5)) == [
     Schedule { name: "once", age: 0, deliveries: [3, 1, 0, 0, 0] },
     Schedule { name: "again", age: 3, deliveries: [3, 1, 3, 1, 3] },
   ]

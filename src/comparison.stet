@@ -3,21 +3,24 @@ import parallel
 import ./cellar { Rule }
 import ./memory { TooLarge }
 import ./outlook { Summary }
+import ./pattern { Pattern }
 import ./ranking { ShortageLimit, beats, is_within, lead_carries_over, wins_any_tie }
-import ./season { Leftovers, Schedule, Season }
+import ./search { Search }
+import ./season { Leftovers, Season }
 
 // What the manager wants compared.
 pub data Question {
   season: Season,
-  schedules: List<Schedule>,
+  schedules: List<Pattern>,
   rules: List<Rule>,
   limit: ShortageLimit,
   room: Int = memory.limit,  // The bytes for following the plans and reporting on them.
-} where every schedule in schedules { schedule.deliveries.size == season.orders.size }
+} where every schedule in schedules { 0 < schedule.counts.size <= season.orders.size }
 
 pub data Plan {
   schedule: Text,
   rule: Rule,
+  choice: Pattern?,  // The plain schedule that was chosen, if this one has ranges.
   weeks: List<Summary>,
   room: ProofOnly<Int>,  // The bytes that its forecast was given.
 } where weeks.size > 0
@@ -59,7 +62,7 @@ pub fn compare(question: Question) -> Comparison {
         plan = result.plans[nth_schedule * question.rules.size + nth_rule]
         plan.schedule == schedule.name
           and plan.rule == rule
-          and question.season.forecast(schedule, rule, plan.room) returns weeks
+          and question.forecast(plan.choice else schedule, rule, plan.room) returns weeks
           and identical(plan.weeks, weeks)
       }
     }
@@ -106,7 +109,7 @@ spec fn Question.is_plan(self, at: Int, plan: Plan) -> Bool {
   (schedule, rule) = (@schedules[at / @rules.size], @rules[at % @rules.size])
   plan.schedule == schedule.name
     and plan.rule == rule
-    and @season.forecast(schedule, rule, plan.room) returns weeks
+    and @forecast(plan.choice else schedule, rule, plan.room) returns weeks
     and identical(plan.weeks, weeks)
 }
 
@@ -116,10 +119,24 @@ fn Question.plan(self, at: Int, room: Int) -> Plan {
 
   schedule = @schedules[at / @rules.size]
   rule = @rules[at % @rules.size]
-  weeks = @season.forecast(schedule, rule, room)
-  plan = Plan { schedule: schedule.name, rule, weeks, room: proof_only(room) }
-  if plan.bytes() > room { fail schedule.too_large(plan.weeks.size) }
+  choice = @choice(schedule, rule, room)
+  weeks = @forecast(choice else schedule, rule, room)
+  plan = Plan { schedule: schedule.name, rule, choice, weeks, room: proof_only(room) }
+  if plan.bytes() > room {
+    fail TooLarge { schedule: schedule.name, week: plan.weeks.size }
+  }
+
   plan
+}
+
+fn Question.choice(self, schedule: Pattern, rule: Rule, room: Int) -> Pattern? {
+  choices = try schedule.choices()
+  search = Search { season: @season, pattern: schedule, rule, limit: @limit }
+  schedule.choose(search.best_choice(choices, room))
+}
+
+fn Question.forecast(self, plain: Pattern, rule: Rule, room: Int) -> List<Summary> {
+  @season.forecast(plain.schedule(@season.orders.size), rule, room)
 }
 
 // Returns the bytes to keep the plan and to report on it, with its exact figures written out.

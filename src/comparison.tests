@@ -10,7 +10,7 @@ fn recommended(deliveries: [(Count, Count)], limit: ShortageLimit) -> Int? {
   ripening: List<Fraction> = [chance("0%"), chance("100%")]
   compare(Question {
     season: Season { window: 1, ripening, stock: [], orders: [Frozen.of(orders)] },
-    schedules: deliveries.map(((count, age)) => Schedule { name: "", age, deliveries: [count] }),
+    schedules: deliveries.map(((count, age)) => Pattern { name: "", age, counts: [count] }),
     rules: [:oldest_first],
     limit,
   }).recommended
@@ -49,7 +49,7 @@ test "it goes to fewer wheels even if they disappoint more customers" {
       stock: [],
       orders: [Frozen.of(orders)],
     },
-    schedules: [1, 2].map(count => Schedule { name: "{count}", age: 0, deliveries: [count] }),
+    schedules: [1, 2].map(count => Pattern { name: "{count}", counts: [count] }),
     rules: [:freshest_first, :oldest_first],
     limit: :chance(chance("100%")),
   })

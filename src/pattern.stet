@@ -1,9 +1,17 @@
 // A schedule as it's written, and how it's fitted to the length of the season.
 import unicode
 import ./cellar { Count }
+import ./choices { Choices }
 import ./season { Schedule }
 
-pub data Pattern { name: Text, counts: List<Count>, is_repeated: Bool = false, age: Count = 0 }
+// If any count is written as a range, `counts` has the low end of each, and `tops` the high end.
+pub data Pattern {
+  name: Text,
+  counts: List<Count>,
+  tops: List<Count>? = none,
+  is_repeated: Bool = false,
+  age: Count = 0,
+}
 
 // Returns the name as a reader sees it, however its accents and spaces were typed.
 pub fn Pattern.visible_name(self) -> Text {
@@ -21,4 +29,18 @@ pub fn Pattern.schedule(self, weeks: Size) -> Schedule {
   })
 
   Schedule { name: @name, age: @age, deliveries }
+}
+
+// Returns none for a plain schedule, which has no ranges.
+pub fn Pattern.choices(self) -> Choices? { Choices { bottom: @counts, top: try @tops } }
+
+// Returns the plain schedule that has these counts in place of the ranges.
+pub fn Pattern.choose(self, counts: [Count]) -> Pattern { Pattern { ..self, counts, tops: none } }
+
+// Writes a plain schedule as a cellar file would, after its name.
+pub fn Pattern.text(self) -> Text {
+  var text = @counts.map(count => "{count}").join(" ")
+  if @is_repeated { text.add(", repeated") }
+  if @age > 0 { text.add(", at age {@age}") }
+  text
 }

@@ -37,6 +37,8 @@ pub fn write(comparison: Comparison, weekly: Bool, exact: Bool) -> Text {
 
   // The advice goes last, where it's still on the screen after a long report.
   sections.push(overview(comparison))
+  choices = comparison.plans.filter_map(plan => choice_line(plan, comparison.limit))
+  if not choices.is_empty() { sections.push(choices.join("")) }
   sections.push(leftovers_note(comparison.leftovers) + advice(comparison))
   sections.join("\n")
 }
@@ -85,6 +87,12 @@ fn heading_rows(before: List<Text>) -> List<List<Text>> {
     List<Text>.filled(before.size, "") + headings.map(heading => heading.0),
     before + headings.map(heading => heading.1),
   ]
+}
+
+fn choice_line(plan: Plan, limit: ShortageLimit) -> Text? {
+  choice = try plan.choice
+  verdict = if limit.allows(plan.season_end()) { "is best as" } else { "misses the limit even as" }
+  "{title(plan)}, {verdict}: {choice.text()}\n"
 }
 
 table leftovers_note(leftovers: Leftovers) -> Str {

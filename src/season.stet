@@ -115,7 +115,7 @@ pub fn Season.forecast(self, schedule: Schedule, rule: Rule, room: Int) -> List<
   summaries
 }
 
-pub fn Schedule.too_large(self, week: Int) -> TooLarge { TooLarge { schedule: @name, week } }
+fn Schedule.too_large(self, week: Int) -> TooLarge { TooLarge { schedule: @name, week } }
 
 // `week` counts from 0.
 fn Season.play_week(self, edit outlook: Outlook, schedule: Schedule, rule: Rule, week: Size) {

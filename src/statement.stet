@@ -135,7 +135,9 @@ fn parse_pattern(name: Str, text: Str) -> Pattern {
   }
 
   parts = text.split(',').list()
-  var pattern = Pattern { name, counts: parts[0].words().map(word => parse_count(word)) }
+  ranges = parts[0].words().map(word => parse_range(word))
+  var pattern = Pattern { name, counts: ranges.map(((low, _)) => low) }
+  if parts[0].has('-') { pattern.tops = ranges.map(((_, high)) => high) }
   if pattern.visible_name().is_empty() {
     fail BadLine { reason: "expected \"schedule NAME\", but the name is blank" }
   }
@@ -152,6 +154,15 @@ fn parse_pattern(name: Str, text: Str) -> Pattern {
   }
 
   pattern
+}
+
+// A single count is both ends of its range.
+fn parse_range(text: Str) -> (Count, Count) {
+  (from, to) = text.cut('-')
+  if from.is_empty() or to == "" { fail expected("a count, or a range such as \"0-4\"", text) }
+  (low, high) = (parse_count(from), parse_count(to else from))
+  if low > high { fail expected("the smaller count first", text) }
+  (low, high)
 }
 
 fn parse_rules(text: Str) -> List<Rule> {

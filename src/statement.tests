@@ -37,6 +37,14 @@ test "schedules" {
     == :schedule(Pattern { name: "older", counts: [2], is_repeated: true, age: 1 })
 }
 
+test "ranges" {
+  expect parse("schedule open: 2 0-4 1-3")
+    == :schedule(Pattern { name: "open", counts: [2, 0, 1], tops: [2, 4, 3] })
+  expect parse("schedule week-end: 2-2, repeated")
+    == :schedule(Pattern { name: "week-end", counts: [2], tops: [2], is_repeated: true })
+  expect parse("schedule week-end: 2 # Not 1-3.") is some(:schedule(Pattern { tops: none, .. }))
+}
+
 test "a mistake is refused with its reason" {
   (line, reason) = each(
     ("window 3", "expected a line such as \"window: 3 weeks\", but found \"window 3\""),
@@ -57,6 +65,13 @@ test "a mistake is refused with its reason" {
     ("orders in weeks 5-3: 1 at 100%", "the earlier week first"),
     ("orders in weeks 4-3: 1 at 100%", "the earlier week first"),
     ("schedule a: 4, repeated, repeated", "once each"),
+    ("schedule a: 3-2", "the smaller count first, but found \"3-2\""),
+    ("schedule a: 1 - 3", "a range such as \"0-4\", but found \"-\""),
+    ("schedule a: -3", "a range such as"),
+    ("schedule a: 3-", "a range such as"),
+    ("schedule a: 1-2-3", "from 0 to 65535"),
+    ("schedule a: 0-65536", "from 0 to 65535"),
+    ("schedule a: 1, at age 0-1", "from 0 to 65535"),
     ("schedule a:", "each week's wheels"),
     ("schedule a: 4, 0, 2", "after a comma"),
     ("schedule a: 4, at age 1, at age 2", "once each"),
