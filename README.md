@@ -33,8 +33,8 @@ of at least one overripe wheel, and of at least one customer turned away, during
 
 `--weekly` adds running totals for each week, and `--exact` adds the figures as fractions. Give `-`
 as the file to read standard input. The exit code is 0 if a schedule is recommended, 1 if none meets
-the limit, 2 for a mistake in the input, 4 if the cellar is too large, and 3 if the report couldn't
-be written, or 141 if whatever was reading it stopped early.
+the limit, 2 for a mistake in the input, 4 if the cellar is too large or a schedule has too many
+choices, and 3 if the report couldn't be written, or 141 if whatever was reading it stopped early.
 
 ## The cellar file
 
@@ -53,6 +53,7 @@ starts a comment. Ages are in weeks, and a chance is written as `12.5%` or `1/8`
 | `orders: 1 at 30%, 2 at 70%` | The chance of each number of orders in a week. An order is one customer who wants one wheel. |
 | `orders in weeks 7-8: 4 at 100%` | Other odds for some weeks, or for one with `in week 8`. Optional. |
 | `schedule early: 4 0 2` | A schedule's name, and its new wheels for weeks 1, 2 and so on. It then stops, unless you add `, repeated`. Wheels come in unripe, at age 0 unless you add `, at age 2`. |
+| `schedule open: 2 0-4 1-3` | Any count may be a range, with both ends included. The command then searches for the best choice. |
 | `rules: oldest-first, freshest-first` | Whether a customer gets the wheel that ripened first, or last. Both are compared if this is left out. |
 | `leftovers: wasted` | Every wheel that's still there after the last week's orders, ready or unripe, is discarded in that week. With `kept`, or if this is left out, they cost nothing. |
 

@@ -1,5 +1,6 @@
 // Reads a cellar file, and checks that its lines, which may come in any order, fit together.
 import ./cellar { Count, Rule, Weeks }
+import ./choices { TooManyChoices }
 import ./comparison { Question }
 import ./fraction { Fraction }
 import ./memory { OutOfRoom, TooLarge }
@@ -153,6 +154,12 @@ fn Draft.question(self, take room: Int) -> Question {
   )
 
   schedules = @patterns.map((_, pattern) => checked_pattern(pattern, weeks, oldest))
+  for schedule in schedules {
+    if schedule.choices() is some(choices) and choices.are_too_many() {
+      fail TooManyChoices { schedule: schedule.name }
+    }
+  }
+
   Question { season, schedules, rules, limit, room }
 }
 

@@ -29,6 +29,17 @@ test "a schedule stops after its last number, unless it's repeated" {
   ]
 }
 
+test "a schedule may have a million choices, and no more" {
+  expect parse("{valid}\nschedule a: 1-1000 7 5-1004, repeated\nschedule b: 0-9").schedules.size
+    == 3
+  ranges = each("1-101 1-9901", "0-65535 0-65535 0-65535 0-65535 0-65535")
+  expect parse("{valid}\nschedule a: {ranges}") fails TooManyChoices { schedule: "a" }
+}
+
+test "a mistake is reported before too many choices are" {
+  expect mistake_in("{valid}\nschedule a: 0-1000 0-1000\nschedule b: 0-1, at age 4").0 == 9
+}
+
 test "the orders for particular weeks replace the usual ones" {
   orders = parse("orders in weeks 4-5: 2 at 100%\n{valid}").season.orders
   expect orders.map(odds => odds.weights.size - 1) == [1, 1, 1, 2, 2]

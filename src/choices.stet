@@ -8,6 +8,21 @@ pub fn is_no_larger(one: [Count], other: [Count]) -> Bool {
   one.size == other.size and every at, count in one { count <= other[at] }
 }
 
+pub const most = 1_000_000
+
+// The run is refused, since this schedule has more than the most choices.
+pub data TooManyChoices { schedule: Text }
+
+pub fn Choices.are_too_many(self) -> Bool {
+  var count = 1
+  for at, low in @bottom {
+    count *= @top[at] - low + 1
+    if count > most { return true }
+  }
+
+  false
+}
+
 // Returns the place of the first range that has more than one count.
 pub fn Choices.first_open(self) -> Size? {
   for at, low in @bottom {

@@ -5,6 +5,7 @@ import cli
 import io
 import system
 import ./cellar_file { Mistake }
+import ./choices { TooManyChoices }
 import ./comparison
 import ./memory { TooLarge }
 import ./report
@@ -42,6 +43,14 @@ fn report_too_large(refusal: TooLarge) -> u8 {
   )
 }
 
+fn report_too_many(refusal: TooManyChoices) -> u8 {
+  report_error(
+    exit_too_large,
+    "schedule \"{refusal.schedule}\" has too many choices: a search can have up to "
+      + "{choices.most.with_commas()}. Try fewer ranges, or narrower ones",
+  )
+}
+
 fn main() -> u8 {
   options = cli.read<Options>("wheels") catch e { return cli.report(e) }
   bytes = io.reader_or_stdin(options.file.path()).read_all() catch e {
@@ -53,6 +62,7 @@ fn main() -> u8 {
     return match e {
       Mistake(mistake) => report_mistake(mistake)
       TooLarge(refusal) => report_too_large(refusal)
+      TooManyChoices(refusal) => report_too_many(refusal)
     }
   }
 

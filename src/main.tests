@@ -538,6 +538,18 @@ test "a backwards range exits with 2" with scenarios {
   })
 }
 
+test "too many choices exit with 4, before any schedule is followed" with scenarios {
+  open = "schedule open: 0-9 0-9 0-9 0-9 0-9 0-10"
+  vast = "ripening at age 0: 50%\nschedule vast: 60000"
+  stderr = "wheels: schedule \"open\" has too many choices: a search can have up to 1,000,000. "
+    + "Try fewer ranges, or narrower ones\n"
+
+  with_tool(() => {
+    expect run_command("-", input: each("{ten_weeks}\n{open}", "{ten_weeks}\n{vast}\n{open}"))
+      == CommandResult { exit_code: 4, stderr }
+  })
+}
+
 test "if no schedule meets the limit, it says so and exits with 1" with scenarios {
   with_tool(() => {
     outcome = run_command("-", input: one_week.replace("40%", "0.3 customers"))
