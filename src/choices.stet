@@ -32,10 +32,26 @@ pub fn Choices.first_open(self) -> Size? {
   none
 }
 
-// Returns the choices whose count at this place is at most `last`, and then the others.
-pub fn Choices.split(self, at: Size, last: Count) -> (Choices, Choices) {
-  require at < @bottom.size and @bottom[at] <= last < @top[at]
+// Returns the place of the first range whose top is more than a step above its bottom.
+pub fn Choices.first_wide(self) -> Size? {
+  for at, low in @bottom {
+    if @top[at] - low > step_from(low) { return at }
+  }
 
+  none
+}
+
+// Steps are short, since time and memory grow steeply with the wheels. They grow with the count, so
+// that the widest range takes a few dozen.
+fn step_from(count: Count) -> Int { 4 + count / 4 }
+
+// Splits the range at this place, after one step if it's wide and otherwise in the middle. The
+// smaller counts come first.
+pub fn Choices.split(self, at: Size) -> (Choices, Choices) {
+  require at < @bottom.size and @bottom[at] < @top[at]
+
+  (low, width) = (@bottom[at], @top[at] - @bottom[at])
+  last = low + if width > step_from(low) { step_from(low) } else { width / 2 }
   var lower_top = @top, upper_bottom = @bottom
   lower_top[at] = last
   upper_bottom[at] = last + 1

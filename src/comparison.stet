@@ -140,7 +140,10 @@ fn Question.forecast(self, plain: Pattern, rule: Rule, room: Int) -> List<Summar
 }
 
 // Returns the bytes to keep the plan and to report on it, with its exact figures written out.
-fn Plan.bytes(self) -> Int { @weeks.sum(week => week.bytes()) + 4 * @season_end().bytes() }
+fn Plan.bytes(self) -> Int {
+  choice_bytes = @choice.map(choice => memory.for_words(choice.counts.size) + choice.name.size)
+  @weeks.sum(week => week.bytes()) + 4 * (@season_end().bytes() + (choice_bytes else 0))
+}
 
 // No plan is recommended only if none meets the limit. Otherwise the recommended plan meets it, and
 // no other that meets it wastes less.

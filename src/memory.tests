@@ -27,8 +27,8 @@ fn compare_in(room: Int, cellar: Str, schedules: [Str]) -> Comparison {
 
 fn expect_same(one: Comparison, other: Comparison) {
   expect one.recommended == other.recommended
-  expect one.plans.map(plan => (plan.schedule, plan.rule, plan.weeks))
-    == other.plans.map(plan => (plan.schedule, plan.rule, plan.weeks))
+  expect one.plans.map(plan => (plan.schedule, plan.rule, plan.choice, plan.weeks))
+    == other.plans.map(plan => (plan.schedule, plan.rule, plan.choice, plan.weeks))
 }
 
 type Few = Int where 0 <= it <= 2
@@ -47,6 +47,27 @@ test "whatever the room, the comparison is whole and exact, or there's none" (
   }
 
   expect_same(found, compare_in(limit, uncertain, schedules))
+}
+
+test "so is a search, which never settles for the choices that fit" (kilobytes: Kilobytes) {
+  set_time_limit(120s)
+  cellar = uncertain.replace("limit: 100%", "limit: 15%")
+  found = compare_in(kilobytes * 1000, cellar, ["0-9 0-1"]) catch TooLarge(refusal) {
+    expect refusal.schedule == "s0" and 1 <= refusal.week <= 5
+    return
+  }
+
+  expect_same(found, compare_in(limit, cellar, ["0-9 0-1"]))
+}
+
+test "a search is refused if a choice that might be the best is too large" {
+  cellar = uncertain.replace("limit: 100%", "limit: {each("0%", "1/1000000")}")
+  expect compare_in(100_000, cellar, ["1", "0-60000"]) fails TooLarge { schedule: "s1", .. }
+}
+
+test "it's answered if smaller choices rule out the ones that are too large" {
+  cellar = uncertain.replace("limit: 100%", "limit: 60%")
+  expect_same(compare_in(10_000_000, cellar, ["0-60000"]), compare_in(limit, cellar, ["0-9"]))
 }
 
 test "plans that don't fit side by side are followed in turn" {

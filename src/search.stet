@@ -1,6 +1,13 @@
 // Finds the best choice within a schedule's ranges, for one rule.
+//
+// It rules out whole groups of choices by one fact: more wheels never mean less waste, or more
+// customers turned away. To see why, play the same season in two cellars, one with some extra
+// wheels. Under either rule, a customer of the fuller one gets an extra wheel, or else the very one
+// that they'd get in the other. So the fuller cellar always holds every wheel that the other does.
+// It discards each wheel that the other discards, and is only sold out when the other is.
 import ./cellar { Count, Rule }
 import ./choices { Choices }
+import ./memory
 import ./outlook { Summary }
 import ./pattern { Pattern }
 import ./ranking { ShortageLimit, beats }
@@ -15,21 +22,49 @@ data Trial { counts: List<Count>, end: Summary }
 // choice that it has to follow doesn't fit in `room` bytes.
 pub fn Search.best_choice(self, choices: Choices, room: Int) -> List<Count> {
   var best: Trial? = none
-  @explore(choices, edit best, room)
+  @explore(choices, @follow(choices.bottom, room), edit best, room)
   best?.counts else choices.top
 }
 
 // Replaces `best` with the best of these choices, if that meets the limit and comes ahead of it.
-fn Search.explore(self, choices: Choices, edit best: Trial?, room: Int) {
-  at = choices.first_open() else {
-    trial = @follow(choices.bottom, room)
-    if @limit.allows(trial.end) and trial.improves_on(best) { best = trial }
+// `bottom` is the trial of the smallest of them.
+fn Search.explore(
+  self,
+  choices: Choices,
+  bottom: Trial,
+  edit best: Trial?,
+  room: Int,
+  top_meets_limit: Bool = false,
+) {
+  // Every other choice here brings in more wheels than the bottom, and wastes at least as much.
+  if @limit.allows(bottom.end) {
+    if bottom.improves_on(best) { best = copy bottom }
     return
   }
 
-  (lower, upper) = choices.split(at, (choices.bottom[at] + choices.top[at]) / 2)
-  @explore(lower, edit best, room)
-  @explore(upper, edit best, room)
+  if best is some(leader) and not beats(bottom.end, leader.end) { return }
+
+  // Going week by week rules out far more than any other order that was tried.
+  wide = choices.first_wide()
+  at = wide else choices.first_open() else return
+
+  // If the top misses the limit, they all do. A wide range is split before that's asked, since its
+  // top may be far too large to follow, and its small counts often rule out the rest.
+  if wide is none and not top_meets_limit {
+    if not @limit.allows(@follow(choices.top, room - bytes_of(best)).end) { return }
+  }
+
+  (lower, upper) = choices.split(at)
+  spare = room - bytes_of(bottom)
+  @explore(lower, bottom, edit best, spare)
+  upper_bottom = @follow(upper.bottom, spare - bytes_of(best))
+  @explore(upper, upper_bottom, edit best, spare, top_meets_limit: wide is none)
+}
+
+// Returns the bytes to keep a trial, and the two parts of the choices that it's the bottom of.
+fn bytes_of(kept: read Trial?) -> Int {
+  trial = kept else return 0
+  trial.end.bytes() + 5 * memory.for_words(trial.counts.size)
 }
 
 fn Search.follow(self, counts: [Count], room: Int) -> Trial {

@@ -87,3 +87,66 @@ test "a search finds the choice that would be recommended out of them all" (
   if age > 0 { ending.add(", at age {age}") }
   check_against_model(cellar.text(), ranges, ending)
 }
+
+type Width = Int where 0 <= it <= 12
+
+// Wheels are sure to ripen, which keeps the larger counts quick and makes ties common.
+test "so does one whose ranges are wide" (
+  drawn: DrawnCellar,
+  widths: (Width, Width),
+  is_repeated: Bool,
+  is_ripe_at_once: Bool,
+) {
+  set_time_limit(120s)
+  cellar = DrawnCellar { ..drawn, ripening: [if is_ripe_at_once { 4 } else { 0 }, 4] }
+  ending = if is_repeated { ", repeated" } else { "" }
+  check_against_model(cellar.text(), [(0, widths.0), (0, widths.1)], ending)
+}
+
+// The search comes to "3 4" before "0 7", since it starts with the small counts of each wide range.
+test "a complete tie is settled by the counts, and not by the order of the search" {
+  cellar = """
+    season: 3 weeks
+    window: 3 weeks
+    shortage limit: 0%
+    ripening at age 0: 100%
+    orders: 0 at 100%
+    orders in week 3: 7 at 100%
+    rules: oldest-first
+    """
+
+  check_against_model(cellar, [(0, each(4, 7)), (0, 7)])
+}
+
+const camembert: [u8] = embed "../examples/camembert.txt"
+
+test "a search of the Camembert cellar agrees with the model, under each rule" {
+  set_time_limit(120s)
+  cellar = """
+    {camembert.utf8_lossy().replace("\nschedule", "\n#").replace("25%\n\n", "70%\n\n")}
+    rules: {each(Rule.all).title}
+    leftovers: {each(Leftovers.all).name}
+    """
+
+  check_against_model(cellar, [(0, 1), (2, 2), (1, 3), (2, 2), (2, 4), (3, 3), (2, 3)])
+}
+
+// This is the fact that the search relies on.
+test "more wheels never mean less waste, or more customers turned away" (
+  cellar: DrawnCellar,
+  drawn: [(Orders, Small); 4],
+  age: Small,
+) {
+  set_time_limit(120s)
+  plans = compared(cellar.text(), [
+    "{drawn.map(((count, _)) => "{count}").join(" ")}, at age {age}",
+    "{drawn.map(((count, extra)) => "{count + extra}").join(" ")}, at age {age}",
+  ]).plans
+
+  for at, fewer in plans[0].weeks {
+    more = plans[1].weeks[at]
+    expect fewer.discarded.compare(more.discarded) <= 0
+    expect more.disappointed.compare(fewer.disappointed) <= 0
+    expect more.shortage_chance.compare(fewer.shortage_chance) <= 0
+  }
+}
