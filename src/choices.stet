@@ -8,6 +8,10 @@ pub fn is_no_larger(one: [Count], other: [Count]) -> Bool {
   one.size == other.size and every at, count in one { count <= other[at] }
 }
 
+pub spec fn Choices.has(self, counts: [Count]) -> Bool {
+  is_no_larger(@bottom, counts) and is_no_larger(counts, @top)
+}
+
 pub const most = 1_000_000
 
 // The run is refused, since this schedule has more than the most choices.
@@ -25,6 +29,12 @@ pub fn Choices.are_too_many(self) -> Bool {
 
 // Returns the place of the first range that has more than one count.
 pub fn Choices.first_open(self) -> Size? {
+  claim if result is some(at) {
+    at < @bottom.size and @bottom[at] < @top[at]
+  } else {
+    @bottom == @top
+  }
+
   for at, low in @bottom {
     if low < @top[at] { return at }
   }
@@ -49,6 +59,13 @@ fn step_from(count: Count) -> Int { 4 + count / 4 }
 // smaller counts come first.
 pub fn Choices.split(self, at: Size) -> (Choices, Choices) {
   require at < @bottom.size and @bottom[at] < @top[at]
+
+  // No choice is lost, and none is added.
+  claim every counts: List<Count> {
+    @has(counts) == (result.0.has(counts) or result.1.has(counts))
+  }
+
+  claim result.0.bottom == @bottom
 
   (low, width) = (@bottom[at], @top[at] - @bottom[at])
   last = low + if width > step_from(low) { step_from(low) } else { width / 2 }

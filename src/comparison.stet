@@ -5,7 +5,7 @@ import ./memory { TooLarge }
 import ./outlook { Summary }
 import ./pattern { Pattern }
 import ./ranking { ShortageLimit, beats, is_within, lead_carries_over, wins_any_tie }
-import ./search { Search }
+import ./search { Search, Trial }
 import ./season { Leftovers, Season }
 
 // What the manager wants compared.
@@ -56,13 +56,15 @@ pub fn compare(question: Question) -> Comparison {
   }
 
   // Each pair has its row, in the order given, which holds that pair's forecast for this season.
+  // With ranges, it's the forecast of the best choice, as a plain schedule.
   claim if succeeds {
     every nth_schedule, schedule in question.schedules {
       every nth_rule, rule in question.rules {
         plan = result.plans[nth_schedule * question.rules.size + nth_rule]
         plan.schedule == schedule.name
           and plan.rule == rule
-          and question.forecast(plan.choice else schedule, rule, plan.room) returns weeks
+          and question.has_best_choice(schedule, plan)
+          and (plan.choice else schedule).forecast(question.season, rule, plan.room) returns weeks
           and identical(plan.weeks, weeks)
       }
     }
@@ -109,8 +111,21 @@ spec fn Question.is_plan(self, at: Int, plan: Plan) -> Bool {
   (schedule, rule) = (@schedules[at / @rules.size], @rules[at % @rules.size])
   plan.schedule == schedule.name
     and plan.rule == rule
-    and @forecast(plan.choice else schedule, rule, plan.room) returns weeks
+    and @has_best_choice(schedule, plan)
+    and (plan.choice else schedule).forecast(@season, rule, plan.room) returns weeks
     and identical(plan.weeks, weeks)
+}
+
+// A plain schedule has no choice. Any other has one from its ranges, and by the row's own figures
+// that's the best, so long as more wheels never waste less or turn more customers away.
+spec fn Question.has_best_choice(self, schedule: Pattern, plan: Plan) -> Bool {
+  choices = schedule.choices() else return plan.choice is none
+  choice = plan.choice else return false
+  search = @search(schedule, plan.rule)
+  chosen = Trial { counts: choice.counts, end: plan.season_end(), room: plan.room }
+  choice == schedule.choose(choice.counts)
+    and choices.has(choice.counts)
+    and if search.is_monotone() { search.is_best(chosen, choices) }
 }
 
 // Plans are numbered by schedule, and then by rule.
@@ -120,7 +135,7 @@ fn Question.plan(self, at: Int, room: Int) -> Plan {
   schedule = @schedules[at / @rules.size]
   rule = @rules[at % @rules.size]
   choice = @choice(schedule, rule, room)
-  weeks = @forecast(choice else schedule, rule, room)
+  weeks = (choice else schedule).forecast(@season, rule, room)
   plan = Plan { schedule: schedule.name, rule, choice, weeks, room: proof_only(room) }
   if plan.bytes() > room {
     fail TooLarge { schedule: schedule.name, week: plan.weeks.size }
@@ -130,13 +145,14 @@ fn Question.plan(self, at: Int, room: Int) -> Plan {
 }
 
 fn Question.choice(self, schedule: Pattern, rule: Rule, room: Int) -> Pattern? {
+  proved require 0 < schedule.counts.size <= @season.orders.size
+
   choices = try schedule.choices()
-  search = Search { season: @season, pattern: schedule, rule, limit: @limit }
-  schedule.choose(search.best_choice(choices, room))
+  schedule.choose(@search(schedule, rule).best_choice(choices, room))
 }
 
-fn Question.forecast(self, plain: Pattern, rule: Rule, room: Int) -> List<Summary> {
-  @season.forecast(plain.schedule(@season.orders.size), rule, room)
+fn Question.search(self, schedule: Pattern, rule: Rule) -> Search {
+  Search { season: @season, pattern: schedule, rule, limit: @limit }
 }
 
 // Returns the bytes to keep the plan and to report on it, with its exact figures written out.

@@ -1,8 +1,9 @@
 // A schedule as it's written, and how it's fitted to the length of the season.
 import unicode
-import ./cellar { Count }
-import ./choices { Choices }
-import ./season { Schedule }
+import ./cellar { Count, Rule }
+import ./choices { Choices, is_no_larger }
+import ./outlook { Summary }
+import ./season { Schedule, Season }
 
 // If any count is written as a range, `counts` has the low end of each, and `tops` the high end.
 pub data Pattern {
@@ -23,12 +24,51 @@ pub fn Pattern.visible_name(self) -> Text {
   unicode.nfc(unicode.words(visible).join(" "))
 }
 
+// The wheels that these counts bring in a week, which counts from 0.
+spec fn Pattern.delivery(self, counts: [Count], week: Int) -> Int {
+  counts.get(if @is_repeated and counts.size > 0 { week % counts.size } else { week }) else 0
+}
+
+pub spec fn Pattern.delivered(self, counts: [Count], weeks: Int) -> Int {
+  range_list(0, weeks).sum(week => @delivery(counts, week))
+}
+
+// Each count is delivered at least once, so a larger one brings in more wheels.
+pub proof fn Pattern.larger_counts_deliver_more(self, fewer: [Count], more: [Count], weeks: Int) {
+  require is_no_larger(fewer, more) and weeks >= 0
+  claim @delivered(fewer, weeks) <= @delivered(more, weeks)
+  claim fewer.first_items(weeks) == more.first_items(weeks)
+    or @delivered(fewer, weeks) < @delivered(more, weeks)
+
+  if weeks > 0 { @larger_counts_deliver_more(fewer, more, weeks - 1) }
+}
+
 pub fn Pattern.schedule(self, weeks: Size) -> Schedule {
+  require @counts.size > 0
+  claim result.name == @name and result.age == @age and result.deliveries.size == weeks
+  claim every week, count in result.deliveries { count == @delivery(@counts, week) }
+  claim result.deliveries.sum() == @delivered(@counts, weeks)
+
   deliveries = List<Count>.filled_by(weeks, week => {
     if @is_repeated or week < @counts.size { @counts[week % @counts.size] } else { 0 }
   })
 
   Schedule { name: @name, age: @age, deliveries }
+}
+
+// Follows a plain schedule, whether it was written that way or chosen from ranges.
+pub fn Pattern.forecast(self, season: Season, rule: Rule, room: Int) -> List<Summary> {
+  require @counts.size > 0
+  claim if succeeds {
+    season.forecast(@schedule(season.orders.size), rule, room) returns weeks
+      and identical(result, weeks)
+  }
+
+  claim if succeeds and result.last() is some(end) {
+    end.brought == season.opening_wheels() + @delivered(@counts, season.orders.size)
+  }
+
+  season.forecast(@schedule(season.orders.size), rule, room)
 }
 
 // Returns none for a plain schedule, which has no ranges.

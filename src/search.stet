@@ -6,23 +6,93 @@
 // that they'd get in the other. So the fuller cellar always holds every wheel that the other does.
 // It discards each wheel that the other discards, and is only sold out when the other is.
 import ./cellar { Count, Rule }
-import ./choices { Choices }
+import ./choices { Choices, is_no_larger }
+import ./fraction { order_carries_over }
 import ./memory
 import ./outlook { Summary }
 import ./pattern { Pattern }
-import ./ranking { ShortageLimit, beats }
+import ./ranking { ShortageLimit, beats, is_within, wins_any_tie }
 import ./season { Season }
 
 pub data Search { season: read Season, pattern: read Pattern, rule: Rule, limit: ShortageLimit }
 
 // A choice, and how the season ends with it.
-data Trial { counts: List<Count>, end: Summary }
+pub data Trial {
+  counts: List<Count>,
+  end: Summary,
+  room: ProofOnly<Int>,  // The bytes that its forecast was given.
+}
+
+// The trial is the end of the forecast for its counts, as a plain schedule.
+pub spec fn Search.gives(self, trial: Trial) -> Bool {
+  opaque
+  0 < trial.counts.size <= @season.orders.size
+    and @pattern.choose(trial.counts).forecast(@season, @rule, trial.room) returns weeks
+    and weeks.last() == trial.end
+    and trial.end.brought
+      == @season.opening_wheels() + @pattern.delivered(trial.counts, @season.orders.size)
+}
+
+// This is the fact above. It's only tested, so each claim that relies on it says so.
+pub spec fn Search.is_monotone(self) -> Bool {
+  opaque
+  every fewer: Trial {
+    every more: Trial {
+      if @gives(fewer) and @gives(more) and is_no_larger(fewer.counts, more.counts) {
+        fewer.end.discarded.is_at_most(more.end.discarded)
+          and more.end.disappointed.is_at_most(fewer.end.disappointed)
+          and more.end.shortage_chance.is_at_most(fewer.end.shortage_chance)
+      }
+    }
+  }
+}
+
+// It wastes no more than the other, and wins any tie.
+spec fn Trial.is_ahead_of(self, other: Trial) -> Bool {
+  opaque
+  @end.discarded.is_at_most(other.end.discarded)
+    and wins_any_tie(@end, other.end, @counts <= other.counts)
+}
+
+// If any choice meets the limit, `best` does, and is ahead of it. That goes for every choice,
+// however much room it would take to follow.
+spec fn Search.leads(self, best: Trial?, choices: Choices) -> Bool {
+  every other: Trial {
+    if @gives(other) and choices.has(other.counts) and is_within(other.end, @limit) {
+      best is some(leader) and is_within(leader.end, @limit) and leader.is_ahead_of(other)
+    }
+  }
+}
+
+// It leads them all, or else none meets the limit and it's the top of every range.
+pub spec fn Search.is_best(self, chosen: Trial, choices: Choices) -> Bool {
+  @leads(chosen, choices) and (is_within(chosen.end, @limit) or chosen.counts == choices.top)
+}
 
 // Returns the best choice that meets the limit, or else the top of every range. It fails if a
 // choice that it has to follow doesn't fit in `room` bytes.
 pub fn Search.best_choice(self, choices: Choices, room: Int) -> List<Count> {
+  proved require 0 < choices.bottom.size <= @season.orders.size
+  claim if succeeds { choices.has(result) }
+  claim every chosen: Trial {
+    if succeeds and @is_monotone() and @gives(chosen) and chosen.counts == result {
+      @is_best(chosen, choices)
+    }
+  }
+
   var best: Trial? = none
   @explore(choices, @follow(choices.bottom, room), edit best, room)
+  prove every chosen: Trial {
+    if best is some(found) and @is_monotone() and @gives(chosen) and chosen.counts == found.counts {
+      @leads(chosen, choices) and is_within(chosen.end, @limit)
+    }
+  } by {
+    if best is some(found) {
+      @smaller_is_ahead(chosen, found)
+      @smaller_is_ahead(found, chosen)
+    }
+  }
+
   best?.counts else choices.top
 }
 
@@ -36,13 +106,36 @@ fn Search.explore(
   room: Int,
   top_meets_limit: Bool = false,
 ) {
+  proved require @gives(bottom) and bottom.counts == choices.bottom
+  proved require if best is some(leader) { is_within(leader.end, @limit) }
+  claim if succeeds and @is_monotone() { @leads(best, choices) }
+
+  // The best is only ever replaced by a better one of these choices, that meets the limit.
+  claim identical(best, old best)
+    or best is some(found)
+      and @gives(found)
+      and choices.has(found.counts)
+      and is_within(found.end, @limit)
+      and if old best is some(earlier) { found.is_ahead_of(earlier) }
+
   // Every other choice here brings in more wheels than the bottom, and wastes at least as much.
-  if @limit.allows(bottom.end) {
-    if bottom.improves_on(best) { best = copy bottom }
-    return
+  prove every other: Trial {
+    if @is_monotone() and @gives(other) and choices.has(other.counts) {
+      bottom.is_ahead_of(other)
+        and if other.counts == bottom.counts and is_within(other.end, @limit) {
+          is_within(bottom.end, @limit)
+        }
+    }
+  } by {
+    @smaller_is_ahead(bottom, other)
+    if other.counts == bottom.counts { @smaller_is_ahead(other, bottom) }
   }
 
-  if best is some(leader) and not beats(bottom.end, leader.end) { return }
+  if not bottom.improves_on(best) { return }
+  if @limit.allows(bottom.end) {
+    best = copy bottom
+    return
+  }
 
   // Going week by week rules out far more than any other order that was tried.
   wide = choices.first_wide()
@@ -51,7 +144,19 @@ fn Search.explore(
   // If the top misses the limit, they all do. A wide range is split before that's asked, since its
   // top may be far too large to follow, and its small counts often rule out the rest.
   if wide is none and not top_meets_limit {
-    if not @limit.allows(@follow(choices.top, room - bytes_of(best)).end) { return }
+    top = @follow(choices.top, room - bytes_of(best))
+    prove every other: Trial {
+      if @is_monotone()
+          and @gives(other)
+          and choices.has(other.counts)
+          and is_within(other.end, @limit) {
+        is_within(top.end, @limit)
+      }
+    } by {
+      @smaller_is_ahead(other, top)
+    }
+
+    if not @limit.allows(top.end) { return }
   }
 
   (lower, upper) = choices.split(at)
@@ -68,13 +173,44 @@ fn bytes_of(kept: read Trial?) -> Int {
 }
 
 fn Search.follow(self, counts: [Count], room: Int) -> Trial {
-  schedule = @pattern.choose(counts).schedule(@season.orders.size)
-  weeks = @season.forecast(schedule, @rule, room)
-  Trial { counts, end: weeks[weeks.size - 1] }
+  proved require 0 < counts.size <= @season.orders.size
+  claim if succeeds { @gives(result) and result.counts == counts }
+
+  weeks = @pattern.choose(counts).forecast(@season, @rule, room)
+  Trial { counts, end: weeks[weeks.size - 1], room: proof_only(room) }
 }
 
 // A complete tie goes to the smaller count at the first place where they differ.
 fn Trial.improves_on(self, best: Trial?) -> Bool {
+  claim if best is some(leader) {
+    if result { @is_ahead_of(leader) } else { leader.is_ahead_of(self) }
+  } else {
+    result
+  }
+
   leader = best else return true
   beats(@end, leader.end) or (not beats(leader.end, @end) and @counts < leader.counts)
+}
+
+proof fn ahead_carries_over(first: Trial, second: Trial, third: Trial) {
+  about first.is_ahead_of(second), second.is_ahead_of(third)
+  claim if first.is_ahead_of(second) and second.is_ahead_of(third) { first.is_ahead_of(third) }
+
+  order_carries_over(first.end.discarded, second.end.discarded, third.end.discarded)
+  order_carries_over(second.end.discarded, third.end.discarded, first.end.discarded)
+  order_carries_over(third.end.discarded, first.end.discarded, second.end.discarded)
+  order_carries_over(first.end.disappointed, second.end.disappointed, third.end.disappointed)
+  order_carries_over(second.end.disappointed, third.end.disappointed, first.end.disappointed)
+  order_carries_over(third.end.disappointed, first.end.disappointed, second.end.disappointed)
+}
+
+proof fn Search.smaller_is_ahead(self, fewer: Trial, more: Trial) {
+  require @is_monotone()
+    and @gives(fewer)
+    and @gives(more)
+    and is_no_larger(fewer.counts, more.counts)
+  claim fewer.is_ahead_of(more)
+  claim if is_within(fewer.end, @limit) { is_within(more.end, @limit) }
+
+  @pattern.larger_counts_deliver_more(fewer.counts, more.counts, @season.orders.size)
 }

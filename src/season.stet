@@ -27,9 +27,11 @@ pub data Schedule {
   deliveries: List<Count>,  // For each week of the season.
 }
 
+pub spec fn Season.opening_wheels(self) -> Int { @stock.sum(stock => stock.count) }
+
 // The opening stock, and the deliveries of the first so many weeks.
 spec fn Season.brought_in(self, schedule: Schedule, weeks: Int) -> Int {
-  @stock.sum(stock => stock.count) + schedule.deliveries.first_items(max(weeks, 0)).sum()
+  @opening_wheels() + schedule.deliveries.first_items(max(weeks, 0)).sum()
 }
 
 spec fn expected_orders(weeks: [Frozen<Odds>]) -> Ratio {
