@@ -99,6 +99,7 @@ fn Question.plans(self) -> List<Plan> {
       continue
     }
 
+    prove every nth, plan in batch { @is_plan(first + nth, plan) }
     room -= batch.sum(plan => plan.bytes())
     plans.append(batch)
   }
@@ -119,6 +120,7 @@ spec fn Question.is_plan(self, at: Int, plan: Plan) -> Bool {
 // A plain schedule has no choice. Any other has one from its ranges, and by the row's own figures
 // that's the best, so long as more wheels never waste less or turn more customers away.
 spec fn Question.has_best_choice(self, schedule: Pattern, plan: Plan) -> Bool {
+  opaque
   choices = schedule.choices() else return plan.choice is none
   choice = plan.choice else return false
   search = @search(schedule, plan.rule)
