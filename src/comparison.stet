@@ -139,6 +139,14 @@ fn Question.plan(self, at: Int, room: Int) -> Plan {
   choice = @choice(schedule, rule, room)
   weeks = (choice else schedule).forecast(@season, rule, room)
   plan = Plan { schedule: schedule.name, rule, choice, weeks, room: proof_only(room) }
+
+  // The row's own figures are a trial of the choice, so what the search claims goes for them.
+  prove if plan.choice is some(chosen) {
+    @search(schedule, rule)
+      .gives(Trial { counts: chosen.counts, end: plan.season_end(), room: plan.room })
+  }
+
+  prove @has_best_choice(schedule, plan)
   if plan.bytes() > room {
     fail TooLarge { schedule: schedule.name, week: plan.weeks.size }
   }

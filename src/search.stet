@@ -87,10 +87,7 @@ pub fn Search.best_choice(self, choices: Choices, room: Int) -> List<Count> {
       @leads(chosen, choices) and is_within(chosen.end, @limit)
     }
   } by {
-    if best is some(found) {
-      @smaller_is_ahead(chosen, found)
-      @smaller_is_ahead(found, chosen)
-    }
+    if best is some(found) { @smaller_is_ahead(chosen, found) }
   }
 
   best?.counts else choices.top
@@ -128,7 +125,6 @@ fn Search.explore(
     }
   } by {
     @smaller_is_ahead(bottom, other)
-    if other.counts == bottom.counts { @smaller_is_ahead(other, bottom) }
   }
 
   if not bottom.improves_on(best) { return }
@@ -152,8 +148,6 @@ fn Search.explore(
           and is_within(other.end, @limit) {
         is_within(top.end, @limit)
       }
-    } by {
-      @smaller_is_ahead(other, top)
     }
 
     if not @limit.allows(top.end) { return }
