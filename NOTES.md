@@ -2,9 +2,9 @@
 
 ## Open questions about the spec
 - "A choice is never passed over for being too large to follow." Should a search be refused whenever
-  any of its choices is too large? Today it's refused only if it has to follow such a choice. One
-  that smaller choices have already shown to be worse isn't followed, so `1-60000, repeated` can be
-  answered.
+  any of its choices is too large? Today it's refused only if it comes to follow such a choice. It
+  works up from the small counts, a few wheels at a time, and doesn't follow what those have already
+  shown to be worse. So `1-60000, repeated` can be answered.
 
 ## Rules that must always hold
 1. An unripe or expired wheel is never sold, and no wheel ripens at an age whose chance is 0%.

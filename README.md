@@ -3,7 +3,8 @@
 Soft cheeses ripen at their own pace, and stay at their best for only a few weeks. This command
 follows every mixture of unripe and ready wheels that a small cellar could hold during a season. For
 each schedule of new wheels, and each rule for filling orders, it gives the exact odds of shortages
-and of overripe wheels. It recommends the one that wastes least within your shortage limit.
+and of overripe wheels. It recommends the one that wastes least within your shortage limit, and can
+search for a better schedule than yours.
 
 ## Running it
 
@@ -53,7 +54,7 @@ starts a comment. Ages are in weeks, and a chance is written as `12.5%` or `1/8`
 | `orders: 1 at 30%, 2 at 70%` | The chance of each number of orders in a week. An order is one customer who wants one wheel. |
 | `orders in weeks 7-8: 4 at 100%` | Other odds for some weeks, or for one with `in week 8`. Optional. |
 | `schedule early: 4 0 2` | A schedule's name, and its new wheels for weeks 1, 2 and so on. It then stops, unless you add `, repeated`. Wheels come in unripe, at age 0 unless you add `, at age 2`. |
-| `schedule open: 2 0-4 1-3` | Any count may be a range, with both ends included. The command then searches for the best choice. |
+| `schedule open: 2 0-4 1-3` | Any count may be a range, with both ends included. The command then searches for the best choice, as below. |
 | `rules: oldest-first, freshest-first` | Whether a customer gets the wheel that ripened first, or last. Both are compared if this is left out. |
 | `leftovers: wasted` | Every wheel that's still there after the last week's orders, ready or unripe, is discarded in that week. With `kept`, or if this is left out, they cost nothing. |
 
@@ -71,6 +72,54 @@ as `ripening at age` can't be detected,** and give the wrong figures with no war
 
 Each week, new wheels come in, wheels ripen, orders are filled, and the wheels whose window has
 ended are discarded, in that order.
+
+## Searching for a schedule
+
+[examples/search.txt](examples/search.txt) is the same cellar, sold oldest-first, with these lines:
+
+    schedule for Easter: 2 2 2 3 3 3 2 2
+    schedule standing order: 1-5, repeated, at age 1
+    schedule open: 0-4 0-4 0-4 0-4 0-4 0-4 0-4 0-4
+
+`tmp/main examples/search.txt` prints:
+
+```text
+                              Brought                         Chance  Turned  Chance of
+Schedule        Rule               in   Sold  Wasted  Left  of waste    away   shortage  Limit
+for Easter      oldest-first       27  21.07    2.52  3.41    84.58%    0.03      2.83%  met
+standing order  oldest-first       38  21.10    8.26  8.64    99.99%   <0.01      0.06%  met
+open            oldest-first       27  20.72    1.07  5.22    56.94%    0.38     24.75%  met
+
+"standing order", sold oldest-first, is best as: 3, repeated, at age 1
+"open", sold oldest-first, is best as: 0 2 2 2 4 1 4 4
+
+Shortage limit: a 25.00% chance of turning anyone away during the season.
+Recommended: "open", sold oldest-first. None that meets the limit wastes less.
+```
+
+A choice is one number from each range. With `repeated`, the numbers are chosen once and then
+repeat. Each rule gets its own best choice: of those that meet the limit, the one that wastes least.
+A tie goes to fewer wheels brought in, then to fewer customers turned away, and then to the smaller
+number at the first place where they differ. If none meets the limit, the row is for the top of
+every range. Paste a choice in as a plain schedule, and you get the same row.
+
+Leftovers cost nothing unless you add `leftovers: wasted`, so a search may pile up wheels in the
+last weeks, as this one does. With that line, "open" is best as `0 4 1 2 4 4 1 0`.
+
+The search is exact, though it follows only some of the choices. More wheels never mean less waste,
+or more customers turned away. So a choice that misses the limit rules out all the smaller ones, and
+one that wastes too much rules out all the larger ones. These times are for the Camembert cellar:
+
+| Ranges | Choices | Rule | Leftovers kept | Leftovers wasted |
+|-|-|-|-|-|
+| `1-20, repeated` | 20 | both | under 1 s | under 1 s |
+| `0-4` for six weeks, then `3 3` | 15,625 | oldest-first | 4 s | 17 s |
+| `0-4` for eight weeks | 390,625 | oldest-first | 7 s | 4 to 5 minutes |
+| `0-4` for eight weeks | 390,625 | freshest-first | 30 s | 100 s |
+| `0-9` for six weeks | 1,000,000 | oldest-first | about a minute | 3 to 4 minutes |
+
+Each row of the report is searched on one processor. A larger cellar takes longer for every choice
+that's followed. A schedule with over 1,000,000 choices is refused at once, with exit code 4.
 
 ## How large a cellar can be
 
@@ -93,6 +142,10 @@ itself, the whole run is refused: there's no report, the exit code is 4, and the
 schedule and the week that it reached. Try fewer wheels, fewer ripening ages or a shorter window.
 Each week's results are kept too, so with very many schedules or weeks, try fewer of those.
 
+A search has the same limit. It starts from the small counts, and if it comes to a choice that's too
+large to follow, the whole run is refused. It never settles for the best of those that fit. Lowering
+the tops of the ranges may help.
+
 Size is estimated from the data, and not measured, so a file gets the same answer on every machine.
 The estimate is cautious, so a cellar is typically refused at a little over 3 GB. It leaves out the
 file's own text, which is read whole, and would only matter at hundreds of megabytes. There's no
@@ -114,7 +167,10 @@ a run finishes, or that it fits in memory.
 - Each week has its own delivery, then gives each age its own chance to ripen, once, and then has
   its own orders, filled by the plan's rule.
 - A sale leaves an order unfilled only if no ready wheel is left. After it, the end of the week
-  discards the wheels whose window has ended, and no others.
+  discards the wheels whose window has ended, and no others, unless leftovers are wasted.
+- Leftovers are only wasted if the season says so, and only after the last week's orders. Nothing is
+  then left, so the wheels sold and wasted add up exactly to those brought in. That last step
+  changes no sale and no shortage.
 - At the end of every week, the expected wheels sold, wasted and left add up exactly to the opening
   stock and the deliveries so far. The chances of the possible mixtures add up to exactly 1.
 - At the end of every week, the expected wheels sold and customers turned away add up exactly to the
@@ -125,6 +181,11 @@ a run finishes, or that it fits in memory.
   ripen is exactly that of independent wheels with the age's chance.
 - The plans that are compared are the forecasts of each schedule under each rule, in the order given
   and under their own names. None is left out, and there are no others.
+- For a schedule with ranges, the row is the forecast of one choice within them, as a plain
+  schedule.
+- **Given that more wheels never mean less waste or more shortages, which is only tested,** that
+  choice is the best. If any choice meets the limit, it does, and none that meets it wastes less or
+  wins a tie with it, even one that's too large to follow. Otherwise it's the top of every range.
 - By those forecasts, the recommended schedule and rule meet the shortage limit, and none of the
   others that meet it wastes less. If any meets it, one is recommended. A tie goes to fewer
   wheels brought in, then to fewer customers turned away, and then to the earlier row.
@@ -138,12 +199,19 @@ a run finishes, or that it fits in memory.
   - The other starts from a cellar file's text (src/whole_season.tests). It tries a cheese that
     ripens at 3 to 6 weeks over 13 weeks, every age up to 26, drawn seasons of 12 weeks with a few
     uncertain wheels, and drawn years of many wheels with nothing left to chance.
+- That more wheels never lower the expected waste, or raise the expected number turned away or the
+  chance of a shortage, whatever memory each forecast is given. src/search.stet says why that's so,
+  and src/search.tests tries it on drawn cellars. It also compares whole searches with writing out
+  every choice as a plain schedule, which checks that a printed choice can be pasted in.
+- That a season with leftovers wasted has the same earlier weeks, sales and shortages as with them
+  kept. The first model above checks its chance of waste.
 - That a run stays under 4 GB, that one which fits isn't refused, and that the figures are the same
   however much memory is left for them. src/memory.tests tries small limits. slow/memory.sh measures
   the built program on each way in which a run can grow. It takes minutes, so it's run by hand.
 - That the share of a delivery that's ripe by each age, in the report, is the running total given.
-- Reading the cellar file, refusing its mistakes, rounding and printing the report, and the exit
-  codes. The report above is compared with the one that the command prints.
+- Reading the cellar file, refusing its mistakes, counting a schedule's choices, rounding and
+  printing the report, and the exit codes. The reports above are compared with the ones that the
+  command prints.
 
 ## What's checked as it runs
 

@@ -14,7 +14,8 @@ cd "$folder"
 try() {
   name=$1 expected=$2
   shift 2
-  { cat; echo 'shortage limit: 100%'; } > cellar
+  cat > cellar
+  grep -q '^shortage limit' cellar || echo 'shortage limit: 100%' >> cellar
   case $name in *"$only"*) ;; *) return ;; esac
 
   /usr/bin/time -q -f '%e %M' -o used "$program" cellar "$@" > out 2> err &
@@ -97,5 +98,18 @@ sure() { at_once; echo 'orders: 1 at 100%'; }
   seq -f 'orders in week %.0f: 65535 at 100%%' 5000
   schedules 1 1
 } | try 'many lines of large orders' 4
+
+# No choice meets this limit, so a search goes on to the top of its ranges, if it can.
+strict() { echo 'shortage limit: 0%'; usual_orders; }
+{ times_of 13 3; late; strict; schedules 2 '5-7, repeated'; } | try 'large searches in turn' 1
+{ times_of 13 4; late; strict; schedules 2 '0-60000, repeated'; } | try 'search that grows' 4
+
+{
+  times_of 65535 1
+  sure
+  echo 'shortage limit: 0%'
+  ones=$(yes 1 | head -n 65532 | tr '\n' ' ')
+  for name in one other; do echo "schedule $name: 0-65535 0-1 0-1 $ones"; done
+} | try 'long searches' 0 --weekly
 
 [ ! -e failed ]

@@ -22,8 +22,9 @@ example=$(dirname "$0")/../examples/camembert.txt
 expect_exit 0 "$PROGRAM" "$example"
 expect_text out 'Recommended: "for Easter", sold oldest-first.'
 
-# The report in the README is the one that's printed.
-sed -n '/^```text$/,/^```$/p' "$(dirname "$0")/../README.md" | grep -v '^```' | diff - out
+# The first report in the README is the one that's printed. search.sh checks the other.
+sed '/^## Searching/,$d' "$(dirname "$0")/../README.md" | sed -n '/^```text$/,/^```$/p' |
+  grep -v '^```' | diff - out
 
 if [ -w /dev/full ]; then
   expect_exit 3 sh -c '"$PROGRAM" "$1" > /dev/full' sh "$example"

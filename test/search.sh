@@ -1,0 +1,23 @@
+#!/bin/sh
+# Runs the built program, $PROGRAM, on the README's search and on the largest that's allowed.
+set -eu
+
+top=$(dirname "$0")/..
+
+# Its 390,625 choices should take a minute at most, and the report is the one in the README.
+timeout 60 "$PROGRAM" "$top/examples/search.txt" > out
+grep -qxF '"open", sold oldest-first, is best as: 0 2 2 2 4 1 4 4' out
+sed -n '/^## Searching/,$p' "$top/README.md" | sed -n '/^```text$/,/^```$/p' | grep -v '^```' |
+  diff - out
+
+# There are a million choices, and the 55,252 that bring in 27 wheels tie on every figure.
+"$PROGRAM" - > out <<END
+season: 6 weeks
+window: 7 weeks
+shortage limit: 0%
+ripening at age 0: 100%
+orders: 0 at 100%
+orders in week 6: 27 at 100%
+schedule million: 0-9 0-9 0-9 0-9 0-9 0-9
+END
+grep -qxF '"million", sold freshest-first, is best as: 0 0 0 9 9 9' out
