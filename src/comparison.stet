@@ -123,9 +123,9 @@ spec fn Question.has_best_choice(self, schedule: Pattern, plan: Plan) -> Bool {
   opaque
   choices = schedule.choices() else return plan.choice is none
   choice = plan.choice else return false
-  search = @search(schedule, plan.rule)
+  search = Search { season: @season, pattern: schedule, rule: plan.rule, limit: @limit }
   chosen = Trial { counts: choice.counts, end: plan.season_end(), room: plan.room }
-  choice == schedule.choose(choice.counts)
+  choice == Pattern { ..schedule, counts: choice.counts, tops: none }
     and choices.has(choice.counts)
     and if search.is_monotone() { search.is_best(chosen, choices) }
 }
@@ -142,8 +142,11 @@ fn Question.plan(self, at: Int, room: Int) -> Plan {
 
   // The row's own figures are a trial of the choice, so what the search claims goes for them.
   prove if plan.choice is some(chosen) {
-    @search(schedule, rule)
-      .gives(Trial { counts: chosen.counts, end: plan.season_end(), room: plan.room })
+    Search { season: @season, pattern: schedule, rule, limit: @limit }.gives(Trial {
+      counts: chosen.counts,
+      end: plan.season_end(),
+      room: plan.room,
+    })
   }
 
   prove @has_best_choice(schedule, plan)
@@ -158,11 +161,8 @@ fn Question.choice(self, schedule: Pattern, rule: Rule, room: Int) -> Pattern? {
   proved require 0 < schedule.counts.size <= @season.orders.size
 
   choices = try schedule.choices()
-  schedule.choose(@search(schedule, rule).best_choice(choices, room))
-}
-
-fn Question.search(self, schedule: Pattern, rule: Rule) -> Search {
-  Search { season: @season, pattern: schedule, rule, limit: @limit }
+  search = Search { season: @season, pattern: schedule, rule, limit: @limit }
+  schedule.choose(search.best_choice(choices, room))
 }
 
 // Returns the bytes to keep the plan and to report on it, with its exact figures written out.

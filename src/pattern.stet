@@ -72,7 +72,15 @@ pub fn Pattern.forecast(self, season: Season, rule: Rule, room: Int) -> List<Sum
 }
 
 // Returns none for a plain schedule, which has no ranges.
-pub fn Pattern.choices(self) -> Choices? { Choices { bottom: @counts, top: try @tops } }
+pub fn Pattern.choices(self) -> Choices? {
+  claim if result is some(found) {
+    found.bottom == @counts and @tops == found.top
+  } else {
+    @tops is none
+  }
+
+  Choices { bottom: @counts, top: try @tops }
+}
 
 // Returns the plain schedule that has these counts in place of the ranges.
 pub fn Pattern.choose(self, counts: [Count]) -> Pattern { Pattern { ..self, counts, tops: none } }

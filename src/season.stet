@@ -92,6 +92,7 @@ pub fn Season.forecast(self, schedule: Schedule, rule: Rule, room: Int) -> List<
   for week in 0..@orders.size {
     invariant summaries.size == week and outlook.brought == @brought_in(schedule, week)
     invariant Season.play_week.calls.size == week
+    invariant every at, summary in summaries { summary.brought == @brought_in(schedule, at + 1) }
     invariant if @leftovers is :wasted and week == @orders.size and summaries.last() is some(end) {
       end.remaining.is_zero()
     }
