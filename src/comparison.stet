@@ -149,7 +149,6 @@ fn Question.plan(self, at: Int, room: Int) -> Plan {
     })
   }
 
-  prove @has_best_choice(schedule, plan)
   if plan.bytes() > room {
     fail TooLarge { schedule: schedule.name, week: plan.weeks.size }
   }

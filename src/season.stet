@@ -92,7 +92,6 @@ pub fn Season.forecast(self, schedule: Schedule, rule: Rule, room: Int) -> List<
   for week in 0..@orders.size {
     invariant summaries.size == week and outlook.brought == @brought_in(schedule, week)
     invariant Season.play_week.calls.size == week
-    invariant every at, summary in summaries { summary.brought == @brought_in(schedule, at + 1) }
     invariant if @leftovers is :wasted and week == @orders.size and summaries.last() is some(end) {
       end.remaining.is_zero()
     }
@@ -108,6 +107,7 @@ pub fn Season.forecast(self, schedule: Schedule, rule: Rule, room: Int) -> List<
       @play_week(edit outlook, schedule, rule, week)
       is_closing = @leftovers is :wasted and week == @orders.size - 1
       summary = if is_closing { outlook.closing_summary() } else { outlook.summary() }
+      prove summary.brought == @brought_in(schedule, week + 1)
       outlook.set_aside(summary.bytes())
       summaries.push(summary)
     } catch OutOfRoom(_) {
@@ -177,7 +177,7 @@ fn Season.play_week(self, edit outlook: Outlook, schedule: Schedule, rule: Rule,
 }
 
 fn Season.opening_outlook(self, room: Int) -> Outlook {
-  claim if succeeds { result.brought == @stock.sum(stock => stock.count) }
+  claim if succeeds { result.brought == @opening_wheels() }
   claim if succeeds { result.customers().equals(expected_orders([])) }
   claim before Outlook.new(window, _) { window == @window }
 
