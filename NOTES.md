@@ -1,10 +1,7 @@
 # Notes
 
 ## Open questions about the spec
-- "A choice is never passed over for being too large to follow." Should a search be refused whenever
-  any of its choices is too large? Today it's refused only if it comes to follow such a choice. It
-  works up from the small counts, a few wheels at a time, and doesn't follow what those have already
-  shown to be worse. So `1-60000, repeated` can be answered.
+None.
 
 ## Rules that must always hold
 1. An unripe or expired wheel is never sold, and no wheel ripens at an age whose chance is 0%.
@@ -27,6 +24,10 @@
 10. A printed choice, pasted in as a plain schedule, gives exactly its row's figures.
 11. With `leftovers: wasted`, a plain schedule's sales, shortages and earlier weeks are the same as
     with `kept`, and the wheels sold and wasted add up exactly to those brought in.
+12. `oldest-first above N` counts the ready wheels once a week, after ripening and before the first
+    order. With more than N, all of that week's orders are filled oldest-first, and otherwise all
+    freshest-first. So `above 0` gives exactly the figures of oldest-first, and a number that the
+    shelf never exceeds gives exactly those of freshest-first.
 
 ## Other rules that a user would notice
 - Each wheel ripens independently of the others, and each week's orders are independent too.
@@ -40,6 +41,10 @@
 - A range has no spaces in it, and a plain hyphen.
 - A schedule's choices are counted once, however many rules there are and however often it repeats.
   The first schedule with too many is named, but any mistake in the file is reported before that.
+- A search is refused as too large only when it has to follow a choice that doesn't fit. It works up
+  from the small counts, and doesn't follow what those have already shown to be worse. So
+  `1-60000, repeated` can be answered.
+- `oldest-first` and `oldest-first above 0` are different rules, so both may be listed.
 - Figures and the limit are printed to two places, so a printed row may not quite add up. Only
   what's impossible is shown as 0.00%, and only what's certain as 100.00%.
 - A number of wheels, orders or weeks in the cellar file is at most 65,535.
