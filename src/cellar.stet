@@ -6,10 +6,24 @@ pub type Count = Int where 0 <= it <= 65_535
 pub type Weeks = Int where 1 <= it <= 65_535
 
 // Which of the ready wheels a customer gets.
-pub table Rule   | title: Str {
-  oldest_first   | "oldest-first"
-  freshest_first | "freshest-first"
+pub type Rule =
+  | oldest_first
+  | freshest_first
+  | oldest_first_above(Count)  // In a week with more ready wheels than this, else freshest-first.
+
+// The rules that are compared if the cellar file lists none.
+pub const usual_rules: List<Rule> = [:oldest_first, :freshest_first]
+
+pub fn Rule.title(self) -> Text {
+  match self {
+    :oldest_first => "oldest-first"
+    :freshest_first => "freshest-first"
+    :oldest_first_above(most) => "oldest-first above {most}"
+  }
 }
+
+// Whether one more ready wheel could change the order in which the others are sold.
+pub fn Rule.can_tip(self) -> Bool { self is :oldest_first_above(most) and most > 0 }
 
 // Each list has an entry for each wheel, and is kept in order so that equal mixtures are `==`.
 pub type Cellar {
@@ -107,24 +121,34 @@ proof fn equal_items_are_together(items: [Int], item: Int) {
   claim every at, other in items { (other == item) == (less <= at < less + equal) }
 }
 
-// Fills orders of one wheel each, and returns how many it filled.
+// Fills all of a week's orders, of one wheel each, and returns how many it filled.
 pub fn Cellar.sell(edit self, rule: Rule, orders: Size) -> Size {
   // Only ready wheels leave, and one for each order that's filled.
   claim @unripe == old @unripe and @week == old @week
   claim match rule {
     :oldest_first => @ready == (old @ready)[result..]
     :freshest_first => @ready == (old @ready)[..old @ready.size - result]
+    :oldest_first_above(most) => if old @ready.size > most {
+      @ready == (old @ready)[result..]
+    } else {
+      @ready == (old @ready)[..old @ready.size - result]
+    }
   }
+
+  // Above 0, the oldest always go first.
+  claim if rule is :oldest_first_above(0) { @ready == (old @ready)[result..] }
 
   // Nobody is turned away while there's a ready wheel.
   claim result == orders or (result < orders and @ready.is_empty())
 
   sold = min(orders, @ready.size)
-  match rule {
-    :oldest_first => @ready.remove_range(0, sold)
-    :freshest_first => @ready.truncate(@ready.size - sold)
+  is_oldest_first = match rule {
+    :oldest_first => true
+    :freshest_first => false
+    :oldest_first_above(most) => @ready.size > most
   }
 
+  if is_oldest_first { @ready.remove_range(0, sold) } else { @ready.truncate(@ready.size - sold) }
   sold
 }
 

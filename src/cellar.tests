@@ -10,7 +10,7 @@ fn mixed_cellar() -> Cellar {
 
 test "unripe wheels aren't sold, however many orders there are" {
   var cellar = mixed_cellar()
-  expect cellar.sell(each(Rule.all), 10) == 3
+  expect cellar.sell(each(usual_rules + [:oldest_first_above(2), :oldest_first_above(3)]), 10) == 3
   expect cellar.unripe.size == 4
 }
 
@@ -18,6 +18,14 @@ test "the rule decides which wheels are left to go overripe" {
   (rule, discarded) = each((Rule.oldest_first, 0), (Rule.freshest_first, 1))
   var cellar = mixed_cellar()
   expect cellar.sell(rule, 2) == 2
+  expect cellar.end_week() == discarded
+}
+
+// Three wheels are ready, and the first sale takes the shelf down to two.
+test "a crowded shelf is judged by its ready wheels, once for all of a week's orders" {
+  (most, discarded) = each((Count(0), 0), (Count(2), 0), (Count(3), 1), (Count(65_535), 1))
+  var cellar = mixed_cellar()
+  expect cellar.sell(:oldest_first_above(most), 2) == 2
   expect cellar.end_week() == discarded
 }
 

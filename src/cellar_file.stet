@@ -1,5 +1,5 @@
 // Reads a cellar file, and checks that its lines, which may come in any order, fit together.
-import ./cellar { Count, Rule, Weeks }
+import ./cellar { Count, Rule, Weeks, usual_rules }
 import ./choices { TooManyChoices }
 import ./comparison { Question }
 import ./fraction { Fraction }
@@ -142,7 +142,7 @@ fn Draft.question(self, take room: Int) -> Question {
   }
 
   if @patterns.is_empty() { fail missing_schedule() }
-  rules: List<Rule> = @rules else copy Rule.all
+  rules: List<Rule> = @rules else usual_rules
 
   // Each schedule has a delivery for every week. Each plan has its name copied for the report,
   // where it's padded to the length of the longest.

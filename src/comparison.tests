@@ -54,7 +54,7 @@ test "it goes to fewer wheels even if they disappoint more customers" {
     limit: :chance(chance("100%")),
   })
 
-  expect comparison.plans.map(plan => "{plan.schedule} {plan.rule.title}")
+  expect comparison.plans.map(plan => "{plan.schedule} {plan.rule.title()}")
     == ["1 freshest-first", "1 oldest-first", "2 freshest-first", "2 oldest-first"]
   expect comparison.recommended == 0
 }

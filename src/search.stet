@@ -1,10 +1,16 @@
 // Finds the best choice within a schedule's ranges, for one rule.
 //
-// It rules out whole groups of choices by one fact: more wheels never mean less waste, or more
-// customers turned away. To see why, play the same season in two cellars, one with some extra
-// wheels. Under either rule, a customer of the fuller one gets an extra wheel, or else the very one
-// that they'd get in the other. So the fuller cellar always holds every wheel that the other does.
-// It discards each wheel that the other discards, and is only sold out when the other is.
+// It rules out whole groups of choices by what extra wheels can do. To see why these facts hold,
+// play the same season in two cellars, one with some extra wheels.
+//
+// 1. More wheels never mean more customers turned away. For any age, the fuller cellar has at least
+//    as many ready wheels that are that fresh or fresher. A week's sales keep it so, since it sells
+//    oldest-first whenever the other does. So it's only sold out when the other is.
+// 2. Under a rule that can't tip, more wheels never mean less waste. A customer of the fuller
+//    cellar gets an extra wheel, or else the very one that they'd get in the other. So it holds
+//    every wheel that the other does, and discards each one that the other discards.
+//
+// Under a rule that can tip, an extra wheel may crowd the shelf, and so save several old ones.
 import ./cellar { Count, Rule }
 import ./choices { Choices, is_no_larger }
 import ./fraction { order_carries_over }
@@ -33,15 +39,17 @@ pub spec fn Search.gives(self, trial: Trial) -> Bool {
       == @season.opening_wheels() + @pattern.delivered(trial.counts, @season.orders.size)
 }
 
-// This is the fact above. It's only tested, so each claim that relies on it says so.
+// These are the facts above. They're only tested, so each claim that relies on them says so.
 pub spec fn Search.is_monotone(self) -> Bool {
   opaque
   every fewer: Trial {
     every more: Trial {
       if @gives(fewer) and @gives(more) and is_no_larger(fewer.counts, more.counts) {
-        fewer.end.discarded.is_at_most(more.end.discarded)
-          and more.end.disappointed.is_at_most(fewer.end.disappointed)
+        more.end.disappointed.is_at_most(fewer.end.disappointed)
           and more.end.shortage_chance.is_at_most(fewer.end.shortage_chance)
+          and if not @rule.can_tip() or fewer.counts == more.counts {
+            fewer.end.discarded.is_at_most(more.end.discarded)
+          }
       }
     }
   }
@@ -127,11 +135,9 @@ fn Search.explore(
     @smaller_is_ahead(bottom, other)
   }
 
-  if not bottom.improves_on(best) { return }
-  if @limit.allows(bottom.end) {
-    best = copy bottom
-    return
-  }
+  meets_limit = @limit.allows(bottom.end)
+  if meets_limit and bottom.improves_on(best) { best = copy bottom }
+  if not bottom.improves_on(best) and not @rule.can_tip() { return }
 
   // Going week by week rules out far more than any other order that was tried.
   wide = choices.first_wide()
@@ -139,7 +145,7 @@ fn Search.explore(
 
   // If the top misses the limit, they all do. A wide range is split before that's asked, since its
   // top may be far too large to follow, and its small counts often rule out the rest.
-  if wide is none and not top_meets_limit {
+  if wide is none and not (meets_limit or top_meets_limit) {
     top = @follow(choices.top, room - bytes_of(best))
     prove every other: Trial {
       if @is_monotone()

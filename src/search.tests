@@ -42,7 +42,7 @@ fn DrawnCellar.text(self) -> Text {
     unripe at age 1: {@unripe}
     ready with {@window} weeks left: {@ready}
     leftovers: {@leftovers.name}
-    rules: {@rule.title}
+    rules: {@rule.title()}
     {orders.join("\n")}
     """
 }
@@ -118,21 +118,38 @@ test "a complete tie is settled by the counts, and not by the order of the searc
   check_against_model(cellar, [(0, each(4, 7)), (0, 7)])
 }
 
+// A third fresh wheel crowds the shelf, so the two old ones are sold in their last week.
+test "a search finds that more wheels waste less, by crowding the shelf" {
+  cellar = """
+    season: 1 week
+    window: 2 weeks
+    shortage limit: 0%
+    ripening at age 0: 100%
+    ready with 1 week left: 2
+    orders: 2 at 100%
+    rules: oldest-first above 4
+    """
+
+  top = each(3, 4, 12)
+  expect compared(cellar, ["1-{top}"]).plans[0].choice?.text() == "3"
+  check_against_model(cellar, [(1, top)])
+}
+
 const camembert: [u8] = embed "../examples/camembert.txt"
 
 test "a search of the Camembert cellar agrees with the model, under each rule" {
   set_time_limit(120s)
   cellar = """
     {camembert.utf8_lossy().replace("\nschedule", "\n#").replace("25%\n\n", "70%\n\n")}
-    rules: {each(Rule.all).title}
+    rules: {each("oldest-first", "freshest-first", "oldest-first above 4")}
     leftovers: {each(Leftovers.all).name}
     """
 
   check_against_model(cellar, [(0, 1), (2, 2), (1, 3), (2, 2), (2, 4), (3, 3), (2, 3)])
 }
 
-// This is the fact that the search relies on.
-test "more wheels never mean less waste, or more customers turned away" (
+// These are the facts that the search relies on.
+test "more wheels never turn more customers away, or waste less unless the rule can tip" (
   cellar: DrawnCellar,
   drawn: [(Orders, Small); 4],
   age: Small,
@@ -145,7 +162,7 @@ test "more wheels never mean less waste, or more customers turned away" (
 
   for at, fewer in plans[0].weeks {
     more = plans[1].weeks[at]
-    expect fewer.discarded.compare(more.discarded) <= 0
+    expect cellar.rule.can_tip() or fewer.discarded.compare(more.discarded) <= 0
     expect more.disappointed.compare(fewer.disappointed) <= 0
     expect more.shortage_chance.compare(fewer.shortage_chance) <= 0
   }

@@ -93,9 +93,11 @@ fn Case.play(self, ripened: [Int], orders: [Int], weight: Int, edit totals: Tota
   var unsold = copy ripened
   var disappointed = 0
   for week in 1..=orders.size {
+    on_shelf = unsold.count(since => since <= week and week - since < @window)
+    is_crowded = @rule is :oldest_first_above(most) and on_shelf > most
     for _ in 0..orders[week - 1] {
       for_sale = unsold.filter(since => since <= week and week - since < @window)
-      chosen = if @rule is :oldest_first { for_sale.min() } else { for_sale.max() }
+      chosen = if @rule is :oldest_first or is_crowded { for_sale.min() } else { for_sale.max() }
       if chosen is some(since) and unsold.find(since) is some(at) {
         _ = unsold.remove(at)
       } else {
@@ -187,6 +189,12 @@ test "each week's figures are exactly the model's" (case: Case) {
   check_against_model(case)
 }
 
+// Most numbers are above anything that these shelves hold.
+test "so are they when the shelf is crowded at a few wheels" (case: Case, most: Orders) {
+  set_time_limit(120s)
+  check_against_model(Case { ..case, rule: :oldest_first_above(most) })
+}
+
 test "so are those of a season in which everything is uncertain" {
   check_against_model(Case {
     window: each(1..=3),
@@ -195,7 +203,7 @@ test "so are those of a season in which everything is uncertain" {
     ready_weeks_left: [1, 3],
     arrival_age: 0,
     weeks: [Week { delivery: 2, usual: 1, other: 3, sixths: 5 }; 4],
-    rule: each(Rule.all),
+    rule: each(cellar.usual_rules + [:oldest_first_above(2), :oldest_first_above(3)]),
     leftovers: each(Leftovers.all),
   })
 }
@@ -206,4 +214,14 @@ test "wasting the leftovers changes no earlier week, no sale and no shortage" (c
   expect wasted[..3] == kept[..3]
   expect wasted[3].sold == kept[3].sold and wasted[3].disappointed == kept[3].disappointed
   expect wasted[3].shortage_chance == kept[3].shortage_chance
+}
+
+test "above 0 is oldest-first, and above all that's brought in is freshest-first" (case: Case) {
+  oldest = Case { ..case, rule: :oldest_first }.forecast()
+  expect Case { ..case, rule: :oldest_first_above(0) }.forecast() == oldest
+
+  freshest = Case { ..case, rule: :freshest_first }.forecast()
+  for most in [oldest[3].brought, 65_535] {
+    expect Case { ..case, rule: :oldest_first_above(most) }.forecast() == freshest
+  }
 }

@@ -166,14 +166,21 @@ fn parse_range(text: Str) -> (Count, Count) {
 }
 
 fn parse_rules(text: Str) -> List<Rule> {
-  var rules = List<Rule>()
+  var rules = Set<Rule>()
   for part in text.split(',') {
-    rule = Rule.all.first_where(known => known.title == part.trim())
-      else fail expected(Rule.all.map(known => known.title).join(" or "), part)
-
-    if rules.has(rule) { fail BadLine { reason: "{rule.title} is listed twice" } }
-    rules.push(rule)
+    rule = parse_rule(part)
+    if rules.has(rule) { fail BadLine { reason: "{rule.title()} is listed twice" } }
+    rules.add(rule)
   }
 
-  rules
+  rules.keys()
+}
+
+fn parse_rule(text: Str) -> Rule {
+  match text.words().list() {
+    ["oldest-first"] => :oldest_first
+    ["freshest-first"] => :freshest_first
+    ["oldest-first", "above", most] => :oldest_first_above(parse_count(most))
+    else => fail expected("oldest-first or freshest-first, or oldest-first above a number", text)
+  }
 }

@@ -15,6 +15,11 @@ test "times, stock and rules" {
   expect parse("rules: freshest-first") is some(:rules([:freshest_first]))
 }
 
+test "a rule for a crowded shelf may be listed with several numbers" {
+  expect parse("rules: oldest-first  above\t04, oldest-first above 65535, oldest-first above 0")
+    == :rules([:oldest_first_above(4), :oldest_first_above(65_535), :oldest_first_above(0)])
+}
+
 test "chances and limits" {
   expect parse("ripening at age 2: 60%") is some(:ripening(2, odds)) and odds.exact_text() == "3/5"
   expect parse("shortage limit: 1/20") is some(:limit(:chance(most)))
@@ -79,6 +84,16 @@ test "a mistake is refused with its reason" {
     ("leftovers: sold", "expected kept or wasted, but found \"sold\""),
     ("rules: newest", "expected oldest-first or freshest-first"),
     ("rules: oldest-first, oldest-first", "listed twice"),
+    ("rules: oldest-first above 4, oldest-first above 04", "oldest-first above 4 is listed twice"),
+    ("rules: oldest-first above", "or oldest-first above a number"),
+    ("rules: oldest-first above 4 5", "or oldest-first above a number"),
+    ("rules: freshest-first above 4", "or oldest-first above a number"),
+    ("rules: oldest-first above 4,5", "but found \"5\""),
+    ("rules: oldest-first above 65536", "from 0 to 65535"),
+    ("rules: oldest-first above -1", "from 0 to 65535"),
+    ("rules: oldest-first above +4", "from 0 to 65535"),
+    ("rules: oldest-first above 4.0", "from 0 to 65535"),
+    ("rules: oldest-first above 2-4", "from 0 to 65535"),
   )
 
   expect refusal(line).contains(reason)

@@ -3,7 +3,7 @@
 // young wheels. This one counts wheels by age, tosses a coin for each in turn, and serves customers
 // one at a time.
 import big { Nat }
-import ./cellar { Rule }
+import ./cellar { Rule, usual_rules }
 import ./cellar_file
 import ./comparison
 import ./fraction { Fraction, nat }
@@ -27,7 +27,7 @@ fn Case.file(self) -> Text {
     "season: {@weeks.size} weeks",
     "window: {@window} weeks",
     "shortage limit: 100%",
-    "rules: {@rule.title}",
+    "rules: {@rule.title()}",
     "schedule test: {@weeks.map(week => "{week.delivery}").join(" ")}, at age {@arrival_age}",
   ]
 
@@ -97,7 +97,10 @@ fn Model.serve_and_age(edit self, rule: Rule, odds: [Orders]) {
       for _ in 0..orders.count {
         chosen = match rule {
           :oldest_first => shelves.ready.find_where(count => count > 0)
-          :freshest_first => shelves.ready.find_last_where(count => count > 0)
+          :oldest_first_above(most) if before.ready.sum() > most =>
+            shelves.ready.find_where(count => count > 0)
+          :freshest_first | :oldest_first_above(_) =>
+            shelves.ready.find_last_where(count => count > 0)
         }
 
         if chosen is some(at) {
@@ -190,7 +193,7 @@ test "a cheese that ripens at 3 to 6 weeks, over a quarter of a year" {
       delivery: 1 + week % 2,
       orders: either(1, 65, week % 4),
     }),
-    rule: each(Rule.all),
+    rule: each(usual_rules + [:oldest_first_above(3)]),
   })
 }
 
@@ -218,7 +221,7 @@ test "a large delivery ripens wheel by wheel" {
     ready: [],
     arrival_age: 3,
     weeks: [40, 0, 0].map(delivery => Week { delivery, orders: either(9, 30, 17) }),
-    rule: each(Rule.all),
+    rule: each(usual_rules + [:oldest_first_above(20)]),
   })
 }
 
