@@ -25,6 +25,13 @@ pub fn Rule.title(self) -> Text {
 // Whether one more ready wheel could change the order in which the others are sold.
 pub fn Rule.can_tip(self) -> Bool { self is :oldest_first_above(most) and most > 0 }
 
+// Returns the rule that sells as this one would if the shelf had so many more wheels to count.
+pub fn Rule.with_phantoms(self, count: Size) -> Rule {
+  claim if count == 0 { result == self }
+
+  if self is :oldest_first_above(most) { :oldest_first_above(max(most - count, 0)) } else { self }
+}
+
 // Each list has an entry for each wheel, and is kept in order so that equal mixtures are `==`.
 pub type Cellar {
   pub readonly week: Int,

@@ -12,6 +12,8 @@ const uncertain = """
   orders: 0 at 30%, 1 at 70%
   """
 
+const crowded = "\nrules: oldest-first above 2, oldest-first above 65535"
+
 const sure = """
   season: 100 weeks
   window: 1 week
@@ -51,7 +53,7 @@ test "whatever the room, the comparison is whole and exact, or there's none" (
 
 test "so is a search, which never settles for the choices that fit" (kilobytes: Kilobytes) {
   set_time_limit(120s)
-  cellar = uncertain.replace("limit: 100%", "limit: 15%")
+  cellar = uncertain.replace("limit: 100%", "limit: 15%") + each("", crowded)
   found = compare_in(kilobytes * 1000, cellar, ["0-9 0-1"]) catch TooLarge(refusal) {
     expect refusal.schedule == "s0" and 1 <= refusal.week <= 5
     return
@@ -61,12 +63,12 @@ test "so is a search, which never settles for the choices that fit" (kilobytes: 
 }
 
 test "a search is refused if a choice that might be the best is too large" {
-  cellar = uncertain.replace("limit: 100%", "limit: {each("0%", "1/1000000")}")
+  cellar = uncertain.replace("limit: 100%", "limit: {each("0%", "1/1000000")}") + each("", crowded)
   expect compare_in(100_000, cellar, ["1", "0-60000"]) fails TooLarge { schedule: "s1", .. }
 }
 
 test "it's answered if smaller choices rule out the ones that are too large" {
-  cellar = uncertain.replace("limit: 100%", "limit: 60%")
+  cellar = uncertain.replace("limit: 100%", "limit: 60%") + each("", crowded)
   expect_same(compare_in(10_000_000, cellar, ["0-60000"]), compare_in(limit, cellar, ["0-9"]))
 }
 

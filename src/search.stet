@@ -9,12 +9,15 @@
 // 2. Under a rule that can't tip, more wheels never mean less waste. A customer of the fuller
 //    cellar gets an extra wheel, or else the very one that they'd get in the other. So it holds
 //    every wheel that the other does, and discards each one that the other discards.
-//
-// Under a rule that can tip, an extra wheel may crowd the shelf, and so save several old ones.
+// 3. Under a rule that can tip, an extra wheel may crowd the shelf, and so save several old ones.
+//    But let the emptier cellar count phantoms: all the extra wheels that could have ripened so
+//    far. The fuller one's shelf is never ahead by more than that, so now it's the emptier one that
+//    sells oldest-first whenever the other does. For any age, it then has no more wheels that are
+//    discarded, or ready and at least that old. So its waste is a floor under the other's.
 import ./cellar { Count, Rule }
 import ./choices { Choices, is_no_larger }
-import ./fraction { order_carries_over }
-import ./memory
+import ./fraction { Fraction, order_carries_over }
+import ./memory { TooLarge }
 import ./outlook { Summary }
 import ./pattern { Pattern }
 import ./ranking { ShortageLimit, beats, is_within, wins_any_tie }
@@ -137,7 +140,11 @@ fn Search.explore(
 
   meets_limit = @limit.allows(bottom.end)
   if meets_limit and bottom.improves_on(best) { best = copy bottom }
-  if not bottom.improves_on(best) and not @rule.can_tip() { return }
+  if best is some(leader)
+      and not bottom.improves_on(best)
+      and @rules_out_larger(choices, bottom, leader, room - bytes_of(best)) {
+    return
+  }
 
   // Going week by week rules out far more than any other order that was tried.
   wide = choices.first_wide()
@@ -164,6 +171,45 @@ fn Search.explore(
   @explore(lower, bottom, edit best, spare)
   upper_bottom = @follow(upper.bottom, spare - bytes_of(best))
   @explore(upper, upper_bottom, edit best, spare, top_meets_limit: wide is none)
+}
+
+// The leader is ahead of the bottom. Returns whether it's sure to be ahead of the larger choices
+// too, each of which brings in more wheels.
+fn Search.rules_out_larger(
+  self,
+  choices: Choices,
+  bottom: Trial,
+  leader: Trial,
+  room: Int,
+) -> Bool {
+  if not @rule.can_tip() or choices.bottom == choices.top { return true }
+
+  // This is no choice's own forecast, so its size is no reason to refuse the search.
+  floor = @waste_floor(choices, room) catch TooLarge(_) { return false }
+  (leader.end.discarded.compare(floor), leader.end.brought) <= (0, bottom.end.brought)
+}
+
+// Returns an expected waste that none of these choices is below, by the third fact above.
+fn Search.waste_floor(self, choices: Choices, room: Int) -> Fraction {
+  length = @season.orders.size
+  fewest = @pattern.choose(choices.bottom).schedule(length)
+  most = @pattern.choose(choices.top).schedule(length)
+
+  // No wheel is ready until so many weeks after it comes.
+  wait = @season.ripening[@pattern.age..].find_where(chance => not chance.is_zero())
+    else panic("the last age has a chance of 100%")
+
+  var phantoms = List<Size>(), extra = 0
+  for week in 0..length {
+    if week >= wait {
+      extra += most.deliveries[week - wait] - fewest.deliveries[week - wait]
+    }
+
+    phantoms.push(extra)
+  }
+
+  spare = room - 2 * memory.for_words(length)
+  @season.forecast(fewest, @rule, spare, phantoms)[length - 1].discarded
 }
 
 // Returns the bytes to keep a trial, and the two parts of the choices that it's the bottom of.

@@ -88,6 +88,31 @@ test "a search finds the choice that would be recommended out of them all" (
   check_against_model(cellar.text(), ranges, ending)
 }
 
+type Crowd = Int where 1 <= it <= 6
+
+// Old wheels, and a shelf that's close to crowded, are where more wheels can waste less.
+fn DrawnCellar.crowded_above(self, most: Crowd) -> DrawnCellar {
+  DrawnCellar { ..self, window: max(@window, 2), rule: :oldest_first_above(most) }
+}
+
+test "so does one whose choices may crowd the shelf" (
+  cellar: DrawnCellar,
+  most: Crowd,
+  lows: [Small; 3],
+  is_repeated: Bool,
+  age: Small,
+) {
+  set_time_limit(120s)
+  var ending = ""
+  if is_repeated { ending.add(", repeated") }
+  if age > 0 { ending.add(", at age {age}") }
+  check_against_model(
+    cellar.crowded_above(most).text(),
+    lows.map(low => (Int(low), low + 2)),
+    ending,
+  )
+}
+
 type Width = Int where 0 <= it <= 12
 
 // Wheels are sure to ripen, which keeps the larger counts quick and makes ties common.
@@ -166,4 +191,88 @@ test "more wheels never turn more customers away, or waste less unless the rule 
     expect more.disappointed.compare(fewer.disappointed) <= 0
     expect more.shortage_chance.compare(fewer.shortage_chance) <= 0
   }
+}
+
+test "where the shelf may be crowded, no choice wastes less than the floor of its ranges" (
+  cellar: DrawnCellar,
+  most: Crowd,
+  drawn: [(Orders, Small, Small); 3],
+  is_repeated: Bool,
+  age: Small,
+) {
+  set_time_limit(120s)
+  ending = "{if is_repeated { ", repeated" } else { "" }}, at age {age}"
+  ranges = drawn.map(((low, extra, unused)) => "{low}-{low + extra + unused}").join(" ")
+  text = cellar.crowded_above(most).text()
+  floor = floor_of(text, ranges + ending)
+
+  plans = compared(text, [
+    drawn.map(((low, _, _)) => "{low}").join(" ") + ending,
+    drawn.map(((low, extra, _)) => "{low + extra}").join(" ") + ending,
+    drawn.map(((low, extra, unused)) => "{low + extra + unused}").join(" ") + ending,
+  ]).plans
+
+  for fewer, plan in plans {
+    expect floor.compare(plan.season_end().discarded) <= 0
+    for more in plans[fewer..] {
+      expect more.season_end().disappointed.compare(plan.season_end().disappointed) <= 0
+      expect more.season_end().shortage_chance.compare(plan.season_end().shortage_chance) <= 0
+    }
+  }
+}
+
+fn floor_of(cellar: Str, schedule: Str, room: Int = memory.limit) -> Fraction {
+  question = cellar_file.parse("{cellar}\nschedule open: {schedule}", room)
+  (pattern, rule) = (question.schedules[0], question.rules[0])
+  choices = pattern.choices() else panic("it has ranges")
+  Search { season: question.season, pattern, rule, limit: question.limit }.waste_floor(
+    choices, question.room,
+  )
+}
+
+// The old wheel is saved only if the shelf is crowded in week 2, when its window ends.
+test "the floor counts every extra wheel from the first week in which it could be ready" {
+  cellar = """
+    season: 2 weeks
+    window: 2 weeks
+    shortage limit: 0%
+    ripening at age 1: 1/2
+    ripening at age 2: 100%
+    unripe at age 0: 1
+    ready with 2 weeks left: 1
+    orders in week 1: 0 at 100%
+    orders in week 2: 1 at 100%
+    rules: oldest-first above 3
+    """
+
+  (schedule, floor) = each(
+    ("0-1", "1/2"),
+    ("0-2", "0"),
+    ("0 0-60000", "1/2"),
+    ("0 0-2, at age 1", "0"),
+    ("0-1, repeated", "1/2"),
+    ("0-1, repeated, at age 1", "0"),
+  )
+
+  expect floor_of(cellar, schedule).exact_text() == floor
+}
+
+// Either choice sells freshest-first in week 4, which leaves an empty shelf. The floor counts week
+// 1's wheel as a phantom and sells oldest-first, which leaves any of 50 shelves.
+test "a search isn't refused just because a floor is too large" {
+  orders = List.filled_by(50, at => "{500 + 10 * at} at 2%")
+  cellar = """
+    season: 4 weeks
+    window: 2 weeks
+    shortage limit: 0%
+    ripening at age 0: 100%
+    orders: 0 at 100%
+    orders in week 4: {orders.join(", ")}
+    rules: oldest-first above 1000
+    """
+
+  (schedule, room) = ("0-1 0 500 500", 120_000)
+  expect floor_of(cellar, schedule, room) fails TooLarge { week: 4, .. }
+  found = comparison.compare(cellar_file.parse("{cellar}\nschedule open: {schedule}", room))
+  expect found.plans[0].choice?.text() == "0 0 500 500"
 }

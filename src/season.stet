@@ -42,9 +42,17 @@ spec fn expected_orders(weeks: [Frozen<Odds>]) -> Ratio {
 }
 
 // Returns a summary of the season so far, for the end of each week. It fails if that would take
-// more than `room` bytes.
-pub fn Season.forecast(self, schedule: Schedule, rule: Rule, room: Int) -> List<Summary> {
+// more than `room` bytes. A search may give some `phantoms` for each week, which are wheels that
+// count toward a crowded shelf though they aren't there.
+pub fn Season.forecast(
+  self,
+  schedule: Schedule,
+  rule: Rule,
+  room: Int,
+  phantoms: [Size] = [],
+) -> List<Summary> {
   require schedule.deliveries.size == @orders.size
+  require phantoms.is_empty() or phantoms.size == @orders.size
   claim if succeeds { result.size == @orders.size }
   claim if succeeds {
     every at, summary in result { summary.brought == @brought_in(schedule, at + 1) }
@@ -83,7 +91,7 @@ pub fn Season.forecast(self, schedule: Schedule, rule: Rule, room: Int) -> List<
   claim before Season.play_week(season, _, its_schedule, its_rule, week) {
     identical(season, self)
       and its_schedule == schedule
-      and its_rule == rule
+      and its_rule == if phantoms.is_empty() { rule } else { rule.with_phantoms(phantoms[week]) }
       and week == Season.play_week.calls.size
   }
 
@@ -104,7 +112,8 @@ pub fn Season.forecast(self, schedule: Schedule, rule: Rule, room: Int) -> List<
     }
 
     {
-      @play_week(edit outlook, schedule, rule, week)
+      weeks_rule = if phantoms.is_empty() { rule } else { rule.with_phantoms(phantoms[week]) }
+      @play_week(edit outlook, schedule, weeks_rule, week)
       is_closing = @leftovers is :wasted and week == @orders.size - 1
       summary = if is_closing { outlook.closing_summary() } else { outlook.summary() }
       prove summary.brought == @brought_in(schedule, week + 1)
