@@ -118,7 +118,7 @@ spec fn Question.is_plan(self, at: Int, plan: Plan) -> Bool {
 }
 
 // A plain schedule has no choice. Any other has one from its ranges, and by the row's own figures
-// that's the best, so long as more wheels never waste less or turn more customers away.
+// that's the best, so long as the facts that the search relies on hold.
 spec fn Question.has_best_choice(self, schedule: Pattern, plan: Plan) -> Bool {
   opaque
   choices = schedule.choices() else return plan.choice is none
@@ -127,7 +127,7 @@ spec fn Question.has_best_choice(self, schedule: Pattern, plan: Plan) -> Bool {
   chosen = Trial { counts: choice.counts, end: plan.season_end(), room: plan.room }
   choice == Pattern { ..schedule, counts: choice.counts, tops: none }
     and choices.has(choice.counts)
-    and if search.is_monotone() { search.is_best(chosen, choices) }
+    and if search.facts_hold() { search.is_best(chosen, choices) }
 }
 
 // Plans are numbered by schedule, and then by rule.

@@ -43,7 +43,10 @@ pub spec fn Search.gives(self, trial: Trial) -> Bool {
 }
 
 // These are the facts above. They're only tested, so each claim that relies on them says so.
-pub spec fn Search.is_monotone(self) -> Bool {
+pub spec fn Search.facts_hold(self) -> Bool { @is_monotone() and @has_true_floors() }
+
+// The first two.
+spec fn Search.is_monotone(self) -> Bool {
   opaque
   every fewer: Trial {
     every more: Trial {
@@ -55,6 +58,24 @@ pub spec fn Search.is_monotone(self) -> Bool {
           }
       }
     }
+  }
+}
+
+// The third.
+spec fn Search.has_true_floors(self) -> Bool {
+  opaque
+  every choices: Choices {
+    every room: Int {
+      if @rule.can_tip() and @waste_floor(choices, room) returns floor {
+        @wastes_at_least(choices, floor)
+      }
+    }
+  }
+}
+
+spec fn Search.wastes_at_least(self, choices: Choices, floor: Fraction) -> Bool {
+  every trial: Trial {
+    if @gives(trial) and choices.has(trial.counts) { floor.is_at_most(trial.end.discarded) }
   }
 }
 
@@ -86,7 +107,7 @@ pub fn Search.best_choice(self, choices: Choices, room: Int) -> List<Count> {
   proved require 0 < choices.bottom.size <= @season.orders.size
   claim if succeeds { choices.has(result) }
   claim every chosen: Trial {
-    if succeeds and @is_monotone() and @gives(chosen) and chosen.counts == result {
+    if succeeds and @facts_hold() and @gives(chosen) and chosen.counts == result {
       @is_best(chosen, choices)
     }
   }
@@ -94,7 +115,7 @@ pub fn Search.best_choice(self, choices: Choices, room: Int) -> List<Count> {
   var best: Trial? = none
   @explore(choices, @follow(choices.bottom, room), edit best, room)
   prove every chosen: Trial {
-    if best is some(found) and @is_monotone() and @gives(chosen) and chosen.counts == found.counts {
+    if best is some(found) and @facts_hold() and @gives(chosen) and chosen.counts == found.counts {
       @leads(chosen, choices) and is_within(chosen.end, @limit)
     }
   } by {
@@ -116,7 +137,7 @@ fn Search.explore(
 ) {
   proved require @gives(bottom) and bottom.counts == choices.bottom
   proved require if best is some(leader) { is_within(leader.end, @limit) }
-  claim if succeeds and @is_monotone() { @leads(best, choices) }
+  claim if succeeds and @facts_hold() { @leads(best, choices) }
 
   // The best is only ever replaced by a better one of these choices, that meets the limit.
   claim identical(best, old best)
@@ -126,13 +147,11 @@ fn Search.explore(
       and is_within(found.end, @limit)
       and if old best is some(earlier) { found.is_ahead_of(earlier) }
 
-  // Every other choice here brings in more wheels than the bottom, and wastes at least as much.
+  // The bottom has the same figures however much room it's followed in.
   prove every other: Trial {
-    if @is_monotone() and @gives(other) and choices.has(other.counts) {
+    if @is_monotone() and @gives(other) and other.counts == bottom.counts {
       bottom.is_ahead_of(other)
-        and if other.counts == bottom.counts and is_within(other.end, @limit) {
-          is_within(bottom.end, @limit)
-        }
+        and if is_within(other.end, @limit) { is_within(bottom.end, @limit) }
     }
   } by {
     @smaller_is_ahead(bottom, other)
@@ -182,10 +201,44 @@ fn Search.rules_out_larger(
   leader: Trial,
   room: Int,
 ) -> Bool {
+  proved require @gives(bottom) and bottom.counts == choices.bottom and leader.is_ahead_of(bottom)
+  claim every other: Trial {
+    if result and @facts_hold() and @gives(other) and choices.has(other.counts) {
+      leader.is_ahead_of(other)
+    }
+  }
+
+  prove every other: Trial {
+    if @is_monotone() and @gives(other) and choices.has(other.counts) {
+      if not @rule.can_tip() or other.counts == bottom.counts {
+        leader.is_ahead_of(other)
+      } else {
+        bottom.end.brought < other.end.brought
+      }
+    }
+  } by {
+    @smaller_is_ahead(bottom, other)
+  }
+
   if not @rule.can_tip() or choices.bottom == choices.top { return true }
 
   // This is no choice's own forecast, so its size is no reason to refuse the search.
   floor = @waste_floor(choices, room) catch TooLarge(_) { return false }
+  prove every other: Trial {
+    if @has_true_floors()
+        and @gives(other)
+        and choices.has(other.counts)
+        and leader.end.discarded.is_at_most(floor) {
+      leader.end.discarded.is_at_most(other.end.discarded)
+        and if other.end.discarded.is_at_most(leader.end.discarded) {
+          floor.is_at_most(leader.end.discarded)
+        }
+    }
+  } by {
+    order_carries_over(leader.end.discarded, floor, other.end.discarded)
+    order_carries_over(floor, other.end.discarded, leader.end.discarded)
+  }
+
   (leader.end.discarded.compare(floor), leader.end.brought) <= (0, bottom.end.brought)
 }
 
@@ -255,7 +308,8 @@ proof fn Search.smaller_is_ahead(self, fewer: Trial, more: Trial) {
     and @gives(fewer)
     and @gives(more)
     and is_no_larger(fewer.counts, more.counts)
-  claim fewer.is_ahead_of(more)
+  claim if not @rule.can_tip() or fewer.counts == more.counts { fewer.is_ahead_of(more) }
+  claim fewer.counts == more.counts or fewer.end.brought < more.end.brought
   claim if is_within(fewer.end, @limit) { is_within(more.end, @limit) }
 
   @pattern.larger_counts_deliver_more(fewer.counts, more.counts, @season.orders.size)
