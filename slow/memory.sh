@@ -112,4 +112,16 @@ strict() { echo 'shortage limit: 0%'; usual_orders; }
   for name in one other; do echo "schedule $name: 0-65535 0-1 0-1 $ones"; done
 } | try 'long searches' 0 --weekly
 
+crowded() { echo "rules: $(seq -s, -f 'oldest-first above %.0f' "$1" "$2")"; }
+{ times_of 1 1; sure; crowded 0 65535; schedules 10 1; } | try 'crowded, many rules' 0 --weekly --exact
+{ times_of 1 1; sure; crowded 0 65535; schedules 100 1; } | try 'crowded, too many rules' 4
+
+{
+  times_of 13 4
+  late
+  strict
+  crowded 8 9
+  schedules 1 '0-60000, repeated'
+} | try 'crowded search that grows' 4
+
 [ ! -e failed ]

@@ -148,10 +148,9 @@ fn Draft.question(self, take room: Int) -> Question {
   // where it's padded to the length of the longest.
   var longest_name = 0
   for _, pattern in @patterns { longest_name = max(longest_name, pattern.value.name.size) }
-  memory.spend(
-    edit room,
-    @patterns.size * (memory.for_words(weeks) + rules.size * 10 * longest_name),
-  )
+  for _ in 0..@patterns.size {
+    memory.spend(edit room, memory.for_words(weeks) + rules.size * 10 * longest_name)
+  }
 
   schedules = @patterns.map((_, pattern) => checked_pattern(pattern, weeks, oldest))
   for schedule in schedules {

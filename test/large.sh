@@ -48,3 +48,26 @@ ripening at age 0: 100%
 orders: 0 at 50%, 1 at 50%
 schedule large: 1, repeated
 END
+
+# Every rule that there is. The old wheel is saved only if a shelf of three counts as crowded.
+cat > cellar <<END
+season: 1 week
+window: 2 weeks
+shortage limit: 0%
+ripening at age 0: 100%
+ready with 1 week left: 1
+orders: 1 at 100%
+schedule large: 2
+rules: $(seq -s, -f 'oldest-first above %.0f' 65535 -1 0), freshest-first, oldest-first
+END
+"$PROGRAM" cellar > out
+test "$(grep -c ' met$' out)" = 65538
+grep -qF 'Recommended: "large", sold oldest-first above 2.' out
+
+# With these too, the size of the report's table is more than a 64-bit number can hold.
+printf 'schedule %020000000d: 1\n' 0 >> cellar
+seq -f 'schedule s%.0f: 1' 800000 >> cellar
+code=0
+"$PROGRAM" cellar > out 2> err || code=$?
+test "$code" = 4
+grep -q 'too large' err

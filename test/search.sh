@@ -21,3 +21,14 @@ orders in week 6: 27 at 100%
 schedule million: 0-9 0-9 0-9 0-9 0-9 0-9
 END
 grep -qxF '"million", sold freshest-first, is best as: 0 0 0 9 9 9' out
+
+# These ranges go far past what could be followed, and their small counts rule out the rest.
+{
+  grep -v '^schedule' "$top/examples/camembert.txt"
+  echo 'rules: oldest-first above 4, oldest-first above 65535'
+  echo 'schedule standing: 1-60000, repeated'
+  echo 'schedule too late: 2 2 2 3 3 3 2 2 0 0-60000'
+} | timeout 60 "$PROGRAM" - > out
+grep -qxF '"standing", sold oldest-first above 4, is best as: 3, repeated' out
+grep -qxF '"standing", sold oldest-first above 65535, is best as: 4, repeated' out
+grep -qxF '"too late", sold oldest-first above 4, is best as: 2 2 2 3 3 3 2 2 0 0' out
