@@ -55,7 +55,8 @@ starts a comment. Ages are in weeks, and a chance is written as `12.5%` or `1/8`
 | `orders in weeks 7-8: 4 at 100%` | Other odds for some weeks, or for one with `in week 8`. Optional. |
 | `schedule early: 4 0 2` | A schedule's name, and its new wheels for weeks 1, 2 and so on. It then stops, unless you add `, repeated`. Wheels come in unripe, at age 0 unless you add `, at age 2`. |
 | `schedule open: 2 0-4 1-3` | Any count may be a range, with both ends included. The command then searches for the best choice, as below. |
-| `rules: oldest-first, freshest-first` | Whether a customer gets the wheel that ripened first, or last. Both are compared if this is left out. |
+| `rules: oldest-first, freshest-first` | Whether a customer gets the wheel that ripened first, or last. These two are compared if this is left out. |
+| `rules: oldest-first above 4` | A third rule for that list: freshest-first, except in a week with more than 4 ready wheels, as below. |
 | `leftovers: wasted` | Every wheel that's still there after the last week's orders, ready or unripe, is discarded in that week. With `kept`, or if this is left out, they cost nothing. |
 
 A file uses one kind of ripening line. These two columns say the same thing, since 60% of the 75%
@@ -72,6 +73,25 @@ as `ripening at age` can't be detected,** and give the wrong figures with no war
 
 Each week, new wheels come in, wheels ripen, orders are filled, and the wheels whose window has
 ended are discarded, in that order.
+
+## Selling the oldest first only when the shelf is crowded
+
+    rules: freshest-first, oldest-first above 4, oldest-first above 3, oldest-first
+
+With `oldest-first above 4`, the ready wheels are counted once each week, after ripening and before
+the first order. Unripe wheels don't count. If there are more than 4, all of that week's orders are
+filled oldest-first. Otherwise they're all filled freshest-first. The next week is counted afresh.
+
+The number is a whole one from 0 to 65,535. You can list the rule with several numbers, once each,
+with or without the other two rules. `above 0` gives the figures of oldest-first, and a number that
+the shelf never exceeds gives those of freshest-first. This is "for Easter" in the Camembert cellar:
+
+| Rule | Wasted | Chance of shortage |
+|-|-|-|
+| freshest-first | 5.82 | 66.91% |
+| oldest-first above 4 | 3.11 | 8.08% |
+| oldest-first above 3 | 2.58 | 3.24% |
+| oldest-first | 2.52 | 2.83% |
 
 ## Searching for a schedule
 
@@ -106,9 +126,15 @@ every range. Paste a choice in as a plain schedule, and you get the same row.
 Leftovers cost nothing unless you add `leftovers: wasted`, so a search may pile up wheels in the
 last weeks, as this one does. With that line, "open" is best as `0 4 1 2 4 4 1 0`.
 
-The search is exact, though it follows only some of the choices. More wheels never mean less waste,
-or more customers turned away. So a choice that misses the limit rules out all the smaller ones, and
-one that wastes too much rules out all the larger ones. These times are for the Camembert cellar:
+The search is exact, though it follows only some of the choices. More wheels never mean more
+customers turned away, so a choice that misses the limit rules out all the smaller ones. Sold
+oldest-first or freshest-first, they never mean less waste either, so one that wastes too much rules
+out all the larger ones.
+
+**With `oldest-first above 4`, more wheels can mean less waste,** since they may crowd the shelf and
+so get the old ones sold. The search then works out a floor under the waste of a group of choices,
+and skips the group only if even that is too much. This takes longer. These times are for the
+Camembert cellar:
 
 | Ranges | Choices | Rule | Leftovers kept | Leftovers wasted |
 |-|-|-|-|-|
@@ -116,7 +142,9 @@ one that wastes too much rules out all the larger ones. These times are for the 
 | `0-4` for six weeks, then `3 3` | 15,625 | oldest-first | 4 s | 17 s |
 | `0-4` for eight weeks | 390,625 | oldest-first | 7 s | 4 to 5 minutes |
 | `0-4` for eight weeks | 390,625 | freshest-first | 30 s | 100 s |
+| `0-4` for eight weeks | 390,625 | oldest-first above 4 | 70 s | 13 minutes |
 | `0-9` for six weeks | 1,000,000 | oldest-first | about a minute | 3 to 4 minutes |
+| `0-9` for six weeks | 1,000,000 | oldest-first above 4 | 6 minutes | not timed |
 
 Each row of the report is searched on one processor. A larger cellar takes longer for every choice
 that's followed. A schedule with over 1,000,000 choices is refused at once, with exit code 4.
@@ -144,7 +172,9 @@ Each week's results are kept too, so with very many schedules or weeks, try fewe
 
 A search has the same limit. It starts from the small counts, and if it comes to a choice that's too
 large to follow, the whole run is refused. It never settles for the best of those that fit. Lowering
-the tops of the ranges may help.
+the tops of the ranges may help. With leftovers kept and a rule such as `oldest-first above 4`, keep
+the last weeks' ranges short. Each further wheel there may lower the waste a little, and then the
+search follows every count, which can go on for a long time before one is too large.
 
 Size is estimated from the data, and not measured, so a file gets the same answer on every machine.
 The estimate is cautious, so a cellar is typically refused at a little over 3 GB. It leaves out the
@@ -166,6 +196,8 @@ a run finishes, or that it fits in memory.
   When an age's turn comes, only wheels of that age ripen.
 - Each week has its own delivery, then gives each age its own chance to ripen, once, and then has
   its own orders, filled by the plan's rule.
+- Under `oldest-first above N`, a week's sale takes the oldest wheels if more than N are ready as it
+  begins, and otherwise the freshest. With 0 for N, it always takes the oldest.
 - A sale leaves an order unfilled only if no ready wheel is left. After it, the end of the week
   discards the wheels whose window has ended, and no others, unless leftovers are wasted.
 - Leftovers are only wasted if the season says so, and only after the last week's orders. Nothing is
@@ -183,9 +215,9 @@ a run finishes, or that it fits in memory.
   and under their own names. None is left out, and there are no others.
 - For a schedule with ranges, the row is the forecast of one choice within them, as a plain
   schedule.
-- **Given that more wheels never mean less waste or more shortages, which is only tested,** that
-  choice is the best. If any choice meets the limit, it does, and none that meets it wastes less or
-  wins a tie with it, even one that's too large to follow. Otherwise it's the top of every range.
+- **Given the three facts about more wheels below, which are only tested,** that choice is the best.
+  If any choice meets the limit, it does, and none that meets it wastes less or wins a tie with it,
+  even one that's too large to follow. Otherwise it's the top of every range.
 - By those forecasts, the recommended schedule and rule meet the shortage limit, and none of the
   others that meet it wastes less. If any meets it, one is recommended. A tie goes to fewer
   wheels brought in, then to fewer customers turned away, and then to the earlier row.
@@ -199,10 +231,14 @@ a run finishes, or that it fits in memory.
   - The other starts from a cellar file's text (src/whole_season.tests). It tries a cheese that
     ripens at 3 to 6 weeks over 13 weeks, every age up to 26, drawn seasons of 12 weeks with a few
     uncertain wheels, and drawn years of many wheels with nothing left to chance.
-- That more wheels never lower the expected waste, or raise the expected number turned away or the
-  chance of a shortage, whatever memory each forecast is given. src/search.stet says why that's so,
-  and src/search.tests tries it on drawn cellars. It also compares whole searches with writing out
-  every choice as a plain schedule, which checks that a printed choice can be pasted in.
+- Three facts about more wheels, whatever memory each forecast is given. src/search.stet says why
+  they're so, and src/search.tests tries them on drawn cellars. It also compares whole searches with
+  writing out every choice as a plain schedule, which checks that a printed choice can be pasted in.
+  - They never raise the expected number turned away, or the chance of a shortage.
+  - They never lower the expected waste, except under `oldest-first above` 1 or more.
+  - Under those rules, no choice in a group wastes less than the floor that the search works out.
+- That over a whole season `oldest-first above 0` has the figures of oldest-first, and a number that
+  the shelf never exceeds has those of freshest-first.
 - That a season with leftovers wasted has the same earlier weeks, sales and shortages as with them
   kept. The first model above checks its chance of waste.
 - That a run stays under 4 GB, that one which fits isn't refused, and that the figures are the same
@@ -210,7 +246,7 @@ a run finishes, or that it fits in memory.
   the built program on each way in which a run can grow. It takes minutes, so it's run by hand.
 - That the share of a delivery that's ripe by each age, in the report, is the running total given.
 - Reading the cellar file, refusing its mistakes, counting a schedule's choices, rounding and
-  printing the report, and the exit codes. The reports above are compared with the ones that the
+  printing the report, and the exit codes. The two reports above are compared with the ones that the
   command prints.
 
 ## What's checked as it runs
