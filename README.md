@@ -183,44 +183,45 @@ limit on time.
 
 ## What's proved
 
-The proofs start from the season and the schedules once they've been read, and end at the figures
-before they're printed. They're about the runs that aren't refused as too large. They don't say that
-a run finishes, or that it fits in memory.
+Except where they say otherwise, these rules are proved for every run that gives a report. They show
+that the figures add up, but **that each figure is the right one is only tested.** So are reading
+the file and printing the report. The proofs don't say that a run finishes, that it fits in memory,
+or that it's refused only when it has to be.
 
-- Running totals are turned into chances that, one age after another, leave exactly the given share
-  of wheels ripe. That step fails just when a total falls, or comes after one of 100%. Reading the
-  totals from the file is only tested.
+- `ripe by age` totals are turned into chances that leave exactly the given share of wheels ripe by
+  each age. That step fails just when a total falls, or comes after one of 100%.
 - A sale only takes wheels that have ripened and are still within their selling window.
 - Each line of the opening stock comes in once, as it was given. No other wheel comes in ready.
 - No wheel ripens at an age whose chance is 0%, and every wheel does at an age whose chance is 100%.
-  When an age's turn comes, only wheels of that age ripen.
-- Each week has its own delivery, then gives each age its own chance to ripen, once, and then has
-  its own orders, filled by the plan's rule.
-- Under `oldest-first above N`, a week's sale takes the oldest wheels if more than N are ready as it
-  begins, and otherwise the freshest. With 0 for N, it always takes the oldest.
+  An age's chance applies only to wheels of that age.
+- Each week, that week's delivery comes in, the wheels of each age get one chance to ripen, and then
+  that week's orders are filled by the row's rule.
+- Under `oldest-first above N`, the shelf is counted once a week. The oldest wheels are sold if more
+  than N are ready, and otherwise the freshest. With 0 for N, it's always the oldest. Which wheels
+  are sold for a given count is proved. That one count serves the whole week is only tested.
 - A sale leaves an order unfilled only if no ready wheel is left. After it, the end of the week
   discards the wheels whose window has ended, and no others, unless leftovers are wasted.
 - Leftovers are only wasted if the season says so, and only after the last week's orders. Nothing is
-  then left, so the wheels sold and wasted add up exactly to those brought in. That last step
+  then left, so the wheels sold and wasted add up exactly to those brought in. Discarding them
   changes no sale and no shortage.
 - At the end of every week, the expected wheels sold, wasted and left add up exactly to the opening
-  stock and the deliveries so far. The chances of the possible mixtures add up to exactly 1.
+  stock and the deliveries so far. The chances of all that the cellar could hold add up to 100%.
 - At the end of every week, the expected wheels sold and customers turned away add up exactly to the
   expected orders so far.
 - The chance of a shortage is 0% just when the expected number turned away is 0, and it's never
   above that number. The same goes for the chance of waste and the expected number wasted.
-- The odds of a week's orders are exactly the chances that were given. The table of how many wheels
-  ripen is exactly that of independent wheels with the age's chance.
-- The plans that are compared are the forecasts of each schedule under each rule, in the order given
-  and under their own names. None is left out, and there are no others.
-- For a schedule with ranges, the row is the forecast of one choice within them, as a plain
-  schedule.
+- The odds of a week's orders are exactly the chances that were given. The odds of how many wheels
+  ripen are exactly those of wheels that ripen independently, each with its age's chance.
+- Each schedule has one row for each rule, in the order given, with its own name and its own
+  figures. None is left out, and there are no others.
+- For a schedule with ranges, the row has the figures of one choice within them, just as if that
+  were a plain schedule.
 - **Given the three facts about more wheels below, which are only tested,** that choice is the best.
   If any choice meets the limit, it does, and none that meets it wastes less or wins a tie with it,
   even one that's too large to follow. Otherwise it's the top of every range.
-- By those forecasts, the recommended schedule and rule meet the shortage limit, and none of the
-  others that meet it wastes less. If any meets it, one is recommended. A tie goes to fewer
-  wheels brought in, then to fewer customers turned away, and then to the earlier row.
+- By the rows' figures, the recommended row meets the shortage limit, and no other that meets it
+  wastes less. If any meets it, one is recommended. A tie goes to fewer wheels brought in, then to
+  fewer customers turned away, and then to the earlier row.
 
 ## What's only tested
 
