@@ -64,3 +64,69 @@ These follow the rules as they're written, or README.md or NOTES.md warns of the
    takes 27 s, against 0.02 s sold oldest-first. Should there be a limit on the work?
 3. **Running totals typed as `ripening at age` still give other figures with no warning.** With 25%,
    70% and 100%, "for Easter" wastes 2.67 and not 2.52. The owner has already accepted this.
+
+## 2027-01-09, a second review, at commit c08e2a8
+
+Two more bugs: a needless refusal, and needless minutes. No wrong figure, choice or recommendation
+was found. The code hasn't changed since the review above, so its bugs and questions still stand,
+and the numbers here go on from its own.
+
+### What was tried
+- About 5,000 drawn files with `--weekly --exact`, against a new exact model. Every week's row,
+  every rounded figure and fraction, the recommendation and the exit code agreed.
+- The measured memory of 123 drawn large cellars, with up to 12 ripening ages and 12-week windows.
+  57 were refused, and none took over 3.6 GB. Four of the refusals, run again on one processor and
+  with both options, gave the same message.
+- Searches with several wide ranges, and files that mix a search with a large plain schedule.
+- Three files without the new rule, against the program at 69efe1a: the same reports, about as fast.
+- A 520-week season, a delivery of 2,000, files of 100 MB, UTF-16 and Latin-1, odd digits and names,
+  and closed input and output. None caused a panic.
+
+### Bug 3: a search with two wide ranges is refused as too large, though its answer is small
+Take the cellar of bug 1, with this schedule in place of its own:
+
+    schedule a: 0-99 0 0 0 0-99
+
+**Right answer:** `6 0 0 0 11`, with 1.04 wasted and exit code 0. The search needn't follow a large
+choice: `0 0 0 0 20` already wastes 5.79, which rules out every choice with 20 or more in week 5.
+The owner wrote that a search is refused "only when it has to follow a choice that doesn't fit".
+
+**What it did:** no report, exit code 4, and `the cellar is too large to follow in 4 GB of memory:
+schedule "a" reached week 10`, after 22 s. Yet `5-99 0 0 0 0-99` and `0-99 0 0 0 0-30` are each
+answered with `6 0 0 0 11` in under a second. The Camembert cellar shows it too, sold oldest-first:
+`2 0 0 0-999 0 0 0-999` is refused, and `2 0 0 5-999 0 0 0-999` gives `2 0 0 8 0 0 8` in 0.1 s.
+
+This breaks the same rule as bug 1, but on other input, so try both after a fix. There, one narrow
+range is refused and a wider one is answered. Here, the ranges are wide, and the small counts of the
+first miss the limit whatever comes later.
+
+### Bug 4: a large schedule and a search in one file take minutes more than they do apart
+Take the Camembert cellar, and add these lines, where 200 is a slip for 2:
+
+    leftovers: wasted
+    rules: oldest-first
+    schedule typo: 200, repeated
+    schedule open: 0-4 0-4 0-4 0-4 0-4 0-4 0-4 0-4
+    schedule two: 2, repeated
+
+**Right answer:** exit code 4, naming "typo" and week 3, in seconds. The first row doesn't fit even
+by itself, so nothing that the search finds can be printed. Without "open", that takes 5 s.
+
+**What it did:** the right refusal, after 583 s, with no output meanwhile. That's nearly twice the
+314 s that "open" takes by itself to give its whole report.
+
+A file that's answered is slowed too. Take the Camembert cellar, and add:
+
+    rules: oldest-first above 4
+    schedule big: 13, repeated
+    schedule open: 0-4 0-4 0-4 0-4 0-4 0-4 0-4 0-4
+    schedule two: 2, repeated
+    schedule three: 3, repeated
+
+On an idle machine, this takes 164 s. It takes 52 s without "big", and 28 s without "open".
+
+### For the owner to decide
+4. **A cheese that keeps for the whole season can't be followed, even at two wheels a week.** The
+   Camembert cellar with `season: 13 weeks`, `window: 13 weeks` and `2, repeated` is refused as too
+   large after 29 s, though none of the new wheels can go overripe in that season. README.md says
+   that the command is meant for a short window. Do you keep any such cheese?
