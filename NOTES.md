@@ -28,6 +28,11 @@ None.
     order. With more than N, all of that week's orders are filled oldest-first, and otherwise all
     freshest-first. So `above 0` gives exactly the figures of oldest-first, and a number that the
     shelf never exceeds gives exactly those of freshest-first.
+13. A search is refused as too large only when it has to follow a choice that doesn't fit.
+14. A plain schedule that's too large is refused without waiting for any search, wherever it's
+    listed. It's the one that's named, even if a search is too large as well.
+15. The report ends with the warning about leftovers just when there's a recommended row, and its
+    exact Left is more than its exact Sold. The warning changes no recommendation and no exit code.
 
 ## Other rules that a user would notice
 - Each wheel ripens independently of the others, and each week's orders are independent too.
@@ -41,9 +46,6 @@ None.
 - A range has no spaces in it, and a plain hyphen.
 - A schedule's choices are counted once, however many rules there are and however often it repeats.
   The first schedule with too many is named, but any mistake in the file is reported before that.
-- A search is refused as too large only when it has to follow a choice that doesn't fit. It works up
-  from the small counts, and doesn't follow what those have already shown to be worse. So
-  `1-60000, repeated` can be answered.
 - `oldest-first` and `oldest-first above 0` are different rules, so both may be listed.
 - Figures and the limit are printed to two places, so a printed row may not quite add up. Only
   what's impossible is shown as 0.00%, and only what's certain as 100.00%.
