@@ -32,6 +32,12 @@ Recommended: "for Easter", sold oldest-first. None that meets the limit wastes l
 Sold, Wasted, Left and Turned away are expected numbers of wheels or customers. The two chances are
 of at least one overripe wheel, and of at least one customer turned away, during the season.
 
+Least waste wins, however narrowly, and the wheels that are left don't count against a schedule. So
+if the recommended row's Left is more than its Sold, going by the exact figures, the report ends
+with this line:
+
+    It leaves more wheels than it sells. Leftovers cost nothing unless you add "leftovers: wasted".
+
 `--weekly` adds running totals for each week, and `--exact` adds the figures as fractions. Give `-`
 as the file to read standard input. The exit code is 0 if a schedule is recommended, 1 if none meets
 the limit, 2 for a mistake in the input, 4 if the cellar is too large or a schedule has too many

@@ -36,6 +36,7 @@ test "a report that was worked out by hand" with scenarios {
 
     Shortage limit: a 40.00% chance of turning anyone away during the season.
     Recommended: "two", sold oldest-first. None that meets the limit wastes less.
+    It leaves more wheels than it sells. Leftovers cost nothing unless you add "leftovers: wasted".
 
     """
 
@@ -172,6 +173,77 @@ test "a glut that saves no waste isn't recommended" with scenarios {
   })
 }
 
+test "a glut that saves a little waste is recommended, with a warning" with scenarios {
+  input = """
+    {camembert.utf8_lossy().replace("\nschedule", "\n#")}
+    rules: oldest-first above 4
+    schedule thirty: 2 2 2 3 3 3 2 2 30
+    schedule sixty: 2 2 2 3 3 3 2 2 60
+    schedule none: 2 2 2 3 3 3 2 2
+    """
+
+  stdout = """
+                                    Brought                          Chance  Turned  Chance of
+    Schedule  Rule                       in   Sold  Wasted   Left  of waste    away   shortage  Limit
+    thirty    oldest-first above 4       57  21.02    2.89  33.09    93.93%    0.08      6.10%  met
+    sixty     oldest-first above 4       87  21.02    2.89  63.09    93.93%    0.08      6.10%  met
+    none      oldest-first above 4       27  20.99    3.11   2.91    95.21%    0.11      8.08%  met
+
+    Shortage limit: a 25.00% chance of turning anyone away during the season.
+    Recommended: "sixty", sold oldest-first above 4. None that meets the limit wastes less.
+    It leaves more wheels than it sells. Leftovers cost nothing unless you add "leftovers: wasted".
+
+    """
+
+  with_tool(() => {
+    expect run_command("-", input: input) == CommandResult { stdout }
+  })
+}
+
+const even_and_heap = """
+  season: 2 weeks
+  window: 3 weeks
+  shortage limit: 0%
+  ripening at age 1: 100%
+  ready with 3 weeks left: 2
+  orders: 1 at 100%
+  rules: oldest-first
+  schedule even: 2
+  schedule heap: 9
+  """
+
+test "equal figures get no warning, and nor does a row that isn't recommended" with scenarios {
+  stdout = """
+                            Brought                        Chance  Turned  Chance of
+    Schedule  Rule               in  Sold  Wasted  Left  of waste    away   shortage  Limit
+    even      oldest-first        4  2.00    0.00  2.00     0.00%    0.00      0.00%  met
+    heap      oldest-first       11  2.00    0.00  9.00     0.00%    0.00      0.00%  met
+
+    Shortage limit: a 0.00% chance of turning anyone away during the season.
+    Recommended: "even", sold oldest-first. None that meets the limit wastes less.
+
+    """
+
+  with_tool(() => {
+    expect run_command("-", input: even_and_heap) == CommandResult { stdout }
+  })
+}
+
+// With the first change, "even" still shows 2.00 sold and 2.00 left.
+test "the warning goes by the recommended row's exact figures, with any option" with scenarios {
+  (line, changed, ending) = each(
+    ("1 at 100%", "0 at 0.0001%, 1 at 99.9999%", "you add \"leftovers: wasted\".\n"),
+    ("even: 2", "even: 3-5", "you add \"leftovers: wasted\".\n"),
+    ("even: 2", "even: 3\nleftovers: wasted", "wastes less.\n"),
+    ("left: 2", "left: 0", "No schedule meets the limit.\n"),
+  )
+
+  input = even_and_heap.replace(line, changed)
+  with_tool(() => {
+    expect run_command(each("-", "- --weekly --exact"), input: input).stdout.ends_with(ending)
+  })
+}
+
 test "a tie in waste goes to fewer wheels, and then to fewer turned away" with scenarios {
   input = """
     season: 2 weeks
@@ -227,6 +299,7 @@ test "ripening may be given as running totals" with scenarios {
 
     Shortage limit: a 90.00% chance of turning anyone away during the season.
     Recommended: "one a week", sold oldest-first. None that meets the limit wastes less.
+    It leaves more wheels than it sells. Leftovers cost nothing unless you add "leftovers: wasted".
 
     """
 
@@ -266,6 +339,7 @@ test "running totals may stay level, and apply to older stock" with scenarios {
 
     Shortage limit: a 100.00% chance of turning anyone away during the season.
     Recommended: "none", sold oldest-first. None that meets the limit wastes less.
+    It leaves more wheels than it sells. Leftovers cost nothing unless you add "leftovers: wasted".
 
     """
 

@@ -103,7 +103,16 @@ table leftovers_note(leftovers: Leftovers) -> Str {
 fn advice(comparison: Comparison) -> Text {
   limit = "Shortage limit: {limit_text(comparison.limit)}.\n"
   at = comparison.recommended else return "{limit}No schedule meets the limit.\n"
-  "{limit}Recommended: {title(comparison.plans[at])}. None that meets the limit wastes less.\n"
+  plan = comparison.plans[at]
+  "{limit}Recommended: {title(plan)}. None that meets the limit wastes less.\n"
+    + glut_warning(plan.season_end())
+}
+
+fn glut_warning(end: Summary) -> Str {
+  claim result.is_empty() == end.remaining.is_at_most(end.sold)
+
+  if end.remaining.compare(end.sold) <= 0 { return "" }
+  "It leaves more wheels than it sells. Leftovers cost nothing unless you add \"leftovers: wasted\".\n"
 }
 
 fn limit_text(limit: ShortageLimit) -> Text {
