@@ -47,9 +47,9 @@ fn DrawnCellar.text(self) -> Text {
     """
 }
 
-fn compared(cellar: Str, schedules: [Text]) -> Comparison {
+fn compared(cellar: Str, schedules: [Text], room: Int = memory.limit) -> Comparison {
   lines = List.filled_by(schedules.size, at => "schedule s{at}: {schedules[at]}")
-  comparison.compare(cellar_file.parse("{cellar}\n{lines.join("\n")}"))
+  comparison.compare(cellar_file.parse("{cellar}\n{lines.join("\n")}", room))
 }
 
 // Smaller counts come first, so the earlier row is the one that wins a complete tie.
@@ -255,6 +255,63 @@ test "the floor counts every extra wheel from the first week in which it could b
   )
 
   expect floor_of(cellar, schedule).exact_text() == floor
+}
+
+type Reach = Int where 0 <= it <= 7
+
+// A choice is ruled out if it has to waste more than the best, or as much with more wheels, given
+// one that has a wheel fewer in some range. Only the others have to fit.
+test "a search is answered in any room that holds the choices that aren't ruled out" (
+  cellar: DrawnCellar,
+  drawn: [(Small, Reach); 2],
+  is_repeated: Bool,
+) {
+  set_time_limit(120s)
+  check_in_little_room(
+    cellar,
+    drawn.map(((low, width)) => (Int(low), low + width)),
+    if is_repeated { " 0, repeated" } else { "" },
+  )
+}
+
+fn check_in_little_room(drawn: DrawnCellar, ranges: [(Int, Int)], ending: Str) {
+  cellar = drawn.text()
+  plain = every_choice(ranges).map(counts => counts + ending)
+  model = compared(cellar, plain)
+  best = model.recommended else plain.size - 1
+  leader = model.plans[best].season_end()
+  [(first_low, first_top), (second_low, second_top)] = ranges else panic("there are two ranges")
+  row = second_top - second_low + 1
+
+  var room = 10_000
+  for at, schedule in plain {
+    (first, second) = (first_low + at / row, second_low + at % row)
+    var floors = List<Fraction>()
+    for (one, other, smaller) in [(first - 1, second, at - row), (first, second - 1, at - 1)] {
+      if one < first_low or other < second_low { continue }
+      floors.push(
+        if drawn.rule.can_tip() {
+          floor_of(cellar, "{one}-{first_top} {other}-{second_top}{ending}")
+        } else {
+          model.plans[smaller].season_end().discarded
+        }
+      )
+    }
+
+    brought = model.plans[at].season_end().brought
+    if model.recommended is not none
+        and floors.any(floor => (leader.discarded.compare(floor), leader.brought) < (0, brought)) {
+      continue
+    }
+
+    while compared(cellar, [schedule], room).plans.is_empty() catch TooLarge(_) { true } {
+      room += room / 8
+    }
+  }
+
+  // The search keeps a little beside the choice that it's following.
+  open = ranges.map(((low, high)) => "{low}-{high}").join(" ") + ending
+  expect compared(cellar, [open], room + room / 8 + 12_000).plans[0].choice?.text() == plain[best]
 }
 
 // Either choice sells freshest-first in week 4, which leaves an empty shelf. The floor counts week
