@@ -93,6 +93,15 @@ test "a refusal names the first schedule that doesn't fit, and the week that it 
   }
 }
 
+test "a forecast's peak is the room that it needs, apart from its results" (counts: (Few, Few)) {
+  question = cellar_file.parse("{uncertain}\nschedule s: {counts.0} {counts.1}, repeated")
+  (schedule, season) = (question.schedules[0], question.season)
+  weeks = schedule.forecast(season, :oldest_first, limit)
+  peak = weeks[4].peak
+  expect schedule.forecast(season, :oldest_first, peak + weeks.sum(week => week.bytes())) == weeks
+  expect schedule.forecast(season, :oldest_first, peak - 1) fails TooLarge { .. }
+}
+
 test "the wheels in a single mixture count" {
   expect compare_in(500_000, sure, ["0 10000"]).plans.size == 2
   expect compare_in(500_000, sure, ["0 60000"]) fails TooLarge { week: 2, .. }

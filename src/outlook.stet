@@ -29,6 +29,7 @@ pub type Outlook {
   disappointed: Nat,
   bytes: Int,  // That the mixtures take.
   room: Int,   // For those, and for the next outlook's while it's added up.
+  peak: Int,   // The most of that room that any step has taken.
 }
   // The chances of the mixtures add up to exactly 1.
   claim weight_of(@mixtures.entry_list()) == @total.value() and @total.value() > 0
@@ -100,6 +101,7 @@ pub type Summary {
   pub readonly disappointed: Fraction,
   pub readonly waste_chance: Fraction,     // That at least one wheel was discarded.
   pub readonly shortage_chance: Fraction,  // That at least one customer was turned away.
+  pub readonly peak: Int,                  // The most bytes that any step has taken so far.
 }
   // The expected wheels sold, discarded and remaining add up exactly to those brought in.
   claim @discarded.denominator == @sold.denominator and @remaining.denominator == @sold.denominator
@@ -133,6 +135,7 @@ pub fn Outlook.new(window: Weeks, room: Int) -> Outlook {
     disappointed: Nat.zero(),
     bytes: 0,
     room,
+    peak: 0,
   }
 }
 
@@ -319,6 +322,7 @@ fn Outlook.after(self, event: Event, event_bytes: Int = 0) -> Outlook {
     disappointed,
     bytes,
     room: @room,
+    peak: max(@peak, @bytes + event_bytes + bytes),
   }
 }
 
@@ -596,6 +600,7 @@ pub fn Outlook.summary(self) -> Summary {
     disappointed: @over_total(@disappointed),
     waste_chance: @chance_against(no_waste),
     shortage_chance: @chance_against(no_shortage),
+    peak: @peak,
   }
 }
 
