@@ -27,6 +27,13 @@ pub fn Choices.are_too_many(self) -> Bool {
   false
 }
 
+// They mustn't be too many.
+pub fn Choices.count(self) -> Int {
+  var count = 1
+  for at, low in @bottom { count *= @top[at] - low + 1 }
+  count
+}
+
 // Returns the place of the first range that has more than one count.
 pub fn Choices.first_open(self) -> Size? {
   claim if result is some(at) {
@@ -55,10 +62,19 @@ pub fn Choices.first_wide(self) -> Size? {
 // that the widest range takes a few dozen.
 fn step_from(count: Count) -> Int { 4 + count / 4 }
 
-// Splits the range at this place, after one step if it's wide and otherwise in the middle. The
-// smaller counts come first.
-pub fn Choices.split(self, at: Size) -> (Choices, Choices) {
+// Returns how many counts to split off the range at this place: a step's worth if it's wide, and
+// otherwise half.
+pub fn Choices.stride(self, at: Size) -> Int {
   require at < @bottom.size and @bottom[at] < @top[at]
+  claim 0 < result <= @top[at] - @bottom[at]
+
+  (low, width) = (@bottom[at], @top[at] - @bottom[at])
+  1 + if width > step_from(low) { step_from(low) } else { width / 2 }
+}
+
+// Splits so many of the smaller counts off the range at this place. They come first.
+pub fn Choices.split(self, at: Size, stride: Int) -> (Choices, Choices) {
+  require at < @bottom.size and 0 < stride <= @top[at] - @bottom[at]
 
   // No choice is lost, and none is added.
   claim every counts: List<Count> {
@@ -67,10 +83,8 @@ pub fn Choices.split(self, at: Size) -> (Choices, Choices) {
 
   claim result.0.bottom == @bottom
 
-  (low, width) = (@bottom[at], @top[at] - @bottom[at])
-  last = low + if width > step_from(low) { step_from(low) } else { width / 2 }
   var lower_top = @top, upper_bottom = @bottom
-  lower_top[at] = last
-  upper_bottom[at] = last + 1
+  lower_top[at] = @bottom[at] + stride - 1
+  upper_bottom[at] = @bottom[at] + stride
   (Choices { ..self, top: lower_top }, Choices { ..self, bottom: upper_bottom })
 }

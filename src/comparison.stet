@@ -124,7 +124,13 @@ spec fn Question.has_best_choice(self, schedule: Pattern, plan: Plan) -> Bool {
   choices = schedule.choices() else return plan.choice is none
   choice = plan.choice else return false
   search = Search { season: @season, pattern: schedule, rule: plan.rule, limit: @limit }
-  chosen = Trial { counts: choice.counts, end: plan.season_end(), room: plan.room }
+  chosen = Trial {
+    counts: choice.counts,
+    weeks: plan.weeks,
+    end: plan.season_end(),
+    room: plan.room,
+  }
+
   choice == Pattern { ..schedule, counts: choice.counts, tops: none }
     and choices.has(choice.counts)
     and if search.facts_hold() { search.is_best(chosen, choices) }
@@ -144,6 +150,7 @@ fn Question.plan(self, at: Int, room: Int) -> Plan {
   prove if plan.choice is some(chosen) {
     Search { season: @season, pattern: schedule, rule, limit: @limit }.gives(Trial {
       counts: chosen.counts,
+      weeks: plan.weeks,
       end: plan.season_end(),
       room: plan.room,
     })

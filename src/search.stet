@@ -14,6 +14,10 @@
 //    far. The fuller one's shelf is never ahead by more than that, so now it's the emptier one that
 //    sells oldest-first whenever the other does. For any age, it then has no more wheels that are
 //    discarded, or ready and at least that old. So its waste is a floor under the other's.
+//
+// Groups are taken in order of the least that they could waste. So the search never works its way
+// up to large choices in one group while another holds an answer that would rule them out.
+import ./agenda { Agenda, Group }
 import ./cellar { Count, Rule }
 import ./choices { Choices, is_no_larger }
 import ./fraction { Fraction, order_carries_over }
@@ -25,18 +29,20 @@ import ./season { Season }
 
 pub data Search { season: read Season, pattern: read Pattern, rule: Rule, limit: ShortageLimit }
 
-// A choice, and how the season ends with it.
+// A choice, and how the season goes with it.
 pub data Trial {
   counts: List<Count>,
+  weeks: List<Summary>,
   end: Summary,
   room: ProofOnly<Int>,  // The bytes that its forecast was given.
 }
 
-// The trial is the end of the forecast for its counts, as a plain schedule.
+// The trial is the forecast for its counts, as a plain schedule.
 pub spec fn Search.gives(self, trial: Trial) -> Bool {
   opaque
   0 < trial.counts.size <= @season.orders.size
     and @pattern.choose(trial.counts).forecast(@season, @rule, trial.room) returns weeks
+    and identical(trial.weeks, weeks)
     and weeks.last() == trial.end
     and trial.end.brought
       == @season.opening_wheels() + @pattern.delivered(trial.counts, @season.orders.size)
@@ -112,134 +118,102 @@ pub fn Search.best_choice(self, choices: Choices, room: Int) -> List<Count> {
     }
   }
 
-  var best: Trial? = none
-  @explore(choices, @follow(choices.bottom, room), edit best, room)
-  prove every chosen: Trial {
-    if best is some(found) and @facts_hold() and @gives(chosen) and chosen.counts == found.counts {
-      @leads(chosen, choices) and is_within(chosen.end, @limit)
-    }
-  } by {
-    if best is some(found) { @smaller_is_ahead(chosen, found) }
+  var progress = Progress { search: self, agenda: Agenda.new(), room }
+  progress.open(Group { choices, floor: Fraction.whole(0) }, room)
+  while progress.agenda.pop() is some(group) {
+    if not progress.rules_out(group) { progress.explore(group) }
   }
 
-  best?.counts else choices.top
+  progress.best?.counts else choices.top
 }
 
-// Replaces `best` with the best of these choices, if that meets the limit and comes ahead of it.
-// `bottom` is the trial of the smallest of them.
-fn Search.explore(
-  self,
-  choices: Choices,
-  bottom: Trial,
-  edit best: Trial?,
+// A search that's under way.
+data Progress {
+  search: Search,
+  best: Trial? = none,  // Of the choices that have been followed, and meet the limit.
+  agenda: Agenda,
   room: Int,
-  top_meets_limit: Bool = false,
-) {
-  proved require @gives(bottom) and bottom.counts == choices.bottom
-  proved require if best is some(leader) { is_within(leader.end, @limit) }
-  claim if succeeds and @facts_hold() { @leads(best, choices) }
-
-  // The best is only ever replaced by a better one of these choices, that meets the limit.
-  claim identical(best, old best)
-    or best is some(found)
-      and @gives(found)
-      and choices.has(found.counts)
-      and is_within(found.end, @limit)
-      and if old best is some(earlier) { found.is_ahead_of(earlier) }
-
-  // The bottom has the same figures however much room it's followed in.
-  prove every other: Trial {
-    if @is_monotone() and @gives(other) and other.counts == bottom.counts {
-      bottom.is_ahead_of(other)
-        and if is_within(other.end, @limit) { is_within(bottom.end, @limit) }
-    }
-  } by {
-    @smaller_is_ahead(bottom, other)
-  }
-
-  meets_limit = @limit.allows(bottom.end)
-  if meets_limit and bottom.improves_on(best) { best = copy bottom }
-  if best is some(leader)
-      and not bottom.improves_on(best)
-      and @rules_out_larger(choices, bottom, leader, room - bytes_of(best)) {
-    return
-  }
-
-  // Going week by week rules out far more than any other order that was tried.
-  wide = choices.first_wide()
-  at = wide else choices.first_open() else return
-
-  // If the top misses the limit, they all do. A wide range is split before that's asked, since its
-  // top may be far too large to follow, and its small counts often rule out the rest.
-  if wide is none and not (meets_limit or top_meets_limit) {
-    top = @follow(choices.top, room - bytes_of(best))
-    prove every other: Trial {
-      if @is_monotone()
-          and @gives(other)
-          and choices.has(other.counts)
-          and is_within(other.end, @limit) {
-        is_within(top.end, @limit)
-      }
-    }
-
-    if not @limit.allows(top.end) { return }
-  }
-
-  (lower, upper) = choices.split(at)
-  spare = room - bytes_of(bottom)
-  @explore(lower, bottom, edit best, spare)
-  upper_bottom = @follow(upper.bottom, spare - bytes_of(best))
-  @explore(upper, upper_bottom, edit best, spare, top_meets_limit: wide is none)
 }
 
-// The leader is ahead of the bottom. Returns whether it's sure to be ahead of the larger choices
-// too, each of which brings in more wheels.
-fn Search.rules_out_larger(
-  self,
-  choices: Choices,
-  bottom: Trial,
-  leader: Trial,
-  room: Int,
-) -> Bool {
-  proved require @gives(bottom) and bottom.counts == choices.bottom and leader.is_ahead_of(bottom)
-  claim every other: Trial {
-    if result and @facts_hold() and @gives(other) and choices.has(other.counts) {
-      leader.is_ahead_of(other)
-    }
+// Returns the room that's left for a forecast.
+fn Progress.spare(self) -> Int { @room - @agenda.bytes - (@best?.bytes() else 0) }
+
+// Follows a choice in at most `allowance` bytes, and keeps it if it's the best so far.
+fn Progress.follow(edit self, counts: [Count], allowance: Int) -> Trial {
+  trial = @search.follow(counts, min(allowance, @spare()))
+  if @search.limit.allows(trial.end) and trial.improves_on(@best) { @best = copy trial }
+  trial
+}
+
+fn Progress.rules_out(self, group: Group) -> Bool {
+  @best is some(leader) and group.loses_to(leader.end)
+}
+
+// Follows the bottom of a new group, and puts the rest on the agenda.
+fn Progress.open(edit self, take group: Group, allowance: Int) {
+  {
+    bottom = @follow(group.choices.bottom, allowance)
+    if not @search.rule.can_tip() { group.floor = bottom.end.discarded }
+    group.fewest = bottom.end.brought + 1
+    group.cost = bottom.cost()
+    group.bottom_meets_limit = @search.limit.allows(bottom.end)
   }
 
-  prove every other: Trial {
-    if @is_monotone() and @gives(other) and choices.has(other.counts) {
-      if not @rule.can_tip() or other.counts == bottom.counts {
-        leader.is_ahead_of(other)
-      } else {
-        bottom.end.brought < other.end.brought
-      }
-    }
-  } by {
-    @smaller_is_ahead(bottom, other)
-  }
+  @add(group)
+}
 
-  if not @rule.can_tip() or choices.bottom == choices.top { return true }
+// Puts a group on the agenda, unless nothing in it could be the best.
+fn Progress.add(edit self, take group: Group) {
+  if group.choices.bottom == group.choices.top { return }
 
   // This is no choice's own forecast, so its size is no reason to refuse the search.
-  floor = @waste_floor(choices, room) catch TooLarge(_) { return false }
-  prove every other: Trial {
-    if @has_true_floors()
-        and @gives(other)
-        and choices.has(other.counts)
-        and leader.end.discarded.is_at_most(floor) {
-      leader.end.discarded.is_at_most(other.end.discarded)
-        and if other.end.discarded.is_at_most(leader.end.discarded) {
-          floor.is_at_most(leader.end.discarded)
-        }
-    }
-  } by {
-    order_carries_over(leader.end.discarded, floor, other.end.discarded)
-    order_carries_over(floor, other.end.discarded, leader.end.discarded)
+  if @search.rule.can_tip() and not @rules_out(group) {
+    group.floor = @search.waste_floor(group.choices, @spare()) catch TooLarge(_) { group.floor }
   }
 
-  (leader.end.discarded.compare(floor), leader.end.brought) <= (0, bottom.end.brought)
+  if not @rules_out(group) { @agenda.push(group) }
+}
+
+// Drops a group whose top misses the limit, or else splits it in two.
+fn Progress.explore(edit self, group: Group) {
+  // Going week by week rules out far more than any other order that was tried.
+  wide = group.choices.first_wide()
+  at = wide else group.choices.first_open() else return
+
+  // A wide range is split before its top is tried, since that may be far too large to follow, and
+  // its small counts often rule out the rest.
+  if wide is none and @finds_top_misses(group) { return }
+
+  rest = Group { ..group, is_top_tried: group.is_top_tried or wide is none }
+  stride = group.choices.stride(at)
+  if stride > 1 {
+    {
+      @split(rest, at, stride, shortcut_allowance(group, stride))
+      return
+    } catch TooLarge(_) {}
+  }
+
+  // The choice that this follows has just one wheel more than one that isn't ruled out.
+  @split(rest, at, 1, @room)
+}
+
+// Following a choice well above the bottom of a group is a shortcut past so many others. It may be
+// far larger than any that's needed, so it's given up once it costs more than they would, if they
+// were like the bottom. A little is always allowed.
+fn shortcut_allowance(group: Group, choices: Int) -> Int { max(choices * group.cost, 16_000_000) }
+
+// If the top misses the limit, they all do.
+fn Progress.finds_top_misses(edit self, group: Group) -> Bool {
+  if group.bottom_meets_limit or group.is_top_tried { return false }
+  allowance = shortcut_allowance(group, group.choices.count())
+  top = @follow(group.choices.top, allowance) catch TooLarge(_) { return false }
+  not @search.limit.allows(top.end)
+}
+
+fn Progress.split(edit self, group: Group, at: Size, stride: Int, allowance: Int) {
+  (lower, upper) = group.choices.split(at, stride)
+  @open(Group { ..group, choices: upper }, allowance)
+  @add(Group { ..group, choices: lower, is_top_tried: false })
 }
 
 // Returns an expected waste that none of these choices is below, by the third fact above.
@@ -265,18 +239,20 @@ fn Search.waste_floor(self, choices: Choices, room: Int) -> Fraction {
   @season.forecast(fewest, @rule, spare, phantoms)[length - 1].discarded
 }
 
-// Returns the bytes to keep a trial, and the two parts of the choices that it's the bottom of.
-fn bytes_of(kept: read Trial?) -> Int {
-  trial = kept else return 0
-  trial.end.bytes() + 5 * memory.for_words(trial.counts.size)
+// Returns the bytes to keep it.
+fn Trial.bytes(self) -> Int {
+  @weeks.sum(week => week.bytes()) + memory.for_words(@counts.size)
 }
+
+// Returns the bytes that it took to follow, which are also a rough measure of the time.
+fn Trial.cost(self) -> Int { @end.peak + @bytes() }
 
 fn Search.follow(self, counts: [Count], room: Int) -> Trial {
   proved require 0 < counts.size <= @season.orders.size
   claim if succeeds { @gives(result) and result.counts == counts }
 
   weeks = @pattern.choose(counts).forecast(@season, @rule, room)
-  Trial { counts, end: weeks[weeks.size - 1], room: proof_only(room) }
+  Trial { counts, end: weeks[weeks.size - 1], weeks, room: proof_only(room) }
 }
 
 // A complete tie goes to the smaller count at the first place where they differ.
