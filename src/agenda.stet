@@ -2,10 +2,11 @@
 import ./cellar { Count }
 import ./choices { Choices }
 import ./fraction { Fraction }
-import ./memory
+import ./memory { TooLarge }
 import ./outlook { Summary }
 
-// Some choices whose bottom has been followed, and what's known of the others.
+// Some choices whose bottom has been followed, unless it was too large, and what's known of the
+// others.
 pub data Group {
   choices: Choices,
   floor: Fraction,  // None of them wastes less,
@@ -13,12 +14,13 @@ pub data Group {
   cost: Int = 0,    // The bytes that it took to follow the bottom.
   bottom_meets_limit: Bool = false,
   is_top_tried: Bool = false,
+  refusal: TooLarge? = none,  // If the bottom didn't fit.
 }
 
 // The group answers for this choice, which ends the season so.
 pub spec fn Group.holds(self, counts: [Count], end: Summary) -> Bool {
   @choices.has(counts)
-    and counts != @choices.bottom
+    and (counts != @choices.bottom or @refusal is not none)
     and @floor.is_at_most(end.discarded)
     and @fewest <= end.brought
 }
@@ -26,6 +28,11 @@ pub spec fn Group.holds(self, counts: [Count], end: Summary) -> Bool {
 // Returns whether a season that ends so is sure to beat each choice that the group holds.
 pub fn Group.loses_to(self, leader: Summary) -> Bool {
   (leader.discarded.compare(@floor), leader.brought) < (0, @fewest)
+}
+
+// Returns the part that's left when so many of the smaller counts at this place are split off.
+pub fn Group.above(self, at: Size, stride: Int) -> Group {
+  Group { ..self, choices: @choices.split(at, stride).1 }
 }
 
 fn Group.bytes(self) -> Int {

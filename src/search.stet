@@ -118,10 +118,14 @@ pub fn Search.best_choice(self, choices: Choices, room: Int) -> List<Count> {
     }
   }
 
-  var progress = Progress { search: self, agenda: Agenda.new(), room }
+  var progress = Progress { search: self, all: choices, agenda: Agenda.new(), room }
   progress.open(Group { choices, floor: Fraction.whole(0) }, room)
   while progress.agenda.pop() is some(group) {
-    if not progress.rules_out(group) { progress.explore(group) }
+    if progress.rules_out(group) { continue }
+
+    // The groups that are left are no more promising, so no answer in them could rule this one out.
+    if group.refusal is some(refusal) { fail refusal }
+    progress.explore(group)
   }
 
   progress.best?.counts else choices.top
@@ -130,6 +134,7 @@ pub fn Search.best_choice(self, choices: Choices, room: Int) -> List<Count> {
 // A search that's under way.
 data Progress {
   search: Search,
+  all: Choices,
   best: Trial? = none,  // Of the choices that have been followed, and meet the limit.
   agenda: Agenda,
   room: Int,
@@ -184,17 +189,25 @@ fn Progress.explore(edit self, group: Group) {
   // its small counts often rule out the rest.
   if wide is none and @finds_top_misses(group) { return }
 
-  rest = Group { ..group, is_top_tried: group.is_top_tried or wide is none }
+  stride = @open_upper(Group { ..group, is_top_tried: group.is_top_tried or wide is none }, at)
+  (lower, _) = group.choices.split(at, stride)
+  @add(Group { ..group, choices: lower, is_top_tried: false })
+}
+
+// Makes a new group of the larger counts at this place, and returns how many it leaves below it.
+fn Progress.open_upper(edit self, group: Group, at: Size) -> Int {
   stride = group.choices.stride(at)
   if stride > 1 {
     {
-      @split(rest, at, stride, shortcut_allowance(group, stride))
-      return
+      @open(group.above(at, stride), shortcut_allowance(group, stride))
+      return stride
     } catch TooLarge(_) {}
   }
 
-  // The choice that this follows has just one wheel more than one that isn't ruled out.
-  @split(rest, at, 1, @room)
+  // Only a choice with just one wheel more than one that isn't ruled out gets all of the room.
+  upper = group.above(at, 1)
+  @open(upper, @room) catch TooLarge(refusal) { @postpone(upper, refusal) }
+  1
 }
 
 // Following a choice well above the bottom of a group is a shortcut past so many others. It may be
@@ -210,10 +223,36 @@ fn Progress.finds_top_misses(edit self, group: Group) -> Bool {
   not @search.limit.allows(top.end)
 }
 
-fn Progress.split(edit self, group: Group, at: Size, stride: Int, allowance: Int) {
-  (lower, upper) = group.choices.split(at, stride)
-  @open(Group { ..group, choices: upper }, allowance)
-  @add(Group { ..group, choices: lower, is_top_tried: false })
+// Puts a group whose bottom doesn't fit on the agenda, in the hope of an answer that rules it out.
+// It gets the highest floor of any choice with one wheel fewer than its bottom. If one of those
+// doesn't fit either, the choices below that one are asked instead.
+fn Progress.postpone(edit self, take group: Group, refusal: TooLarge) {
+  var counts = copy group.choices.bottom
+  for at in 0..counts.size {
+    while counts[at] > @all.bottom[at] {
+      counts[at] -= 1
+      floor = @floor_between(counts, group.choices.top) catch TooLarge(_) { continue }
+      if floor.compare(group.floor) > 0 { group.floor = floor }
+      counts[at] += 1
+      break
+    }
+  }
+
+  @agenda.push(Group { ..group, fewest: @search.brought(group.choices.bottom), refusal })
+}
+
+// Returns an expected waste that no choice from `bottom` to `top` is below.
+fn Progress.floor_between(edit self, bottom: [Count], top: [Count]) -> Fraction {
+  if @search.rule.can_tip() {
+    return @search.waste_floor(Choices { bottom, top }, @spare())
+  }
+
+  @follow(bottom, @room).end.discarded
+}
+
+fn Search.brought(self, counts: [Count]) -> Int {
+  deliveries = @pattern.choose(counts).schedule(@season.orders.size).deliveries
+  @season.stock.sum(stock => Int(stock.count)) + deliveries.sum(count => Int(count))
 }
 
 // Returns an expected waste that none of these choices is below, by the third fact above.

@@ -1,5 +1,6 @@
 // Compares searches with a plain model, which writes out every choice as a schedule of its own and
 // takes the one that's recommended.
+import arrays
 import ./cellar_file
 import ./comparison { Comparison }
 import ./season { Leftovers }
@@ -260,7 +261,8 @@ test "the floor counts every extra wheel from the first week in which it could b
 type Reach = Int where 0 <= it <= 7
 
 // A choice is ruled out if it has to waste more than the best, or as much with more wheels, given
-// one that has a wheel fewer in some range. Only the others have to fit.
+// one that has a wheel fewer in some range. Only the others have to fit, and their floors if the
+// rule can tip.
 test "a search is answered in any room that holds the choices that aren't ruled out" (
   cellar: DrawnCellar,
   drawn: [(Small, Reach); 2],
@@ -274,6 +276,24 @@ test "a search is answered in any room that holds the choices that aren't ruled 
   )
 }
 
+test "a choice that doesn't fit waits for an answer that rules it out" {
+  weeks =
+    arrays.map([(1, 1), (0, 1), (0, 0), (1, 0)], ((usual, quarters)) => Week { usual, quarters })
+  cellar = DrawnCellar {
+    window: 2,
+    ripening: [1, 1],
+    unripe: 1,
+    ready: 1,
+    weeks,
+    limit: 14,
+    is_limit_on_customers: true,
+    leftovers: :kept,
+    rule: each(Rule.oldest_first, :freshest_first, :oldest_first_above(7)),
+  }
+
+  check_in_little_room(cellar, [(0, 5), (2, 3)], "")
+}
+
 fn check_in_little_room(drawn: DrawnCellar, ranges: [(Int, Int)], ending: Str) {
   cellar = drawn.text()
   plain = every_choice(ranges).map(counts => counts + ending)
@@ -283,35 +303,42 @@ fn check_in_little_room(drawn: DrawnCellar, ranges: [(Int, Int)], ending: Str) {
   [(first_low, first_top), (second_low, second_top)] = ranges else panic("there are two ranges")
   row = second_top - second_low + 1
 
-  var room = 10_000
+  // For each choice so far, an expected waste that no larger one is below.
+  var floors = List<Fraction>(), room = 10_000
   for at, schedule in plain {
-    (first, second) = (first_low + at / row, second_low + at % row)
-    var floors = List<Fraction>()
-    for (one, other, smaller) in [(first - 1, second, at - row), (first, second - 1, at - 1)] {
-      if one < first_low or other < second_low { continue }
-      floors.push(
-        if drawn.rule.can_tip() {
-          floor_of(cellar, "{one}-{first_top} {other}-{second_top}{ending}")
-        } else {
-          model.plans[smaller].season_end().discarded
-        }
-      )
-    }
+    end = model.plans[at].season_end()
+    larger = "{first_low + at / row}-{first_top} {second_low + at % row}-{second_top}{ending}"
+    floors.push(if drawn.rule.can_tip() { floor_of(cellar, larger) } else { end.discarded })
 
-    brought = model.plans[at].season_end().brought
-    if model.recommended is not none
-        and floors.any(floor => (leader.discarded.compare(floor), leader.brought) < (0, brought)) {
-      continue
-    }
+    var below = List<Int>()
+    if at >= row { below.push(at - row) }
+    if at % row > 0 { below.push(at - 1) }
+    is_ruled_out = model.recommended is not none and below.any(smaller => {
+      (leader.discarded.compare(floors[smaller]), leader.brought) < (0, end.brought)
+    })
 
-    while compared(cellar, [schedule], room).plans.is_empty() catch TooLarge(_) { true } {
-      room += room / 8
+    if is_ruled_out { continue }
+    room = room_for(room, bytes => { _ = compared(cellar, [schedule], bytes) })
+    if drawn.rule.can_tip() {
+      room = room_for(room, bytes => { _ = floor_of(cellar, larger, bytes) })
     }
   }
 
   // The search keeps a little beside the choice that it's following.
   open = ranges.map(((low, high)) => "{low}-{high}").join(" ") + ending
   expect compared(cellar, [open], room + room / 8 + 12_000).plans[0].choice?.text() == plain[best]
+}
+
+// Raises the room until the work fits in it.
+fn room_for<E>(take room: Int, work: fn(Int) fails E) -> Int {
+  loop {
+    work(room) catch _ {
+      room += room / 8
+      continue
+    }
+
+    return room
+  }
 }
 
 // Either choice sells freshest-first in week 4, which leaves an empty shelf. The floor counts week
