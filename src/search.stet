@@ -138,16 +138,39 @@ data Progress {
   best: Trial? = none,  // Of the choices that have been followed, and meet the limit.
   agenda: Agenda,
   room: Int,
+
+  // These only save time.
+  enough: Deque<List<Count>> = Deque(),  // The latest choices that were found to meet the limit.
+  costliest: Trial? = none,              // Of all that have been followed.
 }
 
+// Any more would take longer to look through than they save.
+const most_remembered = 128
+
 // Returns the room that's left for a forecast.
-fn Progress.spare(self) -> Int { @room - @agenda.bytes - (@best?.bytes() else 0) }
+fn Progress.spare(self) -> Int {
+  trials = (@best?.bytes() else 0) + (@costliest?.bytes() else 0)
+  @room - @agenda.bytes - trials - @enough.size * memory.for_words(@all.top.size)
+}
 
 // Follows a choice in at most `allowance` bytes, and keeps it if it's the best so far.
 fn Progress.follow(edit self, counts: [Count], allowance: Int) -> Trial {
+  if @costliest is some(known) and known.counts == counts { return known }
+
   trial = @search.follow(counts, min(allowance, @spare()))
-  if @search.limit.allows(trial.end) and trial.improves_on(@best) { @best = copy trial }
+  if trial.cost() > (@costliest?.cost() else 0) { @costliest = copy trial }
+  if @search.limit.allows(trial.end) {
+    if trial.improves_on(@best) { @best = copy trial }
+    if not @is_enough(counts) { @enough.push_back(counts) }
+    if @enough.size > most_remembered { _ = @enough.pop_front() }
+  }
+
   trial
+}
+
+// Returns whether the choice is known to meet the limit, since one that's no larger does.
+fn Progress.is_enough(self, counts: [Count]) -> Bool {
+  @enough.any(smaller => is_no_larger(smaller, counts))
 }
 
 fn Progress.rules_out(self, group: Group) -> Bool {
@@ -217,7 +240,10 @@ fn shortcut_allowance(group: Group, choices: Int) -> Int { max(choices * group.c
 
 // If the top misses the limit, they all do.
 fn Progress.finds_top_misses(edit self, group: Group) -> Bool {
-  if group.bottom_meets_limit or group.is_top_tried { return false }
+  if group.bottom_meets_limit or group.is_top_tried or @is_enough(group.choices.top) {
+    return false
+  }
+
   allowance = shortcut_allowance(group, group.choices.count())
   top = @follow(group.choices.top, allowance) catch TooLarge(_) { return false }
   not @search.limit.allows(top.end)
