@@ -36,24 +36,32 @@ pub fn Group.above(self, at: Size, stride: Int) -> Group {
 }
 
 fn Group.bytes(self) -> Int {
-  256 + 2 * memory.for_words(@choices.top.size) + 2 * memory.for_number(@floor.denominator)
+  512 + 2 * memory.for_words(@choices.top.size) + 2 * memory.for_number(@floor.denominator)
 }
 
-fn comes_before(one: Group, other: Group) -> Bool {
-  (one.floor.compare(other.floor), one.fewest) < (0, other.fewest)
+// A group with a higher `urgency` comes first, however little it promises.
+data Entry { group: Group, urgency: Int }
+
+fn comes_before(one: Entry, other: Entry) -> Bool {
+  by_floor = one.group.floor.compare(other.group.floor)
+  (other.urgency, by_floor, one.group.fewest) < (one.urgency, 0, other.group.fewest)
 }
 
-pub type Agenda { groups: Heap<Group>, pub readonly bytes: Int }
+// Once it takes more than `most_bytes`, the newest group comes first. Each is then finished with
+// before the next is split, so the agenda hardly grows. A group with a refusal always waits its
+// turn.
+pub type Agenda { entries: Heap<Entry>, pub readonly bytes: Int, most_bytes: Int }
 
-pub fn Agenda.new() -> Agenda { Agenda { groups: Heap(), bytes: 0 } }
+pub fn Agenda.new(most_bytes: Int) -> Agenda { Agenda { entries: Heap(), bytes: 0, most_bytes } }
 
 pub fn Agenda.push(edit self, take group: Group) {
   @bytes += group.bytes()
-  @groups.push(group, comes_before)
+  urgency = if @bytes > @most_bytes and group.refusal is none { @entries.size } else { 0 }
+  @entries.push(Entry { group, urgency }, comes_before)
 }
 
 pub fn Agenda.pop(edit self) -> Group? {
-  group = try @groups.pop(comes_before)
+  Entry { group, .. } = try @entries.pop(comes_before)
   @bytes -= group.bytes()
   group
 }

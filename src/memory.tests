@@ -72,6 +72,21 @@ test "it's answered if smaller choices rule out the ones that are too large" {
   expect_same(compare_in(10_000_000, cellar, ["0-60000"]), compare_in(limit, cellar, ["0-9"]))
 }
 
+// Nothing is wasted, so hundreds of groups are as promising as each other.
+test "the groups that are waiting don't crowd out the choices that it has to follow" {
+  cellar = """
+    season: 4 weeks
+    window: 5 weeks
+    shortage limit: 0%
+    ripening at age 0: 100%
+    orders: 0 at 100%
+    orders in week 4: 18 at 100%
+    rules: oldest-first
+    """
+
+  expect compare_in(60_000, cellar, ["0-9 0-9 0-9 0-9"]).plans[0].choice?.text() == "0 0 9 9"
+}
+
 test "plans that don't fit side by side are followed in turn" {
   large = "3, repeated"
   var room = 1000

@@ -118,7 +118,7 @@ pub fn Search.best_choice(self, choices: Choices, room: Int) -> List<Count> {
     }
   }
 
-  var progress = Progress { search: self, all: choices, agenda: Agenda.new(), room }
+  var progress = Progress { search: self, all: choices, agenda: Agenda.new(room / 16), room }
   progress.open(Group { choices, floor: Fraction.whole(0) }, room)
   while progress.agenda.pop() is some(group) {
     if progress.rules_out(group) { continue }
