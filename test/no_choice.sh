@@ -26,3 +26,19 @@ expect_top() {
 expect_top bare oldest-first '0-5 0-5 0-5 0-5 0-5 0-5 0-5' 8
 tr -s ' ' < out | grep -qxF 'a oldest-first 39 20.43 13.35 5.22 >99.99% 0.67 47.21% missed'
 expect_top bare oldest-first '0-12 0-12 0-12 0-12 0-12' 60
+
+# Each way of missing the limit: before any new wheel is ready, after the last has gone, in a rush
+# that the ranges are too small for, and by any chance at all. Each top takes under a second.
+sed 's/3 at 1\/3, 4 at 1\/3, 5 at 1\/3/30 at 100%/' camembert > rush
+sed 's/limit: 25%/limit: 0%/' camembert > strict
+for rule in oldest-first freshest-first 'oldest-first above 4'; do
+  expect_top bare "$rule" '0-6 0-6 0-6 0-6 0-6 0-6 0-6' 20
+  expect_top camembert "$rule" '0-14 0-14 0-9' 20
+  expect_top rush "$rule" '0-6 0-6 0-6 0-6 0-6 0-6 0-6' 20
+  expect_top strict "$rule" '0-6 0-6 0-6 0-6 0-6 0-6 0-6, repeated' 20
+
+  # Here the top is too large, so the search is refused as soon as that is.
+  expect_top bare "$rule" '0-60000 0-15' 20
+  expect_top camembert "$rule" '0-15 0-60000' 20
+  expect_top strict "$rule" '0-15 0-60000, repeated' 20
+done
