@@ -142,18 +142,13 @@ fn Question.plan(self, at: Int, room: Int) -> Plan {
 
   schedule = @schedules[at / @rules.size]
   rule = @rules[at % @rules.size]
-  choice = @choice(schedule, rule, room)
-  weeks = (choice else schedule).forecast(@season, rule, room)
-  plan = Plan { schedule: schedule.name, rule, choice, weeks, room: proof_only(room) }
-
-  // The row's own figures are a trial of the choice, so what the search claims goes for them.
-  prove if plan.choice is some(chosen) {
-    Search { season: @season, pattern: schedule, rule, limit: @limit }.gives(Trial {
-      counts: chosen.counts,
-      weeks: plan.weeks,
-      end: plan.season_end(),
-      room: plan.room,
-    })
+  plan = if schedule.choices() is some(choices) {
+    search = Search { season: @season, pattern: schedule, rule, limit: @limit }
+    Trial { counts, weeks, room: given, .. } = search.best_choice(choices, room)
+    Plan { schedule: schedule.name, rule, choice: schedule.choose(counts), weeks, room: given }
+  } else {
+    weeks = schedule.forecast(@season, rule, room)
+    Plan { schedule: schedule.name, rule, choice: none, weeks, room: proof_only(room) }
   }
 
   if plan.bytes() > room {
@@ -161,14 +156,6 @@ fn Question.plan(self, at: Int, room: Int) -> Plan {
   }
 
   plan
-}
-
-fn Question.choice(self, schedule: Pattern, rule: Rule, room: Int) -> Pattern? {
-  proved require 0 < schedule.counts.size <= @season.orders.size
-
-  choices = try schedule.choices()
-  search = Search { season: @season, pattern: schedule, rule, limit: @limit }
-  schedule.choose(search.best_choice(choices, room))
 }
 
 // Returns the bytes to keep the plan and to report on it, with its exact figures written out.

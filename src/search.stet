@@ -109,14 +109,10 @@ pub spec fn Search.is_best(self, chosen: Trial, choices: Choices) -> Bool {
 
 // Returns the best choice that meets the limit, or else the top of every range. It fails if a
 // choice that it has to follow doesn't fit in `room` bytes.
-pub fn Search.best_choice(self, choices: Choices, room: Int) -> List<Count> {
+pub fn Search.best_choice(self, choices: Choices, room: Int) -> Trial {
   proved require 0 < choices.bottom.size <= @season.orders.size
-  claim if succeeds { choices.has(result) }
-  claim every chosen: Trial {
-    if succeeds and @facts_hold() and @gives(chosen) and chosen.counts == result {
-      @is_best(chosen, choices)
-    }
-  }
+  claim if succeeds { @gives(result) and choices.has(result.counts) }
+  claim if succeeds and @facts_hold() { @is_best(result, choices) }
 
   var progress = Progress { search: self, all: choices, agenda: Agenda.new(room / 16), room }
   progress.open(Group { choices, floor: Fraction.whole(0) }, room)
@@ -128,7 +124,7 @@ pub fn Search.best_choice(self, choices: Choices, room: Int) -> List<Count> {
     progress.explore(group)
   }
 
-  progress.best?.counts else choices.top
+  progress.best else progress.follow(choices.top, room)
 }
 
 // A search that's under way.
