@@ -65,3 +65,5 @@ pub fn Agenda.pop(edit self) -> Group? {
   @bytes -= group.bytes()
   group
 }
+
+pub fn Agenda.clear(edit self) { self = Agenda.new(@most_bytes) }

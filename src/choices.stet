@@ -88,3 +88,16 @@ pub fn Choices.split(self, at: Size, stride: Int) -> (Choices, Choices) {
   upper_bottom[at] = @bottom[at] + stride
   (Choices { ..self, top: lower_top }, Choices { ..self, bottom: upper_bottom })
 }
+
+// Raises the bottom of every range by a count or by about a quarter, in steps that end at the top.
+pub fn Choices.raised(self) -> Choices {
+  claim result.top == @top and @has(result.bottom)
+
+  bottom = List<Count>.filled_by(@top.size, at => {
+    var count = @top[at]
+    while count - count.ceil_div(5) > @bottom[at] { count -= count.ceil_div(5) }
+    count
+  })
+
+  Choices { ..self, bottom }
+}

@@ -115,15 +115,7 @@ pub fn Search.best_choice(self, choices: Choices, room: Int) -> Trial {
   claim if succeeds and @facts_hold() { @is_best(result, choices) }
 
   var progress = Progress { search: self, all: choices, agenda: Agenda.new(room / 16), room }
-  progress.open(Group { choices, floor: Fraction.whole(0) }, room)
-  while progress.agenda.pop() is some(group) {
-    if progress.rules_out(group) { continue }
-
-    // The groups that are left are no more promising, so no answer in them could rule this one out.
-    if group.refusal is some(refusal) { fail refusal }
-    progress.explore(group)
-  }
-
+  progress.run()
   progress.best else progress.follow(choices.top, room)
 }
 
@@ -134,6 +126,7 @@ data Progress {
   best: Trial? = none,  // Of the choices that have been followed, and meet the limit.
   agenda: Agenda,
   room: Int,
+  work: Int = 0,  // What its forecasts have cost in all.
 
   // These only save time.
   enough: Deque<List<Count>> = Deque(),  // The latest choices that were found to meet the limit.
@@ -142,6 +135,40 @@ data Progress {
 
 // Any more would take longer to look through than they save.
 const most_remembered = 128
+
+// Goes on until every choice is followed or ruled out.
+//
+// If the top misses the limit then all choices do, but it may be far larger than the answer. So
+// until one is known to meet the limit, half of the work goes into climbing toward the top.
+fn Progress.run(edit self) {
+  @open(Group { choices: @all, floor: Fraction.whole(0), is_top_tried: true }, @room)
+  var to_climb: Choices? = @all, climbing_work = 0
+  loop {
+    if @best is none and 2 * climbing_work <= @work and to_climb is some(choices) {
+      before = @work
+      to_climb = @climb(choices)
+      climbing_work += @work - before
+      continue
+    }
+
+    group = @agenda.pop() else return
+    if @rules_out(group) { continue }
+
+    // The groups that are left are no more promising, so no answer in them could rule this one out.
+    if group.refusal is some(refusal) { fail refusal }
+    @explore(group)
+  }
+}
+
+// Follows a choice that's a step above the bottom in every range. Returns the choices from there
+// up, if there's further to go.
+fn Progress.climb(edit self, choices: Choices) -> Choices? {
+  raised = choices.raised()
+  misses = @misses_limit(raised.bottom, @room) catch TooLarge(_) { return none }
+  if raised.bottom != raised.top { return raised }
+  if misses { @agenda.clear() }
+  none
+}
 
 // Returns the room that's left for a forecast.
 fn Progress.spare(self) -> Int {
@@ -153,7 +180,13 @@ fn Progress.spare(self) -> Int {
 fn Progress.follow(edit self, counts: [Count], allowance: Int) -> Trial {
   if @costliest is some(known) and known.counts == counts { return known }
 
-  trial = @search.follow(counts, min(allowance, @spare()))
+  room = min(allowance, @spare())
+  trial = @search.follow(counts, room) catch refusal {
+    @work += room
+    fail refusal
+  }
+
+  @work += trial.cost()
   if trial.cost() > (@costliest?.cost() else 0) { @costliest = copy trial }
   if @search.limit.allows(trial.end) {
     if trial.improves_on(@best) { @best = copy trial }
@@ -162,6 +195,11 @@ fn Progress.follow(edit self, counts: [Count], allowance: Int) -> Trial {
   }
 
   trial
+}
+
+// If a choice misses the limit, so do all the smaller ones.
+fn Progress.misses_limit(edit self, counts: [Count], allowance: Int) -> Bool {
+  not @search.limit.allows(@follow(counts, allowance).end)
 }
 
 // Returns whether the choice is known to meet the limit, since one that's no larger does.
@@ -192,6 +230,7 @@ fn Progress.add(edit self, take group: Group) {
 
   // This is no choice's own forecast, so its size is no reason to refuse the search.
   if @search.rule.can_tip() and not @rules_out(group) {
+    @work += group.cost
     group.floor = @search.waste_floor(group.choices, @spare()) catch TooLarge(_) { group.floor }
   }
 
@@ -234,15 +273,13 @@ fn Progress.open_upper(edit self, group: Group, at: Size) -> Int {
 // were like the bottom. A little is always allowed.
 fn shortcut_allowance(group: Group, choices: Int) -> Int { max(choices * group.cost, 16_000_000) }
 
-// If the top misses the limit, they all do.
 fn Progress.finds_top_misses(edit self, group: Group) -> Bool {
   if group.bottom_meets_limit or group.is_top_tried or @is_enough(group.choices.top) {
     return false
   }
 
   allowance = shortcut_allowance(group, group.choices.count())
-  top = @follow(group.choices.top, allowance) catch TooLarge(_) { return false }
-  not @search.limit.allows(top.end)
+  @misses_limit(group.choices.top, allowance) catch TooLarge(_) { false }
 }
 
 // Puts a group whose bottom doesn't fit on the agenda, in the hope of an answer that rules it out.
