@@ -15,6 +15,12 @@ pub fn ShortageLimit.allows(self, summary: Summary) -> Bool {
   }
 }
 
+pub fn ShortageLimit.is_zero(self) -> Bool {
+  match self {
+    :chance(most) | :customers(most) => most.is_zero()
+  }
+}
+
 pub spec fn is_within(summary: Summary, limit: ShortageLimit) -> Bool {
   match limit {
     :chance(most) => summary.shortage_chance.is_at_most(most)

@@ -22,6 +22,7 @@ import ./cellar { Count, Rule }
 import ./choices { Choices, is_no_larger }
 import ./fraction { Fraction, order_carries_over }
 import ./memory { TooLarge }
+import ./odds { Odds }
 import ./outlook { Summary }
 import ./pattern { Pattern }
 import ./ranking { ShortageLimit, beats, is_within, wins_any_tie }
@@ -115,7 +116,7 @@ pub fn Search.best_choice(self, choices: Choices, room: Int) -> Trial {
   claim if succeeds and @facts_hold() { @is_best(result, choices) }
 
   var progress = Progress { search: self, all: choices, agenda: Agenda.new(room / 16), room }
-  progress.run()
+  if not progress.finds_hopeless(choices, least_allowance) { progress.run() }
   progress.best else progress.follow(choices.top, room)
 }
 
@@ -164,10 +165,23 @@ fn Progress.run(edit self) {
 // up, if there's further to go.
 fn Progress.climb(edit self, choices: Choices) -> Choices? {
   raised = choices.raised()
-  misses = @misses_limit(raised.bottom, @room) catch TooLarge(_) { return none }
+  misses = @misses_limit(raised.bottom, @room) catch TooLarge(_) {
+    // Some ranges may have reached their tops by now, and so have no more help to give.
+    if @finds_hopeless(choices, @room) { @agenda.clear() }
+    return none
+  }
+
   if raised.bottom != raised.top { return raised }
   if misses { @agenda.clear() }
   none
+}
+
+// Returns whether the top misses the limit, if it's plain that it will. The row is then the top's,
+// so if that's too large, the search is refused without working its way up to it.
+fn Progress.finds_hopeless(edit self, choices: Choices, allowance: Int) -> Bool {
+  choices.bottom != choices.top
+    and @search.is_hopeless(choices, min(allowance, @spare()))
+    and @misses_limit(choices.top, @room)
 }
 
 // Returns the room that's left for a forecast.
@@ -268,10 +282,15 @@ fn Progress.open_upper(edit self, group: Group, at: Size) -> Int {
   1
 }
 
+// A forecast of this size takes about a tenth of a second.
+const least_allowance = 16_000_000
+
 // Following a choice well above the bottom of a group is a shortcut past so many others. It may be
 // far larger than any that's needed, so it's given up once it costs more than they would, if they
-// were like the bottom. A little is always allowed.
-fn shortcut_allowance(group: Group, choices: Int) -> Int { max(choices * group.cost, 16_000_000) }
+// were like the bottom.
+fn shortcut_allowance(group: Group, choices: Int) -> Int {
+  max(choices * group.cost, least_allowance)
+}
 
 fn Progress.finds_top_misses(edit self, group: Group) -> Bool {
   if group.bottom_meets_limit or group.is_top_tried or @is_enough(group.choices.top) {
@@ -319,11 +338,7 @@ fn Search.waste_floor(self, choices: Choices, room: Int) -> Fraction {
   length = @season.orders.size
   fewest = @pattern.choose(choices.bottom).schedule(length)
   most = @pattern.choose(choices.top).schedule(length)
-
-  // No wheel is ready until so many weeks after it comes.
-  wait = @season.ripening[@pattern.age..].find_where(chance => not chance.is_zero())
-    else panic("the last age has a chance of 100%")
-
+  (wait, _) = @waits()
   var phantoms = List<Size>(), extra = 0
   for week in 0..length {
     if week >= wait {
@@ -335,6 +350,41 @@ fn Search.waste_floor(self, choices: Choices, room: Int) -> Fraction {
 
   spare = room - 2 * memory.for_words(length)
   @season.forecast(fewest, @rule, spare, phantoms)[length - 1].discarded
+}
+
+// Returns whether every choice misses the limit just by the weeks in which the ranges can't help.
+// It follows the season without the deliveries that the choices differ in, and without the orders
+// that those could fill. That cellar has the fuller shelf in every other week, as in the first
+// fact.
+fn Search.is_hopeless(self, choices: Choices, room: Int) -> Bool {
+  length = @season.orders.size
+  var fixed = @pattern.choose(choices.bottom).schedule(length), season = copy @season
+  most = @pattern.choose(choices.top).schedule(length)
+
+  // If no risk at all is allowed, it's enough that the wheels might all ripen as late as they can.
+  (shortest, longest) = @waits()
+  wait = if @limit.is_zero() { longest } else { shortest }
+
+  no_orders = Frozen.of(Odds.certain())
+  var helped_until = 0
+  for week in 0..length {
+    if fixed.deliveries[week] == most.deliveries[week] { continue }
+    fixed.deliveries[week] = 0
+    first = max(week + wait, helped_until)
+    helped_until = min(week + longest + season.window, length)
+    for helped in first..helped_until { season.orders[helped] = no_orders }
+  }
+
+  weeks = season.forecast(fixed, @rule, room) catch TooLarge(_) { return false }
+  not @limit.allows(weeks[length - 1])
+}
+
+// Returns the fewest and the most weeks that a new wheel can take to ripen.
+fn Search.waits(self) -> (Size, Size) {
+  chances = @season.ripening[@pattern.age..]
+  found = (chances.find_where(chance => not chance.is_zero()), chances.find_where(Fraction.is_one))
+  (some(shortest), some(longest)) = found else panic("the last age has a chance of 100%")
+  (shortest, longest)
 }
 
 // Returns the bytes to keep it.

@@ -222,13 +222,76 @@ test "where the shelf may be crowded, no choice wastes less than the floor of it
   }
 }
 
-fn floor_of(cellar: Str, schedule: Str, room: Int = memory.limit) -> Fraction {
+fn with_search<T: Owned, E>(
+  cellar: Str,
+  schedule: Str,
+  room: Int,
+  ask: fn(Search, Choices, Int) -> T fails E,
+) -> T {
   question = cellar_file.parse("{cellar}\nschedule open: {schedule}", room)
   (pattern, rule) = (question.schedules[0], question.rules[0])
   choices = pattern.choices() else panic("it has ranges")
-  Search { season: question.season, pattern, rule, limit: question.limit }.waste_floor(
-    choices, question.room,
+  ask(
+    Search { season: question.season, pattern, rule, limit: question.limit },
+    choices,
+    question.room,
   )
+}
+
+fn floor_of(cellar: Str, schedule: Str, room: Int = memory.limit) -> Fraction {
+  with_search(cellar, schedule, room, (search, choices, left) => search.waste_floor(choices, left))
+}
+
+fn is_hopeless(cellar: Str, schedule: Str) -> Bool {
+  with_search(
+    cellar,
+    schedule,
+    memory.limit,
+    (search, choices, room) => search.is_hopeless(choices, room),
+  )
+}
+
+// Otherwise a search could be refused for the size of its top, though a small choice would do.
+test "a search is only taken for hopeless if its top misses the limit" (
+  drawn_cellar: DrawnCellar,
+  is_strict: Bool,
+  drawn: [(Orders, Bool); 3],
+  is_repeated: Bool,
+  age: Small,
+) {
+  set_time_limit(120s)
+  cellar = DrawnCellar { ..drawn_cellar, limit: if is_strict { 0 } else { drawn_cellar.limit } }
+  ranges = drawn.map(((low, is_open)) => (Int(low), if is_open { 6 } else { Int(low) }))
+  ending = "{if is_repeated { ", repeated" } else { "" }}, at age {age}"
+  if is_hopeless(cellar.text(), ranges.map(((low, top)) => "{low}-{top}").join(" ") + ending) {
+    tops = ranges.map(((_, top)) => "{top}").join(" ")
+    expect compared(cellar.text(), [tops + ending]).recommended is none
+  }
+}
+
+// A wheel that comes in week 2 may be ready in weeks 3 to 5, and at its latest in weeks 4 and 5.
+test "a search is hopeless if a customer comes in a week that no range can help" {
+  (week, limit, expected) = each(
+    (2, "1%", true),
+    (3, "1%", false),
+    (5, "1%", false),
+    (6, "1%", true),
+    (3, "0%", true),
+    (3, "0 customers", true),
+    (4, "0%", false),
+  )
+
+  cellar = """
+    season: 6 weeks
+    window: 2 weeks
+    shortage limit: {limit}
+    ripening at age 1: 1/2
+    ripening at age 2: 100%
+    orders: 0 at 100%
+    orders in week {week}: 1 at 100%
+    """
+
+  expect is_hopeless(cellar, "0 0-60000") == expected
 }
 
 // The old wheel is saved only if the shelf is crowded in week 2, when its window ends.

@@ -39,6 +39,6 @@ for rule in oldest-first freshest-first 'oldest-first above 4'; do
 
   # Here the top is too large, so the search is refused as soon as that is.
   expect_top bare "$rule" '0-60000 0-15' 20
-  expect_top camembert "$rule" '0-15 0-60000' 20
-  expect_top strict "$rule" '0-15 0-60000, repeated' 20
+  expect_top camembert "$rule" '0-60000 0-15' 20
+  expect_top strict "$rule" '0-60000 0-15, repeated' 20
 done
