@@ -134,9 +134,6 @@ data Progress {
   costliest: Trial? = none,              // Of all that have been followed.
 }
 
-// Any more would take longer to look through than they save.
-const most_remembered = 128
-
 // Goes on until every choice is followed or ruled out.
 //
 // If the top misses the limit then all choices do, but it may be far larger than the answer. So
@@ -187,7 +184,7 @@ fn Progress.finds_hopeless(edit self, choices: Choices, allowance: Int) -> Bool 
 // Returns the room that's left for a forecast.
 fn Progress.spare(self) -> Int {
   trials = (@best?.bytes() else 0) + (@costliest?.bytes() else 0)
-  @room - @agenda.bytes - trials - @enough.size * memory.for_words(@all.top.size)
+  @room - @agenda.bytes - trials - @enough_bytes()
 }
 
 // Follows a choice in at most `allowance` bytes, and keeps it if it's the best so far.
@@ -201,15 +198,21 @@ fn Progress.follow(edit self, counts: [Count], allowance: Int) -> Trial {
   }
 
   @work += trial.cost()
-  if trial.cost() > (@costliest?.cost() else 0) { @costliest = copy trial }
+  if trial.cost() > @most_cost() { @costliest = copy trial }
   if @search.limit.allows(trial.end) {
     if trial.improves_on(@best) { @best = copy trial }
     if not @is_enough(counts) { @enough.push_back(counts) }
-    if @enough.size > most_remembered { _ = @enough.pop_front() }
+
+    // Looking through them has to cost far less than the forecast that it may save.
+    if 32 * @enough_bytes() > @most_cost() { _ = @enough.pop_front() }
   }
 
   trial
 }
+
+fn Progress.most_cost(self) -> Int { @costliest?.cost() else 0 }
+
+fn Progress.enough_bytes(self) -> Int { @enough.size * memory.for_words(@all.top.size) }
 
 // If a choice misses the limit, so do all the smaller ones.
 fn Progress.misses_limit(edit self, counts: [Count], allowance: Int) -> Bool {
