@@ -876,6 +876,29 @@ test "a cellar that's too large exits with 4, and no part of its report is print
   })
 }
 
+// This search takes minutes.
+const long_search = "0-4 0-4 0-4 0-4 0-4 0-4 0-4 0-4"
+
+const wasteful_camembert = """
+  {camembert.utf8_lossy().replace("\nschedule", "\n#")}
+  leftovers: wasted
+  rules: oldest-first
+  """
+
+fn expect_too_large(schedules: Str, named: Str) {
+  with_tool(() => {
+    outcome = run_command("-", input: "{wasteful_camembert}\n{schedules}")
+    expect outcome.exit_code == 4 and outcome.stdout == ""
+    expect outcome.stderr.contains("too large to follow in 4 GB of memory: schedule \"{named}\"")
+  })
+}
+
+test "a plain schedule that's too large is refused without waiting for a search" with scenarios {
+  typo = "schedule typo: 20000, repeated"
+  others = "schedule open: {long_search}\nschedule two: 2, repeated"
+  expect_too_large(each("{typo}\n{others}", "{others}\n{typo}"), named: "typo")
+}
+
 test "a schedule isn't lost in the comment above it" with scenarios {
   with_tool(() => {
     input = "{one_week}\n# A better one.{each("\r", "\u{2028}")}schedule four: 4"
