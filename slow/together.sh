@@ -23,9 +23,7 @@ seconds() {
 try() {
   name=$1 lines=$2 large="large: $3" search="open: $4"
   shift 4
-  without_search=$(seconds "$lines" "$large" "$@")
-  without_large=$(seconds "$lines" "$search" "$@")
-  apart=$((without_search + without_large))
+  apart=$(($(seconds "$lines" "$large" 'one: 1' 'none: 0') + $(seconds "$lines" "$search" "$@")))
   together=$(seconds "$lines" "$large" "$search" "$@")
   verdict=ok
   if [ $together -gt $((apart * 5 / 4)) ]; then verdict=FAILED failed=1; fi
@@ -34,5 +32,13 @@ try() {
 
 try 'plain schedule' 'rules: oldest-first above 4' '13, repeated' '0-4 0-4 0-4 0-4 0-4 0-4 0-4 0-4' \
   'two: 2, repeated' 'three: 3, repeated'
+
+# A search can be the large one too, and those that are listed after it still run side by side.
+wasted='rules: oldest-first\nleftovers: wasted'
+ranges='0-4 0-4 0-4 0-4 0-4 0-4 3 3'
+for counts in '14 14 14 14 14' '14 14 14 14 14-14'; do
+  try "$counts, and two others" "$wasted" "$counts" "$ranges" 'two: 2' 'three: 3'
+  try "$counts, and more searches" "$wasted" "$counts" "$ranges" "b: $ranges" "c: $ranges" "d: $ranges"
+done
 
 exit $failed

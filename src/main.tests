@@ -899,6 +899,29 @@ test "a plain schedule that's too large is refused without waiting for a search"
   expect_too_large(each("{typo}\n{others}", "{others}\n{typo}"), named: "typo")
 }
 
+type Neighbor = small | long_search | large_search | large
+type Neighbors = List<Neighbor> where it.size <= 6
+
+test "the first such schedule is named at once, whatever is listed around it" (
+  before: Neighbors,
+  after: Neighbors,
+) with scenarios {
+  listed = before + [Neighbor.large] + after
+  lines = List.filled_by(listed.size, at => {
+    counts = match listed[at] {
+      :small => "1"
+      :long_search => long_search
+      :large_search => "20000-20001"
+      :large => "20000"
+    }
+
+    "schedule s{at}: {counts}"
+  })
+
+  first = listed.find(:large) else panic("one was put in")
+  expect_too_large(lines.join("\n"), named: "s{first}")
+}
+
 test "a schedule isn't lost in the comment above it" with scenarios {
   with_tool(() => {
     input = "{one_week}\n# A better one.{each("\r", "\u{2028}")}schedule four: 4"
