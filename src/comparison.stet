@@ -78,33 +78,67 @@ pub fn compare(question: Question) -> Comparison {
 // This doesn't depend on the machine's processors, or a refusal would too.
 const most_side_by_side = 4
 
-// Follows a few plans side by side, each in an equal share of the room. If one outgrows its share,
-// they start again with half as many, so a plan is only refused once it has had all of the room.
+// The plans that have been followed, by their numbers, and the room that they leave.
+data Followed { plans: Map<Int, Plan>, room: Int }
+
+// Plain schedules go first, so that one that's too large is refused without waiting for a search.
 fn Question.plans(self) -> List<Plan> {
   claim if succeeds { result.size == @schedules.size * @rules.size }
   claim if succeeds {
     every at, plan in result { @is_plan(at, plan) }
   }
 
-  count = @schedules.size * @rules.size
-  var plans = List<Plan>(), room = @room, side_by_side = most_side_by_side
-  while plans.size < count {
-    invariant every at, plan in plans { @is_plan(at, plan) }
+  var followed = Followed { plans: Map(), room: @room }
+  @follow_all(edit followed, are_searches: false)
+  @follow_all(edit followed, are_searches: true)
 
-    first = plans.size
-    shares = min(side_by_side, count - first)
-    batch = parallel.filled_by(shares, nth => @plan(first + nth, room / shares)) catch refusal {
-      if shares == 1 { fail refusal }
-      side_by_side = shares.ceil_div(2)
-      continue
-    }
-
-    prove every nth, plan in batch { @is_plan(first + nth, plan) }
-    room -= batch.sum(plan => plan.bytes())
-    plans.append(batch)
+  var plans = List<Plan>()
+  for at in 0..@schedules.size * @rules.size {
+    plans.push(followed.plans.swap_remove(at) else panic("each plan is a search or it isn't"))
   }
 
   plans
+}
+
+// Follows the plans of one kind, a few at a time.
+fn Question.follow_all(self, edit followed: Followed, are_searches: Bool) {
+  var batch = List<Size>(), side_by_side = most_side_by_side
+  for at in 0..@schedules.size * @rules.size {
+    if (@schedules[at / @rules.size].tops is not none) != are_searches { continue }
+    batch.push(at)
+    if batch.size < side_by_side { continue }
+    @follow(batch, edit followed)
+
+    // If even the smallest of these needed a larger share, the next are likely to as well.
+    peaks = batch.map(done => followed.plans[done].season_end().peak)
+    side_by_side = (followed.room / (peaks.min() else 1)).clamp(1, most_side_by_side)
+    batch.clear()
+  }
+
+  if not batch.is_empty() { @follow(batch, edit followed) }
+}
+
+type Outcome = fitted(Plan) | outgrew(TooLarge)
+
+// Follows some plans side by side, each in an equal share of the room. Those that outgrow their
+// shares start again, half as many at a time, so a plan is only refused once it has had all of it.
+fn Question.follow(self, batch: [Size], edit followed: Followed) {
+  share = followed.room / batch.size
+  outcomes =
+    parallel.map(batch, at => Outcome.fitted(@plan(at, share)) catch refusal { :outgrew(refusal) })
+
+  var outgrown = List<Size>()
+  for nth, outcome in take outcomes {
+    match take outcome {
+      :fitted(plan) => {
+        followed.room -= plan.bytes()
+        followed.plans[batch[nth]] = plan
+      }
+      :outgrew(refusal) => if batch.size == 1 { fail refusal } else { outgrown.push(batch[nth]) }
+    }
+  }
+
+  for fewer in outgrown.chunks(batch.size.ceil_div(2)) { @follow(fewer, edit followed) }
 }
 
 spec fn Question.is_plan(self, at: Int, plan: Plan) -> Bool {
