@@ -124,8 +124,12 @@ type Outcome = fitted(Plan) | outgrew(TooLarge)
 // shares start again, half as many at a time, so a plan is only refused once it has had all of it.
 fn Question.follow(self, batch: [Size], edit followed: Followed) {
   share = followed.room / batch.size
-  outcomes =
-    parallel.map(batch, at => Outcome.fitted(@plan(at, share)) catch refusal { :outgrew(refusal) })
+  outcomes = parallel.map(
+    batch,
+    at => Outcome.fitted(@plan(at, share, is_share: batch.size > 1)) catch refusal {
+      :outgrew(refusal)
+    },
+  )
 
   var outgrown = List<Size>()
   for nth, outcome in take outcomes {
@@ -171,14 +175,14 @@ spec fn Question.has_best_choice(self, schedule: Pattern, plan: Plan) -> Bool {
 }
 
 // Plans are numbered by schedule, and then by rule.
-fn Question.plan(self, at: Int, room: Int) -> Plan {
+fn Question.plan(self, at: Int, room: Int, is_share: Bool) -> Plan {
   claim if succeeds and at >= 0 { @is_plan(at, result) }
 
   schedule = @schedules[at / @rules.size]
   rule = @rules[at % @rules.size]
   plan = if schedule.choices() is some(choices) {
     search = Search { season: @season, pattern: schedule, rule, limit: @limit }
-    Trial { counts, weeks, room: given, .. } = search.best_choice(choices, room)
+    Trial { counts, weeks, room: given, .. } = search.best_choice(choices, room, is_share)
     Plan { schedule: schedule.name, rule, choice: schedule.choose(counts), weeks, room: given }
   } else {
     weeks = schedule.forecast(@season, rule, room)

@@ -109,13 +109,21 @@ pub spec fn Search.is_best(self, chosen: Trial, choices: Choices) -> Bool {
 }
 
 // Returns the best choice that meets the limit, or else the top of every range. It fails if a
-// choice that it has to follow doesn't fit in `room` bytes.
-pub fn Search.best_choice(self, choices: Choices, room: Int) -> Trial {
+// choice that it has to follow doesn't fit in `room` bytes. If those are only a share of the room,
+// it also fails if it would be far quicker with more.
+pub fn Search.best_choice(self, choices: Choices, room: Int, is_share: Bool) -> Trial {
   proved require 0 < choices.bottom.size <= @season.orders.size
   claim if succeeds { @gives(result) and choices.has(result.counts) }
   claim if succeeds and @facts_hold() { @is_best(result, choices) }
 
-  var progress = Progress { search: self, all: choices, agenda: Agenda.new(room / 16), room }
+  var progress = Progress {
+    search: self,
+    all: choices,
+    agenda: Agenda.new(room / 16),
+    room,
+    is_share,
+  }
+
   if not progress.finds_hopeless(choices, least_allowance) { progress.run() }
   progress.best else progress.follow(choices.top, room)
 }
@@ -127,6 +135,7 @@ data Progress {
   best: Trial? = none,  // Of the choices that have been followed, and meet the limit.
   agenda: Agenda,
   room: Int,
+  is_share: Bool,
   work: Int = 0,  // What its forecasts have cost in all.
 
   // These only save time.
@@ -162,7 +171,9 @@ fn Progress.run(edit self) {
 // up, if there's further to go.
 fn Progress.climb(edit self, choices: Choices) -> Choices? {
   raised = choices.raised()
-  misses = @misses_limit(raised.bottom, @room) catch TooLarge(_) {
+  misses = @misses_limit(raised.bottom, @room) catch TooLarge(refusal) {
+    if @is_share { fail refusal }
+
     // Some ranges may have reached their tops by now, and so have no more help to give.
     if @finds_hopeless(choices, @room) { @agenda.clear() }
     return none

@@ -29,7 +29,7 @@ expect_top bare oldest-first '0-12 0-12 0-12 0-12 0-12' 60
 
 # Each way of missing the limit: before any new wheel is ready, after the last has gone, in a rush
 # that the ranges are too small for, and by any chance at all. Each top takes under a second.
-sed 's/3 at 1\/3, 4 at 1\/3, 5 at 1\/3/30 at 100%/' camembert > rush
+sed 's/3 at 1\/3, 4 at 1\/3, 5 at 1\/3/45 at 100%/' camembert > rush
 sed 's/limit: 25%/limit: 0%/' camembert > strict
 for rule in oldest-first freshest-first 'oldest-first above 4'; do
   expect_top bare "$rule" '0-6 0-6 0-6 0-6 0-6 0-6 0-6' 20
@@ -42,3 +42,7 @@ for rule in oldest-first freshest-first 'oldest-first above 4'; do
   expect_top camembert "$rule" '0-60000 0-15' 20
   expect_top strict "$rule" '0-60000 0-15, repeated' 20
 done
+
+# This top fits in the room, but not in a share of it beside three other searches.
+{ cat rush; seq -f 'schedule other %.0f: 0-1' 3; } > shared
+expect_top shared oldest-first '2 2 0-12 0-12 0-12 0-12 0-12' 60
