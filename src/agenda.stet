@@ -52,18 +52,59 @@ fn comes_before(one: Entry, other: Entry) -> Bool {
 // turn.
 pub type Agenda { entries: Heap<Entry>, pub readonly bytes: Int, most_bytes: Int }
 
-pub fn Agenda.new(most_bytes: Int) -> Agenda { Agenda { entries: Heap(), bytes: 0, most_bytes } }
+pub spec fn Agenda.holds(self, counts: [Count], end: Summary) -> Bool {
+  any entry in @entries.items() { entry.group.holds(counts, end) }
+}
+
+pub spec fn Agenda.is_inside(self, all: Choices) -> Bool {
+  every entry in @entries.items() { all.includes(entry.group.choices) }
+}
+
+pub fn Agenda.new(most_bytes: Int) -> Agenda {
+  claim every all: Choices { result.is_inside(all) }
+
+  Agenda { entries: Heap(), bytes: 0, most_bytes }
+}
 
 pub fn Agenda.push(edit self, take group: Group) {
+  claim every all: Choices {
+    if (old self).is_inside(all) and all.includes((old group).choices) { @is_inside(all) }
+  }
+
+  claim every counts: List<Count> {
+    every end: Summary {
+      if (old self).holds(counts, end) or (old group).holds(counts, end) { @holds(counts, end) }
+    }
+  }
+
   @bytes += group.bytes()
   urgency = if @bytes > @most_bytes and group.refusal is none { @entries.size } else { 0 }
   @entries.push(Entry { group, urgency }, comes_before)
 }
 
 pub fn Agenda.pop(edit self) -> Group? {
+  claim every all: Choices {
+    if (old self).is_inside(all) {
+      @is_inside(all) and if result is some(group) { all.includes(group.choices) }
+    }
+  }
+
+  // No choice is lost.
+  claim every counts: List<Count> {
+    every end: Summary {
+      if (old self).holds(counts, end) {
+        result is some(group) and (group.holds(counts, end) or @holds(counts, end))
+      }
+    }
+  }
+
   Entry { group, .. } = try @entries.pop(comes_before)
   @bytes -= group.bytes()
   group
 }
 
-pub fn Agenda.clear(edit self) { self = Agenda.new(@most_bytes) }
+pub fn Agenda.clear(edit self) {
+  claim every all: Choices { @is_inside(all) }
+
+  self = Agenda.new(@most_bytes)
+}

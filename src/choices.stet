@@ -12,6 +12,8 @@ pub spec fn Choices.has(self, counts: [Count]) -> Bool {
   is_no_larger(@bottom, counts) and is_no_larger(counts, @top)
 }
 
+pub spec fn Choices.includes(self, part: Choices) -> Bool { @has(part.bottom) and @has(part.top) }
+
 pub const most = 1_000_000
 
 // The run is refused, since this schedule has more than the most choices.
@@ -81,7 +83,7 @@ pub fn Choices.split(self, at: Size, stride: Int) -> (Choices, Choices) {
     @has(counts) == (result.0.has(counts) or result.1.has(counts))
   }
 
-  claim result.0.bottom == @bottom
+  claim result.0.bottom == @bottom and @includes(result.0) and @includes(result.1)
 
   var lower_top = @top, upper_bottom = @bottom
   lower_top[at] = @bottom[at] + stride - 1
@@ -95,7 +97,12 @@ pub fn Choices.raised(self) -> Choices {
 
   bottom = List<Count>.filled_by(@top.size, at => {
     var count = @top[at]
-    while count - count.ceil_div(5) > @bottom[at] { count -= count.ceil_div(5) }
+    while count - count.ceil_div(5) > @bottom[at] {
+      invariant @bottom[at] <= count <= @top[at]
+
+      count -= count.ceil_div(5)
+    }
+
     count
   })
 

@@ -81,6 +81,10 @@ const most_side_by_side = 4
 // The plans that have been followed, by their numbers, and the room that they leave.
 data Followed { plans: Map<Int, Plan>, room: Int }
 
+spec fn Question.are_plans(self, followed: Followed) -> Bool {
+  every at, plan in followed.plans { @is_plan(at, plan) }
+}
+
 // Plain schedules go first, so that one that's too large is refused without waiting for a search.
 fn Question.plans(self) -> List<Plan> {
   claim if succeeds { result.size == @schedules.size * @rules.size }
@@ -102,6 +106,9 @@ fn Question.plans(self) -> List<Plan> {
 
 // Follows the plans of one kind, a few at a time.
 fn Question.follow_all(self, edit followed: Followed, are_searches: Bool) {
+  proved require @are_plans(followed)
+  claim @are_plans(followed)
+
   var batch = List<Size>(), side_by_side = most_side_by_side
   for at in 0..@schedules.size * @rules.size {
     if (@schedules[at / @rules.size].tops is not none) != are_searches { continue }
@@ -123,6 +130,9 @@ type Outcome = fitted(Plan) | outgrew(TooLarge)
 // Follows some plans side by side, each in an equal share of the room. Those that outgrow their
 // shares start again, half as many at a time, so a plan is only refused once it has had all of it.
 fn Question.follow(self, batch: [Size], edit followed: Followed) {
+  proved require @are_plans(followed)
+  claim @are_plans(followed)
+
   share = followed.room / batch.size
   outcomes = parallel.map(
     batch,
@@ -131,8 +141,14 @@ fn Question.follow(self, batch: [Size], edit followed: Followed) {
     },
   )
 
+  prove every nth, outcome in outcomes {
+    if outcome is :fitted(plan) { @is_plan(batch[nth], plan) }
+  }
+
   var outgrown = List<Size>()
   for nth, outcome in take outcomes {
+    invariant @are_plans(followed)
+
     match take outcome {
       :fitted(plan) => {
         followed.room -= plan.bytes()

@@ -124,12 +124,12 @@ pub fn Search.best_choice(self, choices: Choices, room: Int, is_share: Bool) -> 
     is_share,
   }
 
-  if not progress.finds_hopeless(choices, least_allowance) { progress.run() }
+  if not progress.finds_hopeless(choices, least_allowance) { run(edit progress) }
   progress.best else progress.follow(choices.top, room)
 }
 
 // A search that's under way.
-data Progress {
+type Progress {
   search: Search,
   all: Choices,
   best: Trial? = none,  // Of the choices that have been followed, and meet the limit.
@@ -142,34 +142,97 @@ data Progress {
   enough: Deque<List<Count>> = Deque(),  // The latest choices that were found to meet the limit.
   costliest: Trial? = none,              // Of all that have been followed.
 }
+  claim 0 < @all.bottom.size <= @search.season.orders.size and @agenda.is_inside(@all)
+  claim if @costliest is some(known) { @search.gives(known) }
+  claim if @best is some(leader) {
+    @search.gives(leader) and @all.has(leader.counts) and is_within(leader.end, @search.limit)
+  }
+
+  claim every method { @follows_from(old self) }
+
+// It's the same search, and each choice that was accounted for still is.
+spec fn Progress.follows_from(self, earlier: Progress) -> Bool {
+  identical(@search, earlier.search) and identical(@all, earlier.all) and every other: Trial {
+    if earlier.covers(other) { @covers(other) }
+  }
+}
+
+// The choice isn't a rival for the answer, or the best is ahead of it, or it's on the agenda.
+spec fn Progress.covers(self, other: Trial) -> Bool {
+  not @is_rival(other) or @is_behind(other) or @agenda.holds(other.counts, other.end)
+}
+
+spec fn Progress.is_rival(self, other: Trial) -> Bool {
+  @search.facts_hold()
+    and @search.gives(other)
+    and @all.has(other.counts)
+    and is_within(other.end, @search.limit)
+}
+
+spec fn Progress.is_behind(self, other: Trial) -> Bool {
+  @best is some(leader) and leader.is_ahead_of(other)
+}
+
+// It covers each of the group's choices that's no lower than the floor.
+spec fn Progress.covers_all(self, group: Group) -> Bool {
+  every other: Trial {
+    if group.choices.has(other.counts) and group.floor.is_at_most(other.end.discarded) {
+      @covers(other)
+    }
+  }
+}
+
+// It covers each choice that the group answers for.
+spec fn Progress.takes_over(self, group: Group) -> Bool {
+  every other: Trial {
+    if group.holds(other.counts, other.end) { @covers(other) }
+  }
+}
 
 // Goes on until every choice is followed or ruled out.
 //
 // If the top misses the limit then all choices do, but it may be far larger than the answer. So
 // until one is known to meet the limit, half of the work goes into climbing toward the top.
-fn Progress.run(edit self) {
-  @open(Group { choices: @all, floor: Fraction.whole(0), is_top_tried: true }, @room)
-  var to_climb: Choices? = @all, climbing_work = 0
+fn run(edit progress: Progress) {
+  claim identical(progress.search, old progress.search)
+    and identical(progress.all, old progress.all)
+  claim every other: Trial {
+    if succeeds and progress.is_rival(other) { progress.is_behind(other) }
+  }
+
+  whole = Group { choices: progress.all, floor: Fraction.whole(0), is_top_tried: true }
+  progress.open(whole, progress.room)
+  var to_climb: Choices? = progress.all, climbing_work = 0
   loop {
-    if @best is none and 2 * climbing_work <= @work and to_climb is some(choices) {
-      before = @work
-      to_climb = @climb(choices)
-      climbing_work += @work - before
+    invariant identical(progress.search, old progress.search)
+      and identical(progress.all, old progress.all)
+    invariant every other: Trial { progress.covers(other) }
+    invariant if to_climb is some(choices) {
+      choices.top == progress.all.top and progress.all.includes(choices)
+    }
+
+    if progress.best is none and 2 * climbing_work <= progress.work and to_climb is some(choices) {
+      before = progress.work
+      to_climb = progress.climb(choices)
+      climbing_work += progress.work - before
       continue
     }
 
-    group = @agenda.pop() else return
-    if @rules_out(group) { continue }
+    group = progress.agenda.pop() else return
+    if progress.rules_out(group) { continue }
 
     // The groups that are left are no more promising, so no answer in them could rule this one out.
     if group.refusal is some(refusal) { fail refusal }
-    @explore(group)
+    progress.explore(group)
   }
 }
 
 // Follows a choice that's a step above the bottom in every range. Returns the choices from there
 // up, if there's further to go.
 fn Progress.climb(edit self, choices: Choices) -> Choices? {
+  proved require choices.top == @all.top and @all.includes(choices)
+  claim if succeeds and result is some(rest) { rest.top == @all.top and @all.includes(rest) }
+
   raised = choices.raised()
   misses = @misses_limit(raised.bottom, @room) catch TooLarge(refusal) {
     if @is_share { fail refusal }
@@ -187,6 +250,11 @@ fn Progress.climb(edit self, choices: Choices) -> Choices? {
 // Returns whether the top misses the limit, if it's plain that it will. The row is then the top's,
 // so if that's too large, the search is refused without working its way up to it.
 fn Progress.finds_hopeless(edit self, choices: Choices, allowance: Int) -> Bool {
+  proved require choices.top == @all.top
+  claim every other: Trial {
+    if succeeds and result { not @is_rival(other) }
+  }
+
   choices.bottom != choices.top
     and @search.is_hopeless(choices, min(allowance, @spare()))
     and @misses_limit(choices.top, @room)
@@ -200,16 +268,26 @@ fn Progress.spare(self) -> Int {
 
 // Follows a choice in at most `allowance` bytes, and keeps it if it's the best so far.
 fn Progress.follow(edit self, counts: [Count], allowance: Int) -> Trial {
-  if @costliest is some(known) and known.counts == counts { return known }
-
-  room = min(allowance, @spare())
-  trial = @search.follow(counts, room) catch refusal {
-    @work += room
-    fail refusal
+  proved require @all.has(counts)
+  claim if succeeds { @search.gives(result) and result.counts == counts }
+  claim every other: Trial {
+    if succeeds and @is_rival(other) and other.counts == counts { @is_behind(other) }
   }
 
-  @work += trial.cost()
-  if trial.cost() > @most_cost() { @costliest = copy trial }
+  claim every other: Trial {
+    if (old self).is_behind(other) { @is_behind(other) }
+  }
+
+  trial = @forecast(counts, min(allowance, @spare()))
+  prove every other: Trial {
+    if @is_rival(other) and other.counts == counts {
+      trial.is_ahead_of(other) and is_within(trial.end, @search.limit)
+    }
+  } by {
+    @search.smaller_is_ahead(trial, other)
+    @search.smaller_is_ahead(other, trial)
+  }
+
   if @search.limit.allows(trial.end) {
     if trial.improves_on(@best) { @best = copy trial }
     if not @is_enough(counts) { @enough.push_back(counts) }
@@ -221,13 +299,42 @@ fn Progress.follow(edit self, counts: [Count], allowance: Int) -> Trial {
   trial
 }
 
+fn Progress.forecast(edit self, counts: [Count], room: Int) -> Trial {
+  proved require @all.has(counts)
+  claim if succeeds { @search.gives(result) and result.counts == counts }
+
+  if @costliest is some(known) and known.counts == counts { return known }
+  trial = @search.follow(counts, room) catch refusal {
+    @work += room
+    fail refusal
+  }
+
+  @work += trial.cost()
+  if trial.cost() > @most_cost() { @costliest = copy trial }
+  trial
+}
+
 fn Progress.most_cost(self) -> Int { @costliest?.cost() else 0 }
 
 fn Progress.enough_bytes(self) -> Int { @enough.size * memory.for_words(@all.top.size) }
 
 // If a choice misses the limit, so do all the smaller ones.
 fn Progress.misses_limit(edit self, counts: [Count], allowance: Int) -> Bool {
-  not @search.limit.allows(@follow(counts, allowance).end)
+  proved require @all.has(counts)
+  claim every other: Trial {
+    if succeeds and result and is_no_larger(other.counts, counts) { not @is_rival(other) }
+  }
+
+  trial = @follow(counts, allowance)
+  prove every other: Trial {
+    if @is_rival(other) and is_no_larger(other.counts, counts) {
+      is_within(trial.end, @search.limit)
+    }
+  } by {
+    @search.smaller_is_ahead(other, trial)
+  }
+
+  not @search.limit.allows(trial.end)
 }
 
 // Returns whether the choice is known to meet the limit, since one that's no larger does.
@@ -236,13 +343,34 @@ fn Progress.is_enough(self, counts: [Count]) -> Bool {
 }
 
 fn Progress.rules_out(self, group: Group) -> Bool {
+  claim every other: Trial {
+    if result and group.holds(other.counts, other.end) { @is_behind(other) }
+  } by {
+    if @best is some(leader) {
+      order_carries_over(leader.end.discarded, group.floor, other.end.discarded)
+      order_carries_over(group.floor, other.end.discarded, leader.end.discarded)
+    }
+  }
+
   @best is some(leader) and group.loses_to(leader.end)
 }
 
 // Follows the bottom of a new group, and puts the rest on the agenda.
 fn Progress.open(edit self, take group: Group, allowance: Int) {
+  proved require @all.includes(group.choices) and group.refusal is none
+  claim if succeeds { @covers_all(old group) }
+
   {
     bottom = @follow(group.choices.bottom, allowance)
+    prove every other: Trial {
+      if @is_rival(other) and group.choices.has(other.counts) and other.counts != bottom.counts {
+        bottom.end.brought < other.end.brought
+          and (@search.rule.can_tip() or bottom.end.discarded.is_at_most(other.end.discarded))
+      }
+    } by {
+      @search.smaller_is_ahead(bottom, other)
+    }
+
     if not @search.rule.can_tip() { group.floor = bottom.end.discarded }
     group.fewest = bottom.end.brought + 1
     group.cost = bottom.cost()
@@ -254,6 +382,9 @@ fn Progress.open(edit self, take group: Group, allowance: Int) {
 
 // Puts a group on the agenda, unless nothing in it could be the best.
 fn Progress.add(edit self, take group: Group) {
+  proved require @all.includes(group.choices) and group.refusal is none
+  claim @takes_over(old group)
+
   if group.choices.bottom == group.choices.top { return }
 
   // This is no choice's own forecast, so its size is no reason to refuse the search.
@@ -267,6 +398,9 @@ fn Progress.add(edit self, take group: Group) {
 
 // Drops a group whose top misses the limit, or else splits it in two.
 fn Progress.explore(edit self, group: Group) {
+  proved require @all.includes(group.choices) and group.refusal is none
+  claim @takes_over(group)
+
   // Going week by week rules out far more than any other order that was tried.
   wide = group.choices.first_wide()
   at = wide else group.choices.first_open() else return
@@ -282,6 +416,11 @@ fn Progress.explore(edit self, group: Group) {
 
 // Makes a new group of the larger counts at this place, and returns how many it leaves below it.
 fn Progress.open_upper(edit self, group: Group, at: Size) -> Int {
+  proved require @all.includes(group.choices) and group.refusal is none
+  proved require at < group.choices.bottom.size and group.choices.bottom[at] < group.choices.top[at]
+  claim 0 < result <= group.choices.top[at] - group.choices.bottom[at]
+  claim @covers_all(group.above(at, result))
+
   stride = group.choices.stride(at)
   if stride > 1 {
     {
@@ -307,6 +446,11 @@ fn shortcut_allowance(group: Group, choices: Int) -> Int {
 }
 
 fn Progress.finds_top_misses(edit self, group: Group) -> Bool {
+  proved require @all.includes(group.choices)
+  claim every other: Trial {
+    if result and group.choices.has(other.counts) { not @is_rival(other) }
+  }
+
   if group.bottom_meets_limit or group.is_top_tried or @is_enough(group.choices.top) {
     return false
   }
@@ -316,25 +460,76 @@ fn Progress.finds_top_misses(edit self, group: Group) -> Bool {
 }
 
 // Puts a group whose bottom doesn't fit on the agenda, in the hope of an answer that rules it out.
-// It gets the highest floor of any choice with one wheel fewer than its bottom. If one of those
-// doesn't fit either, the choices below that one are asked instead.
-fn Progress.postpone(edit self, take group: Group, refusal: TooLarge) {
-  var counts = copy group.choices.bottom
+fn Progress.postpone(edit self, group: Group, refusal: TooLarge) {
+  proved require @all.includes(group.choices)
+  claim @covers_all(group)
+
+  floor = @highest_floor(group)
+  fewest = @search.brought(group.choices.bottom)
+  prove every other: Trial {
+    if @is_rival(other) and group.choices.has(other.counts) { fewest <= other.end.brought }
+  } by {
+    @search.pattern.larger_counts_deliver_more(
+      group.choices.bottom, other.counts, @search.season.orders.size,
+    )
+  }
+
+  @agenda.push(Group { ..group, floor, fewest, refusal })
+}
+
+// Tries each choice with one wheel fewer than the group's bottom, for a higher floor than it has.
+// If one of those doesn't fit either, the choices below that one are tried instead.
+fn Progress.highest_floor(edit self, group: Group) -> Fraction {
+  proved require @all.includes(group.choices)
+  claim @is_as_true(result, group)
+
+  var highest = group.floor, counts = copy group.choices.bottom
   for at in 0..counts.size {
+    invariant @is_as_true(highest, group) and @follows_from(old self)
+    invariant @all.has(counts) and is_no_larger(counts, group.choices.bottom)
+
     while counts[at] > @all.bottom[at] {
-      counts[at] -= 1
-      floor = @floor_between(counts, group.choices.top) catch TooLarge(_) { continue }
-      if floor.compare(group.floor) > 0 { group.floor = floor }
-      counts[at] += 1
+      invariant @is_as_true(highest, group) and @follows_from(old self)
+      invariant @all.has(counts) and is_no_larger(counts, group.choices.bottom)
+
+      var fewer = copy counts
+      fewer[at] -= 1
+      floor = @floor_between(fewer, group.choices.top) catch TooLarge(_) {
+        counts = fewer
+        continue
+      }
+
+      if floor.compare(highest) > 0 { highest = floor }
       break
     }
   }
 
-  @agenda.push(Group { ..group, fewest: @search.brought(group.choices.bottom), refusal })
+  highest
+}
+
+// No rival in the group is below this floor, unless it's below the group's own.
+spec fn Progress.is_as_true(self, floor: Fraction, group: Group) -> Bool {
+  every other: Trial {
+    if @is_rival(other)
+        and group.choices.has(other.counts)
+        and group.floor.is_at_most(other.end.discarded) {
+      floor.is_at_most(other.end.discarded)
+    }
+  }
 }
 
 // Returns an expected waste that no choice from `bottom` to `top` is below.
 fn Progress.floor_between(edit self, bottom: [Count], top: [Count]) -> Fraction {
+  proved require @all.has(bottom) and is_no_larger(bottom, top)
+  claim every other: Trial {
+    if succeeds
+        and @is_rival(other)
+        and is_no_larger(bottom, other.counts)
+        and is_no_larger(other.counts, top) {
+      result.is_at_most(other.end.discarded)
+    }
+  }
+
   if @search.rule.can_tip() {
     return @search.waste_floor(Choices { bottom, top }, @spare())
   }
@@ -343,6 +538,9 @@ fn Progress.floor_between(edit self, bottom: [Count], top: [Count]) -> Fraction 
 }
 
 fn Search.brought(self, counts: [Count]) -> Int {
+  proved require counts.size > 0
+  claim result == @season.opening_wheels() + @pattern.delivered(counts, @season.orders.size)
+
   deliveries = @pattern.choose(counts).schedule(@season.orders.size).deliveries
   @season.stock.sum(stock => Int(stock.count)) + deliveries.sum(count => Int(count))
 }
