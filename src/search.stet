@@ -204,8 +204,6 @@ fn run(edit progress: Progress) {
   progress.open(whole, progress.room)
   var to_climb: Choices? = progress.all, climbing_work = 0
   loop {
-    invariant identical(progress.search, old progress.search)
-      and identical(progress.all, old progress.all)
     invariant every other: Trial { progress.covers(other) }
     invariant if to_climb is some(choices) {
       choices.top == progress.all.top and progress.all.includes(choices)
@@ -285,7 +283,6 @@ fn Progress.follow(edit self, counts: [Count], allowance: Int) -> Trial {
     }
   } by {
     @search.smaller_is_ahead(trial, other)
-    @search.smaller_is_ahead(other, trial)
   }
 
   if @search.limit.allows(trial.end) {
@@ -348,7 +345,6 @@ fn Progress.rules_out(self, group: Group) -> Bool {
   } by {
     if @best is some(leader) {
       order_carries_over(leader.end.discarded, group.floor, other.end.discarded)
-      order_carries_over(group.floor, other.end.discarded, leader.end.discarded)
     }
   }
 
