@@ -141,6 +141,7 @@ type Progress {
   // These only save time.
   enough: Deque<List<Count>> = Deque(),  // The latest choices that were found to meet the limit.
   costliest: Trial? = none,              // Of all that have been followed.
+  too_large: List<Count>? = none,        // The latest that didn't fit in all of the room.
 }
   claim 0 < @all.bottom.size <= @search.season.orders.size and @agenda.is_inside(@all)
   claim if @costliest is some(known) { @search.gives(known) }
@@ -303,6 +304,7 @@ fn Progress.forecast(edit self, counts: [Count], room: Int) -> Trial {
   if @costliest is some(known) and known.counts == counts { return known }
   trial = @search.follow(counts, room) catch refusal {
     @work += room
+    if room == @spare() { @too_large = counts }
     fail refusal
   }
 
@@ -417,18 +419,27 @@ fn Progress.open_upper(edit self, group: Group, at: Size) -> Int {
   claim 0 < result <= group.choices.top[at] - group.choices.bottom[at]
   claim @covers_all(group.above(at, result))
 
-  stride = group.choices.stride(at)
-  if stride > 1 {
-    {
-      @open(group.above(at, stride), shortcut_allowance(group, stride))
-      return stride
-    } catch TooLarge(_) {}
+  var stride = group.choices.stride(at)
+  while stride > 1 {
+    invariant stride <= group.choices.top[at] - group.choices.bottom[at] and @follows_from(old self)
+
+    if @tries_opening(group.above(at, stride), shortcut_allowance(group, stride)) { return stride }
+    stride /= 2
   }
 
   // Only a choice with just one wheel more than one that isn't ruled out gets all of the room.
   upper = group.above(at, 1)
   @open(upper, @room) catch TooLarge(refusal) { @postpone(upper, refusal) }
   1
+}
+
+fn Progress.tries_opening(edit self, group: Group, allowance: Int) -> Bool {
+  proved require @all.includes(group.choices) and group.refusal is none
+  claim if result { @covers_all(group) }
+
+  if @too_large is some(counts) and is_no_larger(counts, group.choices.bottom) { return false }
+  @open(group, allowance) catch TooLarge(_) { return false }
+  true
 }
 
 // A forecast of this size takes about a tenth of a second.
@@ -527,6 +538,7 @@ fn Progress.floor_between(edit self, bottom: [Count], top: [Count]) -> Fraction 
   }
 
   if @search.rule.can_tip() {
+    // allow(slow-guard): comparing the counts costs nothing beside the forecast.
     return @search.waste_floor(Choices { bottom, top }, @spare())
   }
 
