@@ -12,6 +12,7 @@ pub data Group {
   floor: Fraction,  // None of them wastes less,
   fewest: Int = 0,  // or brings in fewer wheels.
   cost: Int = 0,    // The bytes that it took to follow the bottom.
+  bottom_waste: Fraction = Fraction.whole(0),
   bottom_meets_limit: Bool = false,
   is_top_tried: Bool = false,
   refusal: TooLarge? = none,  // If the bottom didn't fit.
@@ -36,7 +37,7 @@ pub fn Group.above(self, at: Size, stride: Int) -> Group {
 }
 
 fn Group.bytes(self) -> Int {
-  512 + 2 * memory.for_words(@choices.top.size) + 2 * memory.for_number(@floor.denominator)
+  512 + 2 * memory.for_words(@choices.top.size) + 4 * memory.for_number(@bottom_waste.denominator)
 }
 
 // A group with a higher `urgency` comes first, however little it promises.

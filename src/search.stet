@@ -372,6 +372,7 @@ fn Progress.open(edit self, take group: Group, allowance: Int) {
     if not @search.rule.can_tip() { group.floor = bottom.end.discarded }
     group.fewest = bottom.end.brought + 1
     group.cost = bottom.cost()
+    group.bottom_waste = bottom.end.discarded
     group.bottom_meets_limit = @search.limit.allows(bottom.end)
   }
 
@@ -385,8 +386,10 @@ fn Progress.add(edit self, take group: Group) {
 
   if group.choices.bottom == group.choices.top { return }
 
-  // This is no choice's own forecast, so its size is no reason to refuse the search.
-  if @search.rule.can_tip() and not @rules_out(group) {
+  // The floor is no higher than the bottom's waste, so it can't rule the group out unless that
+  // could. It's no choice's own forecast, so its size is no reason to refuse the search.
+  is_promising = @best is some(leader) and group.bottom_waste.compare(leader.end.discarded) < 0
+  if @search.rule.can_tip() and not (is_promising or @rules_out(group)) {
     @work += group.cost
     group.floor = @search.waste_floor(group.choices, @spare()) catch TooLarge(_) { group.floor }
   }
