@@ -57,3 +57,7 @@ expect_best slow '2-6, repeated' '3, repeated' '39 15.18 1.86 21.96 68.64% 0.02 
 expect_best slow '0-6, repeated' '3, repeated' '39 15.18 1.86 21.96 68.64% 0.02 1.71%'
 expect_best slow '0-99 0 0 0 0-99' '6 0 0 0 11' '17 14.94 1.04 1.02 47.62% 0.26 17.77%'
 expect_best camembert '2 0 0 0-999 0 0 0-999' '2 0 0 8 0 0 8' '26 20.72 1.41 3.87 66.82% 0.38 24.44%'
+
+# No wheel of week 8 can go overripe, so waste sets no bound on that range. But too few in week 4
+# miss the limit, whatever comes later.
+expect_best camembert '2 0 0 0-999 0 0 0 0-999' '2 0 0 10 0 0 0 9' '29 20.73 1.83 6.44 75.41% 0.37 24.34%'
