@@ -404,6 +404,23 @@ fn room_for<E>(take room: Int, work: fn(Int) fails E) -> Int {
   }
 }
 
+// No wheel of the last week is ready in time, so however many come, none is wasted or sold.
+test "a range that can't help isn't searched, though its wheels cost nothing" (
+  drawn: DrawnCellar,
+  widths: (Orders, Orders),
+) {
+  set_time_limit(120s)
+  cellar = DrawnCellar { ..drawn, ripening: [0, drawn.ripening[1]], leftovers: :kept }.text()
+  early = "0-{widths.0} 0-{widths.1} 1"
+  model = compared(cellar, ["{early} 0"])
+  found = compared(cellar, ["{early} 0-60000"], room: 400_000) catch TooLarge(_) {
+    expect model.recommended is none
+    return
+  }
+
+  expect found.plans[0].choice == model.plans[0].choice
+}
+
 // Either choice sells freshest-first in week 4, which leaves an empty shelf. The floor counts week
 // 1's wheel as a phantom and sells oldest-first, which leaves any of 50 shelves.
 test "a search isn't refused just because a floor is too large" {
