@@ -53,11 +53,33 @@ pub fn Choices.first_open(self) -> Size? {
 
 // Returns the place of the first range whose top is more than a step above its bottom.
 pub fn Choices.first_wide(self) -> Size? {
-  for at, low in @bottom {
-    if @top[at] - low > step_from(low) { return at }
+  for at in 0..@bottom.size {
+    if @is_wide(at) { return at }
   }
 
   none
+}
+
+// Returns the place of the first range that has more than one count, and isn't wide.
+pub fn Choices.first_narrow(self) -> Size? {
+  for at, low in @bottom {
+    if low < @top[at] and not @is_wide(at) { return at }
+  }
+
+  none
+}
+
+fn Choices.is_wide(self, at: Size) -> Bool { @top[at] - @bottom[at] > step_from(@bottom[at]) }
+
+// Keeps the wide ranges, and puts these counts in place of the others.
+pub fn Choices.with_narrow_at(self, counts: [Count]) -> Choices {
+  require counts.size == @bottom.size
+  claim if counts == @top { result.top == @top }
+
+  Choices {
+    bottom: List.filled_by(counts.size, at => if @is_wide(at) { @bottom[at] } else { counts[at] }),
+    top: List.filled_by(counts.size, at => if @is_wide(at) { @top[at] } else { counts[at] }),
+  }
 }
 
 // Steps are short, since time and memory grow steeply with the wheels. They grow with the count, so

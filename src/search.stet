@@ -14,6 +14,9 @@
 //    far. The fuller one's shelf is never ahead by more than that, so now it's the emptier one that
 //    sells oldest-first whenever the other does. For any age, it then has no more wheels that are
 //    discarded, or ready and at least that old. So its waste is a floor under the other's.
+// 4. Extra wheels can't help in a week when none of them could be ready. Let the emptier cellar
+//    have no customers in the weeks when one could be. In every other week it's then the one with
+//    as many ready wheels that are that fresh or fresher, so it's only sold out when the other is.
 //
 // Groups are taken in order of the least that they could waste. So the search never works its way
 // up to large choices in one group while another holds an answer that would rule them out.
@@ -50,7 +53,9 @@ pub spec fn Search.gives(self, trial: Trial) -> Bool {
 }
 
 // These are the facts above. They're only tested, so each claim that relies on them says so.
-pub spec fn Search.facts_hold(self) -> Bool { @is_monotone() and @has_true_floors() }
+pub spec fn Search.facts_hold(self) -> Bool {
+  @is_monotone() and @has_true_floors() and @is_right_to_give_up()
+}
 
 // The first two.
 spec fn Search.is_monotone(self) -> Bool {
@@ -77,6 +82,22 @@ spec fn Search.has_true_floors(self) -> Bool {
         @wastes_at_least(choices, floor)
       }
     }
+  }
+}
+
+// The fourth.
+spec fn Search.is_right_to_give_up(self) -> Bool {
+  opaque
+  every choices: Choices {
+    every room: Int {
+      if @is_hopeless(choices, room) returns true { @all_miss_up_to(choices.top) }
+    }
+  }
+}
+
+spec fn Search.all_miss_up_to(self, top: [Count]) -> Bool {
+  every trial: Trial {
+    if @gives(trial) and is_no_larger(trial.counts, top) { not is_within(trial.end, @limit) }
   }
 }
 
@@ -124,7 +145,7 @@ pub fn Search.best_choice(self, choices: Choices, room: Int, is_share: Bool) -> 
     is_share,
   }
 
-  if not progress.finds_hopeless(choices, least_allowance) { run(edit progress) }
+  if not progress.is_hopeless(choices, least_allowance) { run(edit progress) }
   progress.best else progress.follow(choices.top, room)
 }
 
@@ -237,7 +258,7 @@ fn Progress.climb(edit self, choices: Choices) -> Choices? {
     if @is_share { fail refusal }
 
     // Some ranges may have reached their tops by now, and so have no more help to give.
-    if @finds_hopeless(choices, @room) { @agenda.clear() }
+    if @is_hopeless(choices, @room) { @agenda.clear() }
     return none
   }
 
@@ -246,17 +267,14 @@ fn Progress.climb(edit self, choices: Choices) -> Choices? {
   none
 }
 
-// Returns whether the top misses the limit, if it's plain that it will. The row is then the top's,
-// so if that's too large, the search is refused without working its way up to it.
-fn Progress.finds_hopeless(edit self, choices: Choices, allowance: Int) -> Bool {
-  proved require choices.top == @all.top
+// Returns whether it's plain, in at most `allowance` bytes, that the top and all below it miss the
+// limit.
+fn Progress.is_hopeless(self, choices: Choices, allowance: Int) -> Bool {
   claim every other: Trial {
-    if succeeds and result { not @is_rival(other) }
+    if result and is_no_larger(other.counts, choices.top) { not @is_rival(other) }
   }
 
-  choices.bottom != choices.top
-    and @search.is_hopeless(choices, min(allowance, @spare()))
-    and @misses_limit(choices.top, @room)
+  choices.bottom != choices.top and @search.is_hopeless(choices, min(allowance, @spare()))
 }
 
 // Returns the room that's left for a forecast.
@@ -341,6 +359,11 @@ fn Progress.is_enough(self, counts: [Count]) -> Bool {
   @enough.any(smaller => is_no_larger(smaller, counts))
 }
 
+// Returns whether the best so far wastes no more than the group's bottom.
+fn Progress.beats_bottom(self, group: Group) -> Bool {
+  @best is some(leader) and leader.end.discarded.compare(group.bottom_waste) <= 0
+}
+
 fn Progress.rules_out(self, group: Group) -> Bool {
   claim every other: Trial {
     if result and group.holds(other.counts, other.end) { @is_behind(other) }
@@ -388,8 +411,7 @@ fn Progress.add(edit self, take group: Group) {
 
   // The floor is no higher than the bottom's waste, so it can't rule the group out unless that
   // could. It's no choice's own forecast, so its size is no reason to refuse the search.
-  is_promising = @best is some(leader) and group.bottom_waste.compare(leader.end.discarded) < 0
-  if @search.rule.can_tip() and not (is_promising or @rules_out(group)) {
+  if @search.rule.can_tip() and (@best is none or @beats_bottom(group)) and not @rules_out(group) {
     @work += group.cost
     group.floor = @search.waste_floor(group.choices, @spare()) catch TooLarge(_) { group.floor }
   }
@@ -397,22 +419,48 @@ fn Progress.add(edit self, take group: Group) {
   if not @rules_out(group) { @agenda.push(group) }
 }
 
-// Drops a group whose top misses the limit, or else splits it in two.
+// Drops a group that misses the limit, or else splits it in two.
 fn Progress.explore(edit self, group: Group) {
   proved require @all.includes(group.choices) and group.refusal is none
   claim @takes_over(group)
 
-  // Going week by week rules out far more than any other order that was tried.
   wide = group.choices.first_wide()
-  at = wide else group.choices.first_open() else return
-
-  // A wide range is split before its top is tried, since that may be far too large to follow, and
-  // its small counts often rule out the rest.
   if wide is none and @finds_top_misses(group) { return }
 
+  // Going week by week rules out far more than any other order that was tried.
+  place = if wide is some(first) { @place_beside(group, first) } else { group.choices.first_open() }
+  at = place else return
   stride = @open_upper(Group { ..group, is_top_tried: group.is_top_tried or wide is none }, at)
   (lower, _) = group.choices.split(at, stride)
   @add(Group { ..group, choices: lower, is_top_tried: false })
+}
+
+// A wide range is split before the top is tried, since that may be far too large to follow, and its
+// small counts often rule out the rest. But if its wheels cost nothing, they never do. So after one
+// step, the narrow ranges go first if it's they that keep the group from being settled.
+// Returns the place to split, or none if all of the choices miss the limit.
+fn Progress.place_beside(self, group: Group, wide: Size) -> Size? {
+  proved require wide < group.choices.bottom.size
+    and group.choices.bottom[wide] < group.choices.top[wide]
+  proved require @all.includes(group.choices)
+  claim if result is some(at) {
+    at < group.choices.bottom.size and group.choices.bottom[at] < group.choices.top[at]
+  } else {
+    every other: Trial {
+      if group.choices.has(other.counts) { not @is_rival(other) }
+    }
+  }
+
+  choices = group.choices
+  if choices.bottom[wide] == @all.bottom[wide] { return wide }
+  if @search.rule.can_tip() and @beats_bottom(group) { return choices.first_narrow() else wide }
+  if group.bottom_meets_limit or not @is_hopeless(choices.with_narrow_at(choices.bottom), @room) {
+    return wide
+  }
+
+  tops = choices.with_narrow_at(choices.top)
+  if @is_hopeless(tops, shortcut_allowance(group, choices.count() / tops.count())) { return none }
+  choices.first_narrow() else wide
 }
 
 // Makes a new group of the larger counts at this place, and returns how many it leaves below it.
@@ -575,10 +623,8 @@ fn Search.waste_floor(self, choices: Choices, room: Int) -> Fraction {
   @season.forecast(fewest, @rule, spare, phantoms)[length - 1].discarded
 }
 
-// Returns whether every choice misses the limit just by the weeks in which the ranges can't help.
-// It follows the season without the deliveries that the choices differ in, and without the orders
-// that those could fill. That cellar has the fuller shelf in every other week, as in the first
-// fact.
+// Returns whether every choice misses the limit, by the fourth fact above. It follows the season
+// without the deliveries that the choices differ in, and without the orders that those could fill.
 fn Search.is_hopeless(self, choices: Choices, room: Int) -> Bool {
   length = @season.orders.size
   var fixed = @pattern.choose(choices.bottom).schedule(length), season = copy @season
