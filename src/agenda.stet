@@ -11,11 +11,13 @@ pub data Group {
   choices: Choices,
   floor: Fraction,  // None of them wastes less,
   fewest: Int = 0,  // or brings in fewer wheels.
-  cost: Int = 0,    // The bytes that it took to follow the bottom.
-  bottom_waste: Fraction = Fraction.whole(0),
-  bottom_meets_limit: Bool = false,
   is_top_tried: Bool = false,
   refusal: TooLarge? = none,  // If the bottom didn't fit.
+
+  // What following the bottom showed, and the bytes that it took.
+  bottom_waste: Fraction = Fraction.whole(0),
+  bottom_meets_limit: Bool = false,
+  cost: Int = 0,
 }
 
 // The group answers for this choice, which ends the season so.

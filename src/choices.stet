@@ -29,7 +29,7 @@ pub fn Choices.are_too_many(self) -> Bool {
   false
 }
 
-// They mustn't be too many.
+// This may overflow if they're too many.
 pub fn Choices.count(self) -> Int {
   var count = 1
   for at, low in @bottom { count *= @top[at] - low + 1 }

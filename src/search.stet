@@ -17,9 +17,8 @@
 // 4. Extra wheels can't help in a week when none of them could be ready. Let the emptier cellar
 //    have no customers in the weeks when one could be. In every other week it's then the one with
 //    as many ready wheels that are that fresh or fresher, so it's only sold out when the other is.
-//
-// Groups are taken in order of the least that they could waste. So the search never works its way
-// up to large choices in one group while another holds an answer that would rule them out.
+part progress
+
 import ./agenda { Agenda, Group }
 import ./cellar { Count, Rule }
 import ./choices { Choices, is_no_larger }
@@ -149,453 +148,7 @@ pub fn Search.best_choice(self, choices: Choices, room: Int, is_share: Bool) -> 
   progress.best else progress.follow(choices.top, room)
 }
 
-// A search that's under way.
-type Progress {
-  search: Search,
-  all: Choices,
-  best: Trial? = none,  // Of the choices that have been followed, and meet the limit.
-  agenda: Agenda,
-  room: Int,
-  is_share: Bool,
-  work: Int = 0,  // What its forecasts have cost in all.
-
-  // These only save time.
-  enough: Deque<List<Count>> = Deque(),  // The latest choices that were found to meet the limit.
-  costliest: Trial? = none,              // Of all that have been followed.
-  too_large: List<Count>? = none,        // The latest that didn't fit in all of the room.
-}
-  claim 0 < @all.bottom.size <= @search.season.orders.size and @agenda.is_inside(@all)
-  claim if @costliest is some(known) { @search.gives(known) }
-  claim if @best is some(leader) {
-    @search.gives(leader) and @all.has(leader.counts) and is_within(leader.end, @search.limit)
-  }
-
-  claim every method { @follows_from(old self) }
-
-// It's the same search, and each choice that was accounted for still is.
-spec fn Progress.follows_from(self, earlier: Progress) -> Bool {
-  identical(@search, earlier.search) and identical(@all, earlier.all) and every other: Trial {
-    if earlier.covers(other) { @covers(other) }
-  }
-}
-
-// The choice isn't a rival for the answer, or the best is ahead of it, or it's on the agenda.
-spec fn Progress.covers(self, other: Trial) -> Bool {
-  not @is_rival(other) or @is_behind(other) or @agenda.holds(other.counts, other.end)
-}
-
-spec fn Progress.is_rival(self, other: Trial) -> Bool {
-  @search.facts_hold()
-    and @search.gives(other)
-    and @all.has(other.counts)
-    and is_within(other.end, @search.limit)
-}
-
-spec fn Progress.is_behind(self, other: Trial) -> Bool {
-  @best is some(leader) and leader.is_ahead_of(other)
-}
-
-// It covers each of the group's choices that's no lower than the floor.
-spec fn Progress.covers_all(self, group: Group) -> Bool {
-  every other: Trial {
-    if group.choices.has(other.counts) and group.floor.is_at_most(other.end.discarded) {
-      @covers(other)
-    }
-  }
-}
-
-// It covers each choice that the group answers for.
-spec fn Progress.takes_over(self, group: Group) -> Bool {
-  every other: Trial {
-    if group.holds(other.counts, other.end) { @covers(other) }
-  }
-}
-
-// Goes on until every choice is followed or ruled out.
-//
-// If the top misses the limit then all choices do, but it may be far larger than the answer. So
-// until one is known to meet the limit, half of the work goes into climbing toward the top.
-fn run(edit progress: Progress) {
-  claim identical(progress.search, old progress.search)
-    and identical(progress.all, old progress.all)
-  claim every other: Trial {
-    if succeeds and progress.is_rival(other) { progress.is_behind(other) }
-  }
-
-  whole = Group { choices: progress.all, floor: Fraction.whole(0), is_top_tried: true }
-  progress.open(whole, progress.room)
-  var to_climb: Choices? = progress.all, climbing_work = 0
-  loop {
-    invariant every other: Trial { progress.covers(other) }
-    invariant if to_climb is some(choices) {
-      choices.top == progress.all.top and progress.all.includes(choices)
-    }
-
-    if progress.best is none and 2 * climbing_work <= progress.work and to_climb is some(choices) {
-      before = progress.work
-      to_climb = progress.climb(choices)
-      climbing_work += progress.work - before
-      continue
-    }
-
-    group = progress.agenda.pop() else return
-    if progress.rules_out(group) { continue }
-
-    // The groups that are left are no more promising, so no answer in them could rule this one out.
-    if group.refusal is some(refusal) { fail refusal }
-    progress.explore(group)
-  }
-}
-
-// Follows a choice that's a step above the bottom in every range. Returns the choices from there
-// up, if there's further to go.
-fn Progress.climb(edit self, choices: Choices) -> Choices? {
-  proved require choices.top == @all.top and @all.includes(choices)
-  claim if succeeds and result is some(rest) { rest.top == @all.top and @all.includes(rest) }
-
-  raised = choices.raised()
-  misses = @misses_limit(raised.bottom, @room) catch TooLarge(refusal) {
-    if @is_share { fail refusal }
-
-    // Some ranges may have reached their tops by now, and so have no more help to give.
-    if @is_hopeless(choices, @room) { @agenda.clear() }
-    return none
-  }
-
-  if raised.bottom != raised.top { return raised }
-  if misses { @agenda.clear() }
-  none
-}
-
-// Returns whether it's plain, in at most `allowance` bytes, that the top and all below it miss the
-// limit.
-fn Progress.is_hopeless(self, choices: Choices, allowance: Int) -> Bool {
-  claim every other: Trial {
-    if result and is_no_larger(other.counts, choices.top) { not @is_rival(other) }
-  }
-
-  choices.bottom != choices.top and @search.is_hopeless(choices, min(allowance, @spare()))
-}
-
-// Returns the room that's left for a forecast.
-fn Progress.spare(self) -> Int {
-  trials = (@best?.bytes() else 0) + (@costliest?.bytes() else 0)
-  @room - @agenda.bytes - trials - @enough_bytes()
-}
-
-// Follows a choice in at most `allowance` bytes, and keeps it if it's the best so far.
-fn Progress.follow(edit self, counts: [Count], allowance: Int) -> Trial {
-  proved require @all.has(counts)
-  claim if succeeds { @search.gives(result) and result.counts == counts }
-  claim every other: Trial {
-    if succeeds and @is_rival(other) and other.counts == counts { @is_behind(other) }
-  }
-
-  claim every other: Trial {
-    if (old self).is_behind(other) { @is_behind(other) }
-  }
-
-  trial = @forecast(counts, min(allowance, @spare()))
-  prove every other: Trial {
-    if @is_rival(other) and other.counts == counts {
-      trial.is_ahead_of(other) and is_within(trial.end, @search.limit)
-    }
-  } by {
-    @search.smaller_is_ahead(trial, other)
-  }
-
-  if @search.limit.allows(trial.end) {
-    if trial.improves_on(@best) { @best = copy trial }
-    if not @is_enough(counts) { @enough.push_back(counts) }
-
-    // Looking through them has to cost far less than the forecast that it may save.
-    if 32 * @enough_bytes() > @most_cost() { _ = @enough.pop_front() }
-  }
-
-  trial
-}
-
-fn Progress.forecast(edit self, counts: [Count], room: Int) -> Trial {
-  proved require @all.has(counts)
-  claim if succeeds { @search.gives(result) and result.counts == counts }
-
-  if @costliest is some(known) and known.counts == counts { return known }
-  trial = @search.follow(counts, room) catch refusal {
-    @work += room
-    if room == @spare() { @too_large = counts }
-    fail refusal
-  }
-
-  @work += trial.cost()
-  if trial.cost() > @most_cost() { @costliest = copy trial }
-  trial
-}
-
-fn Progress.most_cost(self) -> Int { @costliest?.cost() else 0 }
-
-fn Progress.enough_bytes(self) -> Int { @enough.size * memory.for_words(@all.top.size) }
-
-// If a choice misses the limit, so do all the smaller ones.
-fn Progress.misses_limit(edit self, counts: [Count], allowance: Int) -> Bool {
-  proved require @all.has(counts)
-  claim every other: Trial {
-    if succeeds and result and is_no_larger(other.counts, counts) { not @is_rival(other) }
-  }
-
-  trial = @follow(counts, allowance)
-  prove every other: Trial {
-    if @is_rival(other) and is_no_larger(other.counts, counts) {
-      is_within(trial.end, @search.limit)
-    }
-  } by {
-    @search.smaller_is_ahead(other, trial)
-  }
-
-  not @search.limit.allows(trial.end)
-}
-
-// Returns whether the choice is known to meet the limit, since one that's no larger does.
-fn Progress.is_enough(self, counts: [Count]) -> Bool {
-  @enough.any(smaller => is_no_larger(smaller, counts))
-}
-
-// Returns whether the best so far wastes no more than the group's bottom.
-fn Progress.beats_bottom(self, group: Group) -> Bool {
-  @best is some(leader) and leader.end.discarded.compare(group.bottom_waste) <= 0
-}
-
-fn Progress.rules_out(self, group: Group) -> Bool {
-  claim every other: Trial {
-    if result and group.holds(other.counts, other.end) { @is_behind(other) }
-  } by {
-    if @best is some(leader) {
-      order_carries_over(leader.end.discarded, group.floor, other.end.discarded)
-    }
-  }
-
-  @best is some(leader) and group.loses_to(leader.end)
-}
-
-// Follows the bottom of a new group, and puts the rest on the agenda.
-fn Progress.open(edit self, take group: Group, allowance: Int) {
-  proved require @all.includes(group.choices) and group.refusal is none
-  claim if succeeds { @covers_all(old group) }
-
-  {
-    bottom = @follow(group.choices.bottom, allowance)
-    prove every other: Trial {
-      if @is_rival(other) and group.choices.has(other.counts) and other.counts != bottom.counts {
-        bottom.end.brought < other.end.brought
-          and (@search.rule.can_tip() or bottom.end.discarded.is_at_most(other.end.discarded))
-      }
-    } by {
-      @search.smaller_is_ahead(bottom, other)
-    }
-
-    if not @search.rule.can_tip() { group.floor = bottom.end.discarded }
-    group.fewest = bottom.end.brought + 1
-    group.cost = bottom.cost()
-    group.bottom_waste = bottom.end.discarded
-    group.bottom_meets_limit = @search.limit.allows(bottom.end)
-  }
-
-  @add(group)
-}
-
-// Puts a group on the agenda, unless nothing in it could be the best.
-fn Progress.add(edit self, take group: Group) {
-  proved require @all.includes(group.choices) and group.refusal is none
-  claim @takes_over(old group)
-
-  if group.choices.bottom == group.choices.top { return }
-
-  // The floor is no higher than the bottom's waste, so it can't rule the group out unless that
-  // could. It's no choice's own forecast, so its size is no reason to refuse the search.
-  if @search.rule.can_tip() and (@best is none or @beats_bottom(group)) and not @rules_out(group) {
-    @work += group.cost
-    group.floor = @search.waste_floor(group.choices, @spare()) catch TooLarge(_) { group.floor }
-  }
-
-  if not @rules_out(group) { @agenda.push(group) }
-}
-
-// Drops a group that misses the limit, or else splits it in two.
-fn Progress.explore(edit self, group: Group) {
-  proved require @all.includes(group.choices) and group.refusal is none
-  claim @takes_over(group)
-
-  wide = group.choices.first_wide()
-  if wide is none and @finds_top_misses(group) { return }
-
-  // Going week by week rules out far more than any other order that was tried.
-  place = if wide is some(first) { @place_beside(group, first) } else { group.choices.first_open() }
-  at = place else return
-  stride = @open_upper(Group { ..group, is_top_tried: group.is_top_tried or wide is none }, at)
-  (lower, _) = group.choices.split(at, stride)
-  @add(Group { ..group, choices: lower, is_top_tried: false })
-}
-
-// A wide range is split before the top is tried, since that may be far too large to follow, and its
-// small counts often rule out the rest. But if its wheels cost nothing, they never do. So after one
-// step, the narrow ranges go first if it's they that keep the group from being settled.
-// Returns the place to split, or none if all of the choices miss the limit.
-fn Progress.place_beside(self, group: Group, wide: Size) -> Size? {
-  proved require wide < group.choices.bottom.size
-    and group.choices.bottom[wide] < group.choices.top[wide]
-  proved require @all.includes(group.choices)
-  claim if result is some(at) {
-    at < group.choices.bottom.size and group.choices.bottom[at] < group.choices.top[at]
-  } else {
-    every other: Trial {
-      if group.choices.has(other.counts) { not @is_rival(other) }
-    }
-  }
-
-  choices = group.choices
-  if choices.bottom[wide] == @all.bottom[wide] { return wide }
-  if @search.rule.can_tip() and @beats_bottom(group) { return choices.first_narrow() else wide }
-  if group.bottom_meets_limit or not @is_hopeless(choices.with_narrow_at(choices.bottom), @room) {
-    return wide
-  }
-
-  tops = choices.with_narrow_at(choices.top)
-  if @is_hopeless(tops, shortcut_allowance(group, choices.count() / tops.count())) { return none }
-  choices.first_narrow() else wide
-}
-
-// Makes a new group of the larger counts at this place, and returns how many it leaves below it.
-fn Progress.open_upper(edit self, group: Group, at: Size) -> Int {
-  proved require @all.includes(group.choices) and group.refusal is none
-  proved require at < group.choices.bottom.size and group.choices.bottom[at] < group.choices.top[at]
-  claim 0 < result <= group.choices.top[at] - group.choices.bottom[at]
-  claim @covers_all(group.above(at, result))
-
-  var stride = group.choices.stride(at)
-  while stride > 1 {
-    invariant stride <= group.choices.top[at] - group.choices.bottom[at] and @follows_from(old self)
-
-    if @tries_opening(group.above(at, stride), shortcut_allowance(group, stride)) { return stride }
-    stride /= 2
-  }
-
-  // Only a choice with just one wheel more than one that isn't ruled out gets all of the room.
-  upper = group.above(at, 1)
-  @open(upper, @room) catch TooLarge(refusal) { @postpone(upper, refusal) }
-  1
-}
-
-fn Progress.tries_opening(edit self, group: Group, allowance: Int) -> Bool {
-  proved require @all.includes(group.choices) and group.refusal is none
-  claim if result { @covers_all(group) }
-
-  if @too_large is some(counts) and is_no_larger(counts, group.choices.bottom) { return false }
-  @open(group, allowance) catch TooLarge(_) { return false }
-  true
-}
-
-// A forecast of this size takes about a tenth of a second.
-const least_allowance = 16_000_000
-
-// Following a choice well above the bottom of a group is a shortcut past so many others. It may be
-// far larger than any that's needed, so it's given up once it costs more than they would, if they
-// were like the bottom.
-fn shortcut_allowance(group: Group, choices: Int) -> Int {
-  max(choices * group.cost, least_allowance)
-}
-
-fn Progress.finds_top_misses(edit self, group: Group) -> Bool {
-  proved require @all.includes(group.choices)
-  claim every other: Trial {
-    if result and group.choices.has(other.counts) { not @is_rival(other) }
-  }
-
-  if group.bottom_meets_limit or group.is_top_tried or @is_enough(group.choices.top) {
-    return false
-  }
-
-  allowance = shortcut_allowance(group, group.choices.count())
-  @misses_limit(group.choices.top, allowance) catch TooLarge(_) { false }
-}
-
-// Puts a group whose bottom doesn't fit on the agenda, in the hope of an answer that rules it out.
-fn Progress.postpone(edit self, group: Group, refusal: TooLarge) {
-  proved require @all.includes(group.choices)
-  claim @covers_all(group)
-
-  floor = @highest_floor(group)
-  fewest = @search.brought(group.choices.bottom)
-  prove every other: Trial {
-    if @is_rival(other) and group.choices.has(other.counts) { fewest <= other.end.brought }
-  } by {
-    @search.pattern.larger_counts_deliver_more(
-      group.choices.bottom, other.counts, @search.season.orders.size,
-    )
-  }
-
-  @agenda.push(Group { ..group, floor, fewest, refusal })
-}
-
-// Tries each choice with one wheel fewer than the group's bottom, for a higher floor than it has.
-// If one of those doesn't fit either, the choices below that one are tried instead.
-fn Progress.highest_floor(edit self, group: Group) -> Fraction {
-  proved require @all.includes(group.choices)
-  claim @is_as_true(result, group)
-
-  var highest = group.floor, counts = copy group.choices.bottom
-  for at in 0..counts.size {
-    invariant @is_as_true(highest, group) and @follows_from(old self)
-    invariant @all.has(counts) and is_no_larger(counts, group.choices.bottom)
-
-    while counts[at] > @all.bottom[at] {
-      invariant @is_as_true(highest, group) and @follows_from(old self)
-      invariant @all.has(counts) and is_no_larger(counts, group.choices.bottom)
-
-      var fewer = copy counts
-      fewer[at] -= 1
-      floor = @floor_between(fewer, group.choices.top) catch TooLarge(_) {
-        counts = fewer
-        continue
-      }
-
-      if floor.compare(highest) > 0 { highest = floor }
-      break
-    }
-  }
-
-  highest
-}
-
-// No rival in the group is below this floor, unless it's below the group's own.
-spec fn Progress.is_as_true(self, floor: Fraction, group: Group) -> Bool {
-  every other: Trial {
-    if @is_rival(other)
-        and group.choices.has(other.counts)
-        and group.floor.is_at_most(other.end.discarded) {
-      floor.is_at_most(other.end.discarded)
-    }
-  }
-}
-
-// Returns an expected waste that no choice from `bottom` to `top` is below.
-fn Progress.floor_between(edit self, bottom: [Count], top: [Count]) -> Fraction {
-  proved require @all.has(bottom) and is_no_larger(bottom, top)
-  claim every other: Trial {
-    if succeeds
-        and @is_rival(other)
-        and is_no_larger(bottom, other.counts)
-        and is_no_larger(other.counts, top) {
-      result.is_at_most(other.end.discarded)
-    }
-  }
-
-  if @search.rule.can_tip() {
-    // allow(slow-guard): comparing the counts costs nothing beside the forecast.
-    return @search.waste_floor(Choices { bottom, top }, @spare())
-  }
-
-  @follow(bottom, @room).end.discarded
-}
-
+// Returns the wheels that a choice brings in, with the opening stock.
 fn Search.brought(self, counts: [Count]) -> Int {
   proved require counts.size > 0
   claim result == @season.opening_wheels() + @pattern.delivered(counts, @season.orders.size)
