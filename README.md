@@ -135,7 +135,9 @@ last weeks, as this one does. With that line, "open" is best as `0 4 1 2 4 4 1 0
 The search is exact, though it follows only some of the choices. More wheels never mean more
 customers turned away, so a choice that misses the limit rules out all the smaller ones. Sold
 oldest-first or freshest-first, they never mean less waste either, so one that wastes too much rules
-out all the larger ones.
+out all the larger ones. It starts with the choices that could waste least, so a range can go far
+past what could be followed, as `1-60000, repeated` does. If no choice meets the limit, the search
+usually takes one to two times as long as the top of every range would by itself.
 
 **With `oldest-first above 4`, more wheels can mean less waste,** since they may crowd the shelf and
 so get the old ones sold. The search then works out a floor under the waste of a group of choices,
@@ -147,10 +149,10 @@ Camembert cellar:
 | `1-20, repeated` | 20 | both | under 1 s | under 1 s |
 | `0-4` for six weeks, then `3 3` | 15,625 | oldest-first | 4 s | 17 s |
 | `0-4` for eight weeks | 390,625 | oldest-first | 7 s | 4 to 5 minutes |
-| `0-4` for eight weeks | 390,625 | freshest-first | 30 s | 100 s |
-| `0-4` for eight weeks | 390,625 | oldest-first above 4 | 70 s | 13 minutes |
-| `0-9` for six weeks | 1,000,000 | oldest-first | about a minute | 3 to 4 minutes |
-| `0-9` for six weeks | 1,000,000 | oldest-first above 4 | 6 minutes | not timed |
+| `0-4` for eight weeks | 390,625 | freshest-first | 25 s | 90 s |
+| `0-4` for eight weeks | 390,625 | oldest-first above 4 | 45 s | 8 minutes |
+| `0-9` for six weeks | 1,000,000 | oldest-first | 40 s | 2 to 3 minutes |
+| `0-9` for six weeks | 1,000,000 | oldest-first above 4 | 3 to 4 minutes | not timed |
 
 Each row of the report is searched on one processor. A larger cellar takes longer for every choice
 that's followed. A schedule with over 1,000,000 choices is refused at once, with exit code 4.
@@ -171,16 +173,31 @@ These are for one schedule under both rules, with 1 to 3 orders a week.
 | 3 to 6 weeks | 6 | 4 weeks | 13 weeks | refused after 20 s | 3 GB |
 
 A whole run stays under about 4 GB, however many schedules and processors there are. Up to four rows
-of the report are worked out side by side, and fewer if they don't fit. If one doesn't fit even by
-itself, the whole run is refused: there's no report, the exit code is 4, and the message names the
-schedule and the week that it reached. Try fewer wheels, fewer ripening ages or a shorter window.
-Each week's results are kept too, so with very many schedules or weeks, try fewer of those.
+of the report are worked out side by side, and any that don't fit start again with more room. If one
+doesn't fit even by itself, the whole run is refused: there's no report, the exit code is 4, and the
+message names the schedule and the week that it reached. Try fewer wheels, fewer ripening ages or a
+shorter window. Each week's results are kept too, so with very many schedules or weeks, try fewer of
+those. Plain schedules go before searches, wherever they're listed. So one that's too large is
+refused without waiting for a search, and it's the one that's named.
 
-A search has the same limit. It starts from the small counts, and if it comes to a choice that's too
-large to follow, the whole run is refused. It never settles for the best of those that fit. Lowering
-the tops of the ranges may help. With leftovers kept and a rule such as `oldest-first above 4`, keep
-the last weeks' ranges short. Each further wheel there may lower the waste a little, and then the
-search follows every count, which can go on for a long time before one is too large.
+A search has the same limit, less what it takes to keep track of its choices, which is seldom over a
+few megabytes. It never settles for the best of those that fit. **It's refused as too large in just
+these cases:**
+
+- No choice meets the limit, and the top of every range, which the row would be for, doesn't fit.
+- A choice that doesn't fit could still be the best, because neither of these rules it out:
+  - A smaller choice that fits shows that it wastes more than the best one found, or as much with
+    more wheels. Under a rule such as `oldest-first above 4`, it's the floor worked out from that
+    choice that has to show this, and the floor has to fit too.
+  - The search has found that it misses the limit. Either a larger choice that fits does, or too
+    many customers are turned away in weeks when no wheel from the ranges could be ready.
+
+Lowering the tops of the ranges may help. Two kinds of search can go on for a long time before
+they're refused, since they first have to try nearly everything that fits:
+
+- Several wide ranges, when no choice that fits meets the limit even in the weeks that they serve.
+- A wide range in the last weeks, with leftovers kept and a rule such as `oldest-first above 4`.
+  Each further wheel there may lower the waste a little, so keep those ranges short.
 
 Size is estimated from the data, and not measured, so a file gets the same answer on every machine.
 The estimate is cautious, so a cellar is typically refused at a little over 3 GB. It leaves out the
@@ -222,7 +239,7 @@ or that it's refused only when it has to be.
   figures. None is left out, and there are no others.
 - For a schedule with ranges, the row has the figures of one choice within them, just as if that
   were a plain schedule.
-- **Given the three facts about more wheels below, which are only tested,** that choice is the best.
+- **Given the four facts about more wheels below, which are only tested,** that choice is the best.
   If any choice meets the limit, it does, and none that meets it wastes less or wins a tie with it,
   even one that's too large to follow. Otherwise it's the top of every range.
 - By the rows' figures, the recommended row meets the shortage limit, and no other that meets it
@@ -238,12 +255,19 @@ or that it's refused only when it has to be.
   - The other starts from a cellar file's text (src/whole_season.tests). It tries a cheese that
     ripens at 3 to 6 weeks over 13 weeks, every age up to 26, drawn seasons of 12 weeks with a few
     uncertain wheels, and drawn years of many wheels with nothing left to chance.
-- Three facts about more wheels, whatever memory each forecast is given. src/search.stet says why
+- Four facts about more wheels, whatever memory each forecast is given. src/search.stet says why
   they're so, and src/search.tests tries them on drawn cellars. It also compares whole searches with
   writing out every choice as a plain schedule, which checks that a printed choice can be pasted in.
   - They never raise the expected number turned away, or the chance of a shortage.
   - They never lower the expected waste, except under `oldest-first above` 1 or more.
   - Under those rules, no choice in a group wastes less than the floor that the search works out.
+  - They can't help in a week when none of them could be ready. So if the search finds that those
+    weeks alone miss the limit, every choice in the group does.
+- That a search is refused only in the cases above. src/search.tests gives drawn searches just the
+  room for the choices that waste doesn't rule out.
+- That a search with no answer takes about as long as its top (test/no_choice.sh), that a plain
+  schedule's refusal waits for no search, and that a large schedule and a search take no longer
+  together than apart (slow/together.sh, which is run by hand).
 - That over a whole season `oldest-first above 0` has the figures of oldest-first, and a number that
   the shelf never exceeds has those of freshest-first.
 - That a season with leftovers wasted has the same earlier weeks, sales and shortages as with them
@@ -253,7 +277,7 @@ or that it's refused only when it has to be.
   the built program on each way in which a run can grow. It takes minutes, so it's run by hand.
 - That the share of a delivery that's ripe by each age, in the report, is the running total given.
 - Reading the cellar file, refusing its mistakes, counting a schedule's choices, rounding and
-  printing the report, and the exit codes. The two reports above are compared with the ones that the
+  printing the report with its warning, and the exit codes. The two reports above are compared with the ones that the
   command prints.
 
 ## What's checked as it runs

@@ -104,6 +104,14 @@ strict() { echo 'shortage limit: 0%'; usual_orders; }
 { times_of 13 3; late; strict; schedules 2 '5-7, repeated'; } | try 'large searches in turn' 1
 { times_of 13 4; late; strict; schedules 2 '0-60000, repeated'; } | try 'search that grows' 4
 
+# Here more wheels would meet it, so the search works its way up until a choice doesn't fit.
+{
+  times_of 13 4
+  late
+  printf '%s\n' 'shortage limit: 25%' 'orders: 7 at 50%, 9 at 50%' 'orders in weeks 1-5: 0 at 100%'
+  schedules 2 '0-60000, repeated'
+} | try 'search that climbs' 4
+
 {
   times_of 65535 1
   sure
