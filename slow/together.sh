@@ -30,15 +30,17 @@ try() {
   echo "$verdict: $name: $together s together, $apart s apart"
 }
 
-try 'plain schedule' 'rules: oldest-first above 4' '13, repeated' '0-4 0-4 0-4 0-4 0-4 0-4 0-4 0-4' \
-  'two: 2, repeated' 'three: 3, repeated'
+try 'plain schedule' 'rules: oldest-first above 4' '13, repeated' \
+  '0-4 0-4 0-4 0-4 0-4 0-4 0-4 0-4' 'two: 2, repeated' 'three: 3, repeated'
 
 # A search can be the large one too, and those that are listed after it still run side by side.
+# Rows go four at a time, so seven searches take two turns, with the large one or without.
 wasted='rules: oldest-first\nleftovers: wasted'
 ranges='0-4 0-4 0-4 0-4 0-4 0-4 3 3'
 for counts in '14 14 14 14 14' '14 14 14 14 14-14'; do
   try "$counts, and two others" "$wasted" "$counts" "$ranges" 'two: 2' 'three: 3'
-  try "$counts, and more searches" "$wasted" "$counts" "$ranges" "b: $ranges" "c: $ranges" "d: $ranges"
+  try "$counts, and more searches" "$wasted" "$counts" "$ranges" \
+    "b: $ranges" "c: $ranges" "d: $ranges" "e: $ranges" "f: $ranges" "g: $ranges"
 done
 
 exit $failed
