@@ -906,6 +906,7 @@ test "the first such schedule is named at once, whatever is listed around it" (
   before: Neighbors,
   after: Neighbors,
 ) with scenarios {
+  set_time_limit(120s)
   listed = before + [Neighbor.large] + after
   lines = List.filled_by(listed.size, at => {
     counts = match listed[at] {

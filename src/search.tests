@@ -1,6 +1,5 @@
 // Compares searches with a plain model, which writes out every choice as a schedule of its own and
 // takes the one that's recommended.
-import arrays
 import ./cellar_file
 import ./comparison { Comparison }
 import ./season { Leftovers }
@@ -340,8 +339,13 @@ test "a search is answered in any room that holds the choices that aren't ruled 
 }
 
 test "a choice that doesn't fit waits for an answer that rules it out" {
-  weeks =
-    arrays.map([(1, 1), (0, 1), (0, 0), (1, 0)], ((usual, quarters)) => Week { usual, quarters })
+  weeks = [
+    Week { usual: 1, quarters: 1 },
+    Week { usual: 0, quarters: 1 },
+    Week { usual: 0, quarters: 0 },
+    Week { usual: 1, quarters: 0 },
+  ]
+
   cellar = DrawnCellar {
     window: 2,
     ripening: [1, 1],
