@@ -28,8 +28,8 @@ None.
     order. With more than N, all of that week's orders are filled oldest-first, and otherwise all
     freshest-first. So `above 0` gives exactly the figures of oldest-first, and a number that the
     shelf never exceeds gives exactly those of freshest-first.
-13. A search is refused as too large only when it has to follow a choice that doesn't fit. There's no
-    limit on its time or work.
+13. A search is refused as too large only when it has to follow a choice that doesn't fit. There's
+    no limit on its time or work.
 14. A plain schedule that's too large is refused without waiting for any search, wherever it's
     listed. It's the one that's named, even if a search is too large as well.
 15. The report ends with the warning about leftovers just when there's a recommended row, and its
@@ -46,8 +46,8 @@ None.
 - A schedule that's exactly at the shortage limit meets it.
 - A range has no spaces in it, and a plain hyphen.
 - A schedule's choices are counted once, however many rules there are and however often it repeats.
-  The first schedule with too many is named, even if a plain one is too large, but any mistake in the
-  file is reported before that.
+  The first schedule with too many is named, even if a plain one is too large, but any mistake in
+  the file is reported before that.
 - Of several plain schedules that are too large, the first is named. So is the first such search, if
   every plain schedule fits. Its week is the one reached by the choice that it had to follow.
 - `oldest-first` and `oldest-first above 0` are different rules, so both may be listed.

@@ -180,8 +180,8 @@ shorter window. Each week's results are kept too, so with very many schedules or
 those. Plain schedules go before searches, wherever they're listed. So one that's too large is
 refused without waiting for a search, and it's the one that's named.
 
-A search has the same limit, less what it takes to keep track of its choices, which is seldom over a
-few megabytes. It never settles for the best of those that fit. **It's refused as too large in just
+A search has the same limit, less what it takes to keep track of its choices, which is usually a few
+megabytes. It never settles for the best of those that fit. **It's refused as too large in just
 these cases:**
 
 - No choice meets the limit, and the top of every range, which the row would be for, doesn't fit.
@@ -236,7 +236,7 @@ or that it's refused only when it has to be.
 - The odds of a week's orders are exactly the chances that were given. The odds of how many wheels
   ripen are exactly those of wheels that ripen independently, each with its age's chance.
 - Each schedule has one row for each rule, in the order given, with its own name and its own
-  figures. None is left out, and there are no others.
+  figures. There are no others. That none is left out is checked on every run.
 - For a schedule with ranges, the row has the figures of one choice within them, just as if that
   were a plain schedule.
 - **Given the four facts about more wheels below, which are only tested,** that choice is the best.
@@ -277,11 +277,12 @@ or that it's refused only when it has to be.
   the built program on each way in which a run can grow. It takes minutes, so it's run by hand.
 - That the share of a delivery that's ripe by each age, in the report, is the running total given.
 - Reading the cellar file, refusing its mistakes, counting a schedule's choices, rounding and
-  printing the report with its warning, and the exit codes. The two reports above are compared with the ones that the
-  command prints.
+  printing the report with its warning, and the exit codes. The two reports above are compared with
+  the ones that the command prints.
 
 ## What's checked as it runs
 
 - That a week's chances of orders add up to 100%, each time a file is read.
+- That every row has been worked out, before the report is written.
 - That reducing a fraction rounds nothing away, since the library's greatest common divisor isn't
   proved. If it did, the command would stop and print no figures.
