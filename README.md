@@ -52,9 +52,9 @@ starts a comment. Ages are in weeks, and a chance is written as `12.5%` or `1/8`
 |-|-|
 | `season: 10 weeks` | How long to follow the cellar. |
 | `window: 3 weeks` | How long a wheel can be sold, counting the week in which it ripens. |
-| `shortage limit: 25%` | The highest acceptable chance of turning anyone away. `1.5 customers` limits their expected number instead. |
+| `shortage limit: 25%` | The highest acceptable chance of turning anyone away. `1.5 customers` limits their expected number instead. A row that's exactly at the limit meets it. |
 | `ripening at age 2: 60%` | The chance for a wheel that's still unripe at that age. Give each age, from the first at which a wheel can ripen to one with 100%. |
-| `ripe by age 2: 70%` | Or instead, the share of all wheels that have ripened at that age or before. Give each age here too, up to the first with 100%. |
+| `ripe by age 2: 70%` | Or instead, the share of all wheels that have ripened at that age or before. Give each age here too, up to the first with 100%. A share can't be below an earlier one. |
 | `unripe at age 1: 2` | Two unripe wheels are in stock as week 1 begins. Optional. |
 | `ready with 2 weeks left: 3` | So are three ready ones, which can be sold in weeks 1 and 2. Optional. |
 | `orders: 1 at 30%, 2 at 70%` | The chance of each number of orders in a week. An order is one customer who wants one wheel. |
