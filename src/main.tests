@@ -1,5 +1,6 @@
 // These tests run the real main on a simulated machine.
 import server/scenarios { CommandResult, run_command, start_command }
+import ./helpers { camembert, camembert_file }
 
 // Each wheel is ripe in its only week with a chance of a half, and then 0 or 2 customers come.
 const one_week = """
@@ -14,8 +15,6 @@ const one_week = """
   schedule two: 2
   schedule three: 3
   """
-
-const camembert: [u8] = embed "../examples/camembert.txt"
 
 // Runs a test's commands on a machine whose file "cellar" has the text above.
 fn with_tool(scene: fn()) {
@@ -140,18 +139,7 @@ test "each rule is reported under its own name, and judged on the whole season" 
 
 test "a glut that saves no waste isn't recommended" with scenarios {
   input = """
-    season: 10 weeks
-    window: 3 weeks
-    shortage limit: 25%
-    ripening at age 1: 25%
-    ripening at age 2: 60%
-    ripening at age 3: 100%
-    unripe at age 1: 2
-    unripe at age 2: 2
-    ready with 2 weeks left: 2
-    ready with 3 weeks left: 2
-    orders: 1 at 30%, 2 at 50%, 3 at 20%
-    orders in week 8: 3 at 1/3, 4 at 1/3, 5 at 1/3
+    {camembert()}
     rules: oldest-first
     schedule glut: 2 2 2 3 3 3 2 2 60
     schedule for Easter: 2 2 2 3 3 3 2 2
@@ -175,7 +163,7 @@ test "a glut that saves no waste isn't recommended" with scenarios {
 
 test "a glut that saves a little waste is recommended, with a warning" with scenarios {
   input = """
-    {camembert.utf8_lossy().replace("\nschedule", "\n#")}
+    {camembert()}
     rules: oldest-first above 4
     schedule thirty: 2 2 2 3 3 3 2 2 30
     schedule sixty: 2 2 2 3 3 3 2 2 60
@@ -599,18 +587,7 @@ test "a search goes by the figures with the leftovers wasted" with scenarios {
 
 test "a rule for a crowded shelf competes for the recommendation" with scenarios {
   input = """
-    season: 10 weeks
-    window: 3 weeks
-    shortage limit: 25%
-    ripening at age 1: 25%
-    ripening at age 2: 60%
-    ripening at age 3: 100%
-    unripe at age 1: 2
-    unripe at age 2: 2
-    ready with 2 weeks left: 2
-    ready with 3 weeks left: 2
-    orders: 1 at 30%, 2 at 50%, 3 at 20%
-    orders in week 8: 3 at 1/3, 4 at 1/3, 5 at 1/3
+    {camembert()}
     rules: freshest-first, oldest-first above 4, oldest-first above 3
     schedule for Easter: 2 2 2 3 3 3 2 2
     """
@@ -880,7 +857,7 @@ test "a cellar that's too large exits with 4, and no part of its report is print
 const long_search = "0-4 0-4 0-4 0-4 0-4 0-4 0-4 0-4"
 
 const wasteful_camembert = """
-  {camembert.utf8_lossy().replace("\nschedule", "\n#")}
+  {camembert()}
   leftovers: wasted
   rules: oldest-first
   """
@@ -934,7 +911,7 @@ test "a schedule isn't lost in the comment above it" with scenarios {
 // Changes one byte of the example, or cuts the file there. Only its reading is tried, since a
 // changed digit can make a stock that takes long to follow.
 test "a damaged file is read or refused, and never causes a panic" (position: u16, new_byte: u8?) {
-  var input = copy camembert
+  var input = copy camembert_file
   index = Int(position) % input.size
   if new_byte is some(byte) { input[index] = byte } else { input.truncate(index) }
   _ = cellar_file.parse(input.utf8_lossy()) catch Mistake(mistake) {

@@ -1,30 +1,30 @@
 // These give small cellars a small room. slow/memory.sh tries the real limit.
 import ./cellar_file
 import ./comparison { Comparison }
+import ./helpers { compared }
 
-const uncertain = """
-  season: 5 weeks
-  window: 3 weeks
-  shortage limit: 100%
-  ripening at age 0: 25%
-  ripening at age 1: 60%
-  ripening at age 2: 100%
-  orders: 0 at 30%, 1 at 70%
+fn uncertain(shortage_limit: Str = "100%") -> Text {
   """
+    season: 5 weeks
+    window: 3 weeks
+    shortage limit: {shortage_limit}
+    ripening at age 0: 25%
+    ripening at age 1: 60%
+    ripening at age 2: 100%
+    orders: 0 at 30%, 1 at 70%
+    """
+}
 
 const crowded = "\nrules: oldest-first above 2, oldest-first above 65535"
 
-const sure = """
-  season: 100 weeks
-  window: 1 week
-  shortage limit: 100%
-  ripening at age 0: 100%
-  orders: 1 at 100%
+fn sure(weeks: Int = 100, orders: Str = "orders: 1 at 100%") -> Text {
   """
-
-fn compare_in(room: Int, cellar: Str, schedules: [Str]) -> Comparison {
-  lines = List.filled_by(schedules.size, at => "schedule s{at}: {schedules[at]}")
-  comparison.compare(cellar_file.parse("{cellar}\n{lines.join("\n")}", room))
+    season: {weeks} weeks
+    window: 1 week
+    shortage limit: 100%
+    ripening at age 0: 100%
+    {orders}
+    """
 }
 
 fn expect_same(one: Comparison, other: Comparison) {
@@ -41,35 +41,34 @@ test "whatever the room, the comparison is whole and exact, or there's none" (
   kilobytes: Kilobytes,
 ) {
   set_time_limit(120s)
-  written = deliveries.map(((one, other)) => "{one} {other}, repeated")
-  schedules = written.map(schedule => schedule[..])
-  found = compare_in(kilobytes * 1000, uncertain, schedules) catch TooLarge(refusal) {
+  schedules = deliveries.map(((one, other)) => "{one} {other}, repeated")
+  found = compared(uncertain(), schedules, room: kilobytes * 1000) catch TooLarge(refusal) {
     expect refusal.schedule is "s0" | "s1" | "s2" and 1 <= refusal.week <= 5
     return
   }
 
-  expect_same(found, compare_in(limit, uncertain, schedules))
+  expect_same(found, compared(uncertain(), schedules))
 }
 
 test "so is a search, which never settles for the choices that fit" (kilobytes: Kilobytes) {
   set_time_limit(120s)
-  cellar = uncertain.replace("limit: 100%", "limit: 15%") + each("", crowded)
-  found = compare_in(kilobytes * 1000, cellar, ["0-9 0-1"]) catch TooLarge(refusal) {
+  cellar = uncertain(shortage_limit: "15%") + each("", crowded)
+  found = compared(cellar, ["0-9 0-1"], room: kilobytes * 1000) catch TooLarge(refusal) {
     expect refusal.schedule == "s0" and 1 <= refusal.week <= 5
     return
   }
 
-  expect_same(found, compare_in(limit, cellar, ["0-9 0-1"]))
+  expect_same(found, compared(cellar, ["0-9 0-1"]))
 }
 
 test "a search is refused if a choice that might be the best is too large" {
-  cellar = uncertain.replace("limit: 100%", "limit: {each("0%", "1/1000000")}") + each("", crowded)
-  expect compare_in(100_000, cellar, ["1", "0-60000"]) fails TooLarge { schedule: "s1", .. }
+  cellar = uncertain(shortage_limit: each("0%", "1/1000000")) + each("", crowded)
+  expect compared(cellar, ["1", "0-60000"], room: 100_000) fails TooLarge { schedule: "s1", .. }
 }
 
 test "it's answered if smaller choices rule out the ones that are too large" {
-  cellar = uncertain.replace("limit: 100%", "limit: 60%") + each("", crowded)
-  expect_same(compare_in(10_000_000, cellar, ["0-60000"]), compare_in(limit, cellar, ["0-9"]))
+  cellar = uncertain(shortage_limit: "60%") + each("", crowded)
+  expect_same(compared(cellar, ["0-60000"], room: 10_000_000), compared(cellar, ["0-9"]))
 }
 
 // Nothing is wasted, so hundreds of groups are as promising as each other.
@@ -84,32 +83,32 @@ test "the groups that are waiting don't crowd out the choices that it has to fol
     rules: oldest-first
     """
 
-  expect compare_in(60_000, cellar, ["0-9 0-9 0-9 0-9"]).plans[0].choice?.text() == "0 0 9 9"
+  expect compared(cellar, ["0-9 0-9 0-9 0-9"], room: 60_000).plans[0].choice?.text() == "0 0 9 9"
 }
 
 test "plans that don't fit side by side are followed in turn" {
   large = "3, repeated"
   var room = 1000
-  while compare_in(room, uncertain, [large]).plans.is_empty() catch TooLarge(_) { true } {
+  while compared(uncertain(), [large], room).plans.is_empty() catch TooLarge(_) { true } {
     room += room / 4
   }
 
-  schedules: List<Str> = each(["1", large, "0", large, large], [large, large])
+  schedules: List<Text> = each(["1", large, "0", large, large], [large, large])
   expect_same(
-    compare_in(room * 3 / 2, uncertain, schedules),
-    compare_in(limit, uncertain, schedules),
+    compared(uncertain(), schedules, room: room * 3 / 2),
+    compared(uncertain(), schedules),
   )
 }
 
 test "a refusal names the first schedule that doesn't fit, and the week that it reached" {
-  expect compare_in(100_000, uncertain, ["1", "0", "0 0 0 40", "40"]) fails TooLarge {
+  expect compared(uncertain(), ["1", "0", "0 0 0 40", "40"], room: 100_000) fails TooLarge {
     schedule: "s2",
     week: 4,
   }
 }
 
 test "a forecast's peak is the room that it needs, apart from its results" (counts: (Few, Few)) {
-  question = cellar_file.parse("{uncertain}\nschedule s: {counts.0} {counts.1}, repeated")
+  question = cellar_file.parse("{uncertain()}\nschedule s: {counts.0} {counts.1}, repeated")
   (schedule, season) = (question.schedules[0], question.season)
   weeks = schedule.forecast(season, :oldest_first, limit)
   peak = weeks[4].peak
@@ -118,24 +117,24 @@ test "a forecast's peak is the room that it needs, apart from its results" (coun
 }
 
 test "the wheels in a single mixture count" {
-  expect compare_in(500_000, sure, ["0 10000"]).plans.size == 2
-  expect compare_in(500_000, sure, ["0 60000"]) fails TooLarge { week: 2, .. }
-  expect compare_in(500_000, "{sure}\nunripe at age 0: 60000", ["0"]) fails TooLarge { week: 1, .. }
-}
-
-test "the results that are kept count, from earlier weeks and from earlier plans" {
-  expect compare_in(500_000, sure, ["1", "1"]).plans.size == 4
-  expect compare_in(500_000, sure, ["1"; 5]) fails TooLarge { .. }
-  expect compare_in(500_000, sure.replace("100 weeks", "1000 weeks"), ["1"]) fails TooLarge {
-    schedule: "s0",
+  expect compared(sure(), ["0 10000"], room: 500_000).plans.size == 2
+  expect compared(sure(), ["0 60000"], room: 500_000) fails TooLarge { week: 2, .. }
+  expect compared("{sure()}\nunripe at age 0: 60000", ["0"], room: 500_000) fails TooLarge {
+    week: 1,
     ..,
   }
 }
 
+test "the results that are kept count, from earlier weeks and from earlier plans" {
+  expect compared(sure(), ["1", "1"], room: 500_000).plans.size == 4
+  expect compared(sure(), ["1"; 5], room: 500_000) fails TooLarge { .. }
+  expect compared(sure(weeks: 1000), ["1"], room: 500_000) fails TooLarge { schedule: "s0", .. }
+}
+
 test "weeks that have the same odds of orders share them" {
   subject = each("orders", "orders in weeks 1-100")
-  cellar = sure.replace("orders: 1", "{subject}: 5000")
-  expect compare_in(500_000, cellar, ["1"]).plans.size == 2
+  cellar = sure(orders: "{subject}: 5000 at 100%")
+  expect compared(cellar, ["1"], room: 500_000).plans.size == 2
 }
 
 fn lines_of(count: Int, line: fn(Int) -> Text) -> Text {
@@ -143,7 +142,7 @@ fn lines_of(count: Int, line: fn(Int) -> Text) -> Text {
 }
 
 test "a file that grows too large as it's read is refused, wherever its schedules are" {
-  cellar = sure.replace("100 weeks", "1000 weeks")
+  cellar = sure(weeks: 1000)
   unlike_chances = List.filled_by(400, count => "{count} at 1/{10.pow(15) + count}")
   bulk = each(
     lines_of(10, week => "orders in week {week}: 5000 at 100%"),
@@ -158,7 +157,7 @@ test "a file that grows too large as it's read is refused, wherever its schedule
 }
 
 test "such a file's first schedule is named, and it's a mistake to have none" {
-  cellar = "{sure}\norders in week 1: 65535 at 100%"
-  expect compare_in(500_000, cellar, ["1", "1"]) fails TooLarge { schedule: "s0", week: 1 }
-  expect compare_in(500_000, cellar, []) fails cellar_file.Mistake { line: none, .. }
+  cellar = "{sure()}\norders in week 1: 65535 at 100%"
+  expect compared(cellar, ["1", "1"], room: 500_000) fails TooLarge { schedule: "s0", week: 1 }
+  expect compared(cellar, [], room: 500_000) fails cellar_file.Mistake { line: none, .. }
 }

@@ -1,7 +1,7 @@
 // Compares searches with a plain model, which writes out every choice as a schedule of its own and
 // takes the one that's recommended.
 import ./cellar_file
-import ./comparison { Comparison }
+import ./helpers { camembert, compared }
 import ./season { Leftovers }
 
 type Quarters = Int where 0 <= it <= 4
@@ -47,9 +47,16 @@ fn DrawnCellar.text(self) -> Text {
     """
 }
 
-fn compared(cellar: Str, schedules: [Text], room: Int = memory.limit) -> Comparison {
-  lines = List.filled_by(schedules.size, at => "schedule s{at}: {schedules[at]}")
-  comparison.compare(cellar_file.parse("{cellar}\n{lines.join("\n")}", room))
+// Returns what follows a schedule's counts, as the report would write it.
+fn ending_of(is_repeated: Bool, age: Int = 0) -> Text {
+  var ending = ""
+  if is_repeated { ending.add(", repeated") }
+  if age > 0 { ending.add(", at age {age}") }
+  ending
+}
+
+fn ranges_text(ranges: [(Int, Int)]) -> Text {
+  ranges.map(((low, high)) => "{low}-{high}").join(" ")
 }
 
 // Smaller counts come first, so the earlier row is the one that wins a complete tie.
@@ -62,13 +69,13 @@ fn every_choice(ranges: [(Int, Int)]) -> List<Text> {
   written.map(counts => "{counts.trim()}")
 }
 
-// The cellar has one rule. `ending` is what follows the counts, as the report would write it.
+// The cellar has one rule.
 fn check_against_model(cellar: Str, ranges: [(Int, Int)], ending: Str = "") {
   plain = every_choice(ranges).map(counts => counts + ending)
   model = compared(cellar, plain)
   best = model.recommended else plain.size - 1
 
-  found = compared(cellar, [ranges.map(((low, high)) => "{low}-{high}").join(" ") + ending])
+  found = compared(cellar, [ranges_text(ranges) + ending])
   expect found.plans[0].choice?.text() == plain[best]
   expect found.plans[0].weeks == model.plans[best].weeks
   expect (found.recommended is none) == (model.recommended is none)
@@ -82,10 +89,7 @@ test "a search finds the choice that would be recommended out of them all" (
 ) {
   set_time_limit(120s)
   ranges = drawn.map(((low, width)) => (Int(low), low + width))
-  var ending = ""
-  if is_repeated { ending.add(", repeated") }
-  if age > 0 { ending.add(", at age {age}") }
-  check_against_model(cellar.text(), ranges, ending)
+  check_against_model(cellar.text(), ranges, ending_of(is_repeated, age))
 }
 
 type Crowd = Int where 1 <= it <= 6
@@ -103,14 +107,8 @@ test "so does one whose choices may crowd the shelf" (
   age: Small,
 ) {
   set_time_limit(120s)
-  var ending = ""
-  if is_repeated { ending.add(", repeated") }
-  if age > 0 { ending.add(", at age {age}") }
-  check_against_model(
-    cellar.crowded_above(most).text(),
-    lows.map(low => (Int(low), low + 2)),
-    ending,
-  )
+  ranges = lows.map(low => (Int(low), low + 2))
+  check_against_model(cellar.crowded_above(most).text(), ranges, ending_of(is_repeated, age))
 }
 
 type Width = Int where 0 <= it <= 12
@@ -124,8 +122,7 @@ test "so does one whose ranges are wide" (
 ) {
   set_time_limit(120s)
   cellar = DrawnCellar { ..drawn, ripening: [if is_ripe_at_once { 4 } else { 0 }, 4] }
-  ending = if is_repeated { ", repeated" } else { "" }
-  check_against_model(cellar.text(), [(0, widths.0), (0, widths.1)], ending)
+  check_against_model(cellar.text(), [(0, widths.0), (0, widths.1)], ending_of(is_repeated))
 }
 
 // The search comes to "3 4" before "0 7", since it starts with the small counts of each wide range.
@@ -160,12 +157,10 @@ test "a search finds that more wheels waste less, by crowding the shelf" {
   check_against_model(cellar, [(1, top)])
 }
 
-const camembert: [u8] = embed "../examples/camembert.txt"
-
 test "a search of the Camembert cellar agrees with the model, under each rule" {
   set_time_limit(120s)
   cellar = """
-    {camembert.utf8_lossy().replace("\nschedule", "\n#").replace("25%\n\n", "70%\n\n")}
+    {camembert(limit: "70%")}
     rules: {each("oldest-first", "freshest-first", "oldest-first above 4")}
     leftovers: {each(Leftovers.all).name}
     """
@@ -201,7 +196,7 @@ test "where the shelf may be crowded, no choice wastes less than the floor of it
   age: Small,
 ) {
   set_time_limit(120s)
-  ending = "{if is_repeated { ", repeated" } else { "" }}, at age {age}"
+  ending = ending_of(is_repeated, age)
   ranges = drawn.map(((low, extra, unused)) => "{low}-{low + extra + unused}").join(" ")
   text = cellar.crowded_above(most).text()
   floor = floor_of(text, ranges + ending)
@@ -261,8 +256,8 @@ test "a search is only taken for hopeless if its top misses the limit" (
   set_time_limit(120s)
   cellar = DrawnCellar { ..drawn_cellar, limit: if is_strict { 0 } else { drawn_cellar.limit } }
   ranges = drawn.map(((low, is_open)) => (Int(low), if is_open { 6 } else { Int(low) }))
-  ending = "{if is_repeated { ", repeated" } else { "" }}, at age {age}"
-  if is_hopeless(cellar.text(), ranges.map(((low, top)) => "{low}-{top}").join(" ") + ending) {
+  ending = ending_of(is_repeated, age)
+  if is_hopeless(cellar.text(), ranges_text(ranges) + ending) {
     tops = ranges.map(((_, top)) => "{top}").join(" ")
     expect compared(cellar.text(), [tops + ending]).recommended is none
   }
@@ -392,7 +387,7 @@ fn check_in_little_room(drawn: DrawnCellar, ranges: [(Int, Int)], ending: Str) {
   }
 
   // The search keeps a little beside the choice that it's following.
-  open = ranges.map(((low, high)) => "{low}-{high}").join(" ") + ending
+  open = ranges_text(ranges) + ending
   expect compared(cellar, [open], room + room / 8 + 12_000).plans[0].choice?.text() == plain[best]
 }
 
@@ -441,6 +436,5 @@ test "a search isn't refused just because a floor is too large" {
 
   (schedule, room) = ("0-1 0 500 500", 120_000)
   expect floor_of(cellar, schedule, room) fails TooLarge { week: 4, .. }
-  found = comparison.compare(cellar_file.parse("{cellar}\nschedule open: {schedule}", room))
-  expect found.plans[0].choice?.text() == "0 0 500 500"
+  expect compared(cellar, [schedule], room).plans[0].choice?.text() == "0 0 500 500"
 }
