@@ -170,7 +170,7 @@ test "nothing that's missing is guessed" {
   expect line is none and reason.starts_with("a line such as \"{subject}")
 }
 
-test "nor is a gap in the ages or the weeks" {
+test "a gap in the ages or the weeks is refused, and not guessed" {
   expect mistake_in("{valid}\nripening at age 0: 5%").1.contains("\"ripening at age 1:")
   expect mistake_in(valid.replace("orders", "orders in weeks 1-4")).1.contains("orders in week 5")
 }

@@ -40,7 +40,7 @@ test "a tie goes to fewer wheels, and then to the plan that's listed first" {
   expect recommended([(2, 0), (1, 0), (1, 0)], :chance(chance("100%"))) == 1
 }
 
-test "it goes to fewer wheels even if they disappoint more customers" {
+test "a tie goes to fewer wheels even if they disappoint more customers" {
   orders = Odds.of([Possibility { count: 2, chance: chance("100%") }])
   comparison = compare(Question {
     season: Season {

@@ -17,7 +17,7 @@ test "no decimal place is rounded away" {
   expect parse_chance("0.{"0".repeat(places - 1)}1%")?.exact_text() == "1/100{"0".repeat(places)}"
 }
 
-test "anything else isn't a chance" {
+test "what isn't a percentage or a fraction from 0 to 1 isn't a chance" {
   expect parse_chance(each("", "%", "1", "0.5", ".5%", "5.%", "1.2.3%", "-5%", "1.-5%")) is none
   expect parse_chance(each("100.01%", "4/3", "1/0", "0/0", "1/", "/2", "1/2/3", "1/2%")) is none
 }

@@ -25,7 +25,7 @@ fn refused(message: Str) -> CommandResult {
   CommandResult { exit_code: 2, stderr: "wheels: {message}\n" }
 }
 
-test "a report that was worked out by hand" with scenarios {
+test "a file or standard input gives the report that was worked out by hand" with scenarios {
   stdout = """
                             Brought                        Chance  Turned  Chance of
     Schedule  Rule               in  Sold  Wasted  Left  of waste    away   shortage  Limit
@@ -687,7 +687,7 @@ test "each mixture's shelf is counted afresh each week" with scenarios {
   })
 }
 
-test "above 0 is oldest-first, and above 65535 is freshest-first here" with scenarios {
+test "above 0 has the row of oldest-first, and above 65535 that of freshest-first" with scenarios {
   input = """
     season: 3 weeks
     window: 2 weeks
@@ -879,7 +879,7 @@ test "a plain schedule that's too large is refused without waiting for a search"
 type Neighbor = small | long_search | large_search | large
 type Neighbors = List<Neighbor> where it.size <= 6
 
-test "the first such schedule is named at once, whatever is listed around it" (
+test "the first plain schedule that's too large is named at once, whatever is around it" (
   before: Neighbors,
   after: Neighbors,
 ) with scenarios {

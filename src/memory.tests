@@ -50,7 +50,9 @@ test "whatever the room, the comparison is whole and exact, or there's none" (
   expect_same(found, compared(uncertain(), schedules))
 }
 
-test "so is a search, which never settles for the choices that fit" (kilobytes: Kilobytes) {
+test "whatever the room, a search is exact or refused, and never settles for what fits" (
+  kilobytes: Kilobytes,
+) {
   set_time_limit(120s)
   cellar = uncertain(shortage_limit: "15%") + each("", crowded)
   found = compared(cellar, ["0-9 0-1"], room: kilobytes * 1000) catch TooLarge(refusal) {
@@ -66,13 +68,13 @@ test "a search is refused if a choice that might be the best is too large" {
   expect compared(cellar, ["1", "0-60000"], room: 100_000) fails TooLarge { schedule: "s1", .. }
 }
 
-test "it's answered if smaller choices rule out the ones that are too large" {
+test "a search is answered if smaller choices rule out the ones that are too large" {
   cellar = uncertain(shortage_limit: "60%") + each("", crowded)
   expect_same(compared(cellar, ["0-60000"], room: 10_000_000), compared(cellar, ["0-9"]))
 }
 
 // Nothing is wasted, so hundreds of groups are as promising as each other.
-test "the groups that are waiting don't crowd out the choices that it has to follow" {
+test "a search's waiting groups don't crowd out the choices that it has to follow" {
   cellar = """
     season: 4 weeks
     window: 5 weeks
@@ -116,7 +118,7 @@ test "a forecast's peak is the room that it needs, apart from its results" (coun
   expect schedule.forecast(season, :oldest_first, peak - 1) fails TooLarge { .. }
 }
 
-test "the wheels in a single mixture count" {
+test "the wheels in a single mixture count against the room" {
   expect compared(sure(), ["0 10000"], room: 500_000).plans.size == 2
   expect compared(sure(), ["0 60000"], room: 500_000) fails TooLarge { week: 2, .. }
   expect compared("{sure()}\nunripe at age 0: 60000", ["0"], room: 500_000) fails TooLarge {
@@ -125,7 +127,7 @@ test "the wheels in a single mixture count" {
   }
 }
 
-test "the results that are kept count, from earlier weeks and from earlier plans" {
+test "the results of earlier weeks and of earlier plans count against the room" {
   expect compared(sure(), ["1", "1"], room: 500_000).plans.size == 4
   expect compared(sure(), ["1"; 5], room: 500_000) fails TooLarge { .. }
   expect compared(sure(weeks: 1000), ["1"], room: 500_000) fails TooLarge { schedule: "s0", .. }
@@ -156,7 +158,7 @@ test "a file that grows too large as it's read is refused, wherever its schedule
   }
 }
 
-test "such a file's first schedule is named, and it's a mistake to have none" {
+test "a file that's too large to read has its first schedule named, or lacks one by mistake" {
   cellar = "{sure()}\norders in week 1: 65535 at 100%"
   expect compared(cellar, ["1", "1"], room: 500_000) fails TooLarge { schedule: "s0", week: 1 }
   expect compared(cellar, [], room: 500_000) fails cellar_file.Mistake { line: none, .. }

@@ -15,7 +15,7 @@ fn after_a_week() -> Outlook {
   outlook
 }
 
-test "a week that was worked out by hand" {
+test "a week has the figures that were worked out by hand" {
   summary = after_a_week().summary()
   expect summary.brought == 2
   expect summary.sold.exact_text() == "1/2"

@@ -99,7 +99,7 @@ fn DrawnCellar.crowded_above(self, most: Crowd) -> DrawnCellar {
   DrawnCellar { ..self, window: max(@window, 2), rule: :oldest_first_above(most) }
 }
 
-test "so does one whose choices may crowd the shelf" (
+test "a search whose choices may crowd the shelf finds the best of them all" (
   cellar: DrawnCellar,
   most: Crowd,
   lows: [Small; 3],
@@ -114,7 +114,7 @@ test "so does one whose choices may crowd the shelf" (
 type Width = Int where 0 <= it <= 12
 
 // Wheels are sure to ripen, which keeps the larger counts quick and makes ties common.
-test "so does one whose ranges are wide" (
+test "a search whose ranges are wide finds the best choice of them all" (
   drawn: DrawnCellar,
   widths: (Width, Width),
   is_repeated: Bool,

@@ -190,12 +190,15 @@ test "each week's figures are exactly the model's" (case: Case) {
 }
 
 // Most numbers are above anything that these shelves hold.
-test "so are they when the shelf is crowded at a few wheels" (case: Case, most: Orders) {
+test "each week's figures are the model's when the shelf is crowded at a few wheels" (
+  case: Case,
+  most: Orders,
+) {
   set_time_limit(120s)
   check_against_model(Case { ..case, rule: :oldest_first_above(most) })
 }
 
-test "so are those of a season in which everything is uncertain" {
+test "each week's figures are the model's in a season in which everything is uncertain" {
   check_against_model(Case {
     window: each(1..=3),
     ripening: [1, 4],

@@ -7,7 +7,7 @@ test "blank lines and comments say nothing" {
   expect parse(each("", " \t", "# window: 3 weeks", "\u{c}", "# Nothing follows.\r")) is none
 }
 
-test "times, stock and rules" {
+test "lines that give times, stock and rules are read" {
   expect parse("season: 12 weeks") is some(:season(12))
   expect parse("  window :\t1 week  # Short.") is some(:window(1))
   expect parse("unripe at age 0: 3") is some(:stock(Stock { ripeness: :unripe(0), count: 3 }))
@@ -20,7 +20,7 @@ test "a rule for a crowded shelf may be listed with several numbers" {
     == :rules([:oldest_first_above(4), :oldest_first_above(65_535), :oldest_first_above(0)])
 }
 
-test "chances and limits" {
+test "lines that give chances and limits are read" {
   expect parse("ripening at age 2: 60%") is some(:ripening(2, odds)) and odds.exact_text() == "3/5"
   expect parse("shortage limit: 1/20") is some(:limit(:chance(most)))
     and most.exact_text() == "1/20"
@@ -28,21 +28,21 @@ test "chances and limits" {
     and customers.exact_text() == "3/2"
 }
 
-test "orders" {
+test "lines that give orders are read" {
   expect parse("orders: 2 at 75%, 0 at 1/4") is some(:usual_orders(odds))
     and odds.weights.map(weight => weight.decimal()) == ["1", "0", "3"]
   expect parse("orders in week 3: 1 at 100%") is some(:orders_in(3, 3, _))
   expect parse("orders in weeks 3-5: 1 at 100%") is some(:orders_in(3, 5, _))
 }
 
-test "schedules" {
+test "a plain schedule is read with its name, its counts and its ending" {
   expect parse("schedule Noël  rush: 4 0 2")
     == :schedule(Pattern { name: "Noël rush", counts: [4, 0, 2] })
   expect parse("schedule older: 2, at age 1, repeated")
     == :schedule(Pattern { name: "older", counts: [2], is_repeated: true, age: 1 })
 }
 
-test "ranges" {
+test "a schedule has ranges just when a count is written with a hyphen" {
   expect parse("schedule open: 2 0-4 1-3")
     == :schedule(Pattern { name: "open", counts: [2, 0, 1], tops: [2, 4, 3] })
   expect parse("schedule week-end: 2-2, repeated")

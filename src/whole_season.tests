@@ -181,7 +181,7 @@ fn either(usual: Int, percent: Int, other: Int) -> List<Orders> {
   [Orders { count: usual, percent }, Orders { count: other, percent: 100 - percent }]
 }
 
-test "a cheese that ripens at 3 to 6 weeks, over a quarter of a year" {
+test "a cheese that ripens at 3 to 6 weeks has the model's figures over 13 weeks" {
   set_time_limit(120s)
   check_against_model(Case {
     window: each(2, 4),
@@ -233,7 +233,7 @@ type Few = Int where 0 <= it <= 4
 data DrawnWeek { delivery: Few, usual: Few, percent: Percent, other: Few }
 
 // The work grows steeply with uncertain wheels, so deliveries stop once eight have come.
-test "a drawn season of uncertain wheels" (
+test "a drawn season of uncertain wheels has the model's figures" (
   first_age: Age,
   percents: [Percent; 3],
   window: Window,
@@ -272,7 +272,7 @@ type Many = Int where 0 <= it <= 30
 type Long = Int where 1 <= it <= 20
 
 // With nothing left to chance there's one mixture, so everything else can be larger.
-test "a drawn year of sure wheels and sure orders" (
+test "a drawn year of sure wheels and sure orders has the model's figures" (
   ripe_age: Long,
   window: Long,
   stock: [(Many, Many); 20],
