@@ -21,7 +21,18 @@ fn with_tool(scene: fn()) {
   scenarios.run(main, autostart: false, files: [("cellar", one_week)], scene)
 }
 
-fn refused(message: Str) -> CommandResult {
+// Runs the command with a cellar file on its standard input.
+pub fn run_on(input: Str, options: Str = "") -> CommandResult {
+  var outcome = CommandResult {}
+  with_tool(() => { outcome = run_command("- {options}", input: input) })
+  outcome
+}
+
+pub fn expect_report(input: Str, stdout: Str, options: Str = "", exit_code: u8 = 0) {
+  expect run_on(input, options) == CommandResult { exit_code, stdout }
+}
+
+pub fn refused(message: Str) -> CommandResult {
   CommandResult { exit_code: 2, stderr: "wheels: {message}\n" }
 }
 
@@ -63,18 +74,16 @@ test "--exact shows the fractions before the usual report" with scenarios {
 }
 
 test "--weekly shows the running totals" with scenarios {
-  with_tool(() => {
-    two_weeks = one_week.replace("season: 1 week", "season: 2 weeks")
-    expect run_command("- --weekly", input: two_weeks).stdout.starts_with("""
-      "one", sold oldest-first, up to the end of each week:
-            Brought                        Chance  Turned  Chance of
-      Week       in  Sold  Wasted  Left  of waste    away   shortage
-         1        1  0.25    0.25  0.50    25.00%    0.75     50.00%
-         2        1  0.50    0.50  0.00    50.00%    1.50     75.00%
+  two_weeks = one_week.replace("season: 1 week", "season: 2 weeks")
+  expect run_on(two_weeks, "--weekly").stdout.starts_with("""
+    "one", sold oldest-first, up to the end of each week:
+          Brought                        Chance  Turned  Chance of
+    Week       in  Sold  Wasted  Left  of waste    away   shortage
+       1        1  0.25    0.25  0.50    25.00%    0.75     50.00%
+       2        1  0.50    0.50  0.00    50.00%    1.50     75.00%
 
-      "two",
-      """)
-  })
+    "two",
+    """)
 }
 
 // One customer comes in week 1, and one or two in week 2. Freshest-first sells the fresh wheel
@@ -132,9 +141,7 @@ test "each rule is reported under its own name, and judged on the whole season" 
 
     """
 
-  with_tool(() => {
-    expect run_command("- --weekly --exact", input: two_rules) == CommandResult { stdout }
-  })
+  expect_report(two_rules, stdout, options: "--weekly --exact")
 }
 
 test "a glut that saves no waste isn't recommended" with scenarios {
@@ -156,9 +163,7 @@ test "a glut that saves no waste isn't recommended" with scenarios {
 
     """
 
-  with_tool(() => {
-    expect run_command("-", input: input) == CommandResult { stdout }
-  })
+  expect_report(input, stdout)
 }
 
 test "a glut that saves a little waste is recommended, with a warning" with scenarios {
@@ -183,9 +188,7 @@ test "a glut that saves a little waste is recommended, with a warning" with scen
 
     """
 
-  with_tool(() => {
-    expect run_command("-", input: input) == CommandResult { stdout }
-  })
+  expect_report(input, stdout)
 }
 
 const even_and_heap = """
@@ -212,9 +215,7 @@ test "equal figures get no warning, and nor does a row that isn't recommended" w
 
     """
 
-  with_tool(() => {
-    expect run_command("-", input: even_and_heap) == CommandResult { stdout }
-  })
+  expect_report(even_and_heap, stdout)
 }
 
 // With the first change, "even" still shows 2.00 sold and 2.00 left.
@@ -227,9 +228,7 @@ test "the warning goes by the recommended row's exact figures, with any option" 
   )
 
   input = even_and_heap.replace(line, changed)
-  with_tool(() => {
-    expect run_command(each("-", "- --weekly --exact"), input: input).stdout.ends_with(ending)
-  })
+  expect run_on(input, each("", "--weekly --exact")).stdout.ends_with(ending)
 }
 
 test "a tie in waste goes to fewer wheels, and then to fewer turned away" with scenarios {
@@ -259,9 +258,7 @@ test "a tie in waste goes to fewer wheels, and then to fewer turned away" with s
 
     """
 
-  with_tool(() => {
-    expect run_command("-", input: input) == CommandResult { stdout }
-  })
+  expect_report(input, stdout)
 }
 
 test "ripening may be given as running totals" with scenarios {
@@ -291,9 +288,7 @@ test "ripening may be given as running totals" with scenarios {
 
     """
 
-  with_tool(() => {
-    expect run_command("-", input: input) == CommandResult { stdout }
-  })
+  expect_report(input, stdout)
 }
 
 test "running totals may stay level, and apply to older stock" with scenarios {
@@ -331,9 +326,7 @@ test "running totals may stay level, and apply to older stock" with scenarios {
 
     """
 
-  with_tool(() => {
-    expect run_command("- --exact", input: input) == CommandResult { stdout }
-  })
+  expect_report(input, stdout, options: "--exact")
 }
 
 test "running totals that can't be right exit with 2" with scenarios {
@@ -360,9 +353,7 @@ test "running totals that can't be right exit with 2" with scenarios {
     ),
   )
 
-  with_tool(() => {
-    expect run_command("-", input: "{cellar}\n{lines}") == refused(message)
-  })
+  expect run_on("{cellar}\n{lines}") == refused(message)
 }
 
 test "wasted leftovers count in the last week, and in the recommendation" with scenarios {
@@ -407,9 +398,7 @@ test "wasted leftovers count in the last week, and in the recommendation" with s
 
     """
 
-  with_tool(() => {
-    expect run_command("- --weekly", input: input) == CommandResult { stdout }
-  })
+  expect_report(input, stdout, options: "--weekly")
 }
 
 test "each rule gets its own choice, which competes with the plain schedules" with scenarios {
@@ -443,9 +432,7 @@ test "each rule gets its own choice, which competes with the plain schedules" wi
 
     """
 
-  with_tool(() => {
-    expect run_command("-", input: input) == CommandResult { stdout }
-  })
+  expect_report(input, stdout)
 }
 
 test "--exact shows the choice's figures" with scenarios {
@@ -484,9 +471,7 @@ test "--exact shows the choice's figures" with scenarios {
 
     """
 
-  with_tool(() => {
-    expect run_command("- --exact", input: input) == CommandResult { stdout }
-  })
+  expect_report(input, stdout, options: "--exact")
 }
 
 test "if no choice meets the limit, the row is for the top of every range" with scenarios {
@@ -517,9 +502,7 @@ test "if no choice meets the limit, the row is for the top of every range" with 
 
     """
 
-  with_tool(() => {
-    expect run_command("-", input: input) == CommandResult { exit_code: 1, stdout }
-  })
+  expect_report(input, stdout, exit_code: 1)
 }
 
 test "a complete tie goes to the smaller count at the first place that differs" with scenarios {
@@ -547,9 +530,7 @@ test "a complete tie goes to the smaller count at the first place that differs" 
 
     """
 
-  with_tool(() => {
-    expect run_command("-", input: input) == CommandResult { stdout }
-  })
+  expect_report(input, stdout)
 }
 
 test "a search goes by the figures with the leftovers wasted" with scenarios {
@@ -580,9 +561,7 @@ test "a search goes by the figures with the leftovers wasted" with scenarios {
 
     """
 
-  with_tool(() => {
-    expect run_command("-", input: input) == CommandResult { stdout }
-  })
+  expect_report(input, stdout)
 }
 
 test "a rule for a crowded shelf competes for the recommendation" with scenarios {
@@ -604,9 +583,7 @@ test "a rule for a crowded shelf competes for the recommendation" with scenarios
 
     """
 
-  with_tool(() => {
-    expect run_command("-", input: input) == CommandResult { stdout }
-  })
+  expect_report(input, stdout)
 }
 
 test "the shelf is crowded only with more ready wheels than the number" with scenarios {
@@ -645,9 +622,7 @@ test "the shelf is crowded only with more ready wheels than the number" with sce
 
     """
 
-  with_tool(() => {
-    expect run_command("- --weekly", input: input) == CommandResult { stdout }
-  })
+  expect_report(input, stdout, options: "--weekly")
 }
 
 test "each mixture's shelf is counted afresh each week" with scenarios {
@@ -682,9 +657,7 @@ test "each mixture's shelf is counted afresh each week" with scenarios {
 
     """
 
-  with_tool(() => {
-    expect run_command("- --exact", input: input) == CommandResult { stdout }
-  })
+  expect_report(input, stdout, options: "--exact")
 }
 
 test "above 0 has the row of oldest-first, and above 65535 that of freshest-first" with scenarios {
@@ -713,9 +686,7 @@ test "above 0 has the row of oldest-first, and above 65535 that of freshest-firs
 
     """
 
-  with_tool(() => {
-    expect run_command("-", input: input) == CommandResult { stdout }
-  })
+  expect_report(input, stdout)
 }
 
 test "a rule for a crowded shelf works with wasted leftovers" with scenarios {
@@ -747,9 +718,7 @@ test "a rule for a crowded shelf works with wasted leftovers" with scenarios {
 
     """
 
-  with_tool(() => {
-    expect run_command("-", input: input) == CommandResult { exit_code: 1, stdout }
-  })
+  expect_report(input, stdout, exit_code: 1)
 }
 
 test "a mistake in a rule for a crowded shelf exits with 2" with scenarios {
@@ -763,16 +732,13 @@ test "a mistake in a rule for a crowded shelf exits with 2" with scenarios {
     """
 
   expected = "expected oldest-first or freshest-first, or oldest-first above a number, but found"
-  with_tool(() => {
-    twice = "oldest-first above 4, freshest-first, oldest-first above 04"
-    expect run_command("-", input: "{cellar}\nrules: {twice}")
-      == refused("line 7: oldest-first above 4 is listed twice")
+  twice = "oldest-first above 4, freshest-first, oldest-first above 04"
+  expect run_on("{cellar}\nrules: {twice}")
+    == refused("line 7: oldest-first above 4 is listed twice")
 
-    for rule in ["oldest-first above", "freshest-first above 4"] {
-      expect run_command("-", input: "{cellar}\nrules: {rule}")
-        == refused("line 7: {expected} \"{rule}\"")
-    }
-  })
+  for rule in ["oldest-first above", "freshest-first above 4"] {
+    expect run_on("{cellar}\nrules: {rule}") == refused("line 7: {expected} \"{rule}\"")
+  }
 }
 
 const ten_weeks = """
@@ -784,10 +750,8 @@ const ten_weeks = """
   """
 
 test "a backwards range exits with 2" with scenarios {
-  with_tool(() => {
-    expect run_command("-", input: "{ten_weeks}\nschedule open: 2 3-1 2")
-      == refused("line 6: expected the smaller count first, but found \"3-1\"")
-  })
+  expect run_on("{ten_weeks}\nschedule open: 2 3-1 2")
+    == refused("line 6: expected the smaller count first, but found \"3-1\"")
 }
 
 test "too many choices exit with 4, before any schedule is followed" with scenarios {
@@ -796,22 +760,18 @@ test "too many choices exit with 4, before any schedule is followed" with scenar
   stderr = "wheels: schedule \"open\" has too many choices: a search can have up to 1,000,000. "
     + "Try fewer ranges, or narrower ones\n"
 
-  with_tool(() => {
-    expect run_command("-", input: each("{ten_weeks}\n{open}", "{ten_weeks}\n{vast}\n{open}"))
-      == CommandResult { exit_code: 4, stderr }
-  })
+  expect run_on(each("{ten_weeks}\n{open}", "{ten_weeks}\n{vast}\n{open}"))
+    == CommandResult { exit_code: 4, stderr }
 }
 
 test "if no schedule meets the limit, it says so and exits with 1" with scenarios {
-  with_tool(() => {
-    outcome = run_command("-", input: one_week.replace("40%", "0.3 customers"))
-    expect outcome.exit_code == 1
-    expect outcome.stdout.ends_with("""
-      Shortage limit: 0.30 customers turned away in an average season.
-      No schedule meets the limit.
+  outcome = run_on(one_week.replace("40%", "0.3 customers"))
+  expect outcome.exit_code == 1
+  expect outcome.stdout.ends_with("""
+    Shortage limit: 0.30 customers turned away in an average season.
+    No schedule meets the limit.
 
-      """)
-  })
+    """)
 }
 
 test "input that can't be used exits with 2" with scenarios {
@@ -847,10 +807,8 @@ test "a cellar that's too large exits with 4, and no part of its report is print
     season
     """.replace("\n", " ")
 
-  with_tool(() => {
-    expect run_command(each("-", "- --weekly --exact"), input: input)
-      == CommandResult { exit_code: 4, stderr: "{stderr}\n" }
-  })
+  expect run_on(input, each("", "--weekly --exact"))
+    == CommandResult { exit_code: 4, stderr: "{stderr}\n" }
 }
 
 // This search takes minutes.
@@ -863,11 +821,9 @@ const wasteful_camembert = """
   """
 
 fn expect_too_large(schedules: Str, named: Str) {
-  with_tool(() => {
-    outcome = run_command("-", input: "{wasteful_camembert}\n{schedules}")
-    expect outcome.exit_code == 4 and outcome.stdout == ""
-    expect outcome.stderr.contains("too large to follow in 4 GB of memory: schedule \"{named}\"")
-  })
+  outcome = run_on("{wasteful_camembert}\n{schedules}")
+  expect outcome.exit_code == 4 and outcome.stdout == ""
+  expect outcome.stderr.contains("too large to follow in 4 GB of memory: schedule \"{named}\"")
 }
 
 test "a plain schedule that's too large is refused without waiting for a search" with scenarios {
@@ -901,11 +857,9 @@ test "the first plain schedule that's too large is named at once, whatever is ar
 }
 
 test "a schedule isn't lost in the comment above it" with scenarios {
-  with_tool(() => {
-    input = "{one_week}\n# A better one.{each("\r", "\u{2028}")}schedule four: 4"
-    expect run_command("-", input: input)
-      == refused("line 11: this line has an unusual line break in it, where a plain one is needed")
-  })
+  input = "{one_week}\n# A better one.{each("\r", "\u{2028}")}schedule four: 4"
+  expect run_on(input)
+    == refused("line 11: this line has an unusual line break in it, where a plain one is needed")
 }
 
 // Changes one byte of the example, or cuts the file there. Only its reading is tried, since a
