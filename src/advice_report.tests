@@ -164,3 +164,38 @@ test "the warning goes by the recommended row's exact figures, with any option" 
   input = even_and_heap.replace(line, changed)
   expect run_on(input, each("", "--weekly --exact")).stdout.ends_with(ending)
 }
+
+test "a Left that only the exact figures show to be above Sold gets the warning" with scenarios {
+  input = """
+    season: 2 weeks
+    window: 3 weeks
+    shortage limit: 0%
+    ripening at age 1: 100%
+    ready with 3 weeks left: 2
+    orders: 0 at 1/1000, 1 at 999/1000
+    rules: oldest-first
+    schedule even: 2
+    """
+
+  stdout = """
+    "even", sold oldest-first, exactly:
+      brought in          4
+      sold                999/500
+      wasted              0
+      left                1001/500
+      chance of waste     0
+      turned away         0
+      chance of shortage  0
+
+                            Brought                        Chance  Turned  Chance of
+    Schedule  Rule               in  Sold  Wasted  Left  of waste    away   shortage  Limit
+    even      oldest-first        4  2.00    0.00  2.00     0.00%    0.00      0.00%  met
+
+    Shortage limit: a 0.00% chance of turning anyone away during the season.
+    Recommended: "even", sold oldest-first. None that meets the limit wastes less.
+    It leaves more wheels than it sells. Leftovers cost nothing unless you add "leftovers: wasted".
+
+    """
+
+  expect_report(input, stdout, options: "--exact")
+}

@@ -175,3 +175,34 @@ test "a reader that goes away ends the tool with 141" with scenarios {
     expect process.wait_for_exit(1m) == 141
   })
 }
+
+test "standard input may come from Windows, and have accents in its names" with scenarios {
+  input = """
+    # Crottin
+    season: 2 weeks
+    window: 2 weeks
+    shortage limit: 1/8
+    ripening at age 0: 50%
+    ripening at age 1: 100%
+    orders: 1 at 100%
+    rules: oldest-first
+    schedule Noël: 2
+    schedule Pâques: 3
+    schedule été: 4
+
+    """
+
+  stdout = """
+                            Brought                        Chance  Turned  Chance of
+    Schedule  Rule               in  Sold  Wasted  Left  of waste    away   shortage  Limit
+    Noël      oldest-first        2  1.75    0.00  0.25     0.00%    0.25     25.00%  missed
+    Pâques    oldest-first        3  1.88    0.13  1.00    12.50%    0.13     12.50%  met
+    été       oldest-first        4  1.94    0.38  1.69    31.25%    0.06      6.25%  met
+
+    Shortage limit: a 12.50% chance of turning anyone away during the season.
+    Recommended: "Pâques", sold oldest-first. None that meets the limit wastes less.
+
+    """
+
+  expect_report("\u{feff}" + input.replace("\n", "\r\n"), stdout)
+}

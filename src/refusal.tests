@@ -159,3 +159,26 @@ test "the first plain schedule that's too large is named at once, whatever is ar
   first = listed.find(:large) else panic("one was put in")
   expect_too_large(lines.join("\n"), named: "s{first}")
 }
+
+const six_weeks = """
+  season: 6 weeks
+  window: 2 weeks
+  shortage limit: 20%
+  ripening at age 0: 50%
+  ripening at age 1: 100%
+  orders: 1 at 50%, 2 at 50%
+  """
+
+test "of several faults in a file, the one that comes first by its kind is named" with scenarios {
+  too_large = "schedule heap: 60000-60001\nschedule small: 1\nschedule slip: 0 60000"
+  too_many = "schedule slip: 60000\nschedule open: 0-1000 0-999"
+  (schedules, exit_code, message) = each(
+    ("{too_large}\nschedule worse slip: 60000", 4, "\"slip\" reached week 2"),
+    (too_many, 4, "\"open\" has too many choices"),
+    ("{too_many}\nschedule old: 1, at age 2", 2, "line 9"),
+  )
+
+  outcome = run_on("{six_weeks}\n{schedules}")
+  expect outcome.exit_code == exit_code and outcome.stdout == ""
+  expect outcome.stderr.contains(message)
+}
