@@ -163,3 +163,17 @@ test "a file that's too large to read has its first schedule named, or lacks one
   expect compared(cellar, ["1", "1"], room: 500_000) fails TooLarge { schedule: "s0", week: 1 }
   expect compared(cellar, [], room: 500_000) fails cellar_file.Mistake { line: none, .. }
 }
+
+// These rooms were found by trying. A change to an estimate moves them, and with them the files
+// that are refused.
+test "a run is answered in just the room that the estimates add up to, and not in a byte less" {
+  (cellar, schedules, room): (Text, List<Text>, Int) = each(
+    (uncertain(), ["3, repeated"], 1_586_684),
+    (sure(weeks: 2), ["1", "0-1", "2"], 32_310),
+    (uncertain(shortage_limit: "40%"), ["0-5 0-5 0-5"], 115_526),
+    (uncertain(shortage_limit: "40%") + crowded, ["0-5 0-5 0-5"], 143_468),
+  )
+
+  expect compared(cellar, schedules, room).plans.size == 2 * schedules.size
+  expect compared(cellar, schedules, room - 1) fails TooLarge { .. }
+}
