@@ -5,7 +5,7 @@ import ./comparison { Question }
 import ./fraction { Fraction }
 import ./memory { OutOfRoom, TooLarge }
 import ./odds { Odds }
-import ./pattern { Pattern }
+import ./schedule as schedule { Schedule }
 import ./ranking { ShortageLimit }
 import ./running_totals
 import ./season { Leftovers, Ripeness, Season, Stock }
@@ -28,14 +28,14 @@ data Draft {
   ripening_by_age: Map<Int, OnLine<Fraction>> = Map(),
   ripe_by_age: Map<Int, OnLine<Fraction>> = Map(),
   stock: Map<Ripeness, OnLine<Count>> = Map(),
-  patterns: Map<Text, OnLine<Pattern>> = Map(),
+  schedules: Map<Text, OnLine<Schedule>> = Map(),
 }
 
 // What the file is read into takes some of the `room` bytes, and the question gets the rest.
 pub fn parse(text: Str, room: Int = memory.limit) -> Question {
   lines = text.trim_prefix("\u{feff}").lines()
   parse_lines(lines, room) catch OutOfRoom(_) {
-    fail TooLarge { schedule: first_schedule(lines), week: 1 }
+    fail TooLarge { schedule_name: first_schedule(lines), week: 1 }
   }
 }
 
@@ -65,7 +65,7 @@ fn bytes_to_keep(found: Statement, content: Str) -> Int {
 fn first_schedule(lines: [Str]) -> Text {
   for content in lines {
     parsed = statement.parse(content, room: 0) catch _ { continue }
-    if parsed is some(:schedule(pattern)) { return pattern.name }
+    if parsed is some(:schedule(schedule)) { return schedule.name }
   }
 
   fail missing_schedule()
@@ -87,9 +87,9 @@ fn Draft.add(edit self, line: Int, found: Statement) {
     :ripe_by(age, share) =>
       put_once(edit @ripe_by_age, age, share, line, "the share that's ripe by age {age}")
     :stock(stock) => put_once(edit @stock, stock.ripeness, stock.count, line, "this stock")
-    :schedule(pattern) => {
-      name = pattern.visible_name()
-      put_once(edit @patterns, name, pattern, line, "a schedule called {name}")
+    :schedule(schedule) => {
+      name = schedule.visible_name()
+      put_once(edit @schedules, name, schedule, line, "a schedule called {name}")
     }
   }
 
@@ -141,21 +141,21 @@ fn Draft.question(self, take room: Int) -> Question {
     leftovers: @leftovers else :kept,
   }
 
-  if @patterns.is_empty() { fail missing_schedule() }
+  if @schedules.is_empty() { fail missing_schedule() }
   rules: List<Rule> = @rules else usual_rules
 
   // Each schedule has a delivery for every week. Each plan has its name copied for the report,
   // where it's padded to the length of the longest.
   var longest_name = 0
-  for _, pattern in @patterns { longest_name = max(longest_name, pattern.value.name.size) }
-  for _ in 0..@patterns.size {
+  for _, schedule in @schedules { longest_name = max(longest_name, schedule.value.name.size) }
+  for _ in 0..@schedules.size {
     memory.spend(edit room, memory.for_words(weeks) + rules.size * 10 * longest_name)
   }
 
-  schedules = @patterns.map((_, pattern) => checked_pattern(pattern, weeks, oldest))
+  schedules = @schedules.map((_, schedule) => checked_schedule(schedule, weeks, oldest))
   for schedule in schedules {
     if schedule.choices() is some(choices) and choices.are_too_many() {
-      fail TooManyChoices { schedule: schedule.name }
+      fail TooManyChoices { schedule_name: schedule.name }
     }
   }
 
@@ -247,11 +247,11 @@ fn Draft.orders(self, weeks: Weeks) -> List<Frozen<Odds>> {
   orders
 }
 
-fn checked_pattern(written: OnLine<Pattern>, weeks: Weeks, oldest: Int) -> Pattern {
-  pattern = written.value
-  check_age(pattern.age, oldest, written.line)
-  if pattern.counts.size > weeks { fail past_the_season(written.line, weeks) }
-  pattern
+fn checked_schedule(written: OnLine<Schedule>, weeks: Weeks, oldest: Int) -> Schedule {
+  schedule = written.value
+  check_age(schedule.age, oldest, written.line)
+  if schedule.counts.size > weeks { fail past_the_season(written.line, weeks) }
+  schedule
 }
 
 fn past_the_season(line: Int, weeks: Weeks) -> Mistake {

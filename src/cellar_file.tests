@@ -1,6 +1,6 @@
 import random
 import unicode
-import ./season { Schedule }
+import ./season { Deliveries }
 
 const valid = """
   season: 5 weeks
@@ -22,10 +22,10 @@ test "ages are put in order, and nothing ripens before the first" {
 }
 
 test "a schedule stops after its last number, unless it's repeated" {
-  patterns = parse("{valid}\nschedule again: 3 1, repeated, at age 3").schedules
-  expect patterns.map(pattern => pattern.schedule(5)) == [
-    Schedule { name: "once", age: 0, deliveries: [3, 1, 0, 0, 0] },
-    Schedule { name: "again", age: 3, deliveries: [3, 1, 3, 1, 3] },
+  schedules = parse("{valid}\nschedule again: 3 1, repeated, at age 3").schedules
+  expect schedules.map(schedule => schedule.deliveries(5)) == [
+    Deliveries { schedule_name: "once", age: 0, counts: [3, 1, 0, 0, 0] },
+    Deliveries { schedule_name: "again", age: 3, counts: [3, 1, 3, 1, 3] },
   ]
 }
 
@@ -33,7 +33,7 @@ test "a schedule may have a million choices, and no more" {
   expect parse("{valid}\nschedule a: 1-1000 7 5-1004, repeated\nschedule b: 0-9").schedules.size
     == 3
   ranges = each("1-101 1-9901", "0-65535 0-65535 0-65535 0-65535 0-65535")
-  expect parse("{valid}\nschedule a: {ranges}") fails TooManyChoices { schedule: "a" }
+  expect parse("{valid}\nschedule a: {ranges}") fails TooManyChoices { schedule_name: "a" }
 }
 
 test "a mistake is reported before too many choices are" {

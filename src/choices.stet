@@ -17,7 +17,7 @@ pub spec fn Choices.includes(self, part: Choices) -> Bool { @has(part.bottom) an
 pub const most = 1_000_000
 
 // The run is refused, since this schedule has more than the most choices.
-pub data TooManyChoices { schedule: Text }
+pub data TooManyChoices { schedule_name: Text }
 
 pub fn Choices.are_too_many(self) -> Bool {
   var count = 1

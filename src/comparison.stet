@@ -3,7 +3,7 @@ import parallel
 import ./cellar { Rule }
 import ./memory { TooLarge }
 import ./outlook { Summary }
-import ./pattern { Pattern }
+import ./schedule as schedule { Schedule }
 import ./ranking { ShortageLimit, beats, is_within, lead_carries_over, wins_any_tie }
 import ./search { Search, Trial }
 import ./season { Leftovers, Season }
@@ -11,16 +11,16 @@ import ./season { Leftovers, Season }
 // What the manager wants compared.
 pub data Question {
   season: Season,
-  schedules: List<Pattern>,
+  schedules: List<Schedule>,
   rules: List<Rule>,
   limit: ShortageLimit,
   room: Int = memory.limit,  // The bytes for following the plans and reporting on them.
 } where every schedule in schedules { 0 < schedule.counts.size <= season.orders.size }
 
 pub data Plan {
-  schedule: Text,
+  schedule_name: Text,
   rule: Rule,
-  choice: Pattern?,  // The plain schedule that was chosen, if this one has ranges.
+  choice: Schedule?,  // The plain schedule that was chosen, if this one has ranges.
   weeks: List<Summary>,
   room: ProofOnly<Int>,  // The bytes that its forecast was given.
 } where weeks.size > 0
@@ -61,7 +61,7 @@ pub fn compare(question: Question) -> Comparison {
     every nth_schedule, schedule in question.schedules {
       every nth_rule, rule in question.rules {
         plan = result.plans[nth_schedule * question.rules.size + nth_rule]
-        plan.schedule == schedule.name
+        plan.schedule_name == schedule.name
           and plan.rule == rule
           and question.has_best_choice(schedule, plan)
           and (plan.choice else schedule).forecast(question.season, rule, plan.room) returns weeks
@@ -164,7 +164,7 @@ fn Question.follow(self, batch: [Size], edit followed: Followed) {
 spec fn Question.is_plan(self, at: Int, plan: Plan) -> Bool {
   if not (0 <= at < @schedules.size * @rules.size) { return false }
   (schedule, rule) = (@schedules[at / @rules.size], @rules[at % @rules.size])
-  plan.schedule == schedule.name
+  plan.schedule_name == schedule.name
     and plan.rule == rule
     and @has_best_choice(schedule, plan)
     and (plan.choice else schedule).forecast(@season, rule, plan.room) returns weeks
@@ -173,11 +173,11 @@ spec fn Question.is_plan(self, at: Int, plan: Plan) -> Bool {
 
 // A plain schedule has no choice. Any other has one from its ranges, and by the row's own figures
 // that's the best, so long as the facts that the search relies on hold.
-spec fn Question.has_best_choice(self, schedule: Pattern, plan: Plan) -> Bool {
+spec fn Question.has_best_choice(self, schedule: Schedule, plan: Plan) -> Bool {
   opaque
   choices = schedule.choices() else return plan.choice is none
   choice = plan.choice else return false
-  search = Search { season: @season, pattern: schedule, rule: plan.rule, limit: @limit }
+  search = Search { season: @season, schedule, rule: plan.rule, limit: @limit }
   chosen = Trial {
     counts: choice.counts,
     weeks: plan.weeks,
@@ -185,7 +185,7 @@ spec fn Question.has_best_choice(self, schedule: Pattern, plan: Plan) -> Bool {
     room: plan.room,
   }
 
-  choice == Pattern { ..schedule, counts: choice.counts, tops: none }
+  choice == Schedule { ..schedule, counts: choice.counts, tops: none }
     and choices.has(choice.counts)
     and if search.facts_hold() { search.is_best(chosen, choices) }
 }
@@ -197,16 +197,16 @@ fn Question.plan(self, at: Int, room: Int, is_share: Bool) -> Plan {
   schedule = @schedules[at / @rules.size]
   rule = @rules[at % @rules.size]
   plan = if schedule.choices() is some(choices) {
-    search = Search { season: @season, pattern: schedule, rule, limit: @limit }
+    search = Search { season: @season, schedule, rule, limit: @limit }
     Trial { counts, weeks, room: given, .. } = search.best_choice(choices, room, is_share)
-    Plan { schedule: schedule.name, rule, choice: schedule.choose(counts), weeks, room: given }
+    Plan { schedule_name: schedule.name, rule, choice: schedule.choose(counts), weeks, room: given }
   } else {
     weeks = schedule.forecast(@season, rule, room)
-    Plan { schedule: schedule.name, rule, choice: none, weeks, room: proof_only(room) }
+    Plan { schedule_name: schedule.name, rule, choice: none, weeks, room: proof_only(room) }
   }
 
   if plan.bytes() > room {
-    fail TooLarge { schedule: schedule.name, week: plan.weeks.size }
+    fail TooLarge { schedule_name: schedule.name, week: plan.weeks.size }
   }
 
   plan

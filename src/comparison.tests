@@ -10,7 +10,7 @@ fn recommended(deliveries: [(Count, Count)], limit: ShortageLimit) -> Int? {
   ripening: List<Fraction> = [chance("0%"), chance("100%")]
   compare(Question {
     season: Season { window: 1, ripening, stock: [], orders: [Frozen.of(orders)] },
-    schedules: deliveries.map(((count, age)) => Pattern { name: "", age, counts: [count] }),
+    schedules: deliveries.map(((count, age)) => Schedule { name: "", age, counts: [count] }),
     rules: [:oldest_first],
     limit,
   }).recommended
@@ -49,12 +49,12 @@ test "a tie goes to fewer wheels even if they disappoint more customers" {
       stock: [],
       orders: [Frozen.of(orders)],
     },
-    schedules: [1, 2].map(count => Pattern { name: "{count}", counts: [count] }),
+    schedules: [1, 2].map(count => Schedule { name: "{count}", counts: [count] }),
     rules: [:freshest_first, :oldest_first],
     limit: :chance(chance("100%")),
   })
 
-  expect comparison.plans.map(plan => "{plan.schedule} {plan.rule.title()}")
+  expect comparison.plans.map(plan => "{plan.schedule_name} {plan.rule.title()}")
     == ["1 freshest-first", "1 oldest-first", "2 freshest-first", "2 oldest-first"]
   expect comparison.recommended == 0
 }

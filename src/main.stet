@@ -37,7 +37,7 @@ fn report_mistake(mistake: Mistake) -> u8 {
 fn report_too_large(refusal: TooLarge) -> u8 {
   report_error(
     exit_too_large,
-    "the cellar is too large to follow in 4 GB of memory: schedule \"{refusal.schedule}\" reached "
+    "the cellar is too large to follow in 4 GB of memory: schedule \"{refusal.schedule_name}\" reached "
       + "week {refusal.week}. Try fewer wheels, fewer ripening ages or a shorter window, or else "
       + "fewer schedules or a shorter season",
   )
@@ -46,7 +46,7 @@ fn report_too_large(refusal: TooLarge) -> u8 {
 fn report_too_many(refusal: TooManyChoices) -> u8 {
   report_error(
     exit_too_large,
-    "schedule \"{refusal.schedule}\" has too many choices: a search can have up to "
+    "schedule \"{refusal.schedule_name}\" has too many choices: a search can have up to "
       + "{choices.most.with_commas()}. Try fewer ranges, or narrower ones",
   )
 }

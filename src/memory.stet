@@ -11,7 +11,7 @@ pub const limit = 3_600_000_000
 pub data OutOfRoom {}
 
 // The run is refused, since it ran out of room in this week of this schedule.
-pub data TooLarge { schedule: Text, week: Int }
+pub data TooLarge { schedule_name: Text, week: Int }
 
 pub fn spend(edit room: Int, bytes: Int) {
   if bytes > room { fail OutOfRoom {} }

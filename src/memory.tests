@@ -29,8 +29,8 @@ fn sure(weeks: Int = 100, orders: Str = "orders: 1 at 100%") -> Text {
 
 fn expect_same(one: Comparison, other: Comparison) {
   expect one.recommended == other.recommended
-  expect one.plans.map(plan => (plan.schedule, plan.rule, plan.choice, plan.weeks))
-    == other.plans.map(plan => (plan.schedule, plan.rule, plan.choice, plan.weeks))
+  expect one.plans.map(plan => (plan.schedule_name, plan.rule, plan.choice, plan.weeks))
+    == other.plans.map(plan => (plan.schedule_name, plan.rule, plan.choice, plan.weeks))
 }
 
 type Few = Int where 0 <= it <= 2
@@ -43,7 +43,7 @@ test "whatever the room, the comparison is whole and exact, or there's none" (
   set_time_limit(120s)
   schedules = deliveries.map(((one, other)) => "{one} {other}, repeated")
   found = compared(uncertain(), schedules, room: kilobytes * 1000) catch TooLarge(refusal) {
-    expect refusal.schedule is "s0" | "s1" | "s2" and 1 <= refusal.week <= 5
+    expect refusal.schedule_name is "s0" | "s1" | "s2" and 1 <= refusal.week <= 5
     return
   }
 
@@ -56,7 +56,7 @@ test "whatever the room, a search is exact or refused, and never settles for wha
   set_time_limit(120s)
   cellar = uncertain(shortage_limit: "15%") + each("", crowded)
   found = compared(cellar, ["0-9 0-1"], room: kilobytes * 1000) catch TooLarge(refusal) {
-    expect refusal.schedule == "s0" and 1 <= refusal.week <= 5
+    expect refusal.schedule_name == "s0" and 1 <= refusal.week <= 5
     return
   }
 
@@ -65,7 +65,10 @@ test "whatever the room, a search is exact or refused, and never settles for wha
 
 test "a search is refused if a choice that might be the best is too large" {
   cellar = uncertain(shortage_limit: each("0%", "1/1000000")) + each("", crowded)
-  expect compared(cellar, ["1", "0-60000"], room: 100_000) fails TooLarge { schedule: "s1", .. }
+  expect compared(cellar, ["1", "0-60000"], room: 100_000) fails TooLarge {
+    schedule_name: "s1",
+    ..,
+  }
 }
 
 test "a search is answered if smaller choices rule out the ones that are too large" {
@@ -104,7 +107,7 @@ test "plans that don't fit side by side are followed in turn" {
 
 test "a refusal names the first schedule that doesn't fit, and the week that it reached" {
   expect compared(uncertain(), ["1", "0", "0 0 0 40", "40"], room: 100_000) fails TooLarge {
-    schedule: "s2",
+    schedule_name: "s2",
     week: 4,
   }
 }
@@ -130,7 +133,10 @@ test "the wheels in a single mixture count against the room" {
 test "the results of earlier weeks and of earlier plans count against the room" {
   expect compared(sure(), ["1", "1"], room: 500_000).plans.size == 4
   expect compared(sure(), ["1"; 5], room: 500_000) fails TooLarge { .. }
-  expect compared(sure(weeks: 1000), ["1"], room: 500_000) fails TooLarge { schedule: "s0", .. }
+  expect compared(sure(weeks: 1000), ["1"], room: 500_000) fails TooLarge {
+    schedule_name: "s0",
+    ..,
+  }
 }
 
 test "weeks that have the same odds of orders share them" {
@@ -160,7 +166,7 @@ test "a file that grows too large as it's read is refused, wherever its schedule
 
 test "a file that's too large to read has its first schedule named, or lacks one by mistake" {
   cellar = "{sure()}\norders in week 1: 65535 at 100%"
-  expect compared(cellar, ["1", "1"], room: 500_000) fails TooLarge { schedule: "s0", week: 1 }
+  expect compared(cellar, ["1", "1"], room: 500_000) fails TooLarge { schedule_name: "s0", week: 1 }
   expect compared(cellar, [], room: 500_000) fails cellar_file.Mistake { line: none, .. }
 }
 

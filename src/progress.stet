@@ -389,7 +389,7 @@ fn Progress.postpone(edit self, group: Group, refusal: TooLarge) {
   prove every other: Trial {
     if @is_rival(other) and group.choices.has(other.counts) { fewest <= other.end.brought }
   } by {
-    @search.pattern.larger_counts_deliver_more(
+    @search.schedule.larger_counts_deliver_more(
       group.choices.bottom, other.counts, @search.season.orders.size,
     )
   }

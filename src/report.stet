@@ -73,7 +73,7 @@ fn overview(comparison: Comparison) -> Text {
   var rows = heading_rows(before: ["Schedule", "Rule"])
   rows[1].push("Limit")
   for plan in comparison.plans {
-    labels: List<Text> = [plan.schedule, plan.rule.title()]
+    labels: List<Text> = [plan.schedule_name, plan.rule.title()]
     verdict: Text = if comparison.limit.allows(plan.season_end()) { "met" } else { "missed" }
     rows.push(labels + figures(plan.season_end()) + [verdict])
   }
@@ -122,4 +122,4 @@ fn limit_text(limit: ShortageLimit) -> Text {
   }
 }
 
-fn title(plan: Plan) -> Text { "\"{plan.schedule}\", sold {plan.rule.title()}" }
+fn title(plan: Plan) -> Text { "\"{plan.schedule_name}\", sold {plan.rule.title()}" }

@@ -26,11 +26,11 @@ import ./fraction { Fraction, order_carries_over }
 import ./memory { TooLarge }
 import ./odds { Odds }
 import ./outlook { Summary }
-import ./pattern { Pattern }
+import ./schedule as schedule { Schedule }
 import ./ranking { ShortageLimit, beats, is_within, wins_any_tie }
 import ./season { Season }
 
-pub data Search { season: read Season, pattern: read Pattern, rule: Rule, limit: ShortageLimit }
+pub data Search { season: read Season, schedule: read Schedule, rule: Rule, limit: ShortageLimit }
 
 // A choice, and how the season goes with it.
 pub data Trial {
@@ -44,11 +44,11 @@ pub data Trial {
 pub spec fn Search.gives(self, trial: Trial) -> Bool {
   opaque
   0 < trial.counts.size <= @season.orders.size
-    and @pattern.choose(trial.counts).forecast(@season, @rule, trial.room) returns weeks
+    and @schedule.choose(trial.counts).forecast(@season, @rule, trial.room) returns weeks
     and identical(trial.weeks, weeks)
     and weeks.last() == trial.end
     and trial.end.brought
-      == @season.opening_wheels() + @pattern.delivered(trial.counts, @season.orders.size)
+      == @season.opening_wheels() + @schedule.delivered(trial.counts, @season.orders.size)
 }
 
 // These are the facts above. They're only tested, so each claim that relies on them says so.
@@ -151,22 +151,22 @@ pub fn Search.best_choice(self, choices: Choices, room: Int, is_share: Bool) -> 
 // Returns the wheels that a choice brings in, with the opening stock.
 fn Search.brought(self, counts: [Count]) -> Int {
   proved require counts.size > 0
-  claim result == @season.opening_wheels() + @pattern.delivered(counts, @season.orders.size)
+  claim result == @season.opening_wheels() + @schedule.delivered(counts, @season.orders.size)
 
-  deliveries = @pattern.choose(counts).schedule(@season.orders.size).deliveries
+  deliveries = @schedule.choose(counts).deliveries(@season.orders.size).counts
   @season.stock.sum(stock => Int(stock.count)) + deliveries.sum(count => Int(count))
 }
 
 // Returns an expected waste that none of these choices is below, by the third fact above.
 fn Search.waste_floor(self, choices: Choices, room: Int) -> Fraction {
   length = @season.orders.size
-  fewest = @pattern.choose(choices.bottom).schedule(length)
-  most = @pattern.choose(choices.top).schedule(length)
+  fewest = @schedule.choose(choices.bottom).deliveries(length)
+  most = @schedule.choose(choices.top).deliveries(length)
   (wait, _) = @waits()
   var phantoms = List<Size>(), extra = 0
   for week in 0..length {
     if week >= wait {
-      extra += most.deliveries[week - wait] - fewest.deliveries[week - wait]
+      extra += most.counts[week - wait] - fewest.counts[week - wait]
     }
 
     phantoms.push(extra)
@@ -180,8 +180,8 @@ fn Search.waste_floor(self, choices: Choices, room: Int) -> Fraction {
 // without the deliveries that the choices differ in, and without the orders that those could fill.
 fn Search.is_hopeless(self, choices: Choices, room: Int) -> Bool {
   length = @season.orders.size
-  var fixed = @pattern.choose(choices.bottom).schedule(length), season = copy @season
-  most = @pattern.choose(choices.top).schedule(length)
+  var fixed = @schedule.choose(choices.bottom).deliveries(length), season = copy @season
+  most = @schedule.choose(choices.top).deliveries(length)
 
   // If no risk at all is allowed, it's enough that the wheels might all ripen as late as they can.
   (shortest, longest) = @waits()
@@ -190,8 +190,8 @@ fn Search.is_hopeless(self, choices: Choices, room: Int) -> Bool {
   no_orders = Frozen.of(Odds.certain())
   var helped_until = 0
   for week in 0..length {
-    if fixed.deliveries[week] == most.deliveries[week] { continue }
-    fixed.deliveries[week] = 0
+    if fixed.counts[week] == most.counts[week] { continue }
+    fixed.counts[week] = 0
     first = max(week + wait, helped_until)
     helped_until = min(week + longest + season.window, length)
     for helped in first..helped_until { season.orders[helped] = no_orders }
@@ -203,7 +203,7 @@ fn Search.is_hopeless(self, choices: Choices, room: Int) -> Bool {
 
 // Returns the fewest and the most weeks that a new wheel can take to ripen.
 fn Search.waits(self) -> (Size, Size) {
-  chances = @season.ripening[@pattern.age..]
+  chances = @season.ripening[@schedule.age..]
   found = (chances.find_where(chance => not chance.is_zero()), chances.find_where(Fraction.is_one))
   (some(shortest), some(longest)) = found else panic("the last age has a chance of 100%")
   (shortest, longest)
@@ -221,7 +221,7 @@ fn Search.follow(self, counts: [Count], room: Int) -> Trial {
   proved require 0 < counts.size <= @season.orders.size
   claim if succeeds { @gives(result) and result.counts == counts }
 
-  weeks = @pattern.choose(counts).forecast(@season, @rule, room)
+  weeks = @schedule.choose(counts).forecast(@season, @rule, room)
   Trial { counts, end: weeks[weeks.size - 1], weeks, room: proof_only(room) }
 }
 
@@ -258,5 +258,5 @@ proof fn Search.smaller_is_ahead(self, fewer: Trial, more: Trial) {
   claim fewer.counts == more.counts or fewer.end.brought < more.end.brought
   claim if is_within(fewer.end, @limit) { is_within(more.end, @limit) }
 
-  @pattern.larger_counts_deliver_more(fewer.counts, more.counts, @season.orders.size)
+  @schedule.larger_counts_deliver_more(fewer.counts, more.counts, @season.orders.size)
 }

@@ -218,15 +218,15 @@ test "where the shelf may be crowded, no choice wastes less than the floor of it
 
 fn with_search<T: Owned, E>(
   cellar: Str,
-  schedule: Str,
+  ranges: Str,
   room: Int,
   ask: fn(Search, Choices, Int) -> T fails E,
 ) -> T {
-  question = cellar_file.parse("{cellar}\nschedule open: {schedule}", room)
-  (pattern, rule) = (question.schedules[0], question.rules[0])
-  choices = pattern.choices() else panic("it has ranges")
+  question = cellar_file.parse("{cellar}\nschedule open: {ranges}", room)
+  (schedule, rule) = (question.schedules[0], question.rules[0])
+  choices = schedule.choices() else panic("it has ranges")
   ask(
-    Search { season: question.season, pattern, rule, limit: question.limit },
+    Search { season: question.season, schedule, rule, limit: question.limit },
     choices,
     question.room,
   )

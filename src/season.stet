@@ -21,17 +21,18 @@ pub data Season {
   leftovers: Leftovers = :kept,
 }
 
-pub data Schedule {
-  name: Text,
-  age: Count,               // The age of the wheels when they arrive, unripe.
-  deliveries: List<Count>,  // For each week of the season.
+// The new wheels that a plain schedule brings in, laid out over the season.
+pub data Deliveries {
+  schedule_name: Text,
+  age: Count,           // The age of the wheels when they arrive, unripe.
+  counts: List<Count>,  // For each week of the season.
 }
 
 pub spec fn Season.opening_wheels(self) -> Int { @stock.sum(stock => stock.count) }
 
 // The opening stock, and the deliveries of the first so many weeks.
-spec fn Season.brought_in(self, schedule: Schedule, weeks: Int) -> Int {
-  @opening_wheels() + schedule.deliveries.first_items(max(weeks, 0)).sum()
+spec fn Season.brought_in(self, deliveries: Deliveries, weeks: Int) -> Int {
+  @opening_wheels() + deliveries.counts.first_items(max(weeks, 0)).sum()
 }
 
 spec fn expected_orders(weeks: [Frozen<Odds>]) -> Ratio {
@@ -46,16 +47,16 @@ spec fn expected_orders(weeks: [Frozen<Odds>]) -> Ratio {
 // count toward a crowded shelf though they aren't there.
 pub fn Season.forecast(
   self,
-  schedule: Schedule,
+  deliveries: Deliveries,
   rule: Rule,
   room: Int,
   phantoms: [Size] = [],
 ) -> List<Summary> {
-  require schedule.deliveries.size == @orders.size
+  require deliveries.counts.size == @orders.size
   require phantoms.is_empty() or phantoms.size == @orders.size
   claim if succeeds { result.size == @orders.size }
   claim if succeeds {
-    every at, summary in result { summary.brought == @brought_in(schedule, at + 1) }
+    every at, summary in result { summary.brought == @brought_in(deliveries, at + 1) }
   }
 
   // The expected wheels sold and customers turned away add up exactly to the expected orders.
@@ -88,17 +89,17 @@ pub fn Season.forecast(
   }
 
   // The weeks are played in order, each with its own delivery and orders.
-  claim before Season.play_week(season, _, its_schedule, its_rule, week) {
+  claim before Season.play_week(season, _, its_deliveries, its_rule, week) {
     identical(season, self)
-      and its_schedule == schedule
+      and its_deliveries == deliveries
       and its_rule == if phantoms.is_empty() { rule } else { rule.with_phantoms(phantoms[week]) }
       and week == Season.play_week.calls.size
   }
 
-  var outlook = @opening_outlook(room) catch OutOfRoom(_) { fail schedule.too_large(1) }
+  var outlook = @opening_outlook(room) catch OutOfRoom(_) { fail deliveries.too_large(1) }
   var summaries = List<Summary>()
   for week in 0..@orders.size {
-    invariant summaries.size == week and outlook.brought == @brought_in(schedule, week)
+    invariant summaries.size == week and outlook.brought == @brought_in(deliveries, week)
     invariant Season.play_week.calls.size == week
     invariant if @leftovers is :wasted and week == @orders.size and summaries.last() is some(end) {
       end.remaining.is_zero()
@@ -113,26 +114,28 @@ pub fn Season.forecast(
 
     {
       weeks_rule = if phantoms.is_empty() { rule } else { rule.with_phantoms(phantoms[week]) }
-      @play_week(edit outlook, schedule, weeks_rule, week)
+      @play_week(edit outlook, deliveries, weeks_rule, week)
       is_closing = @leftovers is :wasted and week == @orders.size - 1
       summary = if is_closing { outlook.closing_summary() } else { outlook.summary() }
-      prove summary.brought == @brought_in(schedule, week + 1)
+      prove summary.brought == @brought_in(deliveries, week + 1)
       outlook.set_aside(summary.bytes())
       summaries.push(summary)
     } catch OutOfRoom(_) {
-      fail schedule.too_large(week + 1)
+      fail deliveries.too_large(week + 1)
     }
   }
 
   summaries
 }
 
-fn Schedule.too_large(self, week: Int) -> TooLarge { TooLarge { schedule: @name, week } }
+fn Deliveries.too_large(self, week: Int) -> TooLarge {
+  TooLarge { schedule_name: @schedule_name, week }
+}
 
 // `week` counts from 0.
-fn Season.play_week(self, edit outlook: Outlook, schedule: Schedule, rule: Rule, week: Size) {
+fn Season.play_week(self, edit outlook: Outlook, deliveries: Deliveries, rule: Rule, week: Size) {
   claim if succeeds {
-    outlook.brought == old outlook.brought + schedule.deliveries[week]
+    outlook.brought == old outlook.brought + deliveries.counts[week]
   }
 
   claim if succeeds {
@@ -141,7 +144,7 @@ fn Season.play_week(self, edit outlook: Outlook, schedule: Schedule, rule: Rule,
 
   // First, the week's delivery comes in.
   claim before Outlook.bring_unripe(_, age, count) {
-    age == schedule.age and count == schedule.deliveries[week]
+    age == deliveries.age and count == deliveries.counts[week]
   }
 
   // Then each age gets its own chance to ripen, once.
@@ -170,7 +173,7 @@ fn Season.play_week(self, edit outlook: Outlook, schedule: Schedule, rule: Rule,
     Outlook.bring_unripe.calls.size == 1 and Outlook.sell_and_end_week.calls.size == 1
   }
 
-  outlook.bring_unripe(schedule.age, schedule.deliveries[week])
+  outlook.bring_unripe(deliveries.age, deliveries.counts[week])
 
   // Any order gives the same odds, but going from old to young keeps far fewer mixtures.
   for age, chance in reverse @ripening {

@@ -160,9 +160,9 @@ fn Case.forecast(self) -> List<Summary> {
   }
 
   ripening: List<Fraction> = [ratio(@ripening[0], 6), ratio(@ripening[1], 6), ratio(1, 1)]
-  schedule = Schedule { name: "test", age: @arrival_age, deliveries: @deliveries() }
+  deliveries = Deliveries { schedule_name: "test", age: @arrival_age, counts: @deliveries() }
   season = Season { window: @window, ripening, stock, orders, leftovers: @leftovers }
-  season.forecast(schedule, @rule, memory.limit)
+  season.forecast(deliveries, @rule, memory.limit)
 }
 
 fn check_against_model(case: Case) {

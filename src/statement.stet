@@ -4,7 +4,7 @@ import ./cellar { Count, Rule, Weeks }
 import ./fraction { Fraction }
 import ./memory
 import ./odds { Odds, Possibility, WrongSum }
-import ./pattern { Pattern }
+import ./schedule { Schedule }
 import ./ranking { ShortageLimit }
 import ./season { Leftovers, Stock }
 
@@ -17,7 +17,7 @@ pub type Statement =
   | stock(Stock)
   | usual_orders(Frozen<Odds>)
   | orders_in(first: Weeks, last: Weeks, odds: Frozen<Odds>)
-  | schedule(Pattern)
+  | schedule(Schedule)
   | rules(List<Rule>)
   | leftovers(Leftovers)
 
@@ -49,7 +49,7 @@ pub fn parse(line: Str, room: Int = memory.limit) -> Statement? {
       :stock(Stock { ripeness: :ready(parse_weeks(left)), count: parse_count(value) })
     ["orders"] => :usual_orders(parse_orders(value, room))
     ["orders", "in", "week" | "weeks", span] => parse_orders_in(span, value, room)
-    ["schedule", _, ..] => :schedule(parse_pattern(subject.words().list()[1..].join(" "), value))
+    ["schedule", _, ..] => :schedule(parse_schedule(subject.words().list()[1..].join(" "), value))
     ["rules"] => :rules(parse_rules(value))
     ["leftovers"] =>
       :leftovers(Leftovers.from_name(value) else fail expected("kept or wasted", value))
@@ -129,31 +129,31 @@ fn parse_orders_in(span: Str, value: Str, room: Int) -> Statement {
   :orders_in(first, last, parse_orders(value, room))
 }
 
-fn parse_pattern(name: Str, text: Str) -> Pattern {
+fn parse_schedule(name: Str, text: Str) -> Schedule {
   if name.char_list().any(letter => letter.is_unsafe_to_print()) {
     fail BadLine { reason: "the schedule's name has a character that can't be printed" }
   }
 
   parts = text.split(',').list()
   ranges = parts[0].words().map(word => parse_range(word))
-  var pattern = Pattern { name, counts: ranges.map(((low, _)) => low) }
-  if parts[0].has('-') { pattern.tops = ranges.map(((_, high)) => high) }
-  if pattern.visible_name().is_empty() {
+  var schedule = Schedule { name, counts: ranges.map(((low, _)) => low) }
+  if parts[0].has('-') { schedule.tops = ranges.map(((_, high)) => high) }
+  if schedule.visible_name().is_empty() {
     fail BadLine { reason: "expected \"schedule NAME\", but the name is blank" }
   }
 
-  if pattern.counts.is_empty() { fail expected("each week's wheels, such as \"4 0 2\"", text) }
+  if schedule.counts.is_empty() { fail expected("each week's wheels, such as \"4 0 2\"", text) }
 
   var has_age = false
   for part in parts[1..] {
     match part.words().list() {
-      ["repeated"] if not pattern.is_repeated => pattern.is_repeated = true
-      ["at", "age", age] if not has_age => (pattern.age, has_age) = (parse_count(age), true)
+      ["repeated"] if not schedule.is_repeated => schedule.is_repeated = true
+      ["at", "age", age] if not has_age => (schedule.age, has_age) = (parse_count(age), true)
       else => fail expected("\"repeated\" or \"at age N\" after a comma, once each", part)
     }
   }
 
-  pattern
+  schedule
 }
 
 // A single count is both ends of its range.

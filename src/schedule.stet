@@ -3,10 +3,10 @@ import unicode
 import ./cellar { Count, Rule }
 import ./choices { Choices, is_no_larger }
 import ./outlook { Summary }
-import ./season { Schedule, Season }
+import ./season { Deliveries, Season }
 
 // If any count is written as a range, `counts` has the low end of each, and `tops` the high end.
-pub data Pattern {
+pub data Schedule {
   name: Text,
   counts: List<Count>,
   tops: List<Count>? = none,
@@ -15,7 +15,7 @@ pub data Pattern {
 }
 
 // Returns the name as a reader sees it, however its accents and spaces were typed.
-pub fn Pattern.visible_name(self) -> Text {
+pub fn Schedule.visible_name(self) -> Text {
   var visible = ""
   for letter in @name.chars {
     if not unicode.is_default_ignorable(letter) { visible.push_char(letter) }
@@ -25,16 +25,16 @@ pub fn Pattern.visible_name(self) -> Text {
 }
 
 // The wheels that these counts bring in a week, which counts from 0.
-spec fn Pattern.delivery(self, counts: [Count], week: Int) -> Int {
+spec fn Schedule.delivery(self, counts: [Count], week: Int) -> Int {
   counts.get(if @is_repeated and counts.size > 0 { week % counts.size } else { week }) else 0
 }
 
-pub spec fn Pattern.delivered(self, counts: [Count], weeks: Int) -> Int {
+pub spec fn Schedule.delivered(self, counts: [Count], weeks: Int) -> Int {
   range_list(0, weeks).sum(week => @delivery(counts, week))
 }
 
 // Each count is delivered at least once, so a larger one brings in more wheels.
-pub proof fn Pattern.larger_counts_deliver_more(self, fewer: [Count], more: [Count], weeks: Int) {
+pub proof fn Schedule.larger_counts_deliver_more(self, fewer: [Count], more: [Count], weeks: Int) {
   require is_no_larger(fewer, more) and weeks >= 0
   claim @delivered(fewer, weeks) <= @delivered(more, weeks)
   claim fewer.first_items(weeks) == more.first_items(weeks)
@@ -43,24 +43,24 @@ pub proof fn Pattern.larger_counts_deliver_more(self, fewer: [Count], more: [Cou
   if weeks > 0 { @larger_counts_deliver_more(fewer, more, weeks - 1) }
 }
 
-pub fn Pattern.schedule(self, weeks: Size) -> Schedule {
+pub fn Schedule.deliveries(self, weeks: Size) -> Deliveries {
   require @counts.size > 0
-  claim result.name == @name and result.age == @age and result.deliveries.size == weeks
-  claim every week, count in result.deliveries { count == @delivery(@counts, week) }
-  claim result.deliveries.sum() == @delivered(@counts, weeks)
+  claim result.schedule_name == @name and result.age == @age and result.counts.size == weeks
+  claim every week, count in result.counts { count == @delivery(@counts, week) }
+  claim result.counts.sum() == @delivered(@counts, weeks)
 
   deliveries = List<Count>.filled_by(weeks, week => {
     if @is_repeated or week < @counts.size { @counts[week % @counts.size] } else { 0 }
   })
 
-  Schedule { name: @name, age: @age, deliveries }
+  Deliveries { schedule_name: @name, age: @age, counts: deliveries }
 }
 
 // Follows a plain schedule, whether it was written that way or chosen from ranges.
-pub fn Pattern.forecast(self, season: Season, rule: Rule, room: Int) -> List<Summary> {
+pub fn Schedule.forecast(self, season: Season, rule: Rule, room: Int) -> List<Summary> {
   require @counts.size > 0
   claim if succeeds {
-    season.forecast(@schedule(season.orders.size), rule, room) returns weeks
+    season.forecast(@deliveries(season.orders.size), rule, room) returns weeks
       and identical(result, weeks)
   }
 
@@ -68,11 +68,11 @@ pub fn Pattern.forecast(self, season: Season, rule: Rule, room: Int) -> List<Sum
     end.brought == season.opening_wheels() + @delivered(@counts, season.orders.size)
   }
 
-  season.forecast(@schedule(season.orders.size), rule, room)
+  season.forecast(@deliveries(season.orders.size), rule, room)
 }
 
 // Returns none for a plain schedule, which has no ranges.
-pub fn Pattern.choices(self) -> Choices? {
+pub fn Schedule.choices(self) -> Choices? {
   claim if result is some(found) {
     found.bottom == @counts and @tops == found.top
   } else {
@@ -83,10 +83,12 @@ pub fn Pattern.choices(self) -> Choices? {
 }
 
 // Returns the plain schedule that has these counts in place of the ranges.
-pub fn Pattern.choose(self, counts: [Count]) -> Pattern { Pattern { ..self, counts, tops: none } }
+pub fn Schedule.choose(self, counts: [Count]) -> Schedule {
+  Schedule { ..self, counts, tops: none }
+}
 
 // Writes a plain schedule as a cellar file would, after its name.
-pub fn Pattern.text(self) -> Text {
+pub fn Schedule.text(self) -> Text {
   var text = @counts.map(count => "{count}").join(" ")
   if @is_repeated { text.add(", repeated") }
   if @age > 0 { text.add(", at age {@age}") }
