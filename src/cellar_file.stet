@@ -154,7 +154,7 @@ fn Draft.question(self, take room: Int) -> Question {
 
   schedules = @schedules.map((_, schedule) => checked_schedule(schedule, weeks, oldest))
   for schedule in schedules {
-    if schedule.choices() is some(choices) and choices.are_too_many() {
+    if schedule.counts is :ranges(choices) and choices.are_too_many() {
       fail TooManyChoices { schedule_name: schedule.name }
     }
   }
@@ -250,7 +250,7 @@ fn Draft.orders(self, weeks: Weeks) -> List<Frozen<Odds>> {
 fn checked_schedule(written: OnLine<Schedule>, weeks: Weeks, oldest: Int) -> Schedule {
   schedule = written.value
   check_age(schedule.age, oldest, written.line)
-  if schedule.counts.size > weeks { fail past_the_season(written.line, weeks) }
+  if schedule.written_weeks() > weeks { fail past_the_season(written.line, weeks) }
   schedule
 }
 

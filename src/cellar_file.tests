@@ -1,5 +1,6 @@
 import random
 import unicode
+import ./helpers { as_plain }
 import ./season { Deliveries }
 
 const valid = """
@@ -23,7 +24,7 @@ test "ages are put in order, and nothing ripens before the first" {
 
 test "a schedule stops after its last number, unless it's repeated" {
   schedules = parse("{valid}\nschedule again: 3 1, repeated, at age 3").schedules
-  expect schedules.map(schedule => schedule.deliveries(5)) == [
+  expect schedules.map(schedule => as_plain(schedule).deliveries(5)) == [
     Deliveries { schedule_name: "once", age: 0, counts: [3, 1, 0, 0, 0] },
     Deliveries { schedule_name: "again", age: 3, counts: [3, 1, 3, 1, 3] },
   ]

@@ -1,9 +1,10 @@
 // Compares plans, each of which is a schedule and a rule for filling orders, and recommends one.
 import parallel
-import ./cellar { Rule }
+import ./cellar { Count, Rule }
+import ./choices { Choices }
 import ./memory { TooLarge }
 import ./outlook { Summary }
-import ./schedule as schedule { Schedule }
+import ./schedule as schedule { PlainSchedule, Schedule }
 import ./ranking { ShortageLimit, beats, is_within, lead_carries_over, wins_any_tie }
 import ./search { Search, Trial }
 import ./season { Leftovers, Season }
@@ -15,12 +16,12 @@ pub data Question {
   rules: List<Rule>,
   limit: ShortageLimit,
   room: Int = memory.limit,  // The bytes for following the plans and reporting on them.
-} where every schedule in schedules { 0 < schedule.counts.size <= season.orders.size }
+} where every schedule in schedules { 0 < schedule.written_weeks() <= season.orders.size }
 
 pub data Plan {
   schedule_name: Text,
   rule: Rule,
-  choice: Schedule?,  // The plain schedule that was chosen, if this one has ranges.
+  choice: PlainSchedule?,  // What was chosen, if the schedule has ranges.
   weeks: List<Summary>,
   room: ProofOnly<Int>,  // The bytes that its forecast was given.
 } where weeks.size > 0
@@ -60,12 +61,11 @@ pub fn compare(question: Question) -> Comparison {
   claim if succeeds {
     every nth_schedule, schedule in question.schedules {
       every nth_rule, rule in question.rules {
-        plan = result.plans[nth_schedule * question.rules.size + nth_rule]
-        plan.schedule_name == schedule.name
-          and plan.rule == rule
-          and question.has_best_choice(schedule, plan)
-          and (plan.choice else schedule).forecast(question.season, rule, plan.room) returns weeks
-          and identical(plan.weeks, weeks)
+        question.is_plan_for(
+          schedule,
+          rule,
+          result.plans[nth_schedule * question.rules.size + nth_rule],
+        )
       }
     }
   }
@@ -111,7 +111,7 @@ fn Question.follow_all(self, edit followed: Followed, are_searches: Bool) {
 
   var batch = List<Size>(), side_by_side = most_side_by_side
   for at in 0..@schedules.size * @rules.size {
-    if (@schedules[at / @rules.size].tops is not none) != are_searches { continue }
+    if (@schedules[at / @rules.size].counts is :ranges(_)) != are_searches { continue }
     batch.push(at)
     if batch.size < side_by_side { continue }
     @follow(batch, edit followed)
@@ -163,31 +163,39 @@ fn Question.follow(self, batch: [Size], edit followed: Followed) {
 
 spec fn Question.is_plan(self, at: Int, plan: Plan) -> Bool {
   if not (0 <= at < @schedules.size * @rules.size) { return false }
-  (schedule, rule) = (@schedules[at / @rules.size], @rules[at % @rules.size])
-  plan.schedule_name == schedule.name
-    and plan.rule == rule
-    and @has_best_choice(schedule, plan)
-    and (plan.choice else schedule).forecast(@season, rule, plan.room) returns weeks
-    and identical(plan.weeks, weeks)
+  @is_plan_for(@schedules[at / @rules.size], @rules[at % @rules.size], plan)
 }
 
-// A plain schedule has no choice. Any other has one from its ranges, and by the row's own figures
-// that's the best, so long as the facts that the search relies on hold.
-spec fn Question.has_best_choice(self, schedule: Schedule, plan: Plan) -> Bool {
+// A plain schedule has no choice, and its own forecast. Any other has a choice from its ranges, and
+// the forecast of that.
+spec fn Question.is_plan_for(self, schedule: Schedule, rule: Rule, plan: Plan) -> Bool {
   opaque
-  choices = schedule.choices() else return plan.choice is none
-  choice = plan.choice else return false
-  search = Search { season: @season, schedule, rule: plan.rule, limit: @limit }
-  chosen = Trial {
-    counts: choice.counts,
-    weeks: plan.weeks,
-    end: plan.season_end(),
-    room: plan.room,
+  plan.schedule_name == schedule.name and plan.rule == rule and match schedule.counts {
+    :plain(counts) => plan.choice is none and @has_forecast(plan, schedule.with_counts(counts))
+    :ranges(choices) => plan.choice is some(choice)
+      and choice == schedule.with_counts(choice.counts)
+      and choices.has(choice.counts)
+      and @has_forecast(plan, choice)
+      and @is_best_choice(schedule, choices, plan, choice.counts)
   }
+}
 
-  choice == Schedule { ..schedule, counts: choice.counts, tops: none }
-    and choices.has(choice.counts)
-    and if search.facts_hold() { search.is_best(chosen, choices) }
+spec fn Question.has_forecast(self, plan: Plan, followed: PlainSchedule) -> Bool {
+  followed.forecast(@season, plan.rule, plan.room) returns weeks and identical(plan.weeks, weeks)
+}
+
+// By the plan's own figures these counts are the best, so long as the facts that the search relies
+// on hold.
+spec fn Question.is_best_choice(
+  self,
+  schedule: Schedule,
+  choices: Choices,
+  plan: Plan,
+  counts: List<Count>,
+) -> Bool {
+  search = Search { season: @season, schedule, rule: plan.rule, limit: @limit }
+  chosen = Trial { counts, weeks: plan.weeks, end: plan.season_end(), room: plan.room }
+  if search.facts_hold() { search.is_best(chosen, choices) }
 }
 
 // Plans are numbered by schedule, and then by rule.
@@ -196,13 +204,17 @@ fn Question.plan(self, at: Int, room: Int, is_share: Bool) -> Plan {
 
   schedule = @schedules[at / @rules.size]
   rule = @rules[at % @rules.size]
-  plan = if schedule.choices() is some(choices) {
-    search = Search { season: @season, schedule, rule, limit: @limit }
-    Trial { counts, weeks, room: given, .. } = search.best_choice(choices, room, is_share)
-    Plan { schedule_name: schedule.name, rule, choice: schedule.choose(counts), weeks, room: given }
-  } else {
-    weeks = schedule.forecast(@season, rule, room)
-    Plan { schedule_name: schedule.name, rule, choice: none, weeks, room: proof_only(room) }
+  plan = match schedule.counts {
+    :plain(counts) => {
+      weeks = schedule.with_counts(counts).forecast(@season, rule, room)
+      Plan { schedule_name: schedule.name, rule, choice: none, weeks, room: proof_only(room) }
+    }
+    :ranges(choices) => {
+      search = Search { season: @season, schedule, rule, limit: @limit }
+      Trial { counts, weeks, room: given, .. } = search.best_choice(choices, room, is_share)
+      choice = schedule.with_counts(counts)
+      Plan { schedule_name: schedule.name, rule, choice, weeks, room: given }
+    }
   }
 
   if plan.bytes() > room {

@@ -10,7 +10,11 @@ fn recommended(deliveries: [(Count, Count)], limit: ShortageLimit) -> Int? {
   ripening: List<Fraction> = [chance("0%"), chance("100%")]
   compare(Question {
     season: Season { window: 1, ripening, stock: [], orders: [Frozen.of(orders)] },
-    schedules: deliveries.map(((count, age)) => Schedule { name: "", age, counts: [count] }),
+    schedules: deliveries.map(((count, age)) => Schedule {
+      name: "",
+      age,
+      counts: :plain([count]),
+    }),
     rules: [:oldest_first],
     limit,
   }).recommended
@@ -49,7 +53,7 @@ test "a tie goes to fewer wheels even if they disappoint more customers" {
       stock: [],
       orders: [Frozen.of(orders)],
     },
-    schedules: [1, 2].map(count => Schedule { name: "{count}", counts: [count] }),
+    schedules: [1, 2].map(count => Schedule { name: "{count}", counts: :plain([count]) }),
     rules: [:freshest_first, :oldest_first],
     limit: :chance(chance("100%")),
   })

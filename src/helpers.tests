@@ -2,6 +2,7 @@
 import ./cellar_file
 import ./comparison { Comparison }
 import ./memory
+import ./schedule { PlainSchedule, Schedule }
 
 // Returns the cellar of examples/camembert.txt, with no schedules.
 pub fn camembert(limit: Str = "25%") -> Text {
@@ -33,4 +34,9 @@ test "the tests' Camembert cellar is the example's" {
 pub fn compared(cellar: Str, schedules: [Text], room: Int = memory.limit) -> Comparison {
   lines = List.filled_by(schedules.size, at => "schedule s{at}: {schedules[at]}")
   comparison.compare(cellar_file.parse("{cellar}\n{lines.join("\n")}", room))
+}
+
+pub fn as_plain(schedule: Schedule) -> PlainSchedule {
+  :plain(counts) = schedule.counts else panic("it has no ranges")
+  schedule.with_counts(counts)
 }

@@ -1,7 +1,7 @@
 // These give small cellars a small room. slow/memory.sh tries the real limit.
 import ./cellar_file
 import ./comparison { Comparison }
-import ./helpers { compared }
+import ./helpers { as_plain, compared }
 
 fn uncertain(shortage_limit: Str = "100%") -> Text {
   """
@@ -114,7 +114,7 @@ test "a refusal names the first schedule that doesn't fit, and the week that it 
 
 test "a forecast's peak is the room that it needs, apart from its results" (counts: (Few, Few)) {
   question = cellar_file.parse("{uncertain()}\nschedule s: {counts.0} {counts.1}, repeated")
-  (schedule, season) = (question.schedules[0], question.season)
+  (schedule, season) = (as_plain(question.schedules[0]), question.season)
   weeks = schedule.forecast(season, :oldest_first, limit)
   peak = weeks[4].peak
   expect schedule.forecast(season, :oldest_first, peak + weeks.sum(week => week.bytes())) == weeks

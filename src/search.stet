@@ -44,7 +44,7 @@ pub data Trial {
 pub spec fn Search.gives(self, trial: Trial) -> Bool {
   opaque
   0 < trial.counts.size <= @season.orders.size
-    and @schedule.choose(trial.counts).forecast(@season, @rule, trial.room) returns weeks
+    and @schedule.with_counts(trial.counts).forecast(@season, @rule, trial.room) returns weeks
     and identical(trial.weeks, weeks)
     and weeks.last() == trial.end
     and trial.end.brought
@@ -153,15 +153,15 @@ fn Search.brought(self, counts: [Count]) -> Int {
   proved require counts.size > 0
   claim result == @season.opening_wheels() + @schedule.delivered(counts, @season.orders.size)
 
-  deliveries = @schedule.choose(counts).deliveries(@season.orders.size).counts
+  deliveries = @schedule.with_counts(counts).deliveries(@season.orders.size).counts
   @season.stock.sum(stock => Int(stock.count)) + deliveries.sum(count => Int(count))
 }
 
 // Returns an expected waste that none of these choices is below, by the third fact above.
 fn Search.waste_floor(self, choices: Choices, room: Int) -> Fraction {
   length = @season.orders.size
-  fewest = @schedule.choose(choices.bottom).deliveries(length)
-  most = @schedule.choose(choices.top).deliveries(length)
+  fewest = @schedule.with_counts(choices.bottom).deliveries(length)
+  most = @schedule.with_counts(choices.top).deliveries(length)
   (wait, _) = @waits()
   var phantoms = List<Size>(), extra = 0
   for week in 0..length {
@@ -180,8 +180,8 @@ fn Search.waste_floor(self, choices: Choices, room: Int) -> Fraction {
 // without the deliveries that the choices differ in, and without the orders that those could fill.
 fn Search.is_hopeless(self, choices: Choices, room: Int) -> Bool {
   length = @season.orders.size
-  var fixed = @schedule.choose(choices.bottom).deliveries(length), season = copy @season
-  most = @schedule.choose(choices.top).deliveries(length)
+  var fixed = @schedule.with_counts(choices.bottom).deliveries(length), season = copy @season
+  most = @schedule.with_counts(choices.top).deliveries(length)
 
   // If no risk at all is allowed, it's enough that the wheels might all ripen as late as they can.
   (shortest, longest) = @waits()
@@ -221,7 +221,7 @@ fn Search.follow(self, counts: [Count], room: Int) -> Trial {
   proved require 0 < counts.size <= @season.orders.size
   claim if succeeds { @gives(result) and result.counts == counts }
 
-  weeks = @schedule.choose(counts).forecast(@season, @rule, room)
+  weeks = @schedule.with_counts(counts).forecast(@season, @rule, room)
   Trial { counts, end: weeks[weeks.size - 1], weeks, room: proof_only(room) }
 }
 

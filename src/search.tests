@@ -224,7 +224,7 @@ fn with_search<T: Owned, E>(
 ) -> T {
   question = cellar_file.parse("{cellar}\nschedule open: {ranges}", room)
   (schedule, rule) = (question.schedules[0], question.rules[0])
-  choices = schedule.choices() else panic("it has ranges")
+  :ranges(choices) = schedule.counts else panic("it has ranges")
   ask(
     Search { season: question.season, schedule, rule, limit: question.limit },
     choices,

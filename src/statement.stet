@@ -1,10 +1,11 @@
 // Reads one line of a cellar file, such as "ripening at age 2: 60%".
 import unicode
 import ./cellar { Count, Rule, Weeks }
+import ./choices { Choices }
 import ./fraction { Fraction }
 import ./memory
 import ./odds { Odds, Possibility, WrongSum }
-import ./schedule { Schedule }
+import ./schedule { Counts, Schedule }
 import ./ranking { ShortageLimit }
 import ./season { Leftovers, Stock }
 
@@ -135,14 +136,12 @@ fn parse_schedule(name: Str, text: Str) -> Schedule {
   }
 
   parts = text.split(',').list()
-  ranges = parts[0].words().map(word => parse_range(word))
-  var schedule = Schedule { name, counts: ranges.map(((low, _)) => low) }
-  if parts[0].has('-') { schedule.tops = ranges.map(((_, high)) => high) }
+  var schedule = Schedule { name, counts: parse_counts(parts[0]) }
   if schedule.visible_name().is_empty() {
     fail BadLine { reason: "expected \"schedule NAME\", but the name is blank" }
   }
 
-  if schedule.counts.is_empty() { fail expected("each week's wheels, such as \"4 0 2\"", text) }
+  if schedule.written_weeks() == 0 { fail expected("each week's wheels, such as \"4 0 2\"", text) }
 
   var has_age = false
   for part in parts[1..] {
@@ -154,6 +153,13 @@ fn parse_schedule(name: Str, text: Str) -> Schedule {
   }
 
   schedule
+}
+
+fn parse_counts(text: Str) -> Counts {
+  ranges = text.words().map(word => parse_range(word))
+  lows = ranges.map(((low, _)) => low)
+  if not text.has('-') { return :plain(lows) }
+  :ranges(Choices { bottom: lows, top: ranges.map(((_, high)) => high) })
 }
 
 // A single count is both ends of its range.

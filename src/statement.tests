@@ -37,17 +37,20 @@ test "lines that give orders are read" {
 
 test "a plain schedule is read with its name, its counts and its ending" {
   expect parse("schedule Noël  rush: 4 0 2")
-    == :schedule(Schedule { name: "Noël rush", counts: [4, 0, 2] })
+    == :schedule(Schedule { name: "Noël rush", counts: :plain([4, 0, 2]) })
   expect parse("schedule older: 2, at age 1, repeated")
-    == :schedule(Schedule { name: "older", counts: [2], is_repeated: true, age: 1 })
+    == :schedule(Schedule { name: "older", counts: :plain([2]), is_repeated: true, age: 1 })
 }
+
+fn ranges(bottom: [Count], top: [Count]) -> Counts { :ranges(Choices { bottom, top }) }
 
 test "a schedule has ranges just when a count is written with a hyphen" {
   expect parse("schedule open: 2 0-4 1-3")
-    == :schedule(Schedule { name: "open", counts: [2, 0, 1], tops: [2, 4, 3] })
+    == :schedule(Schedule { name: "open", counts: ranges([2, 0, 1], [2, 4, 3]) })
   expect parse("schedule week-end: 2-2, repeated")
-    == :schedule(Schedule { name: "week-end", counts: [2], tops: [2], is_repeated: true })
-  expect parse("schedule week-end: 2 # Not 1-3.") is some(:schedule(Schedule { tops: none, .. }))
+    == :schedule(Schedule { name: "week-end", counts: ranges([2], [2]), is_repeated: true })
+  expect parse("schedule week-end: 2 # Not 1-3.")
+    is some(:schedule(Schedule { counts: :plain(_), .. }))
 }
 
 test "a mistake is refused with its reason" {
