@@ -39,7 +39,7 @@ pub fn Group.above(self, at: Size, stride: Int) -> Group {
 }
 
 fn Group.bytes(self) -> Int {
-  512 + 2 * memory.for_words(@choices.top.size) + 4 * memory.for_number(@bottom_waste.denominator)
+  memory.for_group(@choices.top.size, @bottom_waste.denominator)
 }
 
 // A group with a higher `urgency` comes first, however little it promises.

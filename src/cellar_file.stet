@@ -58,7 +58,7 @@ fn parse_lines(lines: [Str], take room: Int) -> Question {
 // Only the odds of orders can be far larger than the text that gives them.
 fn bytes_to_keep(found: Statement, content: Str) -> Int {
   odds_bytes = if found is :usual_orders(odds) | :orders_in(_, _, odds) { odds.bytes() } else { 0 }
-  odds_bytes + 32 * content.find_or_end('#')
+  odds_bytes + memory.for_line(content.find_or_end('#'))
 }
 
 // Finds a schedule to name, in a file that's too large to read.
@@ -149,7 +149,10 @@ fn Draft.question(self, take room: Int) -> Question {
   var longest_name = 0
   for _, schedule in @schedules { longest_name = max(longest_name, schedule.value.name.size) }
   for _ in 0..@schedules.size {
-    memory.spend(edit room, memory.for_words(weeks) + rules.size * 10 * longest_name)
+    memory.spend(
+      edit room,
+      memory.for_words(weeks) + memory.for_names_in_report(rules.size, longest_name),
+    )
   }
 
   schedules = @schedules.map((_, schedule) => checked_schedule(schedule, weeks, oldest))

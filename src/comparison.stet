@@ -227,7 +227,8 @@ fn Question.plan(self, at: Int, room: Int, is_share: Bool) -> Plan {
 // Returns the bytes to keep the plan and to report on it, with its exact figures written out.
 fn Plan.bytes(self) -> Int {
   choice_bytes = @choice.map(choice => memory.for_words(choice.counts.size) + choice.name.size)
-  @weeks.sum(week => week.bytes()) + 4 * (@season_end().bytes() + (choice_bytes else 0))
+  written_out = @season_end().bytes() + (choice_bytes else 0)
+  @weeks.sum(week => week.bytes()) + memory.written_out_factor * written_out
 }
 
 // No plan is recommended only if none meets the limit. Otherwise the recommended plan meets it, and

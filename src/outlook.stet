@@ -117,7 +117,7 @@ pub type Summary {
   claim @waste_chance.is_at_most(@discarded)
 
 // Returns the bytes to keep this, and to write it as a row of the report.
-pub fn Summary.bytes(self) -> Int { 256 + 12 * memory.for_number(@sold.denominator) }
+pub fn Summary.bytes(self) -> Int { memory.for_summary(@sold.denominator) }
 
 // Returns the outlook for an empty cellar, at the start of week 1.
 pub fn Outlook.new(window: Weeks, room: Int) -> Outlook {
@@ -454,7 +454,7 @@ fn merge(edit mixtures: Map<Cellar, Weights>, cellar: Cellar, take share: Weight
     weights = weights.add(share)
     weights.bytes() - before
   } else {
-    bytes = mixture_bytes(cellar) + share.bytes()
+    bytes = memory.for_mixture(cellar.unripe.size, cellar.ready.size) + share.bytes()
     mixtures[cellar] = share
     bytes
   }
@@ -553,11 +553,6 @@ fn Weights.add(self, other: Weights) -> Weights {
     no_shortage: @no_shortage.add(other.no_shortage),
     no_waste: @no_waste.add(other.no_waste),
   }
-}
-
-// This includes its place in a map.
-fn mixture_bytes(cellar: Cellar) -> Int {
-  48 + memory.for_words(cellar.unripe.size) + memory.for_words(cellar.ready.size)
 }
 
 fn Weights.bytes(self) -> Int {

@@ -139,7 +139,7 @@ pub fn Search.best_choice(self, choices: Choices, room: Int, is_share: Bool) -> 
   var progress = Progress {
     search: self,
     all: choices,
-    agenda: Agenda.new(room / 16),
+    agenda: Agenda.new(memory.agenda_share(room)),
     room,
     is_share,
   }
@@ -172,8 +172,8 @@ fn Search.waste_floor(self, choices: Choices, room: Int) -> Fraction {
     phantoms.push(extra)
   }
 
-  spare = room - 2 * memory.for_words(length)
-  @season.forecast(fewest, @rule, spare, phantoms)[length - 1].discarded
+  kept = memory.for_words(most.counts.size) + memory.for_words(phantoms.size)
+  @season.forecast(fewest, @rule, room - kept, phantoms)[length - 1].discarded
 }
 
 // Returns whether every choice misses the limit, by the fourth fact above. It follows the season
