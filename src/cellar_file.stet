@@ -127,42 +127,46 @@ fn missing(example: Str) -> Mistake {
 
 fn missing_schedule() -> Mistake { missing("schedule steady: 2, repeated") }
 
+// The order of these steps decides which of a file's faults is reported.
 fn Draft.question(self, take room: Int) -> Question {
   weeks = @weeks else fail missing("season: 12 weeks")
   window = @window else fail missing("window: 3 weeks")
   limit = @limit else fail missing("shortage limit: 10%")
-  ripening = @ripening()
-  oldest = ripening.size - 1
-  season = Season {
-    window,
-    ripening,
-    stock: @checked_stock(window, oldest),
-    orders: @orders(weeks),
-    leftovers: @leftovers else :kept,
-  }
-
+  season = @season(weeks, window)
   if @schedules.is_empty() { fail missing_schedule() }
   rules: List<Rule> = @rules else usual_rules
 
-  // Each schedule has a delivery for every week. Each plan has its name copied for the report,
-  // where it's padded to the length of the longest.
-  var longest_name = 0
-  for _, schedule in @schedules { longest_name = max(longest_name, schedule.value.name.size) }
-  for _ in 0..@schedules.size {
-    memory.spend(
-      edit room,
-      memory.for_words(weeks) + memory.for_names_in_report(rules.size, longest_name),
-    )
-  }
+  @set_aside_for_report(edit room, weeks, rules.size)
+  schedules =
+    @schedules.map((_, written) => checked_schedule(written, weeks, oldest_age(season.ripening)))
+  check_choices(schedules)
+  Question { season, schedules, rules, limit, room }
+}
 
-  schedules = @schedules.map((_, schedule) => checked_schedule(schedule, weeks, oldest))
+fn Draft.season(self, weeks: Weeks, window: Weeks) -> Season {
+  ripening = @ripening()
+  stock = @checked_stock(window, oldest_age(ripening))
+  Season { window, ripening, stock, orders: @orders(weeks), leftovers: @leftovers else :kept }
+}
+
+// Returns the age by which every wheel has ripened.
+fn oldest_age(ripening: [Fraction]) -> Int { ripening.size - 1 }
+
+// Each schedule has a delivery for every week, and its name in the report for every rule. They're
+// spent one schedule at a time, since their total could overflow.
+fn Draft.set_aside_for_report(self, edit room: Int, weeks: Weeks, rules: Int) {
+  var longest_name = 0
+  for _, written in @schedules { longest_name = max(longest_name, written.value.name.size) }
+  bytes = memory.for_words(weeks) + memory.for_names_in_report(rules, longest_name)
+  for _ in 0..@schedules.size { memory.spend(edit room, bytes) }
+}
+
+fn check_choices(schedules: [Schedule]) {
   for schedule in schedules {
     if schedule.counts is :ranges(choices) and choices.are_too_many() {
       fail TooManyChoices { schedule_name: schedule.name }
     }
   }
-
-  Question { season, schedules, rules, limit, room }
 }
 
 fn Draft.ripening(self) -> List<Fraction> {
