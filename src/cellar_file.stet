@@ -1,7 +1,7 @@
 // Reads a cellar file, and checks that its lines, which may come in any order, fit together.
 import ./cellar { Count, Rule, Weeks, usual_rules }
 import ./choices { TooManyChoices }
-import ./comparison { Question }
+import ./plan { Question }
 import ./fraction { Fraction }
 import ./memory { OutOfRoom, TooLarge }
 import ./odds { Odds }

@@ -1,6 +1,8 @@
 import ./cellar { Count }
 import ./fraction { Fraction }
 import ./odds { Odds, Possibility }
+import ./schedule { Schedule }
+import ./season { Season }
 
 fn chance(text: Str) -> Fraction { fraction.parse_chance(text) else panic("not a chance") }
 

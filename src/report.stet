@@ -1,7 +1,8 @@
 // Writes a comparison as text for the manager.
 import unicode { Align }
-import ./comparison { Comparison, Plan }
+import ./comparison { Comparison }
 import ./outlook { Summary }
+import ./plan { Plan }
 import ./ranking { ShortageLimit }
 import ./season { Leftovers }
 
