@@ -3,6 +3,7 @@ import ./plan { Plan, Question }
 import ./ranking { ShortageLimit }
 import ./recommendation { has_no_spare_wheels, is_best, recommend, wins_its_ties }
 import ./season { Leftovers }
+import ./sharing
 
 pub data Comparison {
   plans: List<Plan>,
@@ -42,7 +43,7 @@ pub fn compare(question: Question) -> Comparison {
     }
   }
 
-  plans = question.plans()
+  plans = sharing.follow_rows(question)
   recommended = recommend(plans, question.limit)
   Comparison { plans, limit: question.limit, leftovers: question.season.leftovers, recommended }
 }
