@@ -19,20 +19,16 @@ pub const most = 1_000_000
 // The run is refused, since this schedule has more than the most choices.
 pub data TooManyChoices { schedule_name: Text }
 
-pub fn Choices.are_too_many(self) -> Bool {
+pub fn Choices.are_too_many(self) -> Bool { @count() > most }
+
+// Returns how many there are. If they're too many it stops counting, since that could overflow.
+pub fn Choices.count(self) -> Int {
   var count = 1
   for at, low in @bottom {
     count *= @top[at] - low + 1
-    if count > most { return true }
+    if count > most { break }
   }
 
-  false
-}
-
-// This may overflow if they're too many.
-pub fn Choices.count(self) -> Int {
-  var count = 1
-  for at, low in @bottom { count *= @top[at] - low + 1 }
   count
 }
 
@@ -92,8 +88,7 @@ pub fn Choices.stride(self, at: Size) -> Int {
   require at < @bottom.size and @bottom[at] < @top[at]
   claim 0 < result <= @top[at] - @bottom[at]
 
-  (low, width) = (@bottom[at], @top[at] - @bottom[at])
-  1 + if width > step_from(low) { step_from(low) } else { width / 2 }
+  1 + if @is_wide(at) { step_from(@bottom[at]) } else { (@top[at] - @bottom[at]) / 2 }
 }
 
 // Splits so many of the smaller counts off the range at this place. They come first.
