@@ -78,7 +78,7 @@ fn run(edit progress: Progress) {
   }
 
   whole = Group { choices: progress.all, floor: Fraction.whole(0), is_top_tried: true }
-  progress.open(whole, progress.room)
+  progress.open(whole, progress.budget())
   var to_climb: Choices? = progress.all, climbing_work = 0
   loop {
     invariant every other: Trial { progress.covers(other) }
@@ -109,12 +109,12 @@ fn Progress.climb(edit self, choices: Choices) -> Choices? {
   claim if succeeds and result is some(rest) { rest.top == @all.top and @all.includes(rest) }
 
   raised = choices.raised()
-  misses = @misses_limit(raised.bottom, @room) catch TooLarge(refusal) {
+  misses = @misses_limit(raised.bottom, @budget()) catch TooLarge(refusal) {
     // With more room, the top may be reached after all.
     if @is_share { fail refusal }
 
     // Some ranges may have reached their tops by now, and so have no more help to give.
-    if @is_hopeless(choices, @room) { @agenda.clear() }
+    if @is_hopeless(choices, @budget()) { @agenda.clear() }
     return none
   }
 
@@ -123,24 +123,31 @@ fn Progress.climb(edit self, choices: Choices) -> Choices? {
   none
 }
 
-// Returns whether it's plain, in at most `allowance` bytes, that the top and all below it miss the
-// limit.
-fn Progress.is_hopeless(self, choices: Choices, allowance: Int) -> Bool {
+// Returns whether it's plain, without following the top, that it and all below it miss the limit.
+fn Progress.is_hopeless(self, choices: Choices, budget: Budget) -> Bool {
   claim every other: Trial {
     if result and is_no_larger(other.counts, choices.top) { not @is_rival(other) }
   }
 
-  choices.bottom != choices.top and @search.is_hopeless(choices, min(allowance, @spare()))
+  choices.bottom != choices.top
+    and @search.misses_in_unhelped_weeks(choices, @left_of(budget).bytes())
 }
 
-// Returns the room that's left for a forecast.
-fn Progress.spare(self) -> Int {
-  trials = (@best?.bytes() else 0) + (@costliest?.bytes() else 0)
-  @room - @agenda.bytes - trials - @enough_bytes()
+// Returns what the agenda leaves of the room, for the trials that are kept and for the next one.
+fn Progress.budget(self) -> Budget { Budget { room: @room - @agenda.bytes } }
+
+// Returns the budget for a shortcut past so many choices, if they're like the group's bottom.
+fn Progress.shortcut_past(self, choices: Int, group: Group) -> Budget {
+  @budget().for_shortcut(saving: choices * group.cost)
 }
 
-// Follows a choice in at most `allowance` bytes, and keeps it if it's the best so far.
-fn Progress.follow(edit self, counts: [Count], allowance: Int) -> Trial {
+// Returns what the trials that are kept leave of a budget.
+fn Progress.left_of(self, budget: Budget) -> Budget {
+  budget.without((@best?.bytes() else 0) + (@costliest?.bytes() else 0) + @enough_bytes())
+}
+
+// Follows a choice, and keeps it if it's the best so far.
+fn Progress.try_choice(edit self, counts: [Count], budget: Budget) -> Trial {
   proved require @all.has(counts)
   claim if succeeds { @search.gives(result) and result.counts == counts }
   claim every other: Trial {
@@ -151,7 +158,7 @@ fn Progress.follow(edit self, counts: [Count], allowance: Int) -> Trial {
     if (old self).is_behind(other) { @is_behind(other) }
   }
 
-  trial = @forecast(counts, min(allowance, @spare()))
+  trial = @recall_or_follow(counts, @left_of(budget))
   prove every other: Trial {
     if @is_rival(other) and other.counts == counts {
       trial.is_ahead_of(other) and is_within(trial.end, @search.limit)
@@ -171,14 +178,14 @@ fn Progress.follow(edit self, counts: [Count], allowance: Int) -> Trial {
   trial
 }
 
-fn Progress.forecast(edit self, counts: [Count], room: Int) -> Trial {
+fn Progress.recall_or_follow(edit self, counts: [Count], budget: Budget) -> Trial {
   proved require @all.has(counts)
   claim if succeeds { @search.gives(result) and result.counts == counts }
 
   if @costliest is some(known) and known.counts == counts { return known }
-  trial = @search.follow(counts, room) catch refusal {
-    @work += room
-    if room == @spare() { @too_large = counts }
+  trial = @search.trial(counts, budget.bytes()) catch refusal {
+    @work += budget.bytes()
+    if budget.is_all_of_room() { @too_large = counts }
     fail refusal
   }
 
@@ -192,13 +199,13 @@ fn Progress.most_cost(self) -> Int { @costliest?.cost() else 0 }
 fn Progress.enough_bytes(self) -> Int { @enough.size * memory.for_words(@all.top.size) }
 
 // If a choice misses the limit, so do all the smaller ones.
-fn Progress.misses_limit(edit self, counts: [Count], allowance: Int) -> Bool {
+fn Progress.misses_limit(edit self, counts: [Count], budget: Budget) -> Bool {
   proved require @all.has(counts)
   claim every other: Trial {
     if succeeds and result and is_no_larger(other.counts, counts) { not @is_rival(other) }
   }
 
-  trial = @follow(counts, allowance)
+  trial = @try_choice(counts, budget)
   prove every other: Trial {
     if @is_rival(other) and is_no_larger(other.counts, counts) {
       is_within(trial.end, @search.limit)
@@ -233,12 +240,12 @@ fn Progress.rules_out(self, group: Group) -> Bool {
 }
 
 // Follows the bottom of a new group, and puts the rest on the agenda.
-fn Progress.open(edit self, take group: Group, allowance: Int) {
+fn Progress.open(edit self, take group: Group, budget: Budget) {
   proved require @all.includes(group.choices) and group.refusal is none
   claim if succeeds { @covers_all(old group) }
 
   {
-    bottom = @follow(group.choices.bottom, allowance)
+    bottom = @try_choice(group.choices.bottom, budget)
     prove every other: Trial {
       if @is_rival(other) and group.choices.has(other.counts) and other.counts != bottom.counts {
         bottom.end.brought < other.end.brought
@@ -269,7 +276,12 @@ fn Progress.add(edit self, take group: Group) {
   // could. It's no choice's own forecast, so its size is no reason to refuse the search.
   if @search.rule.can_tip() and (@best is none or @beats_bottom(group)) and not @rules_out(group) {
     @work += group.cost
-    group.floor = @search.waste_floor(group.choices, @spare()) catch TooLarge(_) { group.floor }
+    group.floor = @search.waste_floor(
+      group.choices,
+      @left_of(@budget()).bytes(),
+    ) catch TooLarge(_) {
+      group.floor
+    }
   }
 
   if not @rules_out(group) { @agenda.push(group) }
@@ -316,12 +328,13 @@ fn Progress.place_to_split(self, group: Group, wide: Size) -> Size? {
   choices = group.choices
   if choices.bottom[wide] == @all.bottom[wide] { return wide }
   if @search.rule.can_tip() and @beats_bottom(group) { return choices.first_narrow() else wide }
-  if group.bottom_meets_limit or not @is_hopeless(choices.with_narrow_at(choices.bottom), @room) {
+  if group.bottom_meets_limit
+      or not @is_hopeless(choices.with_narrow_at(choices.bottom), @budget()) {
     return wide
   }
 
   tops = choices.with_narrow_at(choices.top)
-  if @is_hopeless(tops, shortcut_allowance(group, choices.count() / tops.count())) { return none }
+  if @is_hopeless(tops, @shortcut_past(choices.count() / tops.count(), group)) { return none }
   choices.first_narrow() else wide
 }
 
@@ -336,33 +349,23 @@ fn Progress.open_upper(edit self, group: Group, at: Size) -> Int {
   while stride > 1 {
     invariant stride <= group.choices.top[at] - group.choices.bottom[at] and @follows_from(old self)
 
-    if @tries_opening(group.above(at, stride), shortcut_allowance(group, stride)) { return stride }
+    if @tries_opening(group.above(at, stride), @shortcut_past(stride, group)) { return stride }
     stride /= 2
   }
 
   // Only a choice with just one wheel more than one that isn't ruled out gets all of the room.
   upper = group.above(at, 1)
-  @open(upper, @room) catch TooLarge(refusal) { @postpone(upper, refusal) }
+  @open(upper, @budget()) catch TooLarge(refusal) { @postpone(upper, refusal) }
   1
 }
 
-fn Progress.tries_opening(edit self, group: Group, allowance: Int) -> Bool {
+fn Progress.tries_opening(edit self, group: Group, budget: Budget) -> Bool {
   proved require @all.includes(group.choices) and group.refusal is none
   claim if result { @covers_all(group) }
 
   if @too_large is some(counts) and is_no_larger(counts, group.choices.bottom) { return false }
-  @open(group, allowance) catch TooLarge(_) { return false }
+  @open(group, budget) catch TooLarge(_) { return false }
   true
-}
-
-// A forecast of this size takes about a tenth of a second.
-const least_allowance = 16_000_000
-
-// Following a choice well above the bottom of a group is a shortcut past so many others. It may be
-// far larger than any that's needed, so it's given up once it costs more than they would, if they
-// were like the bottom.
-fn shortcut_allowance(group: Group, choices: Int) -> Int {
-  max(choices * group.cost, least_allowance)
 }
 
 fn Progress.finds_top_misses(edit self, group: Group) -> Bool {
@@ -375,8 +378,8 @@ fn Progress.finds_top_misses(edit self, group: Group) -> Bool {
     return false
   }
 
-  allowance = shortcut_allowance(group, group.choices.count())
-  @misses_limit(group.choices.top, allowance) catch TooLarge(_) { false }
+  budget = @shortcut_past(group.choices.count(), group)
+  @misses_limit(group.choices.top, budget) catch TooLarge(_) { false }
 }
 
 // Puts a group whose bottom doesn't fit on the agenda, in the hope of an answer that rules it out.
@@ -452,8 +455,8 @@ fn Progress.floor_between(edit self, bottom: [Count], top: [Count]) -> Fraction 
 
   if @search.rule.can_tip() {
     // allow(slow-guard): comparing the counts costs nothing beside the forecast.
-    return @search.waste_floor(Choices { bottom, top }, @spare())
+    return @search.waste_floor(Choices { bottom, top }, @left_of(@budget()).bytes())
   }
 
-  @follow(bottom, @room).end.discarded
+  @try_choice(bottom, @budget()).end.discarded
 }

@@ -20,6 +20,7 @@
 part progress
 
 import ./agenda { Agenda, Group }
+import ./budget { Budget }
 import ./cellar { Count, Rule }
 import ./choices { Choices, is_no_larger }
 import ./fraction { Fraction, order_carries_over }
@@ -89,7 +90,7 @@ spec fn Search.is_right_to_give_up(self) -> Bool {
   opaque
   every choices: Choices {
     every room: Int {
-      if @is_hopeless(choices, room) returns true { @all_miss_up_to(choices.top) }
+      if @misses_in_unhelped_weeks(choices, room) returns true { @all_miss_up_to(choices.top) }
     }
   }
 }
@@ -144,8 +145,11 @@ pub fn Search.best_choice(self, choices: Choices, room: Int, is_share: Bool) -> 
     is_share,
   }
 
-  if not progress.is_hopeless(choices, least_allowance) { run(edit progress) }
-  progress.best else progress.follow(choices.top, room)
+  if not progress.is_hopeless(choices, progress.budget().for_shortcut(saving: 0)) {
+    run(edit progress)
+  }
+
+  progress.best else progress.try_choice(choices.top, progress.budget())
 }
 
 // Returns the wheels that a choice brings in, with the opening stock.
@@ -178,7 +182,7 @@ fn Search.waste_floor(self, choices: Choices, room: Int) -> Fraction {
 
 // Returns whether every choice misses the limit, by the fourth fact above. It follows the season
 // without the deliveries that the choices differ in, and without the orders that those could fill.
-fn Search.is_hopeless(self, choices: Choices, room: Int) -> Bool {
+fn Search.misses_in_unhelped_weeks(self, choices: Choices, room: Int) -> Bool {
   length = @season.orders.size
   var fixed = @schedule.with_counts(choices.bottom).deliveries(length), season = copy @season
   most = @schedule.with_counts(choices.top).deliveries(length)
@@ -217,7 +221,8 @@ fn Trial.bytes(self) -> Int {
 // Returns the bytes that it took to follow, which are also a rough measure of the time.
 fn Trial.cost(self) -> Int { @end.peak + @bytes() }
 
-fn Search.follow(self, counts: [Count], room: Int) -> Trial {
+// Follows one choice, as a plain schedule.
+fn Search.trial(self, counts: [Count], room: Int) -> Trial {
   proved require 0 < counts.size <= @season.orders.size
   claim if succeeds { @gives(result) and result.counts == counts }
 

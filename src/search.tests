@@ -241,7 +241,7 @@ fn is_hopeless(cellar: Str, schedule: Str) -> Bool {
     cellar,
     schedule,
     memory.limit,
-    (search, choices, room) => search.is_hopeless(choices, room),
+    (search, choices, room) => search.misses_in_unhelped_weeks(choices, room),
   )
 }
 
