@@ -5,27 +5,17 @@ import ./fraction { Fraction }
 import ./memory { TooLarge }
 import ./outlook { Summary }
 
-// Some choices whose bottom has been followed, unless it was too large, and what's known of the
-// others.
+// Some of a search's choices, and what's known of those that it has still to follow.
 pub data Group {
   choices: Choices,
   floor: Fraction,  // None of them wastes less,
-  fewest: Int = 0,  // or brings in fewer wheels.
-  is_top_tried: Bool = false,
-  refusal: TooLarge? = none,  // If the bottom didn't fit.
-
-  // What following the bottom showed, and the bytes that it took.
-  bottom_waste: Fraction = Fraction.whole(0),
-  bottom_meets_limit: Bool = false,
-  cost: Int = 0,
+  fewest: Int,      // or brings in fewer wheels.
+  is_top_tried: Bool,
 }
 
-// The group answers for this choice, which ends the season so.
+// This choice is one of the group's, and ends the season within what's known of it.
 pub spec fn Group.holds(self, counts: [Count], end: Summary) -> Bool {
-  @choices.has(counts)
-    and (counts != @choices.bottom or @refusal is not none)
-    and @floor.is_at_most(end.discarded)
-    and @fewest <= end.brought
+  @choices.has(counts) and @floor.is_at_most(end.discarded) and @fewest <= end.brought
 }
 
 // Returns whether a season that ends so is sure to beat each choice that the group holds.
@@ -38,29 +28,46 @@ pub fn Group.above(self, at: Size, stride: Int) -> Group {
   Group { ..self, choices: @choices.split(at, stride).1 }
 }
 
-fn Group.bytes(self) -> Int {
-  memory.for_group(@choices.top.size, @bottom_waste.denominator)
+// What following a group's bottom showed, and the bytes that it took.
+pub data Bottom { waste: Fraction, meets_limit: Bool, cost: Int }
+
+// A group that's on the agenda, and the bytes that it takes there.
+pub data Task { group: Group, stage: Stage, bytes: Int }
+
+pub type Stage =
+  | opened(Bottom)       // Its bottom has been followed, and the rest are to be explored.
+  | postponed(TooLarge)  // Its bottom didn't fit, so the search is refused unless it's ruled out.
+
+// Its fractions are taken to be as long as those of `like`, which is its own bottom, or if that
+// didn't fit, the bottom of the group that it was split from.
+pub fn Task.new(take group: Group, take stage: Stage, like: Bottom) -> Task {
+  bytes = memory.for_group(group.choices.top.size, like.waste.denominator)
+  Task { group, stage, bytes }
 }
 
-// A group with a higher `urgency` comes first, however little it promises.
-data Entry { group: Group, urgency: Int }
+// The task answers for this choice, which ends the season so.
+pub spec fn Task.holds(self, counts: [Count], end: Summary) -> Bool {
+  @group.holds(counts, end) and (counts != @group.choices.bottom or @stage is :postponed(_))
+}
+
+// A task with a higher `urgency` comes first, however little it promises.
+data Entry { task: Task, urgency: Int }
 
 fn comes_before(one: Entry, other: Entry) -> Bool {
-  by_floor = one.group.floor.compare(other.group.floor)
-  (other.urgency, by_floor, one.group.fewest) < (one.urgency, 0, other.group.fewest)
+  by_floor = one.task.group.floor.compare(other.task.group.floor)
+  (other.urgency, by_floor, one.task.group.fewest) < (one.urgency, 0, other.task.group.fewest)
 }
 
 // Once it takes more than `most_bytes`, the newest group comes first. Each is then finished with
-// before the next is split, so the agenda hardly grows. A group with a refusal always waits its
-// turn.
+// before the next is split, so the agenda hardly grows. A postponed group always waits its turn.
 pub type Agenda { entries: Heap<Entry>, pub readonly bytes: Int, most_bytes: Int }
 
 pub spec fn Agenda.holds(self, counts: [Count], end: Summary) -> Bool {
-  any entry in @entries.items() { entry.group.holds(counts, end) }
+  any entry in @entries.items() { entry.task.holds(counts, end) }
 }
 
 pub spec fn Agenda.is_inside(self, all: Choices) -> Bool {
-  every entry in @entries.items() { all.includes(entry.group.choices) }
+  every entry in @entries.items() { all.includes(entry.task.group.choices) }
 }
 
 pub fn Agenda.new(most_bytes: Int) -> Agenda {
@@ -69,26 +76,26 @@ pub fn Agenda.new(most_bytes: Int) -> Agenda {
   Agenda { entries: Heap(), bytes: 0, most_bytes }
 }
 
-pub fn Agenda.push(edit self, take group: Group) {
+pub fn Agenda.push(edit self, take task: Task) {
   claim every all: Choices {
-    if (old self).is_inside(all) and all.includes((old group).choices) { @is_inside(all) }
+    if (old self).is_inside(all) and all.includes((old task).group.choices) { @is_inside(all) }
   }
 
   claim every counts: List<Count> {
     every end: Summary {
-      if (old self).holds(counts, end) or (old group).holds(counts, end) { @holds(counts, end) }
+      if (old self).holds(counts, end) or (old task).holds(counts, end) { @holds(counts, end) }
     }
   }
 
-  @bytes += group.bytes()
-  urgency = if @bytes > @most_bytes and group.refusal is none { @entries.size } else { 0 }
-  @entries.push(Entry { group, urgency }, comes_before)
+  @bytes += task.bytes
+  urgency = if @bytes > @most_bytes and task.stage is :opened(_) { @entries.size } else { 0 }
+  @entries.push(Entry { task, urgency }, comes_before)
 }
 
-pub fn Agenda.pop(edit self) -> Group? {
+pub fn Agenda.pop(edit self) -> Task? {
   claim every all: Choices {
     if (old self).is_inside(all) {
-      @is_inside(all) and if result is some(group) { all.includes(group.choices) }
+      @is_inside(all) and if result is some(task) { all.includes(task.group.choices) }
     }
   }
 
@@ -96,14 +103,14 @@ pub fn Agenda.pop(edit self) -> Group? {
   claim every counts: List<Count> {
     every end: Summary {
       if (old self).holds(counts, end) {
-        result is some(group) and (group.holds(counts, end) or @holds(counts, end))
+        result is some(task) and (task.holds(counts, end) or @holds(counts, end))
       }
     }
   }
 
-  Entry { group, .. } = try @entries.pop(comes_before)
-  @bytes -= group.bytes()
-  group
+  Entry { task, .. } = try @entries.pop(comes_before)
+  @bytes -= task.bytes
+  task
 }
 
 pub fn Agenda.clear(edit self) {

@@ -59,10 +59,12 @@ spec fn Progress.covers_all(self, group: Group) -> Bool {
   }
 }
 
-// It covers each choice that the group answers for.
+// It covers each choice that the group holds, apart from its bottom.
 spec fn Progress.takes_over(self, group: Group) -> Bool {
   every other: Trial {
-    if group.holds(other.counts, other.end) { @covers(other) }
+    if group.holds(other.counts, other.end) and other.counts != group.choices.bottom {
+      @covers(other)
+    }
   }
 }
 
@@ -77,7 +79,7 @@ fn run(edit progress: Progress) {
     if succeeds and progress.is_rival(other) { progress.is_behind(other) }
   }
 
-  whole = Group { choices: progress.all, floor: Fraction.whole(0), is_top_tried: true }
+  whole = Group { choices: progress.all, floor: Fraction.whole(0), fewest: 0, is_top_tried: true }
   progress.open(whole, progress.budget())
   var to_climb: Choices? = progress.all, climbing_work = 0
   loop {
@@ -93,12 +95,13 @@ fn run(edit progress: Progress) {
       continue
     }
 
-    group = progress.agenda.pop() else return
-    if progress.rules_out(group) { continue }
-
-    // The groups that are left are no more promising, so no answer in them could rule this one out.
-    if group.refusal is some(refusal) { fail refusal }
-    progress.explore(group)
+    task = progress.agenda.pop() else return
+    if progress.rules_out(task.group) { continue }
+    match task.stage {
+      :opened(bottom) => progress.explore(task.group, bottom)
+      // The groups that are left are no more promising, so no answer in them could rule it out.
+      :postponed(refusal) => fail refusal
+    }
   }
 }
 
@@ -136,9 +139,9 @@ fn Progress.is_hopeless(self, choices: Choices, budget: Budget) -> Bool {
 // Returns what the agenda leaves of the room, for the trials that are kept and for the next one.
 fn Progress.budget(self) -> Budget { Budget { room: @room - @agenda.bytes } }
 
-// Returns the budget for a shortcut past so many choices, if they're like the group's bottom.
-fn Progress.shortcut_past(self, choices: Int, group: Group) -> Budget {
-  @budget().for_shortcut(saving: choices * group.cost)
+// Returns the budget for a shortcut past so many choices, if they're like this bottom.
+fn Progress.shortcut_past(self, choices: Int, bottom: Bottom) -> Budget {
+  @budget().for_shortcut(saving: choices * bottom.cost)
 }
 
 // Returns what the trials that are kept leave of a budget.
@@ -222,9 +225,9 @@ fn Progress.is_enough(self, counts: [Count]) -> Bool {
   @enough.any(smaller => is_no_larger(smaller, counts))
 }
 
-// Returns whether the best so far wastes no more than the group's bottom.
-fn Progress.beats_bottom(self, group: Group) -> Bool {
-  @best is some(leader) and leader.end.discarded.compare(group.bottom_waste) <= 0
+// Returns whether the best so far wastes no more than this bottom.
+fn Progress.beats_bottom(self, bottom: Bottom) -> Bool {
+  @best is some(leader) and leader.end.discarded.compare(bottom.waste) <= 0
 }
 
 fn Progress.rules_out(self, group: Group) -> Bool {
@@ -241,41 +244,40 @@ fn Progress.rules_out(self, group: Group) -> Bool {
 
 // Follows the bottom of a new group, and puts the rest on the agenda.
 fn Progress.open(edit self, take group: Group, budget: Budget) {
-  proved require @all.includes(group.choices) and group.refusal is none
+  proved require @all.includes(group.choices)
   claim if succeeds { @covers_all(old group) }
 
-  {
-    bottom = @try_choice(group.choices.bottom, budget)
-    prove every other: Trial {
-      if @is_rival(other) and group.choices.has(other.counts) and other.counts != bottom.counts {
-        bottom.end.brought < other.end.brought
-          and (@search.rule.can_tip() or bottom.end.discarded.is_at_most(other.end.discarded))
-      }
-    } by {
-      @search.smaller_is_ahead(bottom, other)
+  trial = @try_choice(group.choices.bottom, budget)
+  prove every other: Trial {
+    if @is_rival(other) and group.choices.has(other.counts) and other.counts != trial.counts {
+      trial.end.brought < other.end.brought
+        and (@search.rule.can_tip() or trial.end.discarded.is_at_most(other.end.discarded))
     }
-
-    if not @search.rule.can_tip() { group.floor = bottom.end.discarded }
-    group.fewest = bottom.end.brought + 1
-    group.cost = bottom.cost()
-    group.bottom_waste = bottom.end.discarded
-    group.bottom_meets_limit = @search.limit.allows(bottom.end)
+  } by {
+    @search.smaller_is_ahead(trial, other)
   }
 
-  @add(group)
+  if not @search.rule.can_tip() { group.floor = trial.end.discarded }
+  group.fewest = trial.end.brought + 1
+  @add(group, @search.as_bottom(trial))
+}
+
+// This takes the trial, so that its memory is free for the next forecast.
+fn Search.as_bottom(self, take trial: Trial) -> Bottom {
+  Bottom { waste: trial.end.discarded, meets_limit: @limit.allows(trial.end), cost: trial.cost() }
 }
 
 // Puts a group on the agenda, unless nothing in it could be the best.
-fn Progress.add(edit self, take group: Group) {
-  proved require @all.includes(group.choices) and group.refusal is none
+fn Progress.add(edit self, take group: Group, bottom: Bottom) {
+  proved require @all.includes(group.choices)
   claim @takes_over(old group)
 
   if group.choices.bottom == group.choices.top { return }
 
   // The floor is no higher than the bottom's waste, so it can't rule the group out unless that
   // could. It's no choice's own forecast, so its size is no reason to refuse the search.
-  if @search.rule.can_tip() and (@best is none or @beats_bottom(group)) and not @rules_out(group) {
-    @work += group.cost
+  if @search.rule.can_tip() and (@best is none or @beats_bottom(bottom)) and not @rules_out(group) {
+    @work += bottom.cost
     group.floor = @search.waste_floor(
       group.choices,
       @left_of(@budget()).bytes(),
@@ -284,63 +286,68 @@ fn Progress.add(edit self, take group: Group) {
     }
   }
 
-  if not @rules_out(group) { @agenda.push(group) }
+  if not @rules_out(group) { @agenda.push(Task(group, :opened(bottom), like: bottom)) }
+}
+
+// What to do with a group that has been opened.
+type Verdict = all_miss_limit | split_at(Size)
+
+spec fn Progress.is_sound(self, verdict: Verdict, choices: Choices) -> Bool {
+  match verdict {
+    :split_at(at) => at < choices.bottom.size and choices.bottom[at] < choices.top[at]
+    :all_miss_limit => every other: Trial {
+      if choices.has(other.counts) { not @is_rival(other) }
+    }
+  }
 }
 
 // Drops a group that misses the limit, or else splits it in two.
-fn Progress.explore(edit self, group: Group) {
-  proved require @all.includes(group.choices) and group.refusal is none
+fn Progress.explore(edit self, group: Group, bottom: Bottom) {
+  proved require @all.includes(group.choices)
   claim @takes_over(group)
 
-  wide = group.choices.first_wide()
-  if wide is none and @finds_top_misses(group) { return }
-
-  // Going week by week rules out far more than any other order that was tried.
-  place = if wide is some(first) {
-    @place_to_split(group, first)
+  // If no range is open, there's only the bottom, which has been followed.
+  first_open = group.choices.first_open() else return
+  first_wide = group.choices.first_wide()
+  verdict: Verdict = if first_wide is some(wide) {
+    @judge_wide_group(group.choices, bottom, wide)
+  } else if @finds_top_misses(group, bottom) {
+    :all_miss_limit
   } else {
-    group.choices.first_open()
+    // Going week by week rules out far more than any other order that was tried.
+    :split_at(first_open)
   }
 
-  at = place else return
-  stride = @open_upper(Group { ..group, is_top_tried: group.is_top_tried or wide is none }, at)
+  :split_at(at) = verdict else return
+  is_top_tried = group.is_top_tried or first_wide is none
+  stride = @open_upper(Group { ..group, is_top_tried }, bottom, at)
   (lower, _) = group.choices.split(at, stride)
-  @add(Group { ..group, choices: lower, is_top_tried: false })
+  @add(Group { ..group, choices: lower, is_top_tried: false }, bottom)
 }
 
-// Returns the place to split a group that has a wide range, or none if it all misses the limit.
-//
-// That range usually goes first, since the top may be far too large to follow, and the small counts
-// often rule out the rest. But if its wheels cost nothing, they never do. So after one step, the
-// narrow ranges go first if it's they that keep the group from being settled.
-fn Progress.place_to_split(self, group: Group, wide: Size) -> Size? {
-  proved require wide < group.choices.bottom.size
-    and group.choices.bottom[wide] < group.choices.top[wide]
-  proved require @all.includes(group.choices)
-  claim if result is some(at) {
-    at < group.choices.bottom.size and group.choices.bottom[at] < group.choices.top[at]
-  } else {
-    every other: Trial {
-      if group.choices.has(other.counts) { not @is_rival(other) }
-    }
-  }
+// The range at `wide` is usually split first, since the top may be far too large to follow, and the
+// small counts often rule out the rest. But if its wheels cost nothing, they never do. So after one
+// step, the narrow ranges go first if it's they that keep the group from being settled.
+fn Progress.judge_wide_group(self, choices: Choices, bottom: Bottom, wide: Size) -> Verdict {
+  proved require wide < choices.bottom.size and choices.bottom[wide] < choices.top[wide]
+  proved require @all.includes(choices)
+  claim @is_sound(result, choices)
 
-  choices = group.choices
-  if choices.bottom[wide] == @all.bottom[wide] { return wide }
-  if @search.rule.can_tip() and @beats_bottom(group) { return choices.first_narrow() else wide }
-  if group.bottom_meets_limit
-      or not @is_hopeless(choices.with_narrow_at(choices.bottom), @budget()) {
-    return wide
+  if choices.bottom[wide] == @all.bottom[wide] { return :split_at(wide) }
+  narrow = choices.first_narrow() else wide
+  if @search.rule.can_tip() and @beats_bottom(bottom) { return :split_at(narrow) }
+  if bottom.meets_limit or not @is_hopeless(choices.with_narrow_at(choices.bottom), @budget()) {
+    return :split_at(wide)
   }
 
   tops = choices.with_narrow_at(choices.top)
-  if @is_hopeless(tops, @shortcut_past(choices.count() / tops.count(), group)) { return none }
-  choices.first_narrow() else wide
+  budget = @shortcut_past(choices.count() / tops.count(), bottom)
+  if @is_hopeless(tops, budget) { :all_miss_limit } else { :split_at(narrow) }
 }
 
 // Makes a new group of the larger counts at this place, and returns how many it leaves below it.
-fn Progress.open_upper(edit self, group: Group, at: Size) -> Int {
-  proved require @all.includes(group.choices) and group.refusal is none
+fn Progress.open_upper(edit self, group: Group, bottom: Bottom, at: Size) -> Int {
+  proved require @all.includes(group.choices)
   proved require at < group.choices.bottom.size and group.choices.bottom[at] < group.choices.top[at]
   claim 0 < result <= group.choices.top[at] - group.choices.bottom[at]
   claim @covers_all(group.above(at, result))
@@ -349,18 +356,18 @@ fn Progress.open_upper(edit self, group: Group, at: Size) -> Int {
   while stride > 1 {
     invariant stride <= group.choices.top[at] - group.choices.bottom[at] and @follows_from(old self)
 
-    if @tries_opening(group.above(at, stride), @shortcut_past(stride, group)) { return stride }
+    if @tries_opening(group.above(at, stride), @shortcut_past(stride, bottom)) { return stride }
     stride /= 2
   }
 
   // Only a choice with just one wheel more than one that isn't ruled out gets all of the room.
   upper = group.above(at, 1)
-  @open(upper, @budget()) catch TooLarge(refusal) { @postpone(upper, refusal) }
+  @open(upper, @budget()) catch TooLarge(refusal) { @postpone(upper, refusal, like: bottom) }
   1
 }
 
 fn Progress.tries_opening(edit self, group: Group, budget: Budget) -> Bool {
-  proved require @all.includes(group.choices) and group.refusal is none
+  proved require @all.includes(group.choices)
   claim if result { @covers_all(group) }
 
   if @too_large is some(counts) and is_no_larger(counts, group.choices.bottom) { return false }
@@ -368,22 +375,20 @@ fn Progress.tries_opening(edit self, group: Group, budget: Budget) -> Bool {
   true
 }
 
-fn Progress.finds_top_misses(edit self, group: Group) -> Bool {
+fn Progress.finds_top_misses(edit self, group: Group, bottom: Bottom) -> Bool {
   proved require @all.includes(group.choices)
   claim every other: Trial {
     if result and group.choices.has(other.counts) { not @is_rival(other) }
   }
 
-  if group.bottom_meets_limit or group.is_top_tried or @is_enough(group.choices.top) {
-    return false
-  }
+  if bottom.meets_limit or group.is_top_tried or @is_enough(group.choices.top) { return false }
 
-  budget = @shortcut_past(group.choices.count(), group)
+  budget = @shortcut_past(group.choices.count(), bottom)
   @misses_limit(group.choices.top, budget) catch TooLarge(_) { false }
 }
 
 // Puts a group whose bottom doesn't fit on the agenda, in the hope of an answer that rules it out.
-fn Progress.postpone(edit self, group: Group, refusal: TooLarge) {
+fn Progress.postpone(edit self, group: Group, refusal: TooLarge, like: Bottom) {
   proved require @all.includes(group.choices)
   claim @covers_all(group)
 
@@ -397,7 +402,7 @@ fn Progress.postpone(edit self, group: Group, refusal: TooLarge) {
     )
   }
 
-  @agenda.push(Group { ..group, floor, fewest, refusal })
+  @agenda.push(Task(Group { ..group, floor, fewest }, :postponed(refusal), like))
 }
 
 // Tries each choice with one wheel fewer than the group's bottom, for a higher floor than it has.

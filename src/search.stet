@@ -19,7 +19,7 @@
 //    as many ready wheels that are that fresh or fresher, so it's only sold out when the other is.
 part progress
 
-import ./agenda { Agenda, Group }
+import ./agenda { Agenda, Bottom, Group, Task }
 import ./budget { Budget }
 import ./cellar { Count, Rule }
 import ./choices { Choices, is_no_larger }
