@@ -5,8 +5,9 @@ import ./memory { TooLarge }
 import ./outlook { Summary }
 import ./ranking { ShortageLimit }
 import ./schedule { PlainSchedule, Schedule }
-import ./search { Search, Trial }
+import ./search { Search }
 import ./season { Season }
+import ./trial { Trial }
 
 // What the manager wants compared.
 pub data Question {

@@ -13,14 +13,10 @@ type Progress {
   room: Int,
   is_share: Bool,  // Whether it would be started again with more room, if it failed.
   work: Int = 0,   // What its forecasts have cost in all.
-
-  // These only save time.
-  enough: Deque<List<Count>> = Deque(),  // The latest choices that were found to meet the limit.
-  costliest: Trial? = none,              // Of all that have been followed.
-  too_large: List<Count>? = none,        // The latest that didn't fit in all of the room.
+  memo: Memo,
 }
   claim 0 < @all.bottom.size <= @search.season.orders.size and @agenda.is_inside(@all)
-  claim if @costliest is some(known) { @search.gives(known) }
+  claim if @memo.costliest is some(known) { @search.gives(known) }
   claim if @best is some(leader) {
     @search.gives(leader) and @all.has(leader.counts) and is_within(leader.end, @search.limit)
   }
@@ -146,7 +142,7 @@ fn Progress.shortcut_past(self, choices: Int, bottom: Bottom) -> Budget {
 
 // Returns what the trials that are kept leave of a budget.
 fn Progress.left_of(self, budget: Budget) -> Budget {
-  budget.without((@best?.bytes() else 0) + (@costliest?.bytes() else 0) + @enough_bytes())
+  budget.without((@best?.bytes() else 0) + @memo.bytes())
 }
 
 // Follows a choice, and keeps it if it's the best so far.
@@ -172,10 +168,7 @@ fn Progress.try_choice(edit self, counts: [Count], budget: Budget) -> Trial {
 
   if @search.limit.allows(trial.end) {
     if trial.improves_on(@best) { @best = copy trial }
-    if not @is_enough(counts) { @enough.push_back(counts) }
-
-    // Looking through them has to cost far less than the forecast that it may save.
-    if 32 * @enough_bytes() > @most_cost() { _ = @enough.pop_front() }
+    @memo.note_enough(counts)
   }
 
   trial
@@ -185,21 +178,17 @@ fn Progress.recall_or_follow(edit self, counts: [Count], budget: Budget) -> Tria
   proved require @all.has(counts)
   claim if succeeds { @search.gives(result) and result.counts == counts }
 
-  if @costliest is some(known) and known.counts == counts { return known }
+  if @memo.costliest is some(known) and known.counts == counts { return known }
   trial = @search.trial(counts, budget.bytes()) catch refusal {
     @work += budget.bytes()
-    if budget.is_all_of_room() { @too_large = counts }
+    if budget.is_all_of_room() { @memo.note_too_large(counts) }
     fail refusal
   }
 
   @work += trial.cost()
-  if trial.cost() > @most_cost() { @costliest = copy trial }
+  @memo.note_trial(trial)
   trial
 }
-
-fn Progress.most_cost(self) -> Int { @costliest?.cost() else 0 }
-
-fn Progress.enough_bytes(self) -> Int { @enough.size * memory.for_words(@all.top.size) }
 
 // If a choice misses the limit, so do all the smaller ones.
 fn Progress.misses_limit(edit self, counts: [Count], budget: Budget) -> Bool {
@@ -218,11 +207,6 @@ fn Progress.misses_limit(edit self, counts: [Count], budget: Budget) -> Bool {
   }
 
   not @search.limit.allows(trial.end)
-}
-
-// Returns whether the choice is known to meet the limit, since one that's no larger does.
-fn Progress.is_enough(self, counts: [Count]) -> Bool {
-  @enough.any(smaller => is_no_larger(smaller, counts))
 }
 
 // Returns whether the best so far wastes no more than this bottom.
@@ -370,7 +354,7 @@ fn Progress.tries_opening(edit self, group: Group, budget: Budget) -> Bool {
   proved require @all.includes(group.choices)
   claim if result { @covers_all(group) }
 
-  if @too_large is some(counts) and is_no_larger(counts, group.choices.bottom) { return false }
+  if @memo.is_too_large(group.choices.bottom) { return false }
   @open(group, budget) catch TooLarge(_) { return false }
   true
 }
@@ -381,7 +365,7 @@ fn Progress.finds_top_misses(edit self, group: Group, bottom: Bottom) -> Bool {
     if result and group.choices.has(other.counts) { not @is_rival(other) }
   }
 
-  if bottom.meets_limit or group.is_top_tried or @is_enough(group.choices.top) { return false }
+  if bottom.meets_limit or group.is_top_tried or @memo.is_enough(group.choices.top) { return false }
 
   budget = @shortcut_past(group.choices.count(), bottom)
   @misses_limit(group.choices.top, budget) catch TooLarge(_) { false }

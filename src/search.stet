@@ -24,22 +24,15 @@ import ./budget { Budget }
 import ./cellar { Count, Rule }
 import ./choices { Choices, is_no_larger }
 import ./fraction { Fraction, order_carries_over }
+import ./memo { Memo }
 import ./memory { TooLarge }
 import ./odds { Odds }
-import ./outlook { Summary }
 import ./schedule as schedule { Schedule }
-import ./ranking { ShortageLimit, beats, is_within, wins_any_tie }
+import ./ranking { ShortageLimit, is_within }
 import ./season { Season }
+import ./trial { Trial }
 
 pub data Search { season: read Season, schedule: read Schedule, rule: Rule, limit: ShortageLimit }
-
-// A choice, and how the season goes with it.
-pub data Trial {
-  counts: List<Count>,
-  weeks: List<Summary>,
-  end: Summary,
-  room: ProofOnly<Int>,  // The bytes that its forecast was given.
-}
 
 // The trial is the forecast for its counts, as a plain schedule.
 pub spec fn Search.gives(self, trial: Trial) -> Bool {
@@ -107,13 +100,6 @@ spec fn Search.wastes_at_least(self, choices: Choices, floor: Fraction) -> Bool 
   }
 }
 
-// It wastes no more than the other, and wins any tie.
-spec fn Trial.is_ahead_of(self, other: Trial) -> Bool {
-  opaque
-  @end.discarded.is_at_most(other.end.discarded)
-    and wins_any_tie(@end, other.end, @counts <= other.counts)
-}
-
 // If any choice meets the limit, `best` does, and is ahead of it. That goes for every choice,
 // however much room it would take to follow.
 spec fn Search.leads(self, best: Trial?, choices: Choices) -> Bool {
@@ -143,6 +129,7 @@ pub fn Search.best_choice(self, choices: Choices, room: Int, is_share: Bool) -> 
     agenda: Agenda.new(memory.agenda_share(room)),
     room,
     is_share,
+    memo: Memo(choices.top.size),
   }
 
   if not progress.is_hopeless(choices, progress.budget().for_shortcut(saving: 0)) {
@@ -213,14 +200,6 @@ fn Search.waits(self) -> (Size, Size) {
   (shortest, longest)
 }
 
-// Returns the bytes to keep it.
-fn Trial.bytes(self) -> Int {
-  @weeks.sum(week => week.bytes()) + memory.for_words(@counts.size)
-}
-
-// Returns the bytes that it took to follow, which are also a rough measure of the time.
-fn Trial.cost(self) -> Int { @end.peak + @bytes() }
-
 // Follows one choice, as a plain schedule.
 fn Search.trial(self, counts: [Count], room: Int) -> Trial {
   proved require 0 < counts.size <= @season.orders.size
@@ -228,30 +207,6 @@ fn Search.trial(self, counts: [Count], room: Int) -> Trial {
 
   weeks = @schedule.with_counts(counts).forecast(@season, @rule, room)
   Trial { counts, end: weeks[weeks.size - 1], weeks, room: proof_only(room) }
-}
-
-// A complete tie goes to the smaller count at the first place where they differ.
-fn Trial.improves_on(self, best: Trial?) -> Bool {
-  claim if best is some(leader) {
-    if result { @is_ahead_of(leader) } else { leader.is_ahead_of(self) }
-  } else {
-    result
-  }
-
-  leader = best else return true
-  beats(@end, leader.end) or (not beats(leader.end, @end) and @counts < leader.counts)
-}
-
-proof fn ahead_carries_over(first: Trial, second: Trial, third: Trial) {
-  about first.is_ahead_of(second), second.is_ahead_of(third)
-  claim if first.is_ahead_of(second) and second.is_ahead_of(third) { first.is_ahead_of(third) }
-
-  order_carries_over(first.end.discarded, second.end.discarded, third.end.discarded)
-  order_carries_over(second.end.discarded, third.end.discarded, first.end.discarded)
-  order_carries_over(third.end.discarded, first.end.discarded, second.end.discarded)
-  order_carries_over(first.end.disappointed, second.end.disappointed, third.end.disappointed)
-  order_carries_over(second.end.disappointed, third.end.disappointed, first.end.disappointed)
-  order_carries_over(third.end.disappointed, first.end.disappointed, second.end.disappointed)
 }
 
 proof fn Search.smaller_is_ahead(self, fewer: Trial, more: Trial) {
