@@ -13,9 +13,15 @@ pub data Group {
   is_top_tried: Bool,
 }
 
-// This choice is one of the group's, and ends the season within what's known of it.
+// This choice is one of the group's, and the way that it ends the season is no lower than the
+// floor.
+pub spec fn Group.may_hold(self, counts: [Count], end: Summary) -> Bool {
+  @choices.has(counts) and @floor.is_at_most(end.discarded)
+}
+
+// It also brings in no fewer wheels than the fewest.
 pub spec fn Group.holds(self, counts: [Count], end: Summary) -> Bool {
-  @choices.has(counts) and @floor.is_at_most(end.discarded) and @fewest <= end.brought
+  @may_hold(counts, end) and @fewest <= end.brought
 }
 
 // Returns whether a season that ends so is sure to beat each choice that the group holds.

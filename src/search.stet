@@ -17,7 +17,7 @@
 // 4. Extra wheels can't help in a week when none of them could be ready. Let the emptier cellar
 //    have no customers in the weeks when one could be. In every other week it's then the one with
 //    as many ready wheels that are that fresh or fresher, so it's only sold out when the other is.
-part progress
+part findings, postponing, progress
 
 import ./agenda { Agenda, Bottom, Group, Task }
 import ./budget { Budget }
@@ -123,20 +123,13 @@ pub fn Search.best_choice(self, choices: Choices, room: Int, is_share: Bool) -> 
   claim if succeeds { @gives(result) and choices.has(result.counts) }
   claim if succeeds and @facts_hold() { @is_best(result, choices) }
 
-  var progress = Progress {
-    search: self,
-    all: choices,
-    agenda: Agenda.new(memory.agenda_share(room)),
-    room,
-    is_share,
-    memo: Memo(choices.top.size),
+  findings = Findings { search: self, all: choices, memo: Memo(choices.top.size) }
+  var progress = Progress { findings, agenda: Agenda.new(memory.agenda_share(room)), room }
+  if not progress.findings.is_hopeless(choices, progress.budget().for_shortcut(saving: 0)) {
+    run(edit progress, is_share)
   }
 
-  if not progress.is_hopeless(choices, progress.budget().for_shortcut(saving: 0)) {
-    run(edit progress)
-  }
-
-  progress.best else progress.try_choice(choices.top, progress.budget())
+  progress.findings.best else progress.findings.try_choice(choices.top, progress.budget())
 }
 
 // Returns the wheels that a choice brings in, with the opening stock.
