@@ -37,37 +37,25 @@ spec fn Progress.takes_over(self, group: Group) -> Bool {
   }
 }
 
-// Goes on until every choice is followed or ruled out.
-//
-// If the top misses the limit then all choices do, but it may be far larger than the answer. So
-// until one is known to meet the limit, half of the work goes into climbing toward the top.
+// Goes on until every choice is followed or ruled out. This isn't a method, since a search that's
+// refused no longer accounts for every choice.
 fn run(edit progress: Progress, is_share: Bool) {
   claim progress.findings.follows_from(old progress.findings)
   claim every other: Trial {
     if succeeds { progress.findings.settles(other) }
   }
 
-  whole = Group {
-    choices: progress.findings.all,
-    floor: Fraction.whole(0),
-    fewest: 0,
-    is_top_tried: true,
-  }
-
+  all = progress.findings.all
+  whole = Group { choices: all, floor: Fraction.whole(0), fewest: 0, is_top_tried: true }
+  var climb = Climb { rest: all, is_share }
   progress.open(whole, progress.budget())
-  var to_climb: Choices? = progress.findings.all, climbing_work = 0
   loop {
     invariant every other: Trial { progress.covers(other) }
-    invariant if to_climb is some(choices) {
-      choices.top == progress.findings.all.top and progress.findings.all.includes(choices)
-    }
+    invariant climb.is_inside(progress.findings.all)
 
-    if progress.findings.best is none
-        and 2 * climbing_work <= progress.findings.work
-        and to_climb is some(choices) {
-      before = progress.findings.work
-      to_climb = progress.climb(choices, is_share)
-      climbing_work += progress.findings.work - before
+    if climb.is_due(progress.findings) {
+      budget = progress.budget()
+      if climb.step(edit progress.findings, budget) { progress.agenda.clear() }
       continue
     }
 
@@ -79,29 +67,6 @@ fn run(edit progress: Progress, is_share: Bool) {
       :postponed(refusal) => fail refusal
     }
   }
-}
-
-// Follows a choice that's a step above the bottom in every range. Returns the choices from there
-// up, if there's further to go.
-fn Progress.climb(edit self, choices: Choices, is_share: Bool) -> Choices? {
-  proved require choices.top == @findings.all.top and @findings.all.includes(choices)
-  claim if succeeds and result is some(rest) {
-    rest.top == @findings.all.top and @findings.all.includes(rest)
-  }
-
-  raised = choices.raised()
-  misses = @findings.misses_limit(raised.bottom, @budget()) catch TooLarge(refusal) {
-    // With more room, the top may be reached after all.
-    if is_share { fail refusal }
-
-    // Some ranges may have reached their tops by now, and so have no more help to give.
-    if @findings.is_hopeless(choices, @budget()) { @agenda.clear() }
-    return none
-  }
-
-  if raised.bottom != raised.top { return raised }
-  if misses { @agenda.clear() }
-  none
 }
 
 // Returns what the agenda leaves of the room, for the findings and the next forecast.

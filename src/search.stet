@@ -17,7 +17,7 @@
 // 4. Extra wheels can't help in a week when none of them could be ready. Let the emptier cellar
 //    have no customers in the weeks when one could be. In every other week it's then the one with
 //    as many ready wheels that are that fresh or fresher, so it's only sold out when the other is.
-part findings, postponing, progress
+part climb, findings, postponing, progress
 
 import ./agenda { Agenda, Bottom, Group, Task }
 import ./budget { Budget }
@@ -115,9 +115,9 @@ pub spec fn Search.is_best(self, chosen: Trial, choices: Choices) -> Bool {
   @leads(chosen, choices) and (is_within(chosen.end, @limit) or chosen.counts == choices.top)
 }
 
-// Returns the best choice that meets the limit, or else the top of every range. It fails if a
-// choice that it has to follow doesn't fit in `room` bytes. If those are only a share of the room,
-// it also fails if it would be far quicker with more.
+// Returns the best choice that meets the limit, or else the top of every range. It fails with
+// `TooLarge` if a choice that it has to follow doesn't fit in `room` bytes. If those are only a
+// share of the room, it may also fail with `WantsMoreRoom`.
 pub fn Search.best_choice(self, choices: Choices, room: Int, is_share: Bool) -> Trial {
   proved require 0 < choices.bottom.size <= @season.orders.size
   claim if succeeds { @gives(result) and choices.has(result.counts) }

@@ -438,3 +438,28 @@ test "a search isn't refused just because a floor is too large" {
   expect floor_of(cellar, schedule, room) fails TooLarge { week: 4, .. }
   expect compared(cellar, [schedule], room).plans[0].choice?.text() == "0 0 500 500"
 }
+
+// No choice meets the limit, and the climb toward the top runs out of room.
+test "a search asks for more room only if it has just a share" {
+  cellar = """
+    season: 2 weeks
+    window: 2 weeks
+    shortage limit: 0%
+    ripening at age 0: 1/2
+    ripening at age 1: 100%
+    orders in week 1: 0 at 100%
+    orders in week 2: 500 at 100%
+    """
+
+  expect best_in(cellar, "0-400", room: 100_000, is_share: true) fails WantsMoreRoom {}
+  expect best_in(cellar, "0-400", room: 100_000, is_share: false) fails TooLarge { .. }
+}
+
+fn best_in(cellar: Str, schedule: Str, room: Int, is_share: Bool) -> Trial {
+  with_search(
+    cellar,
+    schedule,
+    room,
+    (search, choices, left) => search.best_choice(choices, left, is_share),
+  )
+}

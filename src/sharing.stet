@@ -2,6 +2,7 @@
 import parallel
 import ./memory { TooLarge }
 import ./plan { Plan, Question }
+import ./search { WantsMoreRoom }
 
 // This doesn't depend on the machine's processors, or a refusal would too.
 const most_side_by_side = 4
@@ -99,14 +100,17 @@ fn Sheet.follow_schedules(edit self, positions: [Size]) {
   if not batch.is_empty() { _ = @follow_batch(batch) }
 }
 
-type Outcome = fitted(Plan) | too_large(TooLarge)
+type Outcome = fitted(Plan) | too_large(TooLarge) | wants_more_room
 
 fn attempt(question: Question, row: Row, room: Int, is_share: Bool) -> Outcome {
   claim if result is :fitted(plan) { is_plan_in(question, row, plan) }
 
   (schedule, rule) = (question.schedules[row.nth_schedule], question.rules[row.nth_rule])
-  Outcome.fitted(question.plan(schedule, rule, room, is_share)) catch refusal {
-    :too_large(refusal)
+  Outcome.fitted(question.plan(schedule, rule, room, is_share)) catch e {
+    match e {
+      TooLarge(refusal) => :too_large(refusal)
+      WantsMoreRoom(_) => :wants_more_room
+    }
   }
 }
 
@@ -128,7 +132,8 @@ fn Sheet.follow_batch(edit self, batch: [Row]) -> Int {
         least_peak = min(least_peak, plan.season_end().peak)
         @keep(batch[at], plan)
       }
-      :too_large(refusal) => if is_share { outgrown.push(batch[at]) } else { fail refusal }
+      :too_large(refusal) if not is_share => fail refusal
+      :too_large(_) | :wants_more_room => outgrown.push(batch[at])
     }
   }
 
