@@ -7,7 +7,7 @@ import ./ranking { ShortageLimit }
 import ./schedule { PlainSchedule, Schedule }
 import ./search { Search }
 import ./season { Season }
-import ./trial { Trial }
+import ./search/trial { Trial }
 
 // What the manager wants compared.
 pub data Question {

@@ -17,20 +17,23 @@
 // 4. Extra wheels can't help in a week when none of them could be ready. Let the emptier cellar
 //    have no customers in the weeks when one could be. In every other week it's then the one with
 //    as many ready wheels that are that fresh or fresher, so it's only sold out when the other is.
-part climb, findings, postponing, progress
+//
+// The rest is in search/. Begin with progress.stet, which works through an agenda of groups, and
+// takes turns with climb.stet. Both follow choices by way of findings.stet.
+part search/climb, search/findings, search/postponing, search/progress
 
-import ./agenda { Agenda, Bottom, Group, Task }
-import ./budget { Budget }
+import ./search/agenda { Agenda, Bottom, Group, Task }
+import ./search/budget { Budget }
 import ./cellar { Count, Rule }
 import ./choices { Choices, is_no_larger }
 import ./fraction { Fraction, order_carries_over }
-import ./memo { Memo }
+import ./search/memo { Memo }
 import ./memory { TooLarge }
 import ./odds { Odds }
 import ./schedule as schedule { Schedule }
 import ./ranking { ShortageLimit, is_within }
 import ./season { Season }
-import ./trial { Trial }
+import ./search/trial { Trial }
 
 pub data Search { season: read Season, schedule: read Schedule, rule: Rule, limit: ShortageLimit }
 

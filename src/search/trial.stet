@@ -1,9 +1,9 @@
 // A choice that a search has followed, and which of two such choices is the better.
-import ./cellar { Count }
-import ./fraction { order_carries_over }
-import ./memory
-import ./outlook { Summary }
-import ./ranking { beats, wins_any_tie }
+import ../cellar { Count }
+import ../fraction { order_carries_over }
+import ../memory
+import ../outlook { Summary }
+import ../ranking { beats, wins_any_tie }
 
 // A choice, and how the season goes with it.
 pub data Trial {

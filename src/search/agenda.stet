@@ -1,9 +1,9 @@
 // The groups of choices that a search has still to look into, with the most promising first.
-import ./cellar { Count }
-import ./choices { Choices }
-import ./fraction { Fraction }
-import ./memory { TooLarge }
-import ./outlook { Summary }
+import ../cellar { Count }
+import ../choices { Choices }
+import ../fraction { Fraction }
+import ../memory { TooLarge }
+import ../outlook { Summary }
 
 // Some of a search's choices, and what's known of those that it has still to follow.
 pub data Group {

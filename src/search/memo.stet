@@ -1,7 +1,7 @@
 // What a search remembers of its forecasts, only to save time.
-import ./cellar { Count }
-import ./choices { is_no_larger }
-import ./memory
+import ../cellar { Count }
+import ../choices { is_no_larger }
+import ../memory
 import ./trial { Trial }
 
 pub type Memo {
