@@ -78,6 +78,13 @@ spec fn Sheet.has_schedule(self, nth_schedule: Size) -> Bool {
   every nth_rule in 0..@question.rules.size { @has(Row { nth_schedule, nth_rule }) }
 }
 
+// Each of the schedule's rows for the first so many rules is on the sheet, or in the batch.
+spec fn Sheet.has_or_awaits(self, batch: [Row], nth_schedule: Size, rules: Int) -> Bool {
+  every nth_rule in 0..rules {
+    @has(Row { nth_schedule, nth_rule }) or batch.has(Row { nth_schedule, nth_rule })
+  }
+}
+
 // Follows each row of the schedules at these positions.
 fn Sheet.follow_schedules(edit self, positions: [Size]) {
   claim if succeeds {
@@ -85,8 +92,18 @@ fn Sheet.follow_schedules(edit self, positions: [Size]) {
   }
 
   var batch = List<Row>(), side_by_side = most_side_by_side
-  for nth_schedule in positions {
+  for at, nth_schedule in positions {
+    invariant @follows_from(old self)
+    invariant every earlier in positions[..at] {
+      @has_or_awaits(batch, earlier, @question.rules.size)
+    }
+
     for nth_rule in 0..@question.rules.size {
+      invariant @follows_from(old self) and @has_or_awaits(batch, nth_schedule, nth_rule)
+      invariant every earlier in positions[..at] {
+        @has_or_awaits(batch, earlier, @question.rules.size)
+      }
+
       batch.push(Row { nth_schedule, nth_rule })
       if batch.size < side_by_side { continue }
       least_peak = @follow_batch(batch)
@@ -104,6 +121,9 @@ type Outcome = fitted(Plan) | too_large(TooLarge) | wants_more_room
 
 fn attempt(question: Question, row: Row, room: Int, is_share: Bool) -> Outcome {
   claim if result is :fitted(plan) { is_plan_in(question, row, plan) }
+
+  // A row that has all of the room is never started again.
+  claim is_share or result is not :wants_more_room
 
   (schedule, rule) = (question.schedules[row.nth_schedule], question.rules[row.nth_rule])
   Outcome.fitted(question.plan(schedule, rule, room, is_share)) catch e {
@@ -127,6 +147,9 @@ fn Sheet.follow_batch(edit self, batch: [Row]) -> Int {
 
   var outgrown = List<Row>(), least_peak = Int.max_value()
   for at, outcome in take outcomes {
+    invariant @follows_from(old self)
+      and every row in batch[..at] { @has(row) or outgrown.has(row) }
+
     match take outcome {
       :fitted(plan) => {
         least_peak = min(least_peak, plan.season_end().peak)
@@ -138,6 +161,11 @@ fn Sheet.follow_batch(edit self, batch: [Row]) -> Int {
   }
 
   for fewer in outgrown.chunks(batch.size.ceil_div(2)) {
+    invariant @follows_from(old self)
+    invariant every row in batch {
+      @has(row) or any later in _rest.remaining() { later.has(row) }
+    }
+
     least_peak = min(least_peak, @follow_batch(fewer))
   }
 
@@ -160,8 +188,20 @@ fn Sheet.into_plans(take self) -> List<Plan> {
   claim (old self).question.are_plans(result, (old self).question.schedules.size)
 
   var plans = List<Plan>()
-  for slots in take @slots {
-    for slot in take slots {
+  for nth_schedule, slots in take @slots {
+    invariant (old self).question.are_plans(plans, nth_schedule)
+
+    spec earlier = plans
+    for nth_rule, slot in take slots {
+      invariant plans.size == earlier.size + nth_rule and identical(plans[..earlier.size], earlier)
+      invariant every done in 0..nth_rule {
+        is_plan_in(
+          (old self).question,
+          Row { nth_schedule, nth_rule: done },
+          plans[earlier.size + done],
+        )
+      }
+
       if take slot is some(plan) { plans.push(plan) }
     }
   }
