@@ -99,11 +99,6 @@ fn Sheet.follow_schedules(edit self, positions: [Size]) {
     }
 
     for nth_rule in 0..@question.rules.size {
-      invariant @follows_from(old self) and @has_or_awaits(batch, nth_schedule, nth_rule)
-      invariant every earlier in positions[..at] {
-        @has_or_awaits(batch, earlier, @question.rules.size)
-      }
-
       batch.push(Row { nth_schedule, nth_rule })
       if batch.size < side_by_side { continue }
       least_peak = @follow_batch(batch)

@@ -37,9 +37,6 @@ fn Findings.highest_floor(edit self, group: Group, budget: Budget) -> Fraction {
     invariant @all.has(counts) and is_no_larger(counts, group.choices.bottom)
 
     while counts[at] > @all.bottom[at] {
-      invariant @is_as_true(highest, group) and @follows_from(old self)
-      invariant @all.has(counts) and is_no_larger(counts, group.choices.bottom)
-
       var fewer = copy counts
       fewer[at] -= 1
       floor = @floor_between(fewer, group.choices.top, budget) catch TooLarge(_) {

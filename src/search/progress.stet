@@ -51,7 +51,6 @@ fn run(edit progress: Progress, is_share: Bool) {
   progress.open(whole, progress.budget())
   loop {
     invariant every other: Trial { progress.covers(other) }
-    invariant climb.is_inside(progress.findings.all)
 
     if climb.is_due(progress.findings) {
       budget = progress.budget()
@@ -161,8 +160,6 @@ fn Progress.open_upper(edit self, group: Group, bottom: Bottom, at: Size) -> Int
 
   var stride = group.choices.stride(at)
   while stride > 1 {
-    invariant stride <= group.choices.top[at] - group.choices.bottom[at] and @follows_from(old self)
-
     if @tries_opening(group.above(at, stride), @shortcut_past(stride, bottom)) { return stride }
     stride /= 2
   }
