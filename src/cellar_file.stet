@@ -1,13 +1,13 @@
 // Reads a cellar file, and checks that its lines, which may come in any order, fit together.
 import ./cellar { Count, Rule, Weeks, usual_rules }
 import ./choices { TooManyChoices }
-import ./plan { Question }
 import ./fraction { Fraction }
 import ./memory { OutOfRoom, TooLarge }
 import ./odds { Odds }
-import ./schedule as schedule { Schedule }
+import ./plan { Question }
 import ./ranking { ShortageLimit }
 import ./running_totals
+import ./schedule { Schedule }
 import ./season { Leftovers, Ripeness, Season, Stock }
 import ./statement { BadLine, Statement }
 

@@ -6,8 +6,8 @@ import ./outlook { Summary }
 import ./ranking { ShortageLimit }
 import ./schedule { PlainSchedule, Schedule }
 import ./search { Search }
-import ./season { Season }
 import ./search/trial { Trial }
+import ./season { Season }
 
 // What the manager wants compared.
 pub data Question {

@@ -7,8 +7,7 @@ import ./season { Deliveries, Season }
 
 pub data Schedule { name: Text, counts: Counts, is_repeated: Bool = false, age: Count = 0 }
 
-// The new wheels for weeks 1, 2 and so on. If any count is written as a range, all are kept as
-// ranges.
+// The new wheels for weeks 1, 2 and so on. If any is written as a range, all are kept as ranges.
 pub type Counts = plain(List<Count>) | ranges(Choices)
 
 // A schedule with one count in each place, whether it was written that way or chosen from ranges.

@@ -22,18 +22,18 @@
 // takes turns with climb.stet. Both follow choices by way of findings.stet.
 part search/climb, search/findings, search/postponing, search/progress
 
-import ./search/agenda { Agenda, Bottom, Group, Task }
-import ./search/budget { Budget }
 import ./cellar { Count, Rule }
 import ./choices { Choices, is_no_larger }
 import ./fraction { Fraction, order_carries_over }
-import ./search/memo { Memo }
 import ./memory { TooLarge }
 import ./odds { Odds }
-import ./schedule as schedule { Schedule }
 import ./ranking { ShortageLimit, is_within }
-import ./season { Season }
+import ./schedule { Schedule }
+import ./search/agenda { Agenda, Bottom, Group, Task }
+import ./search/budget { Budget }
+import ./search/memo { Memo }
 import ./search/trial { Trial }
+import ./season { Season }
 
 pub data Search { season: read Season, schedule: read Schedule, rule: Rule, limit: ShortageLimit }
 

@@ -5,8 +5,8 @@ import ./choices { Choices }
 import ./fraction { Fraction }
 import ./memory
 import ./odds { Odds, Possibility, WrongSum }
-import ./schedule { Counts, Schedule }
 import ./ranking { ShortageLimit }
+import ./schedule { Counts, Schedule }
 import ./season { Leftovers, Stock }
 
 pub type Statement =

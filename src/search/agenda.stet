@@ -13,8 +13,7 @@ pub data Group {
   is_top_tried: Bool,
 }
 
-// This choice is one of the group's, and the way that it ends the season is no lower than the
-// floor.
+// This choice, which ends the season so, is one of the group's and wastes no less than its floor.
 pub spec fn Group.may_hold(self, counts: [Count], end: Summary) -> Bool {
   @choices.has(counts) and @floor.is_at_most(end.discarded)
 }

@@ -44,7 +44,7 @@ spec fn Findings.has_no_rival_up_to(self, top: [Count]) -> Bool {
   }
 }
 
-// Returns what the trials that are kept leave of a budget.
+// Returns what the best trial and the memo leave of a budget.
 fn Findings.left_of(self, budget: Budget) -> Budget {
   budget.without((@best?.bytes() else 0) + @memo.bytes())
 }
