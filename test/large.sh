@@ -1,15 +1,14 @@
 #!/bin/sh
-# Runs the built program, $PROGRAM, on the largest numbers that a cellar file allows.
+# Runs the built program, $PROGRAM, on the largest numbers and the largest search that a cellar
+# file allows.
 set -eu
+. "$(dirname "$0")/helpers.sh"
 
 # Reads a cellar file with one schedule, called "large", and checks the figures in its row.
 expect_figures() {
   { cat; printf 'shortage limit: 100%%\nrules: oldest-first\n'; } > cellar
-  "$PROGRAM" cellar > out
-  if ! tr -s ' ' < out | grep -qxF "large oldest-first $1 met"; then
-    echo "expected '$1', but got: $(cat out)"
-    exit 1
-  fi
+  expect_exit 0 "$PROGRAM" cellar
+  expect_row "large oldest-first $1 met"
 }
 
 # The largest delivery is either all sold or all wasted.
@@ -49,6 +48,18 @@ orders: 0 at 50%, 1 at 50%
 schedule large: 1, repeated
 END
 
+# There are a million choices, and the 55,252 that bring in 27 wheels tie on every figure.
+expect_exit 0 "$PROGRAM" - <<END
+season: 6 weeks
+window: 7 weeks
+shortage limit: 0%
+ripening at age 0: 100%
+orders: 0 at 100%
+orders in week 6: 27 at 100%
+schedule million: 0-9 0-9 0-9 0-9 0-9 0-9
+END
+expect_line '"million", sold freshest-first, is best as: 0 0 0 9 9 9'
+
 # Every rule that there is. The old wheel is saved only if a shelf of three counts as crowded.
 cat > cellar <<END
 season: 1 week
@@ -60,14 +71,13 @@ orders: 1 at 100%
 schedule large: 2
 rules: $(seq -s, -f 'oldest-first above %.0f' 65535 -1 0), freshest-first, oldest-first
 END
-"$PROGRAM" cellar > out
-test "$(grep -c ' met$' out)" = 65538
-grep -qF 'Recommended: "large", sold oldest-first above 2.' out
+expect_exit 0 "$PROGRAM" cellar
+met=$(grep -c ' met$' out || true)
+[ "$met" = 65538 ] || fail "expected 65538 rows that meet the limit, but got $met"
+expect_text out 'Recommended: "large", sold oldest-first above 2.'
 
 # With these too, the size of the report's table is more than a 64-bit number can hold.
 printf 'schedule %020000000d: 1\n' 0 >> cellar
 seq -f 'schedule s%.0f: 1' 800000 >> cellar
-code=0
-"$PROGRAM" cellar > out 2> err || code=$?
-test "$code" = 4
-grep -q 'too large' err
+expect_exit 4 "$PROGRAM" cellar
+expect_text err 'too large'

@@ -2,8 +2,9 @@
 # Gives the built program, $PROGRAM, searches in which no choice meets the limit. Each should take
 # about as long as its top choice does.
 set -eu
+. "$(dirname "$0")/helpers.sh"
 
-grep -v '^schedule' "$(dirname "$0")/../examples/camembert.txt" > camembert
+camembert > camembert
 grep -v '^ready' camembert > bare
 
 # expect_top CELLAR RULE RANGES SECONDS expects the same outcome as the top has, as a plain schedule.
@@ -18,13 +19,12 @@ expect_top() {
   verdict="\"a\", sold $2, misses the limit even as: $top"
   if [ "$code" != "$expected_code" ] || { [ "$code" != 4 ] && ! grep -qxF "$verdict" out; } ||
     [ "$(grep -vxF "$verdict" out | cat -s)" != "$(cat expected)" ]; then
-    echo "$1, $2, $3: expected exit code $expected_code, but got $code: $(cat out)"
-    exit 1
+    fail "$1, $2, $3: expected exit code $expected_code, but got $code: $(cat out)"
   fi
 }
 
 expect_top bare oldest-first '0-5 0-5 0-5 0-5 0-5 0-5 0-5' 8
-tr -s ' ' < out | grep -qxF 'a oldest-first 39 20.43 13.35 5.22 >99.99% 0.67 47.21% missed'
+expect_row 'a oldest-first 39 20.43 13.35 5.22 >99.99% 0.67 47.21% missed'
 expect_top bare oldest-first '0-12 0-12 0-12 0-12 0-12' 60
 
 # Each way of missing the limit: before any new wheel is ready, after the last has gone, in a rush
