@@ -1,52 +1,84 @@
 # Wheels Ready in Time
 
-Soft cheeses ripen at their own pace, and stay at their best for only a few weeks. This command
-follows every mixture of unripe and ready wheels that a small cellar could hold during a season. For
-each schedule of new wheels, and each rule for filling orders, it gives the exact odds of shortages
-and of overripe wheels. It recommends the one that wastes least within your shortage limit, and can
-search for a better schedule than yours.
+This command helps the manager of a small cheese cellar decide how many wheels to bring in each
+week. Soft cheeses ripen at their own pace, and stay at their best for only a few weeks. With too
+few wheels, customers are turned away, and with too many, wheels go overripe.
 
-## Running it
+You describe your cellar and some schedules in a text file. The command works out the exact odds of
+shortages and waste for each schedule, and recommends the one that wastes least within your limit on
+shortages. It can also search for a better schedule than yours.
 
-    stet build
-    tmp/main examples/camembert.txt
+## A first run
+
+This cellar file is [examples/brie.txt](examples/brie.txt):
 
 ```text
-                              Brought                          Chance  Turned  Chance of
-Schedule      Rule                 in   Sold  Wasted   Left  of waste    away   shortage  Limit
-two a week    oldest-first         28  20.53    1.80   5.67    75.87%    0.57     34.34%  missed
-two a week    freshest-first       28  18.43    4.55   5.03    99.98%    2.67     92.45%  missed
-three a week  oldest-first         38  21.10    5.26  11.64    98.71%   <0.01      0.08%  met
-three a week  freshest-first       38  20.71    8.70   8.59   >99.99%    0.39     27.59%  missed
-fortnightly   oldest-first         33  21.08    4.29   7.63    97.51%    0.02      1.49%  met
-fortnightly   freshest-first       33  20.10    7.49   5.41   >99.99%    1.00     57.66%  missed
-for Easter    oldest-first         27  21.07    2.52   3.41    84.58%    0.03      2.83%  met
-for Easter    freshest-first       27  19.87    5.82   1.31    99.99%    1.23     66.91%  missed
-bought older  oldest-first         27  21.09    3.65   2.26    94.71%    0.01      0.69%  met
-bought older  freshest-first       27  19.86    6.99   0.15   >99.99%    1.24     70.86%  missed
+# Brie for a market stall.
+season: 6 weeks
+window: 2 weeks
+shortage limit: 25%
 
-Shortage limit: a 25.00% chance of turning anyone away during the season.
-Recommended: "for Easter", sold oldest-first. None that meets the limit wastes less.
+# Half of the new wheels ripen at one week old, and the rest at two.
+ripening at age 1: 50%
+ripening at age 2: 100%
+
+ready with 2 weeks left: 4
+orders: 1 at 50%, 2 at 50%
+
+schedule one a week: 1, repeated
+schedule two a week: 2, repeated
+schedule three a week: 3, repeated
 ```
 
-Sold, Wasted, Left and Turned away are expected numbers of wheels or customers. The two chances are
-of at least one overripe wheel, and of at least one customer turned away, during the season.
+A ripe wheel can be sold for two weeks, and four are ready at the start. One or two customers come
+each week, and the manager accepts a 25% chance of turning anyone away. To compare the three
+schedules, build the command and give it the file:
 
-Least waste wins, however narrowly, and the wheels that are left don't count against a schedule. So
-if the recommended row's Left is more than its Sold, going by the exact figures, the report ends
-with this line:
+    stet build
+    tmp/main examples/brie.txt
+
+```text
+                              Brought                        Chance  Turned  Chance of
+Schedule      Rule                 in  Sold  Wasted  Left  of waste    away   shortage  Limit
+one a week    oldest-first         10  7.33    1.00  1.67    75.00%    1.67     87.89%  missed
+one a week    freshest-first       10  6.78    1.59  1.63    89.06%    2.22     95.31%  missed
+two a week    oldest-first         16  9.00    2.33  4.67    94.41%    0.00      0.00%  met
+two a week    freshest-first       16  8.66    3.63  3.72    99.90%    0.34     30.05%  missed
+three a week  oldest-first         22  9.00    5.57  7.43   100.00%    0.00      0.00%  met
+three a week  freshest-first       22  8.98    6.95  6.07   100.00%    0.02      2.15%  met
+
+Shortage limit: a 25.00% chance of turning anyone away during the season.
+Recommended: "two a week", sold oldest-first. None that meets the limit wastes less.
+```
+
+Each schedule has a row for each rule for filling orders: a customer gets either the oldest ready
+wheel or the freshest. Brought in counts the opening stock too. Sold, Wasted, Left and Turned away
+are the expected numbers of wheels or customers over the season. The two chances are those of at
+least one overripe wheel, and of at least one customer turned away.
+
+Here, one a week wastes least but misses the limit, so two a week is recommended. Least waste wins,
+however narrowly, and the wheels that are left don't count against a schedule. So if the recommended
+row's Left is more than its Sold, going by the exact figures, the report ends with this line:
 
     It leaves more wheels than it sells. Leftovers cost nothing unless you add "leftovers: wasted".
 
-`--weekly` adds running totals for each week, and `--exact` adds the figures as fractions. Give `-`
-as the file to read standard input. The exit code is 0 if a schedule is recommended, 1 if none meets
-the limit, 2 for a mistake in the input, 4 if the cellar is too large or a schedule has too many
-choices, and 3 if the report couldn't be written, or 141 if whatever was reading it stopped early.
+Add `--weekly` to see running totals for each week, or `--exact` to see the figures as fractions.
+Give `-` as the file to read standard input.
+
+| Exit code | What it means |
+|-|-|
+| 0 | A schedule is recommended. |
+| 1 | No schedule meets the limit. |
+| 2 | The file or the command line has a mistake, or the file can't be read. |
+| 3 | The report couldn't be written. |
+| 4 | The run is refused, because the cellar is too large or a schedule has too many choices. |
+| 141 | Whatever was reading the report stopped early. |
 
 ## The cellar file
 
-[examples/camembert.txt](examples/camembert.txt) is a whole one. Lines may come in any order, and `#`
-starts a comment. Ages are in weeks, and a chance is written as `12.5%` or `1/8`.
+Lines may come in any order, and `#` starts a comment. Ages are in weeks, and a chance is written as
+`12.5%` or `1/8`. [examples/camembert.txt](examples/camembert.txt) is a fuller example, which the
+rest of this page calls the Camembert cellar.
 
 | Line | What it says |
 |-|-|
@@ -80,7 +112,7 @@ as `ripening at age` can't be detected,** and give the wrong figures with no war
 Each week, new wheels come in, wheels ripen, orders are filled, and the wheels whose window has
 ended are discarded, in that order.
 
-## Selling the oldest first only when the shelf is crowded
+### Selling the oldest first only when the shelf is crowded
 
     rules: freshest-first, oldest-first above 4, oldest-first above 3, oldest-first
 
@@ -99,9 +131,42 @@ the shelf never exceeds gives those of freshest-first. This is "for Easter" in t
 | oldest-first above 3 | 2.58 | 3.24% |
 | oldest-first | 2.52 | 2.83% |
 
+## How large a cellar can be
+
+The command follows every mixture of unripe and ready wheels that the cellar could hold, so it's
+meant for a small stock and a short window. Time and memory grow steeply with the wheels that come
+each week, with the number of ages at which they may ripen, and with each week of the window.
+
+This table is for one schedule under the two usual rules, with 1 to 3 orders a week. **All the times
+on this page are from one machine,** and on another, several searches took two to three times as
+long.
+
+| Ripe at | Wheels a week | Window | Season | Time | Memory |
+|-|-|-|-|-|-|
+| 1 to 3 weeks | 2 | 3 weeks | 52 weeks | under 1 s | 4 MB |
+| 1 to 3 weeks | 10 | 3 weeks | 26 weeks | 20 s | 1 GB |
+| 1 to 3 weeks | 3 | 6 weeks | 26 weeks | 15 s | 700 MB |
+| 1 to 3 weeks | 3 | 7 weeks | 26 weeks | 4 to 5 minutes | 3 GB |
+| 3 to 6 weeks | 6 | 3 weeks | 13 weeks | 6 s | 1 GB |
+| 3 to 6 weeks | 6 | 4 weeks | 13 weeks | refused after 20 s | 3 GB |
+
+A whole run stays under about 4 GB, however many schedules and processors there are. Up to four rows
+of the report are worked out side by side, and any that don't fit start again with more room.
+
+**If a row doesn't fit even by itself, the whole run is refused.** There's no report, the exit code
+is 4, and the message names the schedule and the week that it reached. Try fewer wheels, fewer
+ripening ages or a shorter window. The file's contents and each week's results take room too, so
+with very many schedules or weeks, try fewer of those. No run is refused for the time that it takes.
+
+Size is estimated from the data, and not measured, so a file gets the same answer on every machine.
+The estimate is cautious, so a cellar is typically refused at a little over 3 GB. It leaves out the
+file's own text, which is read whole, and would only matter at hundreds of megabytes.
+
 ## Searching for a schedule
 
-[examples/search.txt](examples/search.txt) is the same cellar, sold oldest-first, with these lines:
+If you write a range in place of a count, the command chooses that count for you.
+[examples/search.txt](examples/search.txt) is the Camembert cellar, sold oldest-first, with these
+schedules:
 
     schedule for Easter: 2 2 2 3 3 3 2 2
     schedule standing order: 1-5, repeated, at age 1
@@ -132,6 +197,8 @@ every range. Paste a choice in as a plain schedule, and you get the same row.
 Leftovers cost nothing unless you add `leftovers: wasted`, so a search may pile up wheels in the
 last weeks, as this one does. With that line, "open" is best as `0 4 1 2 4 4 1 0`.
 
+### How long a search takes
+
 The search is exact, though it follows only some of the choices. More wheels never mean more
 customers turned away, so a choice that misses the limit rules out all the smaller ones. Sold
 oldest-first or freshest-first, they never mean less waste either, so one that wastes too much rules
@@ -141,8 +208,9 @@ usually takes one to two times as long as the top of every range would by itself
 
 **With `oldest-first above 4`, more wheels can mean less waste,** since they may crowd the shelf and
 so get the old ones sold. The search then works out a floor under the waste of a group of choices,
-and skips the group only if even that is too much. This takes longer. These times are for the
-Camembert cellar:
+and skips the group only if even that is too much. This takes longer.
+
+These times are for the Camembert cellar:
 
 | Ranges | Choices | Rule | Leftovers kept | Leftovers wasted |
 |-|-|-|-|-|
@@ -155,34 +223,17 @@ Camembert cellar:
 | `0-9` for six weeks | 1,000,000 | oldest-first above 4 | 3 to 4 minutes | not timed |
 
 Each row of the report is searched on one processor. A larger cellar takes longer for every choice
-that's followed. A schedule with over 1,000,000 choices is refused at once, with exit code 4.
+that's followed.
 
-## How large a cellar can be
+### When a search is refused
 
-It's meant for a small stock and a short window. Time and memory grow steeply with the wheels that
-come each week, with the number of ages at which they may ripen, and with each week of the window.
-These are for one schedule under both rules, with 1 to 3 orders a week.
+A schedule with over 1,000,000 choices is refused at once, with exit code 4. Otherwise the plain
+schedules go before the searches, wherever they're listed. So one that's too large is refused
+without waiting for a search, and it's the one that's named.
 
-| Ripe at | Wheels a week | Window | Season | Time | Memory |
-|-|-|-|-|-|-|
-| 1 to 3 weeks | 2 | 3 weeks | 52 weeks | under 1 s | 4 MB |
-| 1 to 3 weeks | 10 | 3 weeks | 26 weeks | 20 s | 1 GB |
-| 1 to 3 weeks | 3 | 6 weeks | 26 weeks | 15 s | 700 MB |
-| 1 to 3 weeks | 3 | 7 weeks | 26 weeks | 4 to 5 minutes | 3 GB |
-| 3 to 6 weeks | 6 | 3 weeks | 13 weeks | 6 s | 1 GB |
-| 3 to 6 weeks | 6 | 4 weeks | 13 weeks | refused after 20 s | 3 GB |
-
-A whole run stays under about 4 GB, however many schedules and processors there are. Up to four rows
-of the report are worked out side by side, and any that don't fit start again with more room. If one
-doesn't fit even by itself, the whole run is refused: there's no report, the exit code is 4, and the
-message names the schedule and the week that it reached. Try fewer wheels, fewer ripening ages or a
-shorter window. Each week's results are kept too, so with very many schedules or weeks, try fewer of
-those. Plain schedules go before searches, wherever they're listed. So one that's too large is
-refused without waiting for a search, and it's the one that's named.
-
-A search has the same limit, less what it takes to keep track of its choices, which is usually a few
-megabytes. It never settles for the best of those that fit. **It's refused as too large in just
-these cases:**
+A search has the same limit on memory as any other row, less what it takes to keep track of its
+choices, which is usually a few megabytes. It never settles for the best of those that fit. **It's
+refused as too large in just these cases:**
 
 - No choice meets the limit, and the top of every range, which the row would be for, doesn't fit.
 - A choice that doesn't fit could still be the best, because neither of these rules it out:
@@ -199,17 +250,14 @@ they're refused, since they first have to try nearly everything that fits:
 - A wide range in the last weeks, with leftovers kept and a rule such as `oldest-first above 4`.
   Each further wheel there may lower the waste a little, so keep those ranges short.
 
-Size is estimated from the data, and not measured, so a file gets the same answer on every machine.
-The estimate is cautious, so a cellar is typically refused at a little over 3 GB. It leaves out the
-file's own text, which is read whole, and would only matter at hundreds of megabytes. There's no
-limit on time.
-
 ## What's proved
 
-Except where they say otherwise, these rules are proved for every run that gives a report. They show
-that the figures add up, but **that each figure is the right one is only tested.** So are reading
-the file and printing the report. The proofs don't say that a run finishes, that it fits in memory,
-or that it's refused only when it has to be.
+It's proved that an unripe or expired wheel is never sold, that the figures add up, and that by
+those figures the recommended row wastes least. **That each figure is the right one is only tested,**
+and so are reading the file and printing the report. The proofs don't say that a run finishes, that
+it fits in memory, or that it's refused only when it has to be.
+
+Except where they say otherwise, these rules are proved for every run that gives a report:
 
 - `ripe by age` totals are turned into chances that leave exactly the given share of wheels ripe by
   each age. That step fails just when a total falls, or comes after one of 100%.
@@ -236,7 +284,7 @@ or that it's refused only when it has to be.
 - The odds of a week's orders are exactly the chances that were given. The odds of how many wheels
   ripen are exactly those of wheels that ripen independently, each with its age's chance.
 - Each schedule has one row for each rule, in the order given, with its own name and its own
-  figures. There are no others. That none is left out is checked on every run.
+  figures. None is left out, and there are no others.
 - For a schedule with ranges, the row has the figures of one choice within them, just as if that
   were a plain schedule.
 - **Given the four facts about more wheels below, which are only tested,** that choice is the best.
@@ -248,41 +296,53 @@ or that it's refused only when it has to be.
 
 ## What's only tested
 
-- That the mixtures are weighted by those odds so that each figure is the right one. The sums above
-  don't settle how much is sold, or the exact chances of waste and of a shortage. The figures are
-  compared, fraction for fraction, with two plain models:
+- The sums above don't settle how much is sold, or the exact chances of waste and of a shortage. So
+  the figures are compared, fraction for fraction, with two plain models:
   - One plays out every possible season, for a few wheels that ripen by age 2 (src/season.tests).
   - The other starts from a cellar file's text (src/whole_season.tests). It tries a cheese that
     ripens at 3 to 6 weeks over 13 weeks, every age up to 26, drawn seasons of 12 weeks with a few
     uncertain wheels, and drawn years of many wheels with nothing left to chance.
-- Four facts about more wheels, whatever memory each forecast is given. src/search.stet says why
-  they're so, and src/search.tests tries them on drawn cellars. It also compares whole searches with
-  writing out every choice as a plain schedule, which checks that a printed choice can be pasted in.
+- A search relies on four facts about more wheels, whatever memory each forecast is given.
+  src/search.stet says why they're so, and src/search.tests tries them on drawn cellars.
   - They never raise the expected number turned away, or the chance of a shortage.
   - They never lower the expected waste, except under `oldest-first above` 1 or more.
   - Under those rules, no choice in a group wastes less than the floor that the search works out.
   - They can't help in a week when none of them could be ready. So if the search finds that those
     weeks alone miss the limit, every choice in the group does.
-- That a search is refused only in the cases above. src/search.tests gives drawn searches just the
+- Whole searches are compared with writing out every choice as a plain schedule, which also checks
+  that a printed choice can be pasted in.
+- Tests check that a search is refused only in the cases above, by giving drawn searches just the
   room for the choices that waste doesn't rule out.
-- That a search with no answer takes about as long as its top (test/no_choice.sh), that a plain
-  schedule's refusal waits for no search, and that a large schedule and a search take no longer
-  together than apart (slow/together.sh, which is run by hand).
-- That over a whole season `oldest-first above 0` has the figures of oldest-first, and a number that
-  the shelf never exceeds has those of freshest-first.
-- That a season with leftovers wasted has the same earlier weeks, sales and shortages as with them
-  kept. The first model above checks its chance of waste.
-- That a run stays under 4 GB, that one which fits isn't refused, and that the figures are the same
-  however much memory is left for them. src/memory.tests tries small limits. slow/memory.sh measures
-  the built program on each way in which a run can grow. It takes minutes, so it's run by hand.
-- That the share of a delivery that's ripe by each age, in the report, is the running total given.
-- Reading the cellar file, refusing its mistakes, counting a schedule's choices, rounding and
-  printing the report with its warning, and the exit codes. The two reports above are compared with
-  the ones that the command prints.
+- Tests check that a search with no answer takes about as long as its top (test/no_choice.sh), that
+  a plain schedule's refusal waits for no search, and that a large schedule and a search take no
+  longer together than apart (slow/together.sh).
+- Tests check that over a whole season `oldest-first above 0` has the figures of oldest-first, and
+  that a number that the shelf never exceeds has those of freshest-first.
+- Tests check that a season with leftovers wasted has the same earlier weeks, sales and shortages as
+  with them kept. The first model above checks its chance of waste.
+- Tests check that a run stays under 4 GB, that one which fits isn't refused, and that the figures
+  are the same however much memory is left for them. src/memory.tests tries small limits, and
+  slow/memory.sh measures the built program on each way in which a run can grow.
+- Tests check that the share of a delivery that's ripe by each age, in the report, is the running
+  total given.
+- Tests cover reading the cellar file, refusing its mistakes, counting a schedule's choices,
+  rounding and printing the report with its warning, and the exit codes. test/readme.sh compares the
+  first cellar file and both reports on this page with the real ones.
 
 ## What's checked as it runs
 
-- That a week's chances of orders add up to 100%, each time a file is read.
-- That every row has been worked out, before the report is written.
-- That reducing a fraction rounds nothing away, since the library's greatest common divisor isn't
-  proved. If it did, the command would stop and print no figures.
+- Each time a file is read, the command checks that a week's chances of orders add up to 100%.
+- It checks that reducing a fraction rounds nothing away, since the library's greatest common
+  divisor isn't proved. If it did, the command would stop and print no figures.
+
+## Changing the program
+
+`stet prove --thorough` proves the claims, and `stet test --thorough --scripts` runs the tests. The
+scripts in slow/ take minutes, so they're run by hand. [NOTES.md](NOTES.md) has the rules that must
+always hold. A run goes through the modules in src/ in this order:
+
+1. cellar_file.stet reads the file into a question.
+2. sharing.stet shares the memory among the report's rows, by the estimates in memory.stet.
+3. plan.stet works out one row. It follows a plain schedule with season.stet, or finds the best
+   choice from some ranges with search.stet.
+4. recommendation.stet picks a row, and report.stet writes the report.

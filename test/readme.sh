@@ -13,8 +13,9 @@ block_after() {
   ' "$top/README.md"
 }
 
-expect_exit 0 "$PROGRAM" "$top/examples/camembert.txt"
-block_after 'tmp/main examples/camembert.txt' | expect_same out "the README's first report"
+block_after 'This cellar file is' | expect_same "$top/examples/brie.txt" "the README's cellar file"
+expect_exit 0 "$PROGRAM" "$top/examples/brie.txt"
+block_after 'tmp/main examples/brie.txt' | expect_same out "the README's first report"
 
 # This search of 390,625 choices should take a minute at most.
 expect_exit 0 timeout 60 "$PROGRAM" "$top/examples/search.txt"
