@@ -253,9 +253,9 @@ they're refused, since they first have to try nearly everything that fits:
 ## What's proved
 
 It's proved that an unripe or expired wheel is never sold, that the figures add up, and that by
-those figures the recommended row wastes least. **That each figure is the right one is only tested,**
-and so are reading the file and printing the report. The proofs don't say that a run finishes, that
-it fits in memory, or that it's refused only when it has to be.
+those figures the recommended row wastes least within the limit. **That each figure is the right one
+is only tested,** and so are reading the file and printing the report. The proofs don't say that a
+run finishes, that it fits in memory, or that it's refused only when it has to be.
 
 Except where they say otherwise, these rules are proved for every run that gives a report:
 
